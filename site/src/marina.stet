@@ -1,0 +1,122 @@
+// The marina and its guests. Only this file can add, move or remove a guest.
+import json { Json }
+import ./berths { Berth, Boat, Name, Obstacle, fits, is_holder_away }
+import ./days { Day, Stay }
+import ./measures { Margin }
+
+// A berth is known by its position in the marina's list, which never changes.
+pub type BerthId = Size
+pub type GuestId = Int
+
+pub data Guest is Json { name: Name, boat: Boat, berth: BerthId, leaves: Day }
+
+pub data Unsuitable { berth: Text, obstacles: List<Obstacle> }
+
+// The guest has been checked out, perhaps in another tab.
+pub data GuestHasGone {}
+
+pub type Marina {
+  pub readonly berths: List<Berth>,
+  pub readonly guests: Map<GuestId, Guest> = Map(),
+  pub readonly margin: Margin,
+  next_id: GuestId = 0,
+}
+  // Every guest has a berth, and no two share one.
+  claim every id, guest in @guests { guest.berth < @berths.size and id < @next_id }
+  // allow(slow-guard): A marina has a few dozen guests at most.
+  claim every i, a in @guests {
+    every j, b in @guests { i == j or a.berth != b.berth }
+  }
+
+pub Marina is Json
+
+pub fn Marina.new(take berths: List<Berth>, margin: Margin) -> Marina { Marina { berths, margin } }
+
+// The brief's rule: the boat fits, and every night is free. A guest keeps a berth until checked
+// out, whatever the date, since a boat that was due to leave may still be lying there.
+pub spec fn Marina.can_take(self, at: BerthId, boat: Boat, stay: Stay) -> Bool {
+  berth = @berths.get(at) else return false
+  is_empty = every _, guest in @guests { guest.berth != at }
+  is_away = every night in stay.from..stay.until { is_holder_away(berth, night) }
+  fits(boat, berth, @margin) and is_empty and is_away
+}
+
+pub fn Marina.guest_in(self, at: BerthId) -> GuestId? {
+  claim if result is some(id) { @guests.get(id)?.berth == at }
+  claim if result is none {
+    every _, guest in @guests { guest.berth != at }
+  }
+
+  for id, guest in @guests {
+    if guest.berth == at { return id }
+  }
+
+  none
+}
+
+// Returns every reason that a berth can't take the boat.
+pub fn Marina.obstacles(self, at: BerthId, boat: Boat, stay: Stay) -> List<Obstacle> {
+  require at < @berths.size
+  claim result.is_empty() == @can_take(at, boat, stay)
+
+  var found = @berths[at].obstacles(boat, stay.until, @margin)
+  if @guest_in(at) is some(id) { found.push(:taken(@guests[id].name, @guests[id].leaves)) }
+  found
+}
+
+fn Marina.check(self, at: BerthId, boat: Boat, stay: Stay) {
+  require at < @berths.size
+
+  obstacles = @obstacles(at, boat, stay)
+  if not obstacles.is_empty() { fail Unsuitable { berth: @berths[at].name, obstacles } }
+}
+
+pub fn Marina.place(edit self, name: Name, boat: Boat, stay: Stay, at: BerthId) -> GuestId {
+  require at < @berths.size
+  claim succeeds == (old self).can_take(at, boat, stay)
+  claim if fails { identical(self, old self) }
+  claim if succeeds {
+    @guests.get(result) == Guest { name, boat, berth: at, leaves: stay.until }
+  }
+
+  claim every id, guest in old @guests { @guests.get(id) == guest }
+  claim @berths == old @berths and @margin == old @margin
+
+  @check(at, boat, stay)
+  id = @next_id
+  @next_id += 1
+  @guests[id] = Guest { name, boat, berth: at, leaves: stay.until }
+  id
+}
+
+// The nights that a guest needs in another berth. One who is due out needs at least tonight, or
+// else he could be moved in on top of a holder.
+pub fn Guest.rest_of_stay(self, today: Day) -> Stay {
+  claim result.from == today and result.until == max(@leaves, today + 1)
+
+  Stay { from: today, until: max(@leaves, today + 1) }
+}
+
+pub fn Marina.move(edit self, id: GuestId, to: BerthId, today: Day) {
+  require to < @berths.size
+  spec before = old self
+  claim succeeds
+    == (before.guests.get(id) is some(was)
+      and before.can_take(to, was.boat, was.rest_of_stay(today)))
+  claim if fails { identical(self, before) }
+  claim if succeeds { @guests.get(id) == Guest { ..before.guests[id], berth: to } }
+  claim every other, was in before.guests { other == id or @guests.get(other) == was }
+  claim @berths == before.berths and @margin == before.margin
+
+  guest = @guests.get(id) else fail GuestHasGone {}
+  @check(to, guest.boat, guest.rest_of_stay(today))
+  @guests[id].berth = to
+}
+
+// This is the only way that a guest leaves the marina.
+pub fn Marina.check_out(edit self, id: GuestId) {
+  claim not @guests.has(id)
+  claim every other, was in old @guests { other == id or @guests.get(other) == was }
+
+  _ = @guests.swap_remove(id) else fail GuestHasGone {}
+}
