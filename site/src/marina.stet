@@ -32,6 +32,8 @@ pub Marina is Json
 
 pub fn Marina.new(take berths: List<Berth>, margin: Margin) -> Marina { Marina { berths, margin } }
 
+pub fn Marina.berth_ids(self) -> List<BerthId> { List.filled_by(@berths.size, at => at) }
+
 // The brief's rule: the boat fits, and every night is free. A guest keeps a berth until checked
 // out, whatever the date, since a boat that was due to leave may still be lying there.
 pub spec fn Marina.can_take(self, at: BerthId, boat: Boat, stay: Stay) -> Bool {

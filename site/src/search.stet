@@ -1,0 +1,56 @@
+// Finds the berths that would take a boat, and puts them in order.
+import ./berths { Berth, Boat }
+import ./days { Stay }
+import ./marina { BerthId, Marina }
+
+// For any one boat, the shorter berth is the snugger, then the narrower, then the shallower. Of two
+// that are the same size, the one whose holder is back sooner wins, which saves the longer gap.
+fn roominess(berth: Berth) -> (Int, Int, Int, Int) {
+  gap_ends = berth.holder?.returns else Int.max_value()
+  (berth.length.units, berth.width.units, berth.depth.units, gap_ends)
+}
+
+spec fn is_no_roomier(a: Berth, b: Berth) -> Bool {
+  if a.length != b.length { return a.length < b.length }
+  if a.width != b.width { return a.width < b.width }
+  a.depth <= b.depth
+}
+
+// Returns all the berths that would take the boat, and no others, with the snuggest first.
+pub fn suitable(marina: Marina, boat: Boat, stay: Stay) -> List<BerthId> {
+  claim every at in result { marina.can_take(at, boat, stay) }
+  claim every at in 0..marina.berths.size {
+    if marina.can_take(at, boat, stay) { result.has(at) }
+  }
+
+  claim every i in 1..result.size {
+    is_no_roomier(marina.berths[result[i - 1]], marina.berths[result[i]])
+  }
+
+  var found = List<BerthId>()
+  for at in 0..marina.berths.size {
+    if marina.obstacles(at, boat, stay).is_empty() { found.push(at) }
+  }
+
+  found.sort_by(at => roominess(marina.berths[at]))
+  found
+}
+
+// Returns every berth. The suitable ones come first, and then those with the fewest obstacles.
+pub fn ranked(marina: Marina, boat: Boat, stay: Stay) -> List<BerthId> {
+  best = suitable(marina, boat, stay)
+  rest = marina.berth_ids().filter(at => not best.has(at))
+  best + rest.sorted_by(at => marina.obstacles(at, boat, stay).size)
+}
+
+// For a boat that can't have all its nights, returns the most that any berth could give it.
+pub fn longest_shorter_stay(marina: Marina, boat: Boat, wanted: Stay) -> Stay? {
+  claim if result is some(stay) { stay.from == wanted.from and stay.until < wanted.until }
+
+  for until in reverse wanted.from + 1..wanted.until {
+    stay = Stay { from: wanted.from, until }
+    if not suitable(marina, boat, stay).is_empty() { return stay }
+  }
+
+  none
+}
