@@ -122,3 +122,49 @@ pub fn Marina.check_out(edit self, id: GuestId) {
 
   _ = @guests.swap_remove(id) else fail GuestHasGone {}
 }
+
+// A berth's details are facts, so they're recorded even if its guest then has to move.
+pub fn Marina.set_berth(edit self, at: BerthId, take berth: Berth) {
+  require at < @berths.size
+  claim identical(@guests, old @guests)
+  claim @berths.size == old @berths.size and @berths[at] == berth
+
+  @berths[at] = berth
+}
+
+pub fn Marina.set_margin(edit self, margin: Margin) {
+  claim identical(self, Marina { ..old self, margin })
+
+  @margin = margin
+}
+
+// A boat's name and size are facts too, even if they show that it's in the wrong berth.
+pub fn Marina.correct_guest(edit self, id: GuestId, name: Name, boat: Boat) {
+  claim @keeps_guests_of(old self)
+
+  edit guest = @guests.get(id) else fail GuestHasGone {}
+  guest.name = name
+  guest.boat = boat
+}
+
+// A stay can always be cut short, but it can only grow by nights that are free.
+pub fn Marina.set_leaving_day(edit self, id: GuestId, leaves: Day) {
+  claim @keeps_guests_of(old self)
+  claim if fails { identical(self, old self) } else { @guests[id].leaves == leaves }
+  claim if (old @guests).get(id) is some(was) {
+    succeeds == every night in was.leaves..leaves { is_holder_away(@berths[was.berth], night) }
+  }
+
+  guest = @guests.get(id) else fail GuestHasGone {}
+  berth = @berths[guest.berth]
+  if leaves > guest.leaves and not berth.is_clear_until(leaves) and berth.holder is some(holder) {
+    fail Unsuitable { berth: berth.name, obstacles: [:held(holder)] }
+  }
+
+  @guests[id].leaves = leaves
+}
+
+// Every guest of the earlier marina is still here, in the same berth.
+pub spec fn Marina.keeps_guests_of(self, earlier: Marina) -> Bool {
+  every id, guest in earlier.guests { @guests.get(id)?.berth == guest.berth }
+}

@@ -49,3 +49,11 @@ test "saved text that puts two guests in one berth isn't read" {
   expect json.try_decode<Marina>(saved) == marina
   expect json.try_decode<Marina>(saved.replace(`"berth":2`, `"berth":0`)) is none
 }
+
+test "a stay can grow up to the holder's return, and no further" {
+  var marina = small_marina()
+  id = marina.place("Tern", sloop, nights(1), 0)
+  marina.set_leaving_day(id, 103)
+  expect marina.set_leaving_day(id, 104) fails Unsuitable { berth: "Away", .. }
+  expect marina.guests[id].leaves == 103
+}

@@ -1,0 +1,65 @@
+// Which guests have to move. This is worked out afresh from the marina and never saved, so no edit
+// can forget to raise a flag or to lower one.
+import ./berths { Obstacle, fits, is_holder_away }
+import ./days { Day }
+import ./marina { BerthId, Guest, GuestId, Marina }
+import ./search
+
+// `refuges` are the berths that would take the guest for the rest of the stay, snuggest first.
+pub data Flag { key id: GuestId, guest: Guest, obstacles: List<Obstacle>, refuges: List<BerthId> }
+
+// A guest who is overdue is taken to be staying tonight as well.
+spec fn must_move(marina: Marina, guest: Guest, today: Day) -> Bool {
+  berth = marina.berths[guest.berth]
+  last_night = if guest.leaves < today { today } else { guest.leaves - 1 }
+  not fits(guest.boat, berth, marina.margin) or not is_holder_away(berth, last_night)
+}
+
+pub fn flag_for(marina: Marina, id: GuestId, today: Day) -> Flag? {
+  claim (result is not none) == (marina.guests.get(id) is some(it) and must_move(marina, it, today))
+  claim if result is some(flag) { flag.id == id and marina.guests.get(id) == flag.guest }
+  claim if result is some(flag) {
+    every at in 0..marina.berths.size {
+      flag.refuges.has(at) == marina.can_take(at, flag.guest.boat, flag.guest.rest_of_stay(today))
+    }
+  }
+
+  guest = try marina.guests.get(id)
+  leaves = if guest.leaves < today { today + 1 } else { guest.leaves }
+  obstacles = marina.berths[guest.berth].obstacles(guest.boat, leaves, marina.margin)
+  if obstacles.is_empty() { return none }
+
+  refuges = search.suitable(marina, guest.boat, guest.rest_of_stay(today))
+  Flag { id, guest, obstacles, refuges }
+}
+
+// The guest with the fewest places to go comes first, so that nobody else is given his only one.
+pub fn all(marina: Marina, today: Day) -> List<Flag> {
+  claim every id, guest in marina.guests {
+    if must_move(marina, guest, today) {
+      any flag in result { flag.id == id }
+    }
+  }
+
+  var found = List<Flag>()
+  for id, _ in marina.guests {
+    if flag_for(marina, id, today) is some(flag) { found.push(flag) }
+  }
+
+  found.sort_by(flag => (flag.refuges.size, flag.guest.berth))
+  found
+}
+
+// The harm that flags are there to prevent.
+pub proof fn nobody_is_caught_out(marina: Marina, id: GuestId, today: Day) {
+  require marina.guests.has(id) and flag_for(marina, id, today) is none
+
+  spec guest = marina.guests[id]
+  spec berth = marina.berths[guest.berth]
+
+  // A guest who has no flag stays afloat at low water, and is gone before the holder's first night.
+  claim guest.boat.draft <= berth.depth
+  claim if berth.holder is some(holder) {
+    every night in today..guest.leaves { holder.returns is some(day) and night < day }
+  }
+}
