@@ -1,0 +1,20 @@
+// Helpers for page tests. Their clock starts on Monday, March 1, 2027.
+import test_tabs { BrowserTab, css, open_blank_tab }
+
+// The window is tall, since the table draws only the rows that are in view.
+pub fn open_office() -> BrowserTab {
+  tab = open_blank_tab()
+  tab.resize(1500, 2000)
+  tab.visit("/")
+  tab
+}
+
+pub fn cell(berth: Str, field: Str) -> Text {
+  css(".cell[data-berth='{berth}'][data-field='{field}']")
+}
+
+pub fn cell_text(tab: BrowserTab, berth: Str, field: Str) -> Text {
+  tab.texts(cell(berth, field)).join("|")
+}
+
+pub fn berth_order(tab: BrowserTab) -> Text { tab.texts(css(".cell[data-field='name']")).join(" ") }

@@ -1,0 +1,69 @@
+// The marina as the rows of a table.
+import fields
+import time { Date }
+import ./berths { Name }
+import ./days { Day }
+import ./flags
+import ./marina { BerthId, GuestId, Marina }
+import ./measures { Depth, Span }
+
+pub table Status | label: Str {
+  must_move      | "Guest must move"
+  due_out        | "Guest due out"
+  free           | "Free"
+  guest_in       | "Guest in"
+  holder_in      | "Holder in"
+}
+
+// `rank` is the row's place before the dockmaster sorts by a column.
+pub data Row {
+  id: BerthId,
+  rank: Int,
+  name: Name,
+  dock: Name,
+  status: Status,
+  length: Span,
+  width: Span,
+  depth: Depth,
+  holder: Text?,
+  returns: Date?,
+  guest_id: GuestId?,
+  guest: Text?,
+  leaves: Date?,
+}
+
+pub Row is fields.Fields
+
+pub fn status_of(marina: Marina, at: BerthId, today: Day) -> Status {
+  if marina.guest_in(at) is some(id) {
+    if flags.flag_for(marina, id, today) is not none { return :must_move }
+    return if marina.guests[id].leaves <= today { :due_out } else { :guest_in }
+  }
+
+  if marina.berths[at].is_clear_until(today + 1) { :free } else { :holder_in }
+}
+
+pub fn rows(marina: Marina, order: [BerthId], today: Day) -> List<Row> {
+  List.filled_by(order.size, rank => row(marina, order[rank], rank, today))
+}
+
+fn row(marina: Marina, id: BerthId, rank: Int, today: Day) -> Row {
+  berth = marina.berths[id]
+  guest_id = marina.guest_in(id)
+  guest = guest_id.map(it => marina.guests[it])
+  Row {
+    id,
+    rank,
+    name: berth.name,
+    dock: berth.dock,
+    status: status_of(marina, id, today),
+    length: berth.length,
+    width: berth.width,
+    depth: berth.depth,
+    holder: berth.holder?.name,
+    returns: (berth.holder?.returns).map(days.date),
+    guest_id,
+    guest: guest?.name,
+    leaves: guest.map(it => days.date(it.leaves)),
+  }
+}
