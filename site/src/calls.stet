@@ -1,0 +1,33 @@
+// What the dockmaster jots down while a visitor is on the radio.
+import ./berths { Boat }
+import ./days { Day, Stay }
+import ./measures { read_span }
+
+// Anyone who stays for over a year isn't a visitor.
+pub type Nights = Int where 1 <= it <= 365
+
+pub data BoatNote { name: Text = "", length: Text = "", beam: Text = "", draft: Text = "" }
+
+pub data Call { boat: Boat, stay: Stay }
+
+pub fn BoatNote.boat(self) -> Boat? {
+  Boat { length: try read_span(@length), beam: try read_span(@beam), draft: try read_span(@draft) }
+}
+
+pub fn read_nights(typed: Str) -> Nights? { Nights.of(try typed.trim().to_int()) }
+
+// Returns none until every figure has been given. A stay always begins tonight.
+pub fn read(note: BoatNote, nights: Str, today: Day) -> Call? {
+  Call {
+    boat: try note.boat(),
+    stay: Stay { from: today, until: today + (try read_nights(nights)) },
+  }
+}
+
+test "a call needs all four figures" {
+  note = BoatNote { length: "9", beam: "3", draft: "1.5" }
+  boat = Boat { length: 9, beam: 3, draft: 1.5 }
+  expect read(note, "2", 100) == Call { boat, stay: Stay { from: 100, until: 102 } }
+  expect read(note, each("", "0", "-1", "1.5", "366"), 100) is none
+  expect read(BoatNote { ..note, draft: "" }, "2", 100) is none
+}
