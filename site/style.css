@@ -32,3 +32,24 @@ main {
 
 /* A boat's name. */
 cite { font-family: var(--serif); font-size: 1.12em; font-style: italic }
+
+main h2 {
+  display: flex;
+  align-items: center;
+  gap: 8px;
+  margin: 0;
+  font-size: 12px;
+  font-weight: 700;
+  letter-spacing: 0.12em;
+  text-transform: uppercase;
+}
+
+.boat-fields { display: flex; flex-wrap: wrap; align-items: start; gap: 6px 10px }
+.boat-fields label { gap: 3px; min-width: 0 }
+.boat-fields .name { flex: 2.4 1 130px }
+.boat-fields .figure { flex: 1 1 68px }
+.boat-fields input { width: 100%; min-width: 0; height: 40px; font-size: 18px }
+
+@media (width < 560px) {
+  .boat-fields .name { flex-basis: 100% }
+}

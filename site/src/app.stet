@@ -1,6 +1,8 @@
+import ./answer { Answer }
 import ./berth_table { BerthTable }
 import ./days
 import ./office
+import ./radio { CallSlip }
 import ./sheet
 
 view Page() {
@@ -11,6 +13,7 @@ view Page() {
         "The marina saved in this browser can't be read, so this is the sample one."
       </p>
     }
+    <CallSlip><Answer/></CallSlip>
     <BerthTable/>
   </main>
 }

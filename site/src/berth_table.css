@@ -13,3 +13,5 @@
 
 .sheet :global(:is(td, th)) { padding-inline: 10px; border-color: var(--rule) }
 .sheet :global(thead th) { border-bottom-color: var(--ink); color: var(--ink); font-weight: 700 }
+.sheet :global(tbody :is(td, th)) { height: 36px; padding-block: 0 }
+.sheet :global(tr:has(.suitable)) { --row-background: var(--green-wash) }

@@ -2,15 +2,19 @@ import extra/data_table { Column, FilterOption, column }
 import extra/data_table/grid
 import ./cells { Cell }
 import ./office
+import ./radio
+import ./search
 import ./sheet { Row, Status }
 
 const statuses: List<FilterOption> =
   Status.all.map(status => FilterOption { value: status.name, label: status.label })
 
-fn columns() -> List<Column> {
+// During a call, each berth's verdict takes the place of its status.
+fn columns(has_call: Bool) -> List<Column> {
   [
     column("name", "Berth", width: 84),
-    column("status", "Tonight", options: statuses, width: 170),
+    column("status", "Tonight", options: statuses, hidden: has_call, width: 290),
+    column("verdict", "For this visitor", hidden: not has_call, width: 290, has_data: false),
     column("dock", "Dock", filter: true, width: 84),
     column("length", "Length", width: 92),
     column("width", "Width", width: 84),
@@ -25,10 +29,26 @@ fn columns() -> List<Column> {
 pub view BerthTable() {
   var is_grouped = false
 
-  live rows = sheet.rows(office.marina, office.marina.berth_ids(), office.today)
-  live table = data_table.table(@rows, row => "{row.id}", columns(), is_paged: false)
+  live order = match radio.call {
+    some(call) => search.ranked(office.marina, call.boat, call.stay)
+    none => office.marina.berth_ids()
+  }
+
+  live rows = sheet.rows(office.marina, @order, office.today)
+  live table =
+    data_table.table(@rows, row => "{row.id}", columns(radio.call is not none), is_paged: false)
   live cursor =
     grid.cursor(@table, can_edit: (_, _) => false, group_by: if @is_grouped { "dock" } else { "" })
+
+  // A new call puts the best berths at the top, whatever the table was sorted by.
+  task show_best_first {
+    restart on radio.call
+
+    if radio.call is not none {
+      @table.sort_by(none)
+      Window.scroll(@cursor.id, 0, 0)
+    }
+  }
 
   <section class="berths" aria-label="Berth table">
     <div class="tools">
@@ -40,6 +60,9 @@ pub view BerthTable() {
         <button class="link" on.click={@table.show(@table.shown_query.unfiltered())}>
           "Show all {@rows.size} berths"
         </button>
+      }
+      if radio.call is not none and @table.sort is not none {
+        <button class="link" on.click={@table.sort_by(none)}>"Snuggest first"</button>
       }
     </div>
     <grid.Grid table={@table} cursor={@cursor} label="Berths" class="sheet pin-first" cell={Cell}>

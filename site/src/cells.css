@@ -1,7 +1,12 @@
-.cell { display: block; min-height: 1lh; overflow: hidden; text-overflow: ellipsis }
+.cell { display: block; align-content: center; min-height: 1lh; overflow: hidden; text-overflow: ellipsis }
 i { color: var(--faint) }
 
 .tonight { color: var(--faint) }
 .is-free { color: var(--green); font-weight: 600 }
 .is-due_out { color: var(--amber); font-weight: 600 }
 .is-must_move { color: var(--red); font-weight: 600 }
+
+.verdict { display: flex; align-items: center; justify-content: space-between; gap: 8px }
+.suitable { color: var(--green); font-weight: 600 }
+.reasons { display: block; color: var(--red); font-size: 12.5px; line-height: 1.15; white-space: normal }
+.reasons span { white-space: nowrap }

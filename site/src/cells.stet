@@ -1,14 +1,18 @@
 // What's drawn in each cell of the berth table.
 import time { Date }
+import ./calls { Call }
 import ./days
 import ./office
+import ./radio
 import ./sheet { Row }
+import ./wording
 
 pub view Cell(row: Row, field: Text) {
   <span class="cell" data-berth={row.name} data-field={field}>
     match field {
       "name" => <b>{row.name}</b>
       "status" => <Tonight row={row}/>
+      "verdict" => if radio.call is some(call) { <Verdict row={row} call={call}/> }
       "dock" => "{row.dock}"
       "length" => "{row.length}"
       "width" => "{row.width}"
@@ -27,11 +31,31 @@ fn label(date: Date) -> Text { days.label(date.day_number(), office.today) }
 view Tonight(row: Row) {
   <span class="tonight is-{row.status.name}">
     if row.status == :free and row.returns is some(date) {
-      "Free {(date.day_number() - office.today).with_noun("night", "nights")}"
+      "Free {wording.nights(date.day_number() - office.today)}"
     } else {
       "{row.status.label}"
     }
   </span>
+}
+
+view Verdict(row: Row, call: Call) {
+  live obstacles = office.marina.obstacles(row.id, call.boat, call.stay)
+
+  if @obstacles.is_empty() {
+    <span class="verdict">
+      <span class="suitable">
+        if row.rank == 0 { "Snuggest" } else { "Fits" }
+        ", {row.length - call.boat.length} m to spare"
+      </span>
+    </span>
+  } else {
+    <span class="reasons">
+      for i, obstacle in @obstacles key i {
+        if i > 0 { ", " }
+        <span>{wording.obstacle(obstacle, office.today)}</span>
+      }
+    </span>
+  }
 }
 
 view Returns(row: Row) {

@@ -18,3 +18,10 @@ pub fn cell_text(tab: BrowserTab, berth: Str, field: Str) -> Text {
 }
 
 pub fn berth_order(tab: BrowserTab) -> Text { tab.texts(css(".cell[data-field='name']")).join(" ") }
+
+// `figures` is the length, beam, draft and nights, with spaces between them.
+pub fn take_call(tab: BrowserTab, name: Str, figures: Str) {
+  tab.type(css("#visitor"), name)
+  ids = ["#visitor-length", "#visitor-beam", "#visitor-draft", "#nights"]
+  for i, figure in figures.split(' ').list() { tab.type(css(ids[i]), figure) }
+}

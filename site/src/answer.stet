@@ -1,0 +1,65 @@
+// What to tell the visitor.
+import ./calls { Call }
+import ./days
+import ./marina { BerthId }
+import ./office
+import ./radio
+import ./search
+import ./wording
+
+pub view Answer() {
+  <div class="answer" role="status">
+    if radio.call is some(call) {
+      found = search.suitable(office.marina, call.boat, call.stay)
+      if found.first() is some(best) {
+        <Offer call={call} at={best} count={found.size}/>
+      } else {
+        <Regrets call={call}/>
+      }
+    } else {
+      <Prompt/>
+    }
+  </div>
+}
+
+view Prompt() {
+  <div class="words">
+    <p>
+      "Type the length, beam, draft and nights. The berths that will do rise to the top, snuggest first."
+    </p>
+    if radio.is_blank {
+      <button type="button" on.click={radio.take_sample_call()}>"Try a sample call"</button>
+    }
+  </div>
+}
+
+view Offer(call: Call, at: BerthId, count: Int) {
+  live berth = office.marina.berths[at]
+
+  <div class="words offer">
+    <p class="headline">
+      <strong>"{@berth.name}, {@berth.dock}"</strong>
+      if count == 1 { " is the only one that will do" } else { " is the snuggest of {count}" }
+    </p>
+    <p class="detail">
+      "To spare: {@berth.length - call.boat.length} m in length, "
+      "{@berth.width - call.boat.beam} m in width and "
+      "{@berth.depth - call.boat.draft} m under the keel. "
+      "Leaves {days.label(call.stay.until, office.today)}."
+    </p>
+  </div>
+}
+
+view Regrets(call: Call) {
+  <div class="words regrets">
+    <p class="headline"><strong>"No berth for {wording.nights(call.stay.nights())}"</strong></p>
+    if search.longest_shorter_stay(office.marina, call.boat, call.stay) is some(stay) {
+      <p class="detail">"The most you can offer this boat is {wording.nights(stay.nights())}."</p>
+      <button type="button" on.click={radio.set_nights(stay.nights())}>
+        "Try {wording.nights(stay.nights())}"
+      </button>
+    } else {
+      <p class="detail">"Nothing that's free tonight fits. The table says why each berth fails."</p>
+    }
+  </div>
+}

@@ -1,0 +1,61 @@
+// The visitor who is on the radio now, and the slip on which the call is taken.
+import icons { Icon }
+import ./boat_fields { BoatFields }
+import ./calls { BoatNote, Call }
+import ./office
+
+var note = BoatNote {}
+var nights = ""
+
+pub live call: Call? = calls.read(@note, @nights, office.today)
+pub live is_blank: Bool = @note == BoatNote {} and @nights == ""
+
+pub fn take_sample_call() {
+  @note = BoatNote { name: "Wandering Star", length: "37 ft", beam: "3.7", draft: "1.9" }
+  @nights = "3"
+  Window.focus("visitor")
+}
+
+pub fn set_nights(count: Int) {
+  @nights = "{count}"
+  Window.focus("nights")
+}
+
+fn clear() {
+  @note = BoatNote {}
+  @nights = ""
+  Window.focus("visitor")
+}
+
+// `children` is the answer, which is drawn beside the fields.
+pub view CallSlip(children: view()) {
+  live is_wrong = calls.read_nights(@nights) is none and not @nights.is_blank()
+
+  <form class="slip" aria-label="Visitor on the radio" on.keydown.escape={clear()}>
+    <div class="asking">
+      <header>
+        <h2><Icon name={icons.radio}/>"Visitor on the radio"</h2>
+        if not @is_blank {
+          <button type="button" class="link" on.click={clear()}>"Clear"</button>
+        }
+      </header>
+      <div class="boat-fields">
+        <BoatFields id="visitor" note={edit @note}/>
+        <label class="figure">
+          "Nights"
+          <input
+            id="nights"
+            inputmode="numeric"
+            autocomplete="off"
+            aria-invalid={@is_wrong}
+            value={edit @nights}
+          />
+          <small class.danger={@is_wrong}>
+            if @is_wrong { "1 to 365" } else { "from tonight" }
+          </small>
+        </label>
+      </div>
+    </div>
+    children()
+  </form>
+}

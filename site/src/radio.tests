@@ -1,0 +1,69 @@
+import test_tabs { css, role }
+import ./reading { berth_order, cell_text, open_office, take_call }
+
+with test_tabs
+
+test "suitable berths rise to the top, snuggest first, and the rest say why they fail" {
+  tab = open_office()
+  take_call(tab, "", "37ft 3.7 1.9 3")
+  expect berth_order(tab).starts_with("B6 C1 C6 C3 Q3 B2 B3 B4 B5 C2 C4 C5 Q2 ")
+  expect tab.texts(css(".suitable")) == [
+    "Snuggest, 0.72 m to spare", "Fits, 1.72 m to spare", "Fits, 2.72 m to spare",
+    "Fits, 3.22 m to spare", "Fits, 8.72 m to spare",
+  ]
+  expect ["B2", "B3", "B4", "B5", "Q2", "A1"].map(berth => cell_text(tab, berth, "verdict")) == [
+    "0.78 m too short",
+    "taken by Kittiwake",
+    "holder back tomorrow",
+    "0.10 m too shallow",
+    "Petrel not checked out",
+    "3.78 m too short, 0.90 m too narrow, 1.00 m too shallow, holder at home",
+  ]
+  expect tab.texts(css(".answer p")) == [
+    "B6, Middle is the snuggest of 5",
+    "To spare: 0.72 m in length, 0.40 m in width and 0.70 m under the keel. Leaves Thu Mar 4.",
+  ]
+}
+
+test "a call overrides an earlier sort, and clearing it restores the marina's order" {
+  tab = open_office()
+  tab.click(role(:button, "Holder"))
+  tab.click("Try a sample call")
+  expect berth_order(tab).starts_with("B6 C1 C6 C3 Q3 ")
+  tab.click(role(:button, "Length"))
+  expect berth_order(tab).starts_with("A2 A1 ")
+  tab.click("Snuggest first")
+  expect berth_order(tab).starts_with("B6 C1 C6 C3 Q3 ")
+  tab.press_in(css("#nights"), "escape")
+  expect berth_order(tab).starts_with("A1 A2 A3 ")
+  expect tab.value(css("#visitor")) == ""
+}
+
+test "a call scrolls the table back to its top" {
+  tab = open_office()
+  tab.resize(1400, 600)
+  tab.scroll_by(css(".sheet"), 0, 200)
+  expect tab.bounding_box(reading.cell("A3", "name")).y < tab.bounding_box(css(".sheet")).y
+  tab.click("Try a sample call")
+  top_row = tab.bounding_box(reading.cell("B6", "name"))
+  expect top_row.y > tab.bounding_box(css(".sheet")).y
+}
+
+test "a boat that can't have all its nights is offered as many as there are" {
+  tab = open_office()
+  take_call(tab, "Two Step", "12 7 1.2 5")
+  expect tab.is_visible("No berth for 5 nights")
+  tab.click("Try 3 nights")
+  expect tab.texts(css(".headline")) == ["C6, Outer is the only one that will do"]
+  take_call(tab, "Leviathan", "40 9 4 1")
+  expect tab.has_text(css(".answer"), "Nothing that's free tonight fits.")
+}
+
+test "a figure that can't be read is marked, and no stale answer is left standing" {
+  tab = open_office()
+  take_call(tab, "Tern", "9 3 1.5 2")
+  expect tab.count(css(".offer")) == 1
+  take_call(tab, "Tern", "9 wide 1.5 0")
+  expect tab.texts(css("small.danger")) == ["Not a size", "1 to 365"]
+  expect tab.count(css(".offer, .suitable")) == 0
+}

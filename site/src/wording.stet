@@ -1,0 +1,22 @@
+// The phrases that several parts of the page share.
+import ./berths { Boat, Obstacle }
+import ./days { Day }
+
+pub fn nights(count: Int) -> Text { count.with_noun("night", "nights") }
+
+pub fn obstacle(reason: Obstacle, today: Day) -> Text {
+  match reason {
+    :too_short(gap) => "{gap} m too short"
+    :too_narrow(gap) => "{gap} m too narrow"
+    :too_shallow(gap) => "{gap} m too shallow"
+    :held(holder) if holder.returns is some(day) and day >= today =>
+      "holder back {days.label(day, today)}"
+    :held(_) => "holder at home"
+    :taken(name, leaves) if leaves <= today => "{name} not checked out"
+    :taken(name, _) => "taken by {name}"
+  }
+}
+
+pub fn obstacles(reasons: [Obstacle], today: Day) -> Text {
+  reasons.map(reason => obstacle(reason, today)).join(", ")
+}
