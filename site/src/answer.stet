@@ -10,9 +10,8 @@ import ./wording
 pub view Answer() {
   <div class="answer" role="status">
     if radio.call is some(call) {
-      found = search.suitable(office.marina, call.boat, call.stay)
-      if found.first() is some(best) {
-        <Offer call={call} at={best} count={found.size}/>
+      if radio.suitable.first() is some(best) {
+        <Offer call={call} at={best} count={radio.suitable.size}/>
       } else {
         <Regrets call={call}/>
       }
@@ -47,6 +46,7 @@ view Offer(call: Call, at: BerthId, count: Int) {
       "{@berth.depth - call.boat.draft} m under the keel. "
       "Leaves {days.label(call.stay.until, office.today)}."
     </p>
+    <button class="primary">"Place in {@berth.name}"</button>
   </div>
 }
 

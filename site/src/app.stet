@@ -1,3 +1,4 @@
+import widgets/toasts
 import ./answer { Answer }
 import ./berth_table { BerthTable }
 import ./days
@@ -15,6 +16,7 @@ view Page() {
     }
     <CallSlip><Answer/></CallSlip>
     <BerthTable/>
+    <toasts.ToastList/>
   </main>
 }
 

@@ -37,8 +37,21 @@ pub view BerthTable() {
   live rows = sheet.rows(office.marina, @order, office.today)
   live table =
     data_table.table(@rows, row => "{row.id}", columns(radio.call is not none), is_paged: false)
-  live cursor =
-    grid.cursor(@table, can_edit: (_, _) => false, group_by: if @is_grouped { "dock" } else { "" })
+  live cursor = grid.cursor(
+    @table,
+    can_edit: (_, _) => false,
+    group_by: if @is_grouped { "dock" } else { "" },
+    on.open: open(value),
+  )
+
+  // Enter does what the button in the cell would.
+  fn open(row: Row) {
+    cell = @cursor.cell else return
+    match @table.visible_columns[cell.column].field {
+      "verdict" => radio.place_in(row.id)
+      else => {}
+    }
+  }
 
   // A new call puts the best berths at the top, whatever the table was sorted by.
   task show_best_first {

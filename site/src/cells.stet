@@ -47,6 +47,14 @@ view Verdict(row: Row, call: Call) {
         if row.rank == 0 { "Snuggest" } else { "Fits" }
         ", {row.length - call.boat.length} m to spare"
       </span>
+      <button
+        class="small"
+        tabindex="-1"
+        aria-label="Place the visitor in {row.name}"
+        on.click={radio.place_in(row.id)}
+      >
+        "Place"
+      </button>
     </span>
   } else {
     <span class="reasons">

@@ -1,9 +1,13 @@
 // The harbor office's state: today's date, and the marina as it's saved in this browser.
 import locale
 import storage
+import widgets/toasts
+import ./berths { Name }
+import ./calls { Call }
 import ./days { Day }
-import ./marina { Marina }
+import ./marina { BerthId, Marina, Unsuitable }
 import ./sample
+import ./wording
 
 fn current_day() -> Day {
   date = locale.local_date(Clock.now()) else panic("the clock is outside the calendar")
@@ -29,4 +33,32 @@ task follow_the_date {
     await sleep(30s)
     @today = current_day()
   }
+}
+
+// Makes a change to the newest saved marina, and announces it in the words that the change returns.
+fn commit<E>(make_change: pure fn(edit Marina) -> Text fails E) fails E {
+  news = @saved.change(make_change)
+  toasts.show(news, kind: :success)
+}
+
+// Returns false, for the caller to pass on.
+fn refuse(why: Str) -> ignorable Bool {
+  toasts.show(why, kind: :error, duration: 10s)
+  false
+}
+
+fn explain(refusal: Unsuitable) -> Text {
+  "{refusal.berth} won't do: {wording.obstacles(refusal.obstacles, @today)}."
+}
+
+// Returns false if the berth won't do.
+pub fn place(name: Name, call: Call, at: BerthId) -> Bool {
+  commit(it => {
+    _ = it.place(name, call.boat, call.stay, at)
+    "Placed {name} in {it.berths[at].name} for {wording.nights(call.stay.nights())}."
+  }) catch refusal {
+    return refuse("{name} wasn't placed. {explain(refusal)}")
+  }
+
+  true
 }

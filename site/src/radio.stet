@@ -1,13 +1,23 @@
 // The visitor who is on the radio now, and the slip on which the call is taken.
 import icons { Icon }
+import widgets/toasts
+import ./berths { Name }
 import ./boat_fields { BoatFields }
 import ./calls { BoatNote, Call }
+import ./marina { BerthId }
 import ./office
+import ./search
 
 var note = BoatNote {}
 var nights = ""
 
 pub live call: Call? = calls.read(@note, @nights, office.today)
+
+pub live suitable: List<BerthId> = match @call {
+  some(call) => search.suitable(office.marina, call.boat, call.stay)
+  none => []
+}
+
 pub live is_blank: Bool = @note == BoatNote {} and @nights == ""
 
 pub fn take_sample_call() {
@@ -27,11 +37,26 @@ fn clear() {
   Window.focus("visitor")
 }
 
+pub fn place_in(at: BerthId) {
+  visitor = @call else return
+  name = Name.of(@note.name.trim()) else {
+    toasts.show("Give the boat's name first.", kind: :warning)
+    return Window.focus("visitor")
+  }
+
+  if office.place(name, visitor, at) { clear() }
+}
+
 // `children` is the answer, which is drawn beside the fields.
 pub view CallSlip(children: view()) {
   live is_wrong = calls.read_nights(@nights) is none and not @nights.is_blank()
 
-  <form class="slip" aria-label="Visitor on the radio" on.keydown.escape={clear()}>
+  <form
+    class="slip"
+    aria-label="Visitor on the radio"
+    on.keydown.escape={clear()}
+    on.submit={place_in(@suitable.first() else return)}
+  >
     <div class="asking">
       <header>
         <h2><Icon name={icons.radio}/>"Visitor on the radio"</h2>

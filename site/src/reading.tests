@@ -25,3 +25,14 @@ pub fn take_call(tab: BrowserTab, name: Str, figures: Str) {
   ids = ["#visitor-length", "#visitor-beam", "#visitor-draft", "#nights"]
   for i, figure in figures.split(' ').list() { tab.type(css(ids[i]), figure) }
 }
+
+pub fn has_announced(tab: BrowserTab, news: Str) -> Bool { tab.has_text(css(".toasts"), news) }
+
+// Lists the guests in the table's order, as in "A3 Dabchick, B3 Kittiwake".
+pub fn guests(tab: BrowserTab) -> Text {
+  berths = tab.texts(css("tr:has(cite) .cell[data-field='name']"))
+  names = tab.texts(css(".cell[data-field='guest'] cite"))
+  List.filled_by(names.size, i => "{berths[i]} {names[i]}").join(", ")
+}
+
+pub const first_guests = "A3 Dabchick, B3 Kittiwake, C4 Morgenster, Q2 Petrel"
