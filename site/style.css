@@ -30,6 +30,11 @@ main {
   padding: 16px clamp(12px, 2vw, 28px);
 }
 
+/* Where there's room, the slip stays in view and only the table scrolls. */
+@media screen and (width >= 1000px) and (height >= 600px) {
+  main { height: 100dvh; padding-bottom: 0 }
+}
+
 /* A boat's name. */
 cite { font-family: var(--serif); font-size: 1.12em; font-style: italic }
 

@@ -1,10 +1,11 @@
-.berths { display: flex; flex-direction: column; gap: 10px }
+.berths { display: flex; flex: 1; min-height: 0; flex-direction: column; gap: 10px }
 .tools { display: flex; flex-wrap: wrap; align-items: center; gap: 8px 12px }
+.hint { margin: 0 0 0 auto; color: var(--faint); font-size: 13px }
 .subtotal { color: var(--faint); font-weight: 400 }
 
 .sheet {
   --row-background: var(--slip);
-  max-height: calc(100dvh - 32px);
+  max-height: calc(100dvh - 64px);
   margin: 0;
   padding: 0;
   border: 1px solid var(--ink);
@@ -15,3 +16,6 @@
 .sheet :global(thead th) { border-bottom-color: var(--ink); color: var(--ink); font-weight: 700 }
 .sheet :global(tbody :is(td, th)) { height: 36px; padding-block: 0 }
 .sheet :global(tr:has(.suitable)) { --row-background: var(--green-wash) }
+
+/* The page mustn't scroll as the table takes the focus, or a double click ends on another row. */
+.sheet :global(table) { scroll-margin-block: 100dvh }

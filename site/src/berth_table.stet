@@ -1,6 +1,8 @@
 import extra/data_table { Column, FilterOption, column }
 import extra/data_table/grid
 import ./cells { Cell }
+import ./day_editor { DayEditor }
+import ./edits { Edit }
 import ./office
 import ./radio
 import ./search
@@ -39,8 +41,9 @@ pub view BerthTable() {
     data_table.table(@rows, row => "{row.id}", columns(radio.call is not none), is_paged: false)
   live cursor = grid.cursor(
     @table,
-    can_edit: (_, _) => false,
+    can_edit: (_, field) => edits.noun(field) is not none,
     group_by: if @is_grouped { "dock" } else { "" },
+    on.edit: office.edit_cells(value.map(it => Edit { row: it.after, fields: it.fields })),
     on.open: open(value),
   )
 
@@ -59,7 +62,7 @@ pub view BerthTable() {
 
     if radio.call is not none {
       @table.sort_by(none)
-      Window.scroll(@cursor.id, 0, 0)
+      Window.scroll("sheet", 0, 0)
     }
   }
 
@@ -77,8 +80,29 @@ pub view BerthTable() {
       if radio.call is not none and @table.sort is not none {
         <button class="link" on.click={@table.sort_by(none)}>"Snuggest first"</button>
       }
+      <p class="hint">
+        match @cursor.editing?.column.field else "" {
+          "returns" => "Type a day, such as tomorrow, Friday or Mar 9. Leave it blank for a holder at home."
+          "leaves" => "Type a day, such as tomorrow, Friday or Mar 9."
+          else => "Meters, with depth at low water. Double-click or type in a cell to change it."
+        }
+      </p>
     </div>
-    <grid.Grid table={@table} cursor={@cursor} label="Berths" class="sheet pin-first" cell={Cell}>
+    <grid.Grid
+      table={@table}
+      cursor={@cursor}
+      label="Berths"
+      id="sheet"
+      class="sheet pin-first"
+      cell={Cell}
+    >
+      view editor(editing) {
+        if editing.column.field is "returns" | "leaves" {
+          <DayEditor cursor={@cursor} editing={editing}/>
+        } else {
+          <grid.Editor cursor={@cursor} editing={editing}/>
+        }
+      }
       view subtotal(group, field) {
         if field == "holder" {
           free = @table.rows_at(group.positions).count(row => row.status == :free)

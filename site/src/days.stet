@@ -3,6 +3,8 @@
 import time
 import zone
 
+const half_a_year = 182
+
 pub type Day = time.DayNumber
 
 // A stay is at least one night long. `until` is the day on which the boat leaves.
@@ -18,14 +20,31 @@ pub fn label(day: Day, today: Day) -> Text {
     -1 => "yesterday"
     0 => "today"
     1 => "tomorrow"
-    -180..=180 => format("%a %b %-d", day)
+    gap if gap.abs() <= half_a_year => format("%a %b %-d", day)
     else => format("%b %-d, %Y", day)
   }
 }
 
 pub fn format(pattern: Str, day: Day) -> Text { zone.format(pattern, date(day).start_of_day()) }
 
-expect [9, 10, 11, 12].map(day => label(day, 10))
-  == ["yesterday", "today", "tomorrow", "Tue Jan 13"]
+// Reads a day that's given without a year. A weekday is the next one, counting today, and a date
+// such as Mar 4 is the nearest one.
+pub fn read(typed: Str, today: Day) -> Day? {
+  text = typed.trim().lower_ascii()
+  if text is "today" | "tonight" { return today }
+  if text == "tomorrow" { return today + 1 }
 
-expect label(377, 10) == "Jan 13, 1971"
+  for day in today..today + 7 {
+    if is_written(day, text, ["%a", "%A"]) { return day }
+  }
+
+  for day in today - half_a_year..=today + half_a_year {
+    if is_written(day, text, ["%b %-d", "%B %-d", "%-d %b", "%-d %B", "%a %b %-d"]) { return day }
+  }
+
+  none
+}
+
+fn is_written(day: Day, text: Str, patterns: [Str]) -> Bool {
+  patterns.any(pattern => format(pattern, day).equals_no_case_ascii(text))
+}

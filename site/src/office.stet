@@ -5,9 +5,12 @@ import widgets/toasts
 import ./berths { Name }
 import ./calls { Call }
 import ./days { Day }
-import ./marina { BerthId, Marina, Unsuitable }
+import ./edits { Edit }
+import ./marina { BerthId, GuestHasGone, Marina, Unsuitable }
 import ./sample
 import ./wording
+
+const guest_has_gone = "That guest has already been checked out."
 
 fn current_day() -> Day {
   date = locale.local_date(Clock.now()) else panic("the clock is outside the calendar")
@@ -61,4 +64,20 @@ pub fn place(name: Name, call: Call, at: BerthId) -> Bool {
   }
 
   true
+}
+
+pub fn edit_cells(changes: [Edit]) {
+  day = @today
+  commit(it => {
+    it = edits.apply(it, changes, day)
+    edits.describe(changes)
+  }) catch failure {
+    why = match failure {
+      edits.Refusal(refusal) => refusal.explain()
+      Unsuitable(refusal) => "For that long a stay, {explain(refusal)}"
+      GuestHasGone(_) => guest_has_gone
+    }
+
+    refuse("Nothing was changed. {why}")
+  }
 }

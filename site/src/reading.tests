@@ -36,3 +36,9 @@ pub fn guests(tab: BrowserTab) -> Text {
 }
 
 pub const first_guests = "A3 Dabchick, B3 Kittiwake, C4 Morgenster, Q2 Petrel"
+
+pub fn edit_cell(tab: BrowserTab, berth: Str, field: Str, text: Str) {
+  tab.double_click(cell(berth, field))
+  tab.type(css(".sheet input"), text)
+  tab.press("enter")
+}

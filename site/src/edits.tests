@@ -1,0 +1,95 @@
+import test_tabs { css, role }
+import ./reading { cell, cell_text, edit_cell, first_guests, guests, has_announced, open_office }
+
+with test_tabs
+
+test "every cell of a row can be edited in place, and is saved" {
+  set_time_limit(120s)
+  tab = open_office()
+  tab.click(role(:button, "Holder"))
+  typed = [
+    ("dock", "North"), ("length", "12.25"), ("width", "4"), ("depth", "2.75"), ("holder", "Zoe"),
+    ("returns", "2027-03-20"), ("guest", "Fulmar"), ("leaves", "Mar 19"), ("name", "N1"),
+  ]
+  for entry in typed { edit_cell(tab, "B3", entry.0, entry.1) }
+  tab.reload()
+  expect typed.map(entry => cell_text(tab, "N1", entry.0)).join("|")
+    == "North|12.25|4.00|2.75|Zoe|Sat Mar 20|Fulmar|Fri Mar 19|N1"
+}
+
+test "a date can be typed as the table shows it" {
+  tab = open_office()
+  for shown in ["tomorrow", "today", "Thu Mar 4"] {
+    edit_cell(tab, "A2", "returns", shown)
+    expect cell_text(tab, "A2", "returns") == shown
+  }
+}
+
+test "Delete over a guest's cell doesn't remove the guest" {
+  tab = open_office()
+  tab.click(cell("B3", "name"))
+  for _ in 0..each(8, 9) { tab.press("right") }
+  tab.press("delete")
+  expect has_announced(tab, "Clearing a cell doesn't remove Kittiwake.")
+  expect guests(tab) == first_guests and cell_text(tab, "B3", "leaves") == "Sat Mar 6"
+}
+
+test "an edit that makes no sense is refused, with a reason" {
+  tab = open_office()
+  for attempt in [
+    ("A1", "name", "b3", "There's already a berth called B3."),
+    ("Q1", "returns", "Mar 9", "Q1 has no holder to return."),
+    ("A1", "guest", "Stowaway", "A1 has no guest."),
+    ("B3", "leaves", "2027-02-28", "That day has passed."),
+    ("B3", "leaves", "Mar 12", "B3 won't do: holder back Thu Mar 11."),
+  ] {
+    (berth, field, text, why) = attempt
+    before = cell_text(tab, berth, field)
+    edit_cell(tab, berth, field, text)
+    expect has_announced(tab, why) and cell_text(tab, berth, field) == before
+  }
+}
+
+test "a size that can't be right stays in its editor, and Escape gives it up" {
+  tab = open_office()
+  edit_cell(tab, "B3", "length", "-4")
+  expect tab.has_text(css(".berths"), "from 0.01 to 500 m")
+  tab.press("escape")
+  expect cell_text(tab, "B3", "length") == "11.50"
+}
+
+test "a paste is made whole or not at all" {
+  tab = open_office()
+  tab.click(cell("C6", "returns"))
+  tab.paste(css("[role=grid]"), "2027-03-20\n2027-03-21")
+  expect has_announced(tab, "Q1 has no holder") and cell_text(tab, "C6", "returns") == "Thu Mar 4"
+  tab.click(cell("Q1", "holder"))
+  tab.paste(css("[role=grid]"), "Zoe\t2027-03-21")
+  expect has_announced(tab, "Changed 2 cells.")
+    and cell_text(tab, "Q1", "status") == "Free 20 nights"
+}
+
+test "typing over a date begins an edit, and clicking elsewhere keeps it" {
+  tab = open_office()
+  tab.click(cell("A2", "returns"))
+  for key in ["f", "r", "i"] { tab.press(key) }
+  tab.click(each(css("#nights"), cell("A3", "returns")))
+  expect cell_text(tab, "A2", "returns") == "Fri Mar 5"
+  expect cell_text(tab, "A3", "returns") == "Sun Mar 7"
+}
+
+test "Escape gives up a half-typed date" {
+  tab = open_office()
+  tab.double_click(cell("A2", "returns"))
+  tab.type(css(".sheet input"), "fri")
+  tab.press("escape")
+  expect cell_text(tab, "A2", "returns") == "Wed Mar 10"
+}
+
+test "a double click edits the row under the pointer, in a window of any size" {
+  tab = open_office()
+  (width, height) = each((1366, 900), (1366, 560), (800, 1000), (390, 800))
+  tab.resize(width, height)
+  tab.double_click(cell("A2", "name"))
+  expect tab.value(css(".sheet input")) == "A2"
+}
