@@ -17,6 +17,7 @@
   --red: light-dark(#ab2a1e, #ff9d91);
   --red-wash: light-dark(#fbe8e2, #3a2020);
   --amber: light-dark(#855500, #e8bb62);
+  --amber-wash: light-dark(#faf0d2, #332a16);
 }
 
 body { background: var(--paper); color: var(--ink) }
@@ -34,6 +35,8 @@ main {
 @media screen and (width >= 1000px) and (height >= 600px) {
   main { height: 100dvh; padding-bottom: 0 }
 }
+
+button.small:not(.primary) { border: 1px solid var(--faint); background: var(--slip) }
 
 /* A boat's name. */
 cite { font-family: var(--serif); font-size: 1.12em; font-style: italic }

@@ -2,6 +2,7 @@ import widgets/toasts
 import ./answer { Answer }
 import ./berth_table { BerthTable }
 import ./days
+import ./notice_board { NoticeBoard }
 import ./office
 import ./radio { CallSlip }
 import ./sheet
@@ -15,6 +16,7 @@ view Page() {
       </p>
     }
     <CallSlip><Answer/></CallSlip>
+    <NoticeBoard/>
     <BerthTable/>
     <toasts.ToastList/>
   </main>

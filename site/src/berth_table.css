@@ -16,6 +16,7 @@
 .sheet :global(thead th) { border-bottom-color: var(--ink); color: var(--ink); font-weight: 700 }
 .sheet :global(tbody :is(td, th)) { height: 36px; padding-block: 0 }
 .sheet :global(tr:has(.suitable)) { --row-background: var(--green-wash) }
+.sheet :global(tr:has(.flagged)) { --row-background: var(--red-wash) }
 
 /* The page mustn't scroll as the table takes the focus, or a double click ends on another row. */
 .sheet :global(table) { scroll-margin-block: 100dvh }

@@ -10,3 +10,6 @@ i { color: var(--faint) }
 .suitable { color: var(--green); font-weight: 600 }
 .reasons { display: block; color: var(--red); font-size: 12.5px; line-height: 1.15; white-space: normal }
 .reasons span { white-space: nowrap }
+
+.flagged { display: inline-flex; margin-right: 4px; color: var(--red); vertical-align: -2px }
+.flagged :global(svg) { fill: currentColor }

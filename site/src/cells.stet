@@ -1,10 +1,11 @@
 // What's drawn in each cell of the berth table.
+import icons { Icon }
 import time { Date }
 import ./calls { Call }
 import ./days
 import ./office
 import ./radio
-import ./sheet { Row }
+import ./sheet { Row, Status }
 import ./wording
 
 pub view Cell(row: Row, field: Text) {
@@ -19,7 +20,7 @@ pub view Cell(row: Row, field: Text) {
       "depth" => "{row.depth}"
       "holder" => if row.holder is some(name) { "{name}" } else { <i>"for visitors"</i> }
       "returns" => <Returns row={row}/>
-      "guest" => if row.guest is some(name) { <cite>{name}</cite> }
+      "guest" => if row.guest is some(name) { <GuestName name={name} status={row.status}/> }
       "leaves" => if row.leaves is some(date) { "{label(date)}" }
       else => {}
     }
@@ -64,6 +65,13 @@ view Verdict(row: Row, call: Call) {
       }
     </span>
   }
+}
+
+view GuestName(name: Str, status: Status) {
+  if status == :must_move {
+    <span class="flagged" role="img" aria-label="Must move"><Icon name={icons.flag}/></span>
+  }
+  <cite>{name}</cite>
 }
 
 view Returns(row: Row) {

@@ -2,7 +2,7 @@
 import unicode
 import ./berths { Holder, Name }
 import ./days { Day }
-import ./marina { GuestHasGone, Marina }
+import ./marina { Marina }
 import ./sheet { Row }
 
 // Only `fields` are taken from the row, since another tab may have changed the rest.
@@ -58,7 +58,7 @@ fn edit_guest(edit marina: Marina, change: Edit, today: Day) {
   if not fields.has("guest") and not fields.has("leaves") { return }
 
   id = row.guest_id else fail Refusal.no_guest(row.name)
-  guest = copy (marina.guests.get(id) else fail GuestHasGone {})
+  guest = marina.guest(id)
   if fields.has("guest") {
     name = Name.of(row.guest else "") else fail Refusal.would_remove(guest.name)
     marina.correct_guest(id, name, guest.boat)

@@ -33,6 +33,13 @@ pub fn flag_for(marina: Marina, id: GuestId, today: Day) -> Flag? {
   Flag { id, guest, obstacles, refuges }
 }
 
+// If the only trouble is a holder who isn't back yet, the guest could leave on her day instead.
+pub fn Flag.early_leaving_day(self, today: Day) -> Day? {
+  [:held(holder)] = @obstacles else return none
+  day = try holder.returns
+  if day >= today and day < @guest.leaves { day } else { none }
+}
+
 // The guest with the fewest places to go comes first, so that nobody else is given his only one.
 pub fn all(marina: Marina, today: Day) -> List<Flag> {
   claim every id, guest in marina.guests {

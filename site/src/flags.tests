@@ -40,3 +40,12 @@ test "the guest with the fewest places to go is listed first" {
   marina.correct_guest(id, "Dab", Boat { ..sloop, length: 50 })
   expect all(marina, today).map(flag => flag.guest.name) == ["Dab", "Tern"]
 }
+
+test "leaving early is offered only when it would settle the matter" {
+  expect all(with_ann_back_on(101), today)[0].early_leaving_day(today) == 101
+  expect all(with_ann_back_on(99), today)[0].early_leaving_day(today) is none
+
+  var aground = with_ann_back_on(101)
+  aground.set_margin(1)
+  expect all(aground, today)[0].early_leaving_day(today) is none
+}

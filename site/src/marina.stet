@@ -43,6 +43,8 @@ pub spec fn Marina.can_take(self, at: BerthId, boat: Boat, stay: Stay) -> Bool {
   fits(boat, berth, @margin) and is_empty and is_away
 }
 
+pub fn Marina.guest(self, id: GuestId) -> Guest { @guests.get(id) else fail GuestHasGone {} }
+
 pub fn Marina.guest_in(self, at: BerthId) -> GuestId? {
   claim if result is some(id) { @guests.get(id)?.berth == at }
   claim if result is none {
@@ -110,7 +112,7 @@ pub fn Marina.move(edit self, id: GuestId, to: BerthId, today: Day) {
   claim every other, was in before.guests { other == id or @guests.get(other) == was }
   claim @berths == before.berths and @margin == before.margin
 
-  guest = @guests.get(id) else fail GuestHasGone {}
+  guest = @guest(id)
   @check(to, guest.boat, guest.rest_of_stay(today))
   @guests[id].berth = to
 }
@@ -155,7 +157,7 @@ pub fn Marina.set_leaving_day(edit self, id: GuestId, leaves: Day) {
     succeeds == every night in was.leaves..leaves { is_holder_away(@berths[was.berth], night) }
   }
 
-  guest = @guests.get(id) else fail GuestHasGone {}
+  guest = @guest(id)
   berth = @berths[guest.berth]
   if leaves > guest.leaves and not berth.is_clear_until(leaves) and berth.holder is some(holder) {
     fail Unsuitable { berth: berth.name, obstacles: [:held(holder)] }

@@ -6,7 +6,8 @@ import ./berths { Name }
 import ./calls { Call }
 import ./days { Day }
 import ./edits { Edit }
-import ./marina { BerthId, GuestHasGone, Marina, Unsuitable }
+import ./flags { Flag }
+import ./marina { BerthId, GuestHasGone, GuestId, Marina, Unsuitable }
 import ./sample
 import ./wording
 
@@ -23,6 +24,7 @@ var first_marina = sample.marina(current_day())
 live saved = storage.slot("marina", @first_marina, area: :unsent)
 
 pub live marina: Marina = @saved.value
+pub live raised_flags: List<Flag> = flags.all(@marina, @today)
 pub live is_unreadable = @saved.is_unreadable
 
 // The sample is saved at once, or its dates would slide forward at every visit.
@@ -40,8 +42,14 @@ task follow_the_date {
 
 // Makes a change to the newest saved marina, and announces it in the words that the change returns.
 fn commit<E>(make_change: pure fn(edit Marina) -> Text fails E) fails E {
+  flagged_before = @raised_flags.map(flag => flag.id)
   news = @saved.change(make_change)
-  toasts.show(news, kind: :success)
+  upset = @raised_flags.filter(flag => not flagged_before.has(flag.id)).map(flag => flag.guest.name)
+  if upset.is_empty() {
+    toasts.show(news, kind: :success)
+  } else {
+    toasts.show("{news} {upset.join(" and ")} must move.", kind: :warning)
+  }
 }
 
 // Returns false, for the caller to pass on.
@@ -79,5 +87,47 @@ pub fn edit_cells(changes: [Edit]) {
     }
 
     refuse("Nothing was changed. {why}")
+  }
+}
+
+// Returns false if the guest stays where he was.
+pub fn move(id: GuestId, to: BerthId) -> ignorable Bool {
+  day = @today
+  commit(it => {
+    guest = it.guest(id)
+    news = "Moved {guest.name} from {it.berths[guest.berth].name} to {it.berths[to].name}."
+    it.move(id, to, day)
+    news
+  }) catch failure {
+    return refuse(match failure {
+      Unsuitable(refusal) => "{explain(refusal)} The boat stays where it was."
+      GuestHasGone(_) => guest_has_gone
+    })
+  }
+
+  true
+}
+
+pub fn cut_stay_short(id: GuestId, leaves: Day) {
+  day = @today
+  commit(it => {
+    it.set_leaving_day(id, leaves)
+    "{it.guest(id).name} now leaves {days.label(leaves, day)}."
+  }) catch failure {
+    refuse(match failure {
+      Unsuitable(refusal) => explain(refusal)
+      GuestHasGone(_) => guest_has_gone
+    })
+  }
+}
+
+pub fn check_out(id: GuestId) {
+  commit(it => {
+    guest = it.guest(id)
+    news = "Checked {guest.name} out of {it.berths[guest.berth].name}."
+    it.check_out(id)
+    news
+  }) catch GuestHasGone(_) {
+    refuse(guest_has_gone)
   }
 }

@@ -1,0 +1,52 @@
+import test_tabs { css, wait }
+import ./reading { cell_text, edit_cell, first_guests, guests, has_announced, open_office }
+
+with test_tabs
+
+test "a holder who comes home early flags her guest, and one click moves him" {
+  tab = open_office()
+  edit_cell(tab, "B3", "returns", "Saturday")
+  expect tab.count(css(".must-move")) == 0
+
+  edit_cell(tab, "B3", "returns", "Friday")
+  expect has_announced(tab, "Changed the holder's return at B3. Kittiwake must move.")
+  expect tab.texts(css(".must-move p"))
+    == ["Kittiwake must move from B3: holder back Fri Mar 5. Booked until Sat Mar 6."]
+  expect tab.texts(css(".refuge")) == ["B6", "C1", "C3", "Q3"]
+  expect cell_text(tab, "B3", "status") == "Guest must move" and guests(tab) == first_guests
+
+  tab.click("Move Kittiwake to C1")
+  expect guests(tab) == "A3 Dabchick, C1 Kittiwake, C4 Morgenster, Q2 Petrel"
+  expect cell_text(tab, "C1", "leaves") == "Sat Mar 6"
+  expect cell_text(tab, "B3", "status") == "Free 4 nights" and tab.count(css(".must-move")) == 0
+}
+
+test "a guest with nowhere to go keeps his berth and his flag until his stay is cut short" {
+  tab = open_office()
+  edit_cell(tab, "B3", "returns", "Friday")
+  edit_cell(tab, "C4", "returns", "Thursday")
+  edit_cell(tab, "C3", "returns", "")
+  expect tab.texts(css(".must-move cite")) == ["Morgenster", "Kittiwake"]
+  tab.click("Move Kittiwake to Q3")
+  expect tab.is_visible("No berth would take this boat.")
+  expect cell_text(tab, "C4", "guest") == "Morgenster"
+
+  tab.click("End the stay Thu Mar 4")
+  expect cell_text(tab, "C4", "leaves") == "Thu Mar 4" and tab.count(css(".must-move")) == 0
+}
+
+test "a berth that turns out to be too small flags its guest" {
+  tab = open_office()
+  edit_cell(tab, "A3", "width", "2.5")
+  expect tab.has_text(css(".must-move"), "Dabchick must move from A3: 0.20 m too narrow.")
+}
+
+test "guests who are due out stay until checked out, and a double click takes just one" {
+  tab = open_office()
+  edit_cell(tab, "A3", "leaves", "tomorrow")
+  wait(16h)
+  expect tab.texts(css(".due-out p"))
+    == ["Dabchick is due out of A3 today.", "Petrel was due out of Q2 yesterday."]
+  tab.double_click("Check out Dabchick")
+  expect guests(tab) == "B3 Kittiwake, C4 Morgenster, Q2 Petrel"
+}
