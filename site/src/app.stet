@@ -1,7 +1,9 @@
 import widgets/toasts
+import widgets/tooltips
 import ./answer { Answer }
 import ./berth_table { BerthTable }
 import ./days
+import ./guest_card { GuestCard }
 import ./notice_board { NoticeBoard }
 import ./office
 import ./radio { CallSlip }
@@ -18,7 +20,9 @@ view Page() {
     <CallSlip><Answer/></CallSlip>
     <NoticeBoard/>
     <BerthTable/>
+    <GuestCard/>
     <toasts.ToastList/>
+    <tooltips.Tooltips/>
   </main>
 }
 

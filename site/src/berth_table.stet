@@ -3,6 +3,7 @@ import extra/data_table/grid
 import ./cells { Cell }
 import ./day_editor { DayEditor }
 import ./edits { Edit }
+import ./guest_card
 import ./office
 import ./radio
 import ./search
@@ -47,12 +48,12 @@ pub view BerthTable() {
     on.open: open(value),
   )
 
-  // Enter does what the button in the cell would.
+  // In a cell that can't be edited, Enter does what one of the row's buttons would.
   fn open(row: Row) {
     cell = @cursor.cell else return
     match @table.visible_columns[cell.column].field {
       "verdict" => radio.place_in(row.id)
-      else => {}
+      else => guest_card.open(row.guest_id else return)
     }
   }
 

@@ -2,10 +2,10 @@ import ./calls { BoatNote }
 import ./measures { Meters, read_span }
 
 // The fields for a boat's name and size. `id` is the name's, and begins the others' ids.
-pub view BoatFields(id: HtmlName, edit note: BoatNote) {
+pub view BoatFields(id: HtmlName, edit note: BoatNote, autofocus: Bool = false) {
   <label class="name">
     "Boat's name"
-    <input id={id} autocomplete="off" autofocus value={edit @note.name}/>
+    <input id={id} autocomplete="off" autofocus={autofocus} value={edit @note.name}/>
   </label>
   <SpanField id="{id}-length" label="Length" text={edit @note.length}/>
   <SpanField id="{id}-beam" label="Beam" text={edit @note.beam}/>

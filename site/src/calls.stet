@@ -10,6 +10,10 @@ pub data BoatNote { name: Text = "", length: Text = "", beam: Text = "", draft: 
 
 pub data Call { boat: Boat, stay: Stay }
 
+pub fn BoatNote.of(name: Str, boat: Boat) -> BoatNote {
+  BoatNote { name, length: "{boat.length}", beam: "{boat.beam}", draft: "{boat.draft}" }
+}
+
 pub fn BoatNote.boat(self) -> Boat? {
   Boat { length: try read_span(@length), beam: try read_span(@beam), draft: try read_span(@draft) }
 }

@@ -11,5 +11,7 @@ i { color: var(--faint) }
 .reasons { display: block; color: var(--red); font-size: 12.5px; line-height: 1.15; white-space: normal }
 .reasons span { white-space: nowrap }
 
-.flagged { display: inline-flex; margin-right: 4px; color: var(--red); vertical-align: -2px }
+.guest { display: flex; align-items: center; gap: 4px }
+.guest cite { flex: 1; overflow: hidden; text-overflow: ellipsis }
+.flagged { display: flex; color: var(--red) }
 .flagged :global(svg) { fill: currentColor }

@@ -3,9 +3,10 @@ import icons { Icon }
 import time { Date }
 import ./calls { Call }
 import ./days
+import ./guest_card
 import ./office
 import ./radio
-import ./sheet { Row, Status }
+import ./sheet { Row }
 import ./wording
 
 pub view Cell(row: Row, field: Text) {
@@ -20,7 +21,7 @@ pub view Cell(row: Row, field: Text) {
       "depth" => "{row.depth}"
       "holder" => if row.holder is some(name) { "{name}" } else { <i>"for visitors"</i> }
       "returns" => <Returns row={row}/>
-      "guest" => if row.guest is some(name) { <GuestName name={name} status={row.status}/> }
+      "guest" => <GuestName row={row}/>
       "leaves" => if row.leaves is some(date) { "{label(date)}" }
       else => {}
     }
@@ -67,11 +68,24 @@ view Verdict(row: Row, call: Call) {
   }
 }
 
-view GuestName(name: Str, status: Status) {
-  if status == :must_move {
-    <span class="flagged" role="img" aria-label="Must move"><Icon name={icons.flag}/></span>
-  }
-  <cite>{name}</cite>
+view GuestName(row: Row) {
+  (some(id), some(name)) = (row.guest_id, row.guest) else return
+
+  <span class="guest">
+    if row.status == :must_move {
+      <span class="flagged" role="img" aria-label="Must move"><Icon name={icons.flag}/></span>
+    }
+    <cite>{name}</cite>
+    <button
+      class="small icon"
+      tabindex="-1"
+      aria-label="Move or check out {name}"
+      data-tip="Move or check out"
+      on.click={guest_card.open(id)}
+    >
+      <Icon name={icons.ellipsis}/>
+    </button>
+  </span>
 }
 
 view Returns(row: Row) {

@@ -2,7 +2,7 @@
 import locale
 import storage
 import widgets/toasts
-import ./berths { Name }
+import ./berths { Boat, Name }
 import ./calls { Call }
 import ./days { Day }
 import ./edits { Edit }
@@ -127,6 +127,15 @@ pub fn check_out(id: GuestId) {
     news = "Checked {guest.name} out of {it.berths[guest.berth].name}."
     it.check_out(id)
     news
+  }) catch GuestHasGone(_) {
+    refuse(guest_has_gone)
+  }
+}
+
+pub fn correct_guest(id: GuestId, name: Name, boat: Boat) {
+  commit(it => {
+    it.correct_guest(id, name, boat)
+    "Changed the details of {name}."
   }) catch GuestHasGone(_) {
     refuse(guest_has_gone)
   }

@@ -65,7 +65,7 @@ pub view CallSlip(children: view()) {
         }
       </header>
       <div class="boat-fields">
-        <BoatFields id="visitor" note={edit @note}/>
+        <BoatFields id="visitor" note={edit @note} autofocus/>
         <label class="figure">
           "Nights"
           <input

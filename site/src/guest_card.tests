@@ -1,0 +1,51 @@
+import test_tabs { css, open_tab }
+import ./reading { cell, cell_text, first_guests, guests, has_announced, open_office }
+
+with test_tabs
+
+test "a refused move leaves the boat where it was, and another berth can then be tried" {
+  tab = open_office()
+  tab.click("Move or check out Kittiwake")
+  tab.type("Move to", "B4: holder back tomorrow")
+  tab.click("Move")
+  expect has_announced(tab, "B4 won't do: holder back tomorrow. The boat stays where it was.")
+  expect guests(tab) == first_guests
+
+  tab.type("Move to", "B6: will do")
+  tab.click("Move")
+  expect tab.count(css("dialog")) == 0
+  expect guests(tab) == "A3 Dabchick, B6 Kittiwake, C4 Morgenster, Q2 Petrel"
+}
+
+test "correcting a boat's draft can flag it, and a half-made correction is dropped" {
+  tab = open_office()
+  tab.click("Move or check out Kittiwake")
+  tab.type(css("#guest-beam"), "")
+  expect tab.is_disabled("Save details")
+  tab.click("Close")
+
+  tab.click("Move or check out Kittiwake")
+  expect tab.value(css("#guest-beam")) == "3.60"
+  tab.type(css("#guest-draft"), "2.4")
+  tab.click("Save details")
+  tab.click("Close")
+  expect tab.has_text(css(".must-move"), "0.40 m too shallow")
+  expect tab.texts(css(".refuge")) == ["C1", "C3", "Q3"]
+}
+
+test "the card opens from the keyboard, and checking out frees the berth" {
+  tab = open_office()
+  tab.click(cell("B3", "status"))
+  tab.press("enter")
+  tab.click("Check out now")
+  expect has_announced(tab, "Checked Kittiwake out of B3.")
+  expect cell_text(tab, "B3", "status") == "Free 10 nights"
+}
+
+test "the card closes if another tab checks its guest out" {
+  tab = open_office()
+  tab.click("Move or check out Petrel")
+  expect tab.count(css("dialog")) == 1
+  open_tab("/").click("Check out Petrel")
+  expect tab.count(css("dialog")) == 0 and cell_text(tab, "Q2", "status") == "Free"
+}
