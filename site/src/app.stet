@@ -1,16 +1,33 @@
+import widgets/dialog
+import widgets/shortcuts { Command }
 import widgets/toasts
 import widgets/tooltips
 import ./answer { Answer }
 import ./berth_table { BerthTable }
-import ./days
 import ./guest_card { GuestCard }
+import ./masthead { Masthead }
 import ./notice_board { NoticeBoard }
 import ./office
 import ./radio { CallSlip }
-import ./sheet
+
+type Shortcut = undo | redo
+
+const commands: List<Command<Shortcut>> = [
+  Command { id: :undo, label: "Undo", keys: "mod+z" },
+  Command { id: :redo, label: "Redo", keys: "mod+shift+z" },
+]
 
 view Page() {
-  <main>
+  var listener = shortcuts.Listener()
+
+  fn press(key: KeyEvent) {
+    match @listener.press(key, commands) else return {
+      :undo => office.undo_change()
+      :redo => office.redo_change()
+    }
+  }
+
+  <main on.keydown={press(event)}>
     <Masthead/>
     if office.is_unreadable {
       <p class="alert danger" role="alert">
@@ -21,20 +38,8 @@ view Page() {
     <NoticeBoard/>
     <BerthTable/>
     <GuestCard/>
+    <dialog.ConfirmDialog/>
     <toasts.ToastList/>
     <tooltips.Tooltips/>
   </main>
-}
-
-view Masthead() {
-  live berths = office.marina.berth_ids()
-  live free = @berths.count(at => sheet.status_of(office.marina, at, office.today) == :free)
-
-  <header class="masthead">
-    <h1>"Berths Free Tonight"</h1>
-    <p>
-      <b class="tally">"{@free} of {@berths.size} at Gannet Haven"</b>
-      <span class="date">{days.format("%A, %B %-d, %Y", office.today)}</span>
-    </p>
-  </header>
 }

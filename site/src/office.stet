@@ -1,6 +1,7 @@
 // The harbor office's state: today's date, and the marina as it's saved in this browser.
 import locale
 import storage
+import extra/undo
 import widgets/toasts
 import ./berths { Boat, Name }
 import ./calls { Call }
@@ -8,10 +9,14 @@ import ./days { Day }
 import ./edits { Edit }
 import ./flags { Flag }
 import ./marina { BerthId, GuestHasGone, GuestId, Marina, Unsuitable }
+import ./measures { Margin }
 import ./sample
 import ./wording
 
 const guest_has_gone = "That guest has already been checked out."
+
+// A step for Undo: the marina, and the words that announced the change that led to it.
+data Version { marina: Marina, news: Text }
 
 fn current_day() -> Day {
   date = locale.local_date(Clock.now()) else panic("the clock is outside the calendar")
@@ -20,11 +25,17 @@ fn current_day() -> Day {
 
 pub var today = current_day()
 
+var history = undo.History<Version>.new(max_steps: 200)
+var latest_news = ""
 var first_marina = sample.marina(current_day())
-live saved = storage.slot("marina", @first_marina, area: :unsent)
+
+live saved =
+  storage.slot("marina", @first_marina, area: :unsent, on.outside_change: @history.clear())
 
 pub live marina: Marina = @saved.value
 pub live raised_flags: List<Flag> = flags.all(@marina, @today)
+pub live can_undo = @history.can_undo()
+pub live can_redo = @history.can_redo()
 pub live is_unreadable = @saved.is_unreadable
 
 // The sample is saved at once, or its dates would slide forward at every visit.
@@ -42,8 +53,12 @@ task follow_the_date {
 
 // Makes a change to the newest saved marina, and announces it in the words that the change returns.
 fn commit<E>(make_change: pure fn(edit Marina) -> Text fails E) fails E {
+  before = newest_version()
   flagged_before = @raised_flags.map(flag => flag.id)
   news = @saved.change(make_change)
+  @history.record(before)
+  @latest_news = news
+
   upset = @raised_flags.filter(flag => not flagged_before.has(flag.id)).map(flag => flag.guest.name)
   if upset.is_empty() {
     toasts.show(news, kind: :success)
@@ -139,4 +154,42 @@ pub fn correct_guest(id: GuestId, name: Name, boat: Boat) {
   }) catch GuestHasGone(_) {
     refuse(guest_has_gone)
   }
+}
+
+pub fn set_margin(margin: Margin) {
+  commit(it => {
+    it.set_margin(margin)
+    "Set the depth margin to {margin} m."
+  })
+}
+
+pub fn start_over() {
+  day = @today
+  commit(it => {
+    it = sample.marina(day)
+    "Went back to the sample marina."
+  })
+}
+
+pub fn undo_change() {
+  var version = newest_version()
+  undone = copy version.news
+  if @history.undo(edit version) { restore(version, "Undone: {undone}") }
+}
+
+pub fn redo_change() {
+  var version = newest_version()
+  if @history.redo(edit version) { restore(version, "Redone: {version.news}") }
+}
+
+// Reading again brings in any change from another tab, which clears the history.
+fn newest_version() -> Version {
+  @saved.read_again()
+  Version { marina: @marina, news: @latest_news }
+}
+
+fn restore(version: Version, announcement: Str) {
+  @saved.set(version.marina)
+  @latest_news = version.news
+  toasts.show(announcement)
 }

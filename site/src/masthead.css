@@ -16,3 +16,11 @@ h1 {
 
 .masthead p { display: grid; margin: 0; line-height: 1.3 }
 .date { color: var(--faint) }
+
+.controls { display: flex; flex: 1; align-items: center; justify-content: end; gap: 2px }
+label { display: flex; align-items: center; gap: 6px; margin-right: 14px; white-space: nowrap }
+input { width: 78px }
+
+@media (width < 560px) {
+  label { margin-right: auto }
+}
