@@ -33,7 +33,7 @@ main {
 
 /* Where there's room, the slip stays in view and only the table scrolls. */
 @media screen and (width >= 1000px) and (height >= 600px) {
-  main { height: 100dvh; padding-bottom: 0 }
+  main { height: 100dvh; padding-bottom: 10px }
 }
 
 button.small:not(.primary) { border: 1px solid var(--faint); background: var(--slip) }

@@ -1,7 +1,20 @@
 .berths { display: flex; flex: 1; min-height: 0; flex-direction: column; gap: 10px }
 .tools { display: flex; flex-wrap: wrap; align-items: center; gap: 8px 12px }
-.hint { margin: 0 0 0 auto; color: var(--faint); font-size: 13px }
+.hint { margin: 0 }
 .subtotal { color: var(--faint); font-weight: 400 }
+
+footer {
+  display: flex;
+  flex-wrap: wrap;
+  justify-content: space-between;
+  gap: 4px 16px;
+  color: var(--faint);
+  font-size: 13px;
+}
+
+/* The grid's own messages take up room only while there is one. */
+.berths :global(.grid-news) { margin: 0 }
+.berths :global(.grid-news:empty) { position: absolute }
 
 .sheet {
   --row-background: var(--slip);

@@ -4,6 +4,7 @@ import ./cells { Cell }
 import ./day_editor { DayEditor }
 import ./edits { Edit }
 import ./guest_card
+import ./night_strip { Legend, nights_shown }
 import ./office
 import ./radio
 import ./search
@@ -15,17 +16,18 @@ const statuses: List<FilterOption> =
 // During a call, each berth's verdict takes the place of its status.
 fn columns(has_call: Bool) -> List<Column> {
   [
-    column("name", "Berth", width: 84),
-    column("status", "Tonight", options: statuses, hidden: has_call, width: 290),
-    column("verdict", "For this visitor", hidden: not has_call, width: 290, has_data: false),
-    column("dock", "Dock", filter: true, width: 84),
-    column("length", "Length", width: 92),
-    column("width", "Width", width: 84),
-    column("depth", "LW depth", width: 108),
-    column("holder", "Holder", width: 130),
-    column("returns", "Returns", width: 110),
-    column("guest", "Guest", width: 140),
-    column("leaves", "Leaves", width: 110),
+    column("name", "Berth", width: 74),
+    column("status", "Tonight", options: statuses, hidden: has_call, width: 148),
+    column("verdict", "For this visitor", hidden: not has_call, width: 268, has_data: false),
+    column("dock", "Dock", filter: true, width: 72),
+    column("length", "Length", width: 84),
+    column("width", "Width", width: 76),
+    column("depth", "Depth", width: 76),
+    column("holder", "Holder", width: 126),
+    column("returns", "Returns", width: 108),
+    column("guest", "Guest", width: 146),
+    column("leaves", "Leaves", width: 108),
+    column("nights", "Next {nights_shown} nights", width: 170, has_data: false),
   ]
 }
 
@@ -68,27 +70,7 @@ pub view BerthTable() {
   }
 
   <section class="berths" aria-label="Berth table">
-    <div class="tools">
-      <data_table.Search table={@table}/>
-      <data_table.Filter table={@table} field="status"/>
-      <data_table.Filter table={@table} field="dock"/>
-      <label><input type="checkbox" checked={edit @is_grouped}/>"Group by dock"</label>
-      if @table.shown_query.is_filtered() {
-        <button class="link" on.click={@table.show(@table.shown_query.unfiltered())}>
-          "Show all {@rows.size} berths"
-        </button>
-      }
-      if radio.call is not none and @table.sort is not none {
-        <button class="link" on.click={@table.sort_by(none)}>"Snuggest first"</button>
-      }
-      <p class="hint">
-        match @cursor.editing?.column.field else "" {
-          "returns" => "Type a day, such as tomorrow, Friday or Mar 9. Leave it blank for a holder at home."
-          "leaves" => "Type a day, such as tomorrow, Friday or Mar 9."
-          else => "Meters, with depth at low water. Double-click or type in a cell to change it."
-        }
-      </p>
-    </div>
+    <Tools table={@table} is_grouped={edit @is_grouped}/>
     <grid.Grid
       table={@table}
       cursor={@cursor}
@@ -111,5 +93,37 @@ pub view BerthTable() {
         }
       }
     </grid.Grid>
+    <footer>
+      <Hint field={@cursor.editing?.column.field else ""}/>
+      <Legend/>
+    </footer>
   </section>
+}
+
+view Tools(table: data_table.table<Row>, edit is_grouped: Bool) {
+  <div class="tools">
+    <data_table.Search table={table}/>
+    <data_table.Filter table={table} field="status"/>
+    <data_table.Filter table={table} field="dock"/>
+    <label><input type="checkbox" checked={edit @is_grouped}/>"Group by dock"</label>
+    if table.shown_query.is_filtered() {
+      <button class="link" on.click={table.show(table.shown_query.unfiltered())}>
+        "Show all {table.records.size} berths"
+      </button>
+    }
+    if radio.call is not none and table.sort is not none {
+      <button class="link" on.click={table.sort_by(none)}>"Snuggest first"</button>
+    }
+  </div>
+}
+
+// `field` is the one that's being edited, if any.
+view Hint(field: Str) {
+  <p class="hint">
+    match field {
+      "returns" => "Type a day, such as tomorrow, Friday or Mar 9. Leave it blank for a holder at home."
+      "leaves" => "Type a day, such as tomorrow, Friday or Mar 9."
+      else => "Meters, with depth at low water. Double-click or type in a cell to change it."
+    }
+  </p>
 }

@@ -4,6 +4,7 @@ import time { Date }
 import ./calls { Call }
 import ./days
 import ./guest_card
+import ./night_strip { NightStrip }
 import ./office
 import ./radio
 import ./sheet { Row }
@@ -23,6 +24,7 @@ pub view Cell(row: Row, field: Text) {
       "returns" => <Returns row={row}/>
       "guest" => <GuestName row={row}/>
       "leaves" => if row.leaves is some(date) { "{label(date)}" }
+      "nights" => <NightStrip at={row.id}/>
       else => {}
     }
   </span>

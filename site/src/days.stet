@@ -27,6 +27,8 @@ pub fn label(day: Day, today: Day) -> Text {
 
 pub fn format(pattern: Str, day: Day) -> Text { zone.format(pattern, date(day).start_of_day()) }
 
+pub fn initial(day: Day) -> Text { format("%a", day).first_bytes(1) }
+
 // Reads a day that's given without a year. A weekday is the next one, counting today, and a date
 // such as Mar 4 is the nearest one.
 pub fn read(typed: Str, today: Day) -> Day? {

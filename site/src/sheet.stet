@@ -67,3 +67,26 @@ fn row(marina: Marina, id: BerthId, rank: Int, today: Day) -> Row {
     leaves: guest.map(it => days.date(it.leaves)),
   }
 }
+
+// Who has a berth on one night.
+pub table Night | label: Str {
+  free          | "Free"
+  guest         | "Guest"
+  due_out | "Due out"
+  holder        | "Holder"
+  clash         | "Both"
+}
+
+pub fn night_of(marina: Marina, at: BerthId, night: Day, today: Day) -> Night {
+  leaves = marina.guest_in(at).map(id => marina.guests[id].leaves)
+  if night == today and leaves is some(day) and day <= today { return :due_out }
+
+  has_guest = leaves is some(day) and night < day
+  has_holder = not marina.berths[at].is_clear_until(night + 1)
+  match (has_guest, has_holder) {
+    (false, false) => :free
+    (true, false) => :guest
+    (false, true) => :holder
+    (true, true) => :clash
+  }
+}

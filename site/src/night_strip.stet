@@ -1,0 +1,34 @@
+// A berth's coming nights as a row of boxes, so that its gaps show at a glance.
+import ./days
+import ./marina { BerthId }
+import ./office
+import ./radio
+import ./sheet { Night }
+
+pub const nights_shown = 14
+
+live initials = List.filled_by(nights_shown, i => days.initial(office.today + i))
+
+pub view NightStrip(at: BerthId) {
+  live nights = List.filled_by(
+    nights_shown,
+    i => sheet.night_of(office.marina, at, office.today + i, office.today),
+  )
+  live free = @nights.count(night => night == :free)
+  live offered = if radio.suitable.has(at) { radio.call?.stay.nights() else 0 } else { 0 }
+
+  <span class="strip" role="img" aria-label="{@free} of the next {nights_shown} nights free">
+    for i, night in @nights key i {
+      <span class="night for-{night.name}" class.offered={i < @offered}>{@initials[i]}</span>
+    }
+  </span>
+}
+
+pub view Legend() {
+  <ul class="legend" aria-label="Key to the nights">
+    for night in Night.all {
+      <li><span class="night for-{night.name}"></span>{night.label}</li>
+    }
+    <li><span class="night offered"></span>"This visitor"</li>
+  </ul>
+}
