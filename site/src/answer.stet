@@ -5,6 +5,7 @@ import ./marina { BerthId }
 import ./office
 import ./radio
 import ./search
+import ./sketch { Sketch }
 import ./wording
 
 pub view Answer() {
@@ -48,6 +49,7 @@ view Offer(call: Call, at: BerthId, count: Int) {
     </p>
     <button class="primary">"Place in {@berth.name}"</button>
   </div>
+  <Sketch boat={call.boat} berth={@berth} margin={office.marina.margin}/>
 }
 
 view Regrets(call: Call) {
