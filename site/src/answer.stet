@@ -47,6 +47,13 @@ view Offer(call: Call, at: BerthId, count: Int) {
       "{@berth.depth - call.boat.draft} m under the keel. "
       "Leaves {days.label(call.stay.until, office.today)}."
     </p>
+    for flag in office.raised_flags {
+      if flag.refuges == [at] {
+        <p class="caution">
+          <cite>{flag.guest.name}</cite>" must move, and has nowhere else to go."
+        </p>
+      }
+    }
     <button class="primary">"Place in {@berth.name}"</button>
   </div>
   <Sketch boat={call.boat} berth={@berth} margin={office.marina.margin}/>

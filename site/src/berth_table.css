@@ -1,6 +1,7 @@
 .berths { display: flex; flex: 1; min-height: 0; flex-direction: column; gap: 10px }
 .tools { display: flex; flex-wrap: wrap; align-items: center; gap: 8px 12px }
 .hint { margin: 0 }
+.hidden-berths { color: var(--amber); font-weight: 600 }
 .subtotal { color: var(--faint); font-weight: 400 }
 
 footer {

@@ -87,10 +87,7 @@ pub view BerthTable() {
         }
       }
       view subtotal(group, field) {
-        if field == "holder" {
-          free = @table.rows_at(group.positions).count(row => row.status == :free)
-          <span class="subtotal">"{free} free tonight"</span>
-        }
+        if field == "holder" { <Subtotal rows={@table.rows_at(group.positions)}/> }
       }
     </grid.Grid>
     <footer>
@@ -101,6 +98,14 @@ pub view BerthTable() {
 }
 
 view Tools(table: data_table.table<Row>, edit is_grouped: Bool) {
+  live shown = table.matching_rows().map(row => row.id)
+  live hidden = radio.suitable.count(at => not @shown.has(at))
+
+  fn put_snuggest_first() {
+    table.sort_by(none)
+    @is_grouped = false
+  }
+
   <div class="tools">
     <data_table.Search table={table}/>
     <data_table.Filter table={table} field="status"/>
@@ -111,10 +116,25 @@ view Tools(table: data_table.table<Row>, edit is_grouped: Bool) {
         "Show all {table.records.size} berths"
       </button>
     }
-    if radio.call is not none and table.sort is not none {
-      <button class="link" on.click={table.sort_by(none)}>"Snuggest first"</button>
+    if @hidden > 0 {
+      <span class="hidden-berths" role="status">
+        "{@hidden.with_noun("suitable berth is", "suitable berths are")} hidden"
+      </span>
+    }
+    if radio.call is not none and (table.sort is not none or @is_grouped) {
+      <button class="link" on.click={put_snuggest_first()}>"Snuggest first"</button>
     }
   </div>
+}
+
+view Subtotal(rows: List<Row>) {
+  <span class="subtotal">
+    if radio.call is none {
+      "{rows.count(row => row.status == :free)} free tonight"
+    } else {
+      "{rows.count(row => radio.suitable.has(row.id))} will do"
+    }
+  </span>
 }
 
 // `field` is the one that's being edited, if any.

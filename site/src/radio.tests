@@ -1,5 +1,5 @@
 import test_tabs { css, role }
-import ./reading { berth_order, cell_text, open_office, take_call }
+import ./reading { berth_order, cell_text, edit_cell, open_office, take_call }
 
 with test_tabs
 
@@ -66,4 +66,31 @@ test "a figure that can't be read is marked, and no stale answer is left standin
   take_call(tab, "Tern", "9 wide 1.5 0")
   expect tab.texts(css("small.danger")) == ["Not a size", "1 to 365"]
   expect tab.count(css(".offer, .suitable")) == 0
+}
+
+test "grouped by dock, the suitable berths rise within each dock, and are counted" {
+  tab = open_office()
+  tab.click("Group by dock")
+  tab.click("Try a sample call")
+  expect berth_order(tab).ends_with(" B6 B2 B3 B4 B5 B1 C1 C6 C3 C2 C4 C5 Q3 Q2 Q1")
+  expect tab.texts(css(".subtotal")) == [0, 1, 3, 1].map(count => "{count} will do")
+  tab.click("Snuggest first")
+  expect berth_order(tab).starts_with("B6 C1 C6 C3 Q3 ")
+}
+
+test "a search that was left on owns up to the suitable berths that it hides" {
+  tab = open_office()
+  tab.type("Search", "rosa")
+  tab.click("Try a sample call")
+  expect berth_order(tab) == "C1"
+  expect tab.texts(css(".hidden-berths")) == ["4 suitable berths are hidden"]
+}
+
+test "the offer warns if it would take a flagged guest's only refuge" {
+  tab = open_office()
+  edit_cell(tab, "C4", "returns", "Thursday")
+  take_call(tab, "Tern", "18 5 2 1")
+  expect tab.count(css(".caution")) == 0
+  edit_cell(tab, "C3", "returns", "Thursday")
+  expect tab.texts(css(".caution")) == ["Morgenster must move, and has nowhere else to go."]
 }
