@@ -7,11 +7,11 @@
   --radius: 3px;
   --font-size: 14px;
   --serif: "Iowan Old Style", "Palatino Linotype", Palatino, Georgia, serif;
-  --paper: light-dark(#f5f1e6, #12171d);
-  --slip: light-dark(#fffdf8, #1a212a);
+  --paper: light-dark(#f5f1e6, #151412);
+  --slip: light-dark(#fffdf8, #1f1d1a);
   --ink: light-dark(#17304b, #dfe6ee);
   --faint: light-dark(#62676d, #9aa5b1);
-  --rule: light-dark(#dcd5c3, #333e4b);
+  --rule: light-dark(#dcd5c3, #423d36);
   --green: light-dark(#17663f, #7bd3a2);
   --green-wash: light-dark(#e6f2e4, #182f27);
   --red: light-dark(#ab2a1e, #ff9d91);

@@ -13,6 +13,7 @@
 
 .words { display: grid; flex: 1 1 260px; justify-items: start; gap: 7px; overflow-wrap: anywhere }
 p { max-width: 52ch; margin: 0; line-height: 1.35 }
+b { white-space: nowrap }
 .caution { color: var(--red); font-weight: 600 }
 strong { color: var(--tone); font: 700 26px / 1.1 var(--serif) }
 

@@ -42,9 +42,9 @@ view Offer(call: Call, at: BerthId, count: Int) {
       if count == 1 { " is the only one that will do" } else { " is the snuggest of {count}" }
     </p>
     <p class="detail">
-      "To spare: {@berth.length - call.boat.length} m in length, "
-      "{@berth.width - call.boat.beam} m in width and "
-      "{@berth.depth - call.boat.draft} m under the keel. "
+      "To spare: " <b>"{@berth.length - call.boat.length} m"</b> " in length, "
+      <b>"{@berth.width - call.boat.beam} m"</b> " in width and "
+      <b>"{@berth.depth - call.boat.draft} m"</b> " under the keel. "
       "Leaves {days.label(call.stay.until, office.today)}."
     </p>
     for flag in office.raised_flags {

@@ -14,7 +14,7 @@ footer {
 }
 
 /* The grid's own messages take up room only while there is one. */
-.berths :global(.grid-news) { margin: 0 }
+.berths :global(.grid-news) { margin: 0; font-weight: 600 }
 .berths :global(.grid-news:empty) { position: absolute }
 
 .sheet {
@@ -26,9 +26,10 @@ footer {
   background: var(--slip);
 }
 
-.sheet :global(:is(td, th)) { padding-inline: 10px; border-color: var(--rule) }
+.sheet :global(:is(td, th)) { padding-inline: 7px; border-color: var(--rule) }
 .sheet :global(thead th) { border-bottom-color: var(--ink); color: var(--ink); font-weight: 700 }
 .sheet :global(tbody :is(td, th)) { height: 36px; padding-block: 0 }
+.sheet :global(td input) { padding-inline: 0 }
 .sheet :global(tr:has(.suitable)) { --row-background: var(--green-wash) }
 .sheet :global(tr:has(.flagged)) { --row-background: var(--red-wash) }
 

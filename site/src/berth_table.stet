@@ -16,23 +16,24 @@ const statuses: List<FilterOption> =
 // During a call, each berth's verdict takes the place of its status.
 fn columns(has_call: Bool) -> List<Column> {
   [
-    column("name", "Berth", width: 74),
+    column("name", "Berth", width: 68),
     column("status", "Tonight", options: statuses, hidden: has_call, width: 148),
-    column("verdict", "For this visitor", hidden: not has_call, width: 268, has_data: false),
-    column("dock", "Dock", filter: true, width: 72),
-    column("length", "Length", width: 84),
-    column("width", "Width", width: 76),
-    column("depth", "Depth", width: 76),
-    column("holder", "Holder", width: 126),
-    column("returns", "Returns", width: 108),
-    column("guest", "Guest", width: 146),
-    column("leaves", "Leaves", width: 108),
-    column("nights", "Next {nights_shown} nights", width: 170, has_data: false),
+    column("verdict", "For this visitor", hidden: not has_call, width: 260, has_data: false),
+    column("dock", "Dock", filter: true, width: 66),
+    column("length", "Length", width: 78),
+    column("width", "Width", width: 70),
+    column("depth", "Depth", width: 70),
+    column("holder", "Holder", width: 118),
+    column("returns", "Returns", width: 102),
+    column("guest", "Guest", width: 140),
+    column("leaves", "Leaves", width: 102),
+    column("nights", "Next {nights_shown} nights", width: 152, has_data: false),
   ]
 }
 
 pub view BerthTable() {
   var is_grouped = false
+  var last_tapped: (Size, Size)? = none
 
   live order = match radio.call {
     some(call) => search.ranked(office.marina, call.boat, call.stay)
@@ -59,6 +60,14 @@ pub view BerthTable() {
     }
   }
 
+  // A finger may have no double click, so a second tap on a cell edits it.
+  fn tap() {
+    cell = @cursor.cell else return
+    tapped = (cell.line, cell.column)
+    if tapped == @last_tapped and @cursor.editing is none { _ = @cursor.begin() }
+    @last_tapped = tapped
+  }
+
   // A new call puts the best berths at the top, whatever the table was sorted by.
   task show_best_first {
     restart on radio.call
@@ -78,6 +87,7 @@ pub view BerthTable() {
       id="sheet"
       class="sheet pin-first"
       cell={Cell}
+      on.click={if event.touch { tap() }}
     >
       view editor(editing) {
         if editing.column.field is "returns" | "leaves" {
@@ -143,7 +153,7 @@ view Hint(field: Str) {
     match field {
       "returns" => "Type a day, such as tomorrow, Friday or Mar 9. Leave it blank for a holder at home."
       "leaves" => "Type a day, such as tomorrow, Friday or Mar 9."
-      else => "Meters, with depth at low water. Double-click or type in a cell to change it."
+      else => "Meters, with depth at low water. To change a cell, double-click it, tap it twice or just type."
     }
   </p>
 }

@@ -31,7 +31,7 @@ view SpanField(id: HtmlName, label: Str, edit text: Text) {
       } else if @is_wrong {
         "Not a size"
       } else {
-        "m, or add ft"
+        "m" <span class="with-letters">", or add ft"</span>
       }
     </small>
   </label>

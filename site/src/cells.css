@@ -7,7 +7,7 @@ i { color: var(--faint) }
 .is-must_move { color: var(--red); font-weight: 600 }
 
 .verdict { display: flex; align-items: center; justify-content: space-between; gap: 8px }
-.suitable { color: var(--green); font-weight: 600 }
+.suitable { overflow: hidden; text-overflow: ellipsis; color: var(--green); font-weight: 600 }
 .reasons { display: block; color: var(--red); font-size: 12.5px; line-height: 1.15; white-space: normal }
 .reasons span { white-space: nowrap }
 

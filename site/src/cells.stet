@@ -83,7 +83,10 @@ view GuestName(row: Row) {
       tabindex="-1"
       aria-label="Move or check out {name}"
       data-tip="Move or check out"
-      on.click={guest_card.open(id)}
+      on.click={
+        event.stop_propagation()
+        guest_card.open(id)
+      }
     >
       <Icon name={icons.ellipsis}/>
     </button>

@@ -3,6 +3,7 @@ hgroup h2 { font-size: 24px; letter-spacing: 0; text-transform: none; overflow-w
 
 form { gap: 8px; max-width: none; padding-top: 14px; border-top: 1px solid var(--rule) }
 .move { display: grid; grid-template-columns: minmax(0, 1fr) auto; align-items: end }
+.move button { align-self: end }
 select { width: 100%; min-width: 0 }
 
 footer {

@@ -12,6 +12,7 @@
 
 .for-free { background: var(--slip); box-shadow: inset 0 0 0 1px var(--rule); color: var(--faint) }
 .for-guest { background: light-dark(#3f6b99, #8db4de); color: var(--slip) }
+.for-due_out { background: var(--amber); color: var(--slip) }
 .for-clash { background: var(--red); color: var(--slip) }
 .offered { background: var(--green); box-shadow: none; color: var(--slip) }
 

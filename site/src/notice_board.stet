@@ -44,6 +44,7 @@ view MustMove(flag: Flag) {
         </button>
       }
       if flag.early_leaving_day(office.today) is some(day) {
+        if not flag.refuges.is_empty() { <span>"or"</span> }
         <button class="small" on.click={office.cut_stay_short(flag.id, day)}>
           "End the stay {days.label(day, office.today)}"
         </button>

@@ -63,7 +63,7 @@ fn commit<E>(make_change: pure fn(edit Marina) -> Text fails E) fails E {
   if upset.is_empty() {
     toasts.show(news, kind: :success)
   } else {
-    toasts.show("{news} {upset.join(" and ")} must move.", kind: :warning)
+    toasts.show("{news} {locale.list(upset)} must move.", kind: :warning)
   }
 }
 

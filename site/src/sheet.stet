@@ -72,7 +72,7 @@ fn row(marina: Marina, id: BerthId, rank: Int, today: Day) -> Row {
 pub table Night | label: Str {
   free          | "Free"
   guest         | "Guest"
-  due_out | "Due out"
+  due_out       | "Due out"
   holder        | "Holder"
   clash         | "Both"
 }
