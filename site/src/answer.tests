@@ -57,3 +57,10 @@ test "two tabs can't give away the same berth, even before one has heard from th
   expect has_announced(tab, "Tern wasn't placed. B6 won't do: taken by Skua.")
   expect cell_text(tab, "B6", "guest") == "Skua" and tab.is_visible("Place in C1")
 }
+
+test "a double click on Try doesn't land on the Place button that takes its place" {
+  tab = open_office()
+  take_call(tab, "Two Step", "12 7 1.2 5")
+  tab.double_click("Try 3 nights")
+  expect tab.is_visible("Place in C6") and cell_text(tab, "C6", "guest") == ""
+}

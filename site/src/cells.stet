@@ -77,7 +77,7 @@ view GuestName(row: Row) {
     if row.status == :must_move {
       <span class="flagged" role="img" aria-label="Must move"><Icon name={icons.flag}/></span>
     }
-    <cite>{name}</cite>
+    <cite data-tip={name}>{name}</cite>
     <button
       class="small icon"
       tabindex="-1"

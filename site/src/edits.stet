@@ -32,14 +32,14 @@ pub fn apply(marina: Marina, edits: [Edit], today: Day) -> Marina {
 fn edit_berth(edit marina: Marina, change: Edit) {
   Edit { row, fields } = change
   var berth = marina.berths[row.id]
-  if fields.has("name") { berth.name = row.name }
-  if fields.has("dock") { berth.dock = row.dock }
+  if fields.has("name") { berth.name = row.name.trim() }
+  if fields.has("dock") { berth.dock = row.dock.trim() }
   if fields.has("length") { berth.length = row.length }
   if fields.has("width") { berth.width = row.width }
   if fields.has("depth") { berth.depth = row.depth }
   if fields.has("holder") {
     returns = berth.holder?.returns
-    berth.holder = Name.of(row.holder else "").map(name => Holder { name, returns })
+    berth.holder = name_in(row.holder).map(name => Holder { name, returns })
   }
 
   if fields.has("returns") {
@@ -60,7 +60,7 @@ fn edit_guest(edit marina: Marina, change: Edit, today: Day) {
   id = row.guest_id else fail Refusal.no_guest(row.name)
   guest = marina.guest(id)
   if fields.has("guest") {
-    name = Name.of(row.guest else "") else fail Refusal.would_remove(guest.name)
+    name = name_in(row.guest) else fail Refusal.would_remove(guest.name)
     marina.correct_guest(id, name, guest.boat)
   }
 
@@ -70,6 +70,8 @@ fn edit_guest(edit marina: Marina, change: Edit, today: Day) {
     marina.set_leaving_day(id, leaves)
   }
 }
+
+fn name_in(cell: Text?) -> Name? { Name.of((try cell).trim()) }
 
 // This comes last, so that one paste can swap two berths' names.
 fn check_names(marina: Marina) {
@@ -95,6 +97,10 @@ pub table noun(field: Str) -> Str? {
 
 pub fn describe(edits: [Edit]) -> Text {
   if edits is [only] and only.fields is [field] and noun(field) is some(what) {
+    if field == "holder" and only.row.holder is none {
+      return "{only.row.name} has no holder now, so it's open to visitors."
+    }
+
     return "Changed the {what} at {only.row.name}."
   }
 

@@ -93,3 +93,24 @@ test "a double click edits the row under the pointer, in a window of any size" {
   tab.double_click(cell("A2", "name"))
   expect tab.value(css(".sheet input")) == "A2"
 }
+
+test "clearing a holder's name says that the berth is now open" {
+  tab = open_office()
+  edit_cell(tab, "A1", "holder", each("", "  "))
+  expect has_announced(tab, "A1 has no holder now") and cell_text(tab, "A1", "status") == "Free"
+}
+
+test "an edit keeps what another tab has changed in the same row" {
+  tab = open_office()
+  renamed = (tab.stored(:unsent, "marina") else "").replace("Maggie Carne", "Maggie Rowe")
+  tab.store(:unsent, "marina", renamed, is_heard: false)
+  edit_cell(tab, "B3", "depth", "2.5")
+  expect cell_text(tab, "B3", "holder") == "Maggie Rowe" and cell_text(tab, "B3", "depth") == "2.50"
+}
+
+test "a stray space doesn't make a new dock" {
+  tab = open_office()
+  edit_cell(tab, "A1", "dock", "Quay ")
+  tab.click("Group by dock")
+  expect tab.count(css(".subtotal")) == 4
+}

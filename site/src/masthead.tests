@@ -71,3 +71,13 @@ test "a damaged save is reported, and isn't written over just by opening the pag
   expect tab.has_text(css(".alert"), "can't be read")
   expect tab.stored(:unsent, "marina") == "flotsam"
 }
+
+test "when the browser can't save, the page says so and still keeps its guests" {
+  tab = open_office()
+  tab.set_storage_full(true)
+  take_call(tab, "Tern", "11 3.7 1.9 3")
+  tab.press("enter")
+  tab.click("Check out Petrel")
+  expect tab.has_text(css("body"), "couldn't be saved")
+  expect guests(tab) == "A3 Dabchick, B3 Kittiwake, B6 Tern, C4 Morgenster"
+}

@@ -21,7 +21,7 @@ pub live suitable: List<BerthId> = match @call {
 pub live is_blank: Bool = @note == BoatNote {} and @nights == ""
 
 pub fn take_sample_call() {
-  @note = BoatNote { name: "Wandering Star", length: "37 ft", beam: "3.7", draft: "1.9" }
+  @note = BoatNote { name: "Halcyon", length: "37 ft", beam: "3.7", draft: "1.9" }
   @nights = "3"
   Window.focus("visitor")
 }
