@@ -42,6 +42,7 @@ pub fn Flag.early_leaving_day(self, today: Day) -> Day? {
 
 // The guest with the fewest places to go comes first, so that nobody else is given his only one.
 pub fn all(marina: Marina, today: Day) -> List<Flag> {
+  claim every flag in result { flag_for(marina, flag.id, today) == flag }
   claim every id, guest in marina.guests {
     if must_move(marina, guest, today) {
       any flag in result { flag.id == id }

@@ -119,6 +119,7 @@ pub fn Marina.move(edit self, id: GuestId, to: BerthId, today: Day) {
 
 // This is the only way that a guest leaves the marina.
 pub fn Marina.check_out(edit self, id: GuestId) {
+  claim succeeds == (old @guests).has(id)
   claim not @guests.has(id)
   claim every other, was in old @guests { other == id or @guests.get(other) == was }
 

@@ -38,6 +38,8 @@ pub fn suitable(marina: Marina, boat: Boat, stay: Stay) -> List<BerthId> {
 
 // Returns every berth. The suitable ones come first, and then those with the fewest obstacles.
 pub fn ranked(marina: Marina, boat: Boat, stay: Stay) -> List<BerthId> {
+  claim every i, at in suitable(marina, boat, stay) { result.get(i) == at }
+
   best = suitable(marina, boat, stay)
   rest = marina.berth_ids().filter(at => not best.has(at))
   best + rest.sorted_by(at => marina.obstacles(at, boat, stay).size)
