@@ -64,3 +64,10 @@ test "a double click on Try doesn't land on the Place button that takes its plac
   tab.double_click("Try 3 nights")
   expect tab.is_visible("Place in C6") and cell_text(tab, "C6", "guest") == ""
 }
+
+test "a double click on Place doesn't open the guest whose row slides under the pointer" {
+  tab = open_office()
+  take_call(tab, "Tern", "11 3.7 1.9 2")
+  tab.double_click("Place the visitor in C6")
+  expect cell_text(tab, "C6", "guest") == "Tern" and tab.count(css("dialog, .sheet input")) == 0
+}

@@ -26,6 +26,8 @@ footer {
   background: var(--slip);
 }
 
+.settling { pointer-events: none }
+
 .sheet :global(:is(td, th)) { padding-inline: 7px; border-color: var(--rule) }
 .sheet :global(thead th) { border-bottom-color: var(--ink); color: var(--ink); font-weight: 700 }
 .sheet :global(tbody :is(td, th)) { height: 36px; padding-block: 0 }

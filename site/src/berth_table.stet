@@ -86,6 +86,8 @@ pub view BerthTable() {
       label="Berths"
       id="sheet"
       class="sheet pin-first"
+      class.settling={cells.are_rows_settling}
+      role="presentation"
       cell={Cell}
       on.click={if event.touch { tap() }}
     >

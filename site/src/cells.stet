@@ -10,6 +10,17 @@ import ./radio
 import ./sheet { Row }
 import ./wording
 
+pub live are_rows_settling = place_and_settle.running
+
+// Placing reorders the rows, so the table ignores the pointer for a moment. Otherwise the second
+// half of a double click would edit whichever cell had slid under it.
+action place_and_settle(row: Row) {
+  skip if running
+
+  radio.place_in(row.id)
+  await sleep(500ms)
+}
+
 pub view Cell(row: Row, field: Text) {
   <span class="cell" data-berth={row.name} data-field={field}>
     match field {
@@ -55,7 +66,7 @@ view Verdict(row: Row, call: Call) {
         class="small"
         tabindex="-1"
         aria-label="Place the visitor in {row.name}"
-        on.click={radio.place_in(row.id)}
+        on.click={place_and_settle(row)}
       >
         "Place"
       </button>
