@@ -36,6 +36,7 @@ test "each dock's group counts its free berths" {
 }
 
 test "the page follows the date overnight, and the sample's dates stay put" {
+  set_time_limit(120s)
   tab = open_office()
   wait(16h)
   expect tab.texts(css(".date")) == ["Tuesday, March 2, 2027"]

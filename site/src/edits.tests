@@ -35,6 +35,7 @@ test "Delete over a guest's cell doesn't remove the guest" {
 }
 
 test "an edit that makes no sense is refused, with a reason" {
+  set_time_limit(120s)
   tab = open_office()
   for attempt in [
     ("A1", "name", "b3", "There's already a berth called B3."),

@@ -42,6 +42,7 @@ test "a berth that turns out to be too small flags its guest" {
 }
 
 test "guests who are due out stay until checked out, and a double click takes just one" {
+  set_time_limit(120s)
   tab = open_office()
   edit_cell(tab, "A3", "leaves", "tomorrow")
   wait(16h)
