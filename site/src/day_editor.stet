@@ -4,15 +4,9 @@ import ./days
 import ./office
 import ./sheet { Row }
 
-// A cell's editor that understands "tomorrow" and "Friday". It hands the grid the date that those
-// stand for, and any other text as it is.
+// A cell's editor that understands "tomorrow" and "Friday".
 pub view DayEditor(cursor: grid.cursor<Row>, editing: grid.Editing<Row>) {
   var typed = without_year(editing.text)
-
-  fn hand_over() {
-    day = days.read(@typed, office.today) else return cursor.set_text(@typed)
-    cursor.set_text("{days.date(day)}")
-  }
 
   <input
     id={cursor.editor_id}
@@ -20,9 +14,18 @@ pub view DayEditor(cursor: grid.cursor<Row>, editing: grid.Editing<Row>) {
     aria-label={editing.column.label}
     aria-invalid={editing.problem is not none}
     value={edit @typed}
-    on.input={hand_over()}
+    on.input={cursor.set_text(for_the_grid(@typed))}
     on.blur={_ = cursor.keep()}
   />
+}
+
+fn for_the_grid(typed: Str) -> Text {
+  if days.read(typed, office.today) is some(day) { return "{days.date(day)}" }
+
+  // The grid may let a wrong weekday pick another year. Given the year, it refuses that weekday.
+  (_, rest) = days.cut_weekday(typed)
+  day = days.read(rest, office.today) else return typed
+  "{typed} {days.date(day).year}"
 }
 
 // The grid starts with a date such as 2027-03-11, and Mar 11 is quicker to change.

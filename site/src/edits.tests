@@ -19,10 +19,45 @@ test "every cell of a row can be edited in place, and is saved" {
 
 test "a date can be typed as the table shows it" {
   tab = open_office()
-  for shown in ["tomorrow", "today", "Thu Mar 4"] {
+  for shown in ["tomorrow", "today", "yesterday", "Thu Mar 4", "Sep 15, 2027"] {
     edit_cell(tab, "A2", "returns", shown)
     expect cell_text(tab, "A2", "returns") == shown
   }
+}
+
+test "a holder who is away for the season is back this year, and her guest isn't flagged" {
+  tab = open_office()
+  edit_cell(tab, "B2", "returns", "Sep 15")
+  expect cell_text(tab, "B2", "returns") == "Sep 15, 2027"
+  expect cell_text(tab, "B2", "status") == "Free 198 nights"
+  edit_cell(tab, "B3", "returns", "Oct 1")
+  expect cell_text(tab, "B3", "returns") == "Oct 1, 2027"
+  expect cell_text(tab, "B3", "status") == "Guest in"
+}
+
+test "a day that's long past keeps its year, in the cell and in the editor" {
+  tab = open_office()
+  edit_cell(tab, "B2", "returns", "2026-09-15")
+  expect cell_text(tab, "B2", "returns") == "Sep 15, 2026"
+  tab.double_click(cell("B2", "returns"))
+  expect tab.value(css(".sheet input")) == "2026-09-15"
+}
+
+test "a date that's typed with last year's weekday stays in its editor" {
+  tab = open_office()
+  edit_cell(tab, "B2", "returns", "Tue Sep 15")
+  expect tab.attribute(css(".sheet input"), "aria-invalid") == "true"
+  tab.press("escape")
+  expect cell_text(tab, "B2", "returns") == "Fri Mar 5"
+}
+
+test "a pasted date with no year is this year's, or is refused if that's far off" {
+  tab = open_office()
+  tab.click(cell("B2", "returns"))
+  tab.paste(css("[role=grid]"), "Sep 15")
+  expect cell_text(tab, "B2", "returns") == "Fri Mar 5"
+  tab.paste(css("[role=grid]"), "Jan 20")
+  expect cell_text(tab, "B2", "returns") == "Jan 20, 2027"
 }
 
 test "Delete over a guest's cell doesn't remove the guest" {
