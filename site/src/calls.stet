@@ -1,14 +1,13 @@
 // What the dockmaster jots down while a visitor is on the radio.
 import ./berths { Boat }
-import ./days { Day, Stay }
+import ./days { Day, Stay, max_nights }
 import ./measures { read_span }
 
-// Anyone who stays for over a year isn't a visitor.
-pub type Nights = Int where 1 <= it <= 365
+pub type Nights = Int where 1 <= it <= max_nights
 
 pub data BoatNote { name: Text = "", length: Text = "", beam: Text = "", draft: Text = "" }
 
-pub data Call { boat: Boat, stay: Stay }
+pub data Call { boat: Boat, stay: Stay } where stay.nights() <= max_nights
 
 pub fn BoatNote.of(name: Str, boat: Boat) -> BoatNote {
   BoatNote { name, length: "{boat.length}", beam: "{boat.beam}", draft: "{boat.draft}" }

@@ -10,6 +10,9 @@ const a_year = 365
 const weekday_patterns: [Str] = ["%a", "%A"]
 const date_patterns: [Str] = ["%b %-d", "%B %-d", "%-d %b", "%-d %B"]
 
+// Anyone who stays for over a year isn't a visitor.
+pub const max_nights = 365
+
 pub type Day = time.DayNumber
 
 // A stay is at least one night long. `until` is the day on which the boat leaves.

@@ -67,7 +67,7 @@ fn edit_guest(edit marina: Marina, change: Edit, today: Day) {
   if fields.has("leaves") {
     leaves = row.leaves?.day_number() else fail Refusal.would_remove(guest.name)
     if leaves < today { fail Refusal.leaves_in_past(guest.name) }
-    marina.set_leaving_day(id, leaves)
+    marina.set_leaving_day(id, leaves, today)
   }
 }
 

@@ -86,6 +86,19 @@ test "an edit that makes no sense is refused, with a reason" {
   }
 }
 
+test "the Leaves cell holds a stay to 365 nights, even where no holder is coming back" {
+  tab = open_office()
+  for text in ["2030-01-01", "9999-12-31", "2028-02-29"] {
+    edit_cell(tab, "Q2", "leaves", text)
+    expect cell_text(tab, "Q2", "leaves") == "today"
+  }
+
+  // Petrel came on February 28.
+  expect has_announced(tab, "up to 365 nights, so Petrel has to leave by Feb 28, 2028.")
+  edit_cell(tab, "Q2", "leaves", "2028-02-28")
+  expect cell_text(tab, "Q2", "leaves") == "Feb 28, 2028"
+}
+
 test "a size that can't be right stays in its editor, and Escape gives it up" {
   tab = open_office()
   edit_cell(tab, "B3", "length", "-4")

@@ -1,19 +1,22 @@
 // The marina and its guests. Only this file can add, move or remove a guest.
 import json { Json }
 import ./berths { Berth, Boat, Name, Obstacle, fits, is_holder_away }
-import ./days { Day, Stay }
+import ./days { Day, Stay, max_nights }
 import ./measures { Margin }
 
 // A berth is known by its position in the marina's list, which never changes.
 pub type BerthId = Size
 pub type GuestId = Int
 
-pub data Guest is Json { name: Name, boat: Boat, berth: BerthId, leaves: Day }
+// `arrived` is none only for a guest who was saved before the page kept that day.
+pub data Guest is Json { name: Name, boat: Boat, berth: BerthId, arrived: Day? = none, leaves: Day }
 
 pub data Unsuitable { berth: Text, obstacles: List<Obstacle> }
 
 // The guest has been checked out, perhaps in another tab.
 pub data GuestHasGone {}
+
+pub data StayTooLong { guest: Text, latest: Day }
 
 pub type Marina {
   pub readonly berths: List<Berth>,
@@ -26,6 +29,10 @@ pub type Marina {
   // allow(slow-guard): A marina has a few dozen guests at most.
   claim every i, a in @guests {
     every j, b in @guests { i == j or a.berth != b.berth }
+  }
+  // No stay lasts over 365 nights, however often it's lengthened.
+  claim every _, guest in @guests {
+    if guest.arrived is some(day) { guest.leaves - day <= 365 }
   }
 
 pub Marina is Json
@@ -77,10 +84,11 @@ fn Marina.check(self, at: BerthId, boat: Boat, stay: Stay) {
 
 pub fn Marina.place(edit self, name: Name, boat: Boat, stay: Stay, at: BerthId) -> GuestId {
   require at < @berths.size
+  proved require stay.nights() <= max_nights
   claim succeeds == (old self).can_take(at, boat, stay)
   claim if fails { identical(self, old self) }
   claim if succeeds {
-    @guests.get(result) == Guest { name, boat, berth: at, leaves: stay.until }
+    @guests.get(result) == Guest { name, boat, berth: at, arrived: stay.from, leaves: stay.until }
   }
 
   claim every id, guest in old @guests { @guests.get(id) == guest }
@@ -89,7 +97,7 @@ pub fn Marina.place(edit self, name: Name, boat: Boat, stay: Stay, at: BerthId) 
   @check(at, boat, stay)
   id = @next_id
   @next_id += 1
-  @guests[id] = Guest { name, boat, berth: at, leaves: stay.until }
+  @guests[id] = Guest { name, boat, berth: at, arrived: stay.from, leaves: stay.until }
   id
 }
 
@@ -150,13 +158,13 @@ pub fn Marina.correct_guest(edit self, id: GuestId, name: Name, boat: Boat) {
   guest.boat = boat
 }
 
-// A stay can always be cut short, but it can only grow by nights that are free.
-pub fn Marina.set_leaving_day(edit self, id: GuestId, leaves: Day) {
+// A stay can always be cut short, but it can only grow by nights that are free, and up to the
+// limit. If the guest's first night isn't known, that's counted from tonight.
+pub fn Marina.set_leaving_day(edit self, id: GuestId, leaves: Day, today: Day) {
   claim @keeps_guests_of(old self)
   claim if fails { identical(self, old self) } else { @guests[id].leaves == leaves }
-  claim if (old @guests).get(id) is some(was) {
-    succeeds == every night in was.leaves..leaves { is_holder_away(@berths[was.berth], night) }
-  }
+  claim succeeds
+    == ((old @guests).get(id) is some(was) and was.may_leave_on(leaves, @berths[was.berth], today))
 
   guest = @guest(id)
   berth = @berths[guest.berth]
@@ -164,7 +172,14 @@ pub fn Marina.set_leaving_day(edit self, id: GuestId, leaves: Day) {
     fail Unsuitable { berth: berth.name, obstacles: [:held(holder)] }
   }
 
+  latest = max(guest.leaves, (guest.arrived else today) + max_nights)
+  if leaves > latest { fail StayTooLong { guest: guest.name, latest } }
   @guests[id].leaves = leaves
+}
+
+pub spec fn Guest.may_leave_on(self, day: Int, berth: Berth, today: Day) -> Bool {
+  first_night = @arrived else today
+  every night in @leaves..day { is_holder_away(berth, night) and night < first_night + 365 }
 }
 
 // Every guest of the earlier marina is still here, in the same berth.

@@ -7,7 +7,8 @@ test "a visitor is placed only if every night is free" {
   expect marina == small_marina()
 
   id = marina.place("Tern", sloop, nights(3), 0)
-  expect marina.guests[id] == Guest { name: "Tern", boat: sloop, berth: 0, leaves: 103 }
+  expect marina.guests[id]
+    == Guest { name: "Tern", boat: sloop, berth: 0, arrived: 100, leaves: 103 }
 }
 
 test "a guest keeps the berth until checked out, even after the day for leaving" {
@@ -53,7 +54,31 @@ test "saved text that puts two guests in one berth isn't read" {
 test "a stay can grow up to the holder's return, and no further" {
   var marina = small_marina()
   id = marina.place("Tern", sloop, nights(1), 0)
-  marina.set_leaving_day(id, 103)
-  expect marina.set_leaving_day(id, 104) fails Unsuitable { berth: "Away", .. }
+  marina.set_leaving_day(id, 103, today)
+  expect marina.set_leaving_day(id, 104, today) fails Unsuitable { berth: "Away", .. }
   expect marina.guests[id].leaves == 103
+}
+
+test "a stay can grow to 365 nights from its first, whenever that's asked" {
+  var marina = small_marina()
+  id = marina.place("Tern", sloop, nights(1), 2)
+  asked_on = today + each(0, 200)
+  marina.set_leaving_day(id, 465, asked_on)
+  expect marina.set_leaving_day(id, 466, asked_on) fails StayTooLong { guest: "Tern", latest: 465 }
+  expect marina.guests[id].leaves == 465
+}
+
+// This is how the page saved a marina before it kept arrivals, or held the Leaves cell to the
+// limit.
+const older_save = `{"berths":[{"name":"Q2","dock":"Quay","length":13.50,"width":4.50,`
+  + `"depth":2.50}],"guests":[[0,{"name":"Petrel","boat":{"length":12.20,"beam":3.90,`
+  + `"draft":1.80},"berth":0,"leaves":9000}]],"margin":0.30,"next_id":1}`
+
+test "an overlong stay in an older save is kept, and can shrink but not grow" {
+  var marina = json.decode<Marina>(older_save)
+  expect marina.set_leaving_day(0, 9001, today) fails StayTooLong { latest: 9000, .. }
+  marina.set_leaving_day(0, 8000, today)
+  marina.set_leaving_day(0, 101, today)
+  expect marina.set_leaving_day(0, 466, today) fails StayTooLong { latest: 465, .. }
+  expect marina.set_leaving_day(0, 465, today) succeeds
 }

@@ -5,10 +5,10 @@ import extra/undo
 import widgets/toasts
 import ./berths { Boat, Name }
 import ./calls { Call }
-import ./days { Day }
+import ./days { Day, max_nights }
 import ./edits { Edit }
 import ./flags { Flag }
-import ./marina { BerthId, GuestHasGone, GuestId, Marina, Unsuitable }
+import ./marina { BerthId, GuestHasGone, GuestId, Marina, StayTooLong, Unsuitable }
 import ./measures { Margin }
 import ./sample
 import ./wording
@@ -77,6 +77,11 @@ fn explain(refusal: Unsuitable) -> Text {
   "{refusal.berth} won't do: {wording.obstacles(refusal.obstacles, @today)}."
 }
 
+fn explain_limit(refusal: StayTooLong) -> Text {
+  latest = days.label(refusal.latest, @today)
+  "A stay lasts up to {max_nights} nights, so {refusal.guest} has to leave by {latest}."
+}
+
 // Returns false if the berth won't do.
 pub fn place(name: Name, call: Call, at: BerthId) -> Bool {
   commit(it => {
@@ -98,6 +103,7 @@ pub fn edit_cells(changes: [Edit]) {
     why = match failure {
       edits.Refusal(refusal) => refusal.explain()
       Unsuitable(refusal) => "For that long a stay, {explain(refusal)}"
+      StayTooLong(refusal) => explain_limit(refusal)
       GuestHasGone(_) => guest_has_gone
     }
 
@@ -126,11 +132,12 @@ pub fn move(id: GuestId, to: BerthId) -> ignorable Bool {
 pub fn cut_stay_short(id: GuestId, leaves: Day) {
   day = @today
   commit(it => {
-    it.set_leaving_day(id, leaves)
+    it.set_leaving_day(id, leaves, day)
     "{it.guest(id).name} now leaves {days.label(leaves, day)}."
   }) catch failure {
     refuse(match failure {
       Unsuitable(refusal) => explain(refusal)
+      StayTooLong(refusal) => explain_limit(refusal)
       GuestHasGone(_) => guest_has_gone
     })
   }

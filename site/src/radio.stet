@@ -4,6 +4,7 @@ import widgets/toasts
 import ./berths { Name }
 import ./boat_fields { BoatFields }
 import ./calls { BoatNote, Call }
+import ./days { max_nights }
 import ./marina { BerthId }
 import ./office
 import ./search
@@ -76,7 +77,7 @@ pub view CallSlip(children: view()) {
             value={edit @nights}
           />
           <small class.danger={@is_wrong}>
-            if @is_wrong { "1 to 365" } else { "from tonight" }
+            if @is_wrong { "1 to {max_nights}" } else { "from tonight" }
           </small>
         </label>
       </div>
