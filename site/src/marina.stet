@@ -34,12 +34,25 @@ pub type Marina {
   claim every _, guest in @guests {
     if guest.arrived is some(day) { guest.leaves - day <= 365 }
   }
+  // Each kind of change belongs to one method, and these cover any that's added later.
+  claim every method except [check_out] {
+    every id, _ in old @guests { @guests.has(id) }
+  }
+  claim every method except [place] {
+    every id, _ in @guests { (old @guests).has(id) }
+  }
+  claim every method except [set_berth] { @berths == old @berths }
+  claim every method except [set_margin] { @margin == old @margin }
 
 pub Marina is Json
 
 pub fn Marina.new(take berths: List<Berth>, margin: Margin) -> Marina { Marina { berths, margin } }
 
-pub fn Marina.berth_ids(self) -> List<BerthId> { List.filled_by(@berths.size, at => at) }
+pub fn Marina.berth_ids(self) -> List<BerthId> {
+  claim result.size == @berths.size and every i, at in result { at == i }
+
+  List.filled_by(@berths.size, at => at)
+}
 
 // The brief's rule: the boat fits, and every night is free. A guest keeps a berth until checked
 // out, whatever the date, since a boat that was due to leave may still be lying there.
@@ -92,7 +105,9 @@ pub fn Marina.place(edit self, name: Name, boat: Boat, stay: Stay, at: BerthId) 
   }
 
   claim every id, guest in old @guests { @guests.get(id) == guest }
-  claim @berths == old @berths and @margin == old @margin
+  claim if succeeds {
+    not (old @guests).has(result) and @differs_only_in(result, old self)
+  }
 
   @check(at, boat, stay)
   id = @next_id
@@ -117,8 +132,7 @@ pub fn Marina.move(edit self, id: GuestId, to: BerthId, today: Day) {
       and before.can_take(to, was.boat, was.rest_of_stay(today)))
   claim if fails { identical(self, before) }
   claim if succeeds { @guests.get(id) == Guest { ..before.guests[id], berth: to } }
-  claim every other, was in before.guests { other == id or @guests.get(other) == was }
-  claim @berths == before.berths and @margin == before.margin
+  claim @differs_only_in(id, before)
 
   guest = @guest(id)
   @check(to, guest.boat, guest.rest_of_stay(today))
@@ -129,7 +143,7 @@ pub fn Marina.move(edit self, id: GuestId, to: BerthId, today: Day) {
 pub fn Marina.check_out(edit self, id: GuestId) {
   claim succeeds == (old @guests).has(id)
   claim not @guests.has(id)
-  claim every other, was in old @guests { other == id or @guests.get(other) == was }
+  claim @differs_only_in(id, old self)
 
   _ = @guests.swap_remove(id) else fail GuestHasGone {}
 }
@@ -139,6 +153,7 @@ pub fn Marina.set_berth(edit self, at: BerthId, take berth: Berth) {
   require at < @berths.size
   claim identical(@guests, old @guests)
   claim @berths.size == old @berths.size and @berths[at] == berth
+  claim every other, was in old @berths { other == at or @berths[other] == was }
 
   @berths[at] = berth
 }
@@ -151,7 +166,10 @@ pub fn Marina.set_margin(edit self, margin: Margin) {
 
 // A boat's name and size are facts too, even if they show that it's in the wrong berth.
 pub fn Marina.correct_guest(edit self, id: GuestId, name: Name, boat: Boat) {
-  claim @keeps_guests_of(old self)
+  claim @keeps_guests_of(old self) and @differs_only_in(id, old self)
+  claim succeeds == (old @guests).has(id)
+  claim if fails { identical(self, old self) }
+  claim if succeeds { @guests.get(id) == Guest { ..(old @guests)[id], name, boat } }
 
   edit guest = @guests.get(id) else fail GuestHasGone {}
   guest.name = name
@@ -161,8 +179,9 @@ pub fn Marina.correct_guest(edit self, id: GuestId, name: Name, boat: Boat) {
 // A stay can always be cut short, but it can only grow by nights that are free, and up to the
 // limit. If the guest's first night isn't known, that's counted from tonight.
 pub fn Marina.set_leaving_day(edit self, id: GuestId, leaves: Day, today: Day) {
-  claim @keeps_guests_of(old self)
-  claim if fails { identical(self, old self) } else { @guests[id].leaves == leaves }
+  claim @keeps_guests_of(old self) and @differs_only_in(id, old self)
+  claim if fails { identical(self, old self) }
+  claim if succeeds { @guests.get(id) == Guest { ..(old @guests)[id], leaves } }
   claim succeeds
     == ((old @guests).get(id) is some(was) and was.may_leave_on(leaves, @berths[was.berth], today))
 
@@ -185,4 +204,13 @@ pub spec fn Guest.may_leave_on(self, day: Int, berth: Berth, today: Day) -> Bool
 // Every guest of the earlier marina is still here, in the same berth.
 pub spec fn Marina.keeps_guests_of(self, earlier: Marina) -> Bool {
   every id, guest in earlier.guests { @guests.get(id)?.berth == guest.berth }
+}
+
+// The berths, the margin and all the guests but this one are as they were, and none has been added.
+pub spec fn Marina.differs_only_in(self, id: GuestId, earlier: Marina) -> Bool {
+  are_others_alike = every other: GuestId {
+    other == id or @guests.get(other) == earlier.guests.get(other)
+  }
+
+  are_others_alike and @berths == earlier.berths and @margin == earlier.margin
 }
