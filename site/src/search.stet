@@ -13,7 +13,9 @@ fn roominess(berth: Berth) -> (Int, Int, Int, Int) {
 spec fn is_no_roomier(a: Berth, b: Berth) -> Bool {
   if a.length != b.length { return a.length < b.length }
   if a.width != b.width { return a.width < b.width }
-  a.depth <= b.depth
+  if a.depth != b.depth { return a.depth < b.depth }
+  b_returns = b.holder?.returns else return true
+  a.holder?.returns is some(a_returns) and a_returns <= b_returns
 }
 
 // Returns all the berths that would take the boat, and no others, with the snuggest first.
@@ -23,12 +25,13 @@ pub fn suitable(marina: Marina, boat: Boat, stay: Stay) -> List<BerthId> {
     if marina.can_take(at, boat, stay) { result.has(at) }
   }
 
+  claim is_permutation(result, marina.berth_ids().filter(at => marina.can_take(at, boat, stay)))
   claim every i in 1..result.size {
     is_no_roomier(marina.berths[result[i - 1]], marina.berths[result[i]])
   }
 
   var found = List<BerthId>()
-  for at in 0..marina.berths.size {
+  for at in marina.berth_ids() {
     if marina.obstacles(at, boat, stay).is_empty() { found.push(at) }
   }
 
@@ -39,6 +42,7 @@ pub fn suitable(marina: Marina, boat: Boat, stay: Stay) -> List<BerthId> {
 // Returns every berth. The suitable ones come first, and then those with the fewest obstacles.
 pub fn ranked(marina: Marina, boat: Boat, stay: Stay) -> List<BerthId> {
   claim every i, at in suitable(marina, boat, stay) { result.get(i) == at }
+  claim is_permutation(result, marina.berth_ids())
 
   best = suitable(marina, boat, stay)
   rest = marina.berth_ids().filter(at => not best.has(at))
@@ -48,6 +52,16 @@ pub fn ranked(marina: Marina, boat: Boat, stay: Stay) -> List<BerthId> {
 // For a boat that can't have all its nights, returns the most that any berth could give it.
 pub fn longest_shorter_stay(marina: Marina, boat: Boat, wanted: Stay) -> Stay? {
   claim if result is some(stay) { stay.from == wanted.from and stay.until < wanted.until }
+  claim if result is some(stay) {
+    any at in 0..marina.berths.size { marina.can_take(at, boat, stay) }
+  }
+
+  // No berth could give more than that, or even one night if nothing is offered.
+  claim every until in (result?.until else wanted.from) + 1..wanted.until {
+    every at in 0..marina.berths.size {
+      not marina.can_take(at, boat, Stay { from: wanted.from, until })
+    }
+  }
 
   for until in reverse wanted.from + 1..wanted.until {
     stay = Stay { from: wanted.from, until }
