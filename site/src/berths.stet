@@ -38,6 +38,23 @@ pub spec fn is_holder_away(berth: Berth, night: Int) -> Bool {
   holder.returns is some(day) and night < day
 }
 
+// Whether this is a true thing to tell a skipper about the berth, down to the figure.
+pub spec fn Berth.has_obstacle(
+  self,
+  reason: Obstacle,
+  boat: Boat,
+  leaves: Int,
+  margin: Margin,
+) -> Bool {
+  match reason {
+    :too_short(gap) => gap > 0 and @length + gap == boat.length
+    :too_narrow(gap) => gap > 0 and @width + gap == boat.beam
+    :too_shallow(gap) => gap > 0 and @depth + gap == boat.draft + margin
+    :held(holder) => @holder == holder and not is_holder_away(self, leaves - 1)
+    :taken(_, _) => false
+  }
+}
+
 // Whether the holder stays away long enough for a boat that leaves on this day.
 pub fn Berth.is_clear_until(self, leaves: Int) -> Bool {
   claim result == is_holder_away(self, leaves - 1)
@@ -49,6 +66,9 @@ pub fn Berth.is_clear_until(self, leaves: Int) -> Bool {
 // Returns every reason that the berth won't do for a boat that leaves on this day.
 pub fn Berth.obstacles(self, boat: Boat, leaves: Int, margin: Margin) -> List<Obstacle> {
   claim result.is_empty() == (fits(boat, self, margin) and is_holder_away(self, leaves - 1))
+  claim every reason: Obstacle {
+    result.has(reason) == @has_obstacle(reason, boat, leaves, margin)
+  }
 
   var found = List<Obstacle>()
   water_needed = boat.draft + margin

@@ -82,6 +82,14 @@ pub fn Marina.guest_in(self, at: BerthId) -> GuestId? {
 pub fn Marina.obstacles(self, at: BerthId, boat: Boat, stay: Stay) -> List<Obstacle> {
   require at < @berths.size
   claim result.is_empty() == @can_take(at, boat, stay)
+  claim every reason: Obstacle {
+    names_the_guest = any _, guest in @guests {
+      guest.berth == at and reason == :taken(guest.name, guest.leaves)
+    }
+
+    result.has(reason)
+      == (names_the_guest or @berths[at].has_obstacle(reason, boat, stay.until, @margin))
+  }
 
   var found = @berths[at].obstacles(boat, stay.until, @margin)
   if @guest_in(at) is some(id) { found.push(:taken(@guests[id].name, @guests[id].leaves)) }
