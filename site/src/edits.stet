@@ -1,8 +1,11 @@
 // Carries what was typed or pasted into the table's cells back to the marina.
 import unicode
-import ./berths { Holder, Name }
+import ./berths { Holder, Name, is_holder_away }
 import ./days { Day }
-import ./marina { Marina }
+import ./edit_rules {
+  berth_after, berths_after, guest_after, have_different_names, may_edit_berths, may_edit_guests,
+}
+import ./marina { GuestId, Marina }
 import ./sheet { Row }
 
 // Only `fields` are taken from the row, since another tab may have changed the rest.
@@ -17,16 +20,76 @@ pub type Refusal =
 
 // Returns the marina with all of the edits made. If one is refused, then so are the others.
 pub fn apply(marina: Marina, edits: [Edit], today: Day) -> Marina {
-  claim if succeeds { result.keeps_guests_of(marina) }
-
-  var edited = copy marina
-  for change in edits {
-    edit_berth(edit edited, change)
-    edit_guest(edit edited, change, today)
+  spec berths = berths_after(marina, edits)
+  claim succeeds
+    == (may_edit_berths(marina, edits)
+      and may_edit_guests(marina, berths, edits, today)
+      and have_different_names(berths))
+  claim if succeeds { result.berths == berths and result.margin == marina.margin }
+  claim if succeeds {
+    every id: GuestId {
+      result.guests.get(id) == marina.guests.get(id).map(was => guest_after(was, id, edits))
+    }
   }
 
+  // No edit removes a guest, alters his boat, or promises him a night on which the holder is home.
+  claim if succeeds { result.keeps_guests_of(marina) }
+  claim if succeeds {
+    every id, was in marina.guests {
+      now = result.guests[id]
+      now.boat == was.boat and every night in was.leaves..now.leaves {
+        is_holder_away(result.berths[now.berth], night)
+      }
+    }
+  }
+
+  // The berths come first, so that a longer stay is judged by the holders' new dates.
+  var edited = copy marina
+  edit_berths(edit edited, edits)
+  edit_guests(edit edited, edits, today)
   check_names(edited)
   edited
+}
+
+fn edit_berths(edit marina: Marina, edits: [Edit]) {
+  spec before = old marina
+  claim succeeds == may_edit_berths(before, edits)
+  claim if succeeds { marina.berths == berths_after(before, edits) }
+  claim identical(marina.guests, before.guests) and marina.margin == before.margin
+
+  for i, change in edits {
+    invariant marina.berths.size == before.berths.size
+    invariant every at, was in before.berths {
+      marina.berths[at] == berth_after(was, at, edits[..i])
+    }
+
+    edit_berth(edit marina, change)
+  }
+}
+
+fn edit_guests(edit marina: Marina, edits: [Edit], today: Day) {
+  spec before = old marina
+  claim succeeds == may_edit_guests(before, before.berths, edits, today)
+  claim marina.berths == before.berths and marina.margin == before.margin
+  claim every id, _ in marina.guests { before.guests.has(id) }
+  claim if succeeds {
+    every id, was in before.guests { marina.guests.get(id) == guest_after(was, id, edits) }
+  }
+
+  claim every id, was in before.guests {
+    marina.guests.get(id) is some(now)
+      and now.boat == was.boat
+      and now.berth == was.berth
+      and every night in was.leaves..now.leaves { is_holder_away(marina.berths[now.berth], night) }
+  }
+
+  for i, change in edits {
+    invariant every id, was in before.guests {
+      marina.guests.get(id) == guest_after(was, id, edits[..i])
+    }
+
+    edit_guest(edit marina, change, today)
+  }
 }
 
 fn edit_berth(edit marina: Marina, change: Edit) {
@@ -75,6 +138,8 @@ fn name_in(cell: Text?) -> Name? { Name.of((try cell).trim()) }
 
 // This comes last, so that one paste can swap two berths' names.
 fn check_names(marina: Marina) {
+  claim succeeds == have_different_names(marina.berths)
+
   var seen = Set<Text>()
   for berth in marina.berths {
     if not seen.add(unicode.name_key(berth.name)) { fail Refusal.name_in_use(berth.name) }

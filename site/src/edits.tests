@@ -118,6 +118,18 @@ test "a paste is made whole or not at all" {
     and cell_text(tab, "Q1", "status") == "Free 20 nights"
 }
 
+test "one paste can swap two names, or put off a holder's return and lengthen her guest's stay" {
+  tab = open_office()
+  tab.click(cell("A1", "name"))
+  tab.paste(css("[role=grid]"), "A2\nA1")
+  expect cell_text(tab, "A1", "holder") == "Sam Okafor"
+  tab.click(cell("B3", "returns"))
+  tab.paste(css("[role=grid]"), "2027-03-20\tKittiwake\t2027-03-20")
+  expect cell_text(tab, "B3", "leaves") == "Sat Mar 20"
+  tab.paste(css("[role=grid]"), "2027-03-22\tKittiwake\t2027-03-23")
+  expect has_announced(tab, "B3 won't do") and cell_text(tab, "B3", "returns") == "Sat Mar 20"
+}
+
 test "typing over a date begins an edit, and clicking elsewhere keeps it" {
   tab = open_office()
   tab.click(cell("A2", "returns"))
