@@ -5,10 +5,29 @@ import widgets/tooltips
 import ./answer { Answer }
 import ./berth_table { BerthTable }
 import ./guest_card { GuestCard }
+import ./marina { Marina }
 import ./masthead { Masthead }
 import ./notice_board { NoticeBoard }
 import ./office
 import ./radio { CallSlip }
+import ./sample
+
+// Only Check out, Undo, Redo and Reset can take a guest off the table. These claims cover every
+// handler, including any that's added later.
+claim before office.about_to_save(was, now) {
+  every id, _ in was.guests {
+    now.guests.has(id) or Marina.check_out(id: id) called or sample.marina called
+  }
+}
+
+claim never uses Marina.check_out except [office.check_out]
+claim never uses office.check_out except [notice_board.DueOut, GuestCard]
+claim never uses sample.marina except [office.start_over, office.first_marina]
+claim before office.start_over() { dialog.confirm returned true }
+
+// There's no other way to save.
+claim never uses Storage.set except [office.commit, office.restore, office.save_the_sample]
+claim never uses office.restore except [office.undo_change, office.redo_change]
 
 type Shortcut = undo | redo
 

@@ -59,7 +59,7 @@ test "Reset asks first, and can be undone" {
   expect cell_text(tab, "Q2", "guest") == ""
   tab.click("Reset")
   tab.click("Replace them")
-  expect guests(tab) == first_guests
+  expect has_announced(tab, "Went back to the sample marina.") and guests(tab) == first_guests
   tab.click("Undo")
   expect cell_text(tab, "Q2", "guest") == ""
 }

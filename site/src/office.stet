@@ -53,9 +53,17 @@ task follow_the_date {
 
 // Makes a change to the newest saved marina, and announces it in the words that the change returns.
 fn commit<E>(make_change: pure fn(edit Marina) -> Text fails E) fails E {
+  claim if succeeds { toasts.show called }
+
   before = newest_version()
   flagged_before = @raised_flags.map(flag => flag.id)
-  news = @saved.change(make_change)
+  news = @saved.change(it => {
+    was = copy it
+    words = make_change(edit it)
+    about_to_save(was, it)
+    words
+  })
+
   @history.record(before)
   @latest_news = news
 
@@ -66,6 +74,9 @@ fn commit<E>(make_change: pure fn(edit Marina) -> Text fails E) fails E {
     toasts.show("{news} {locale.list(upset)} must move.", kind: :warning)
   }
 }
+
+// This does nothing. It shows each change to the claim in app.stet, which has to allow it.
+fn about_to_save(_was: Marina, _now: Marina) {}
 
 // Returns false, for the caller to pass on.
 fn refuse(why: Str) -> ignorable Bool {
@@ -196,6 +207,8 @@ fn newest_version() -> Version {
 }
 
 fn restore(version: Version, announcement: Str) {
+  claim toasts.show called
+
   @saved.set(version.marina)
   @latest_news = version.news
   toasts.show(announcement)
