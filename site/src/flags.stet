@@ -13,7 +13,7 @@ spec fn last_night(guest: Guest, today: Day) -> Int {
   if guest.leaves < today { today } else { guest.leaves - 1 }
 }
 
-spec fn must_move(marina: Marina, guest: Guest, today: Day) -> Bool {
+pub spec fn must_move(marina: Marina, guest: Guest, today: Day) -> Bool {
   berth = marina.berths[guest.berth]
   not fits(guest.boat, berth, marina.margin) or not is_holder_away(berth, last_night(guest, today))
 }

@@ -1,7 +1,7 @@
 // The marina as the rows of a table.
 import fields
 import time { Date }
-import ./berths { Name }
+import ./berths { Name, is_holder_away }
 import ./days { Day }
 import ./flags
 import ./marina { BerthId, GuestId, Marina }
@@ -35,6 +35,18 @@ pub data Row {
 pub Row is fields.Fields
 
 pub fn status_of(marina: Marina, at: BerthId, today: Day) -> Status {
+  require at < marina.berths.size
+  spec is_empty = every _, guest in marina.guests { guest.berth != at }
+  claim (result == :free) == (is_empty and is_holder_away(marina.berths[at], today))
+  claim (result == :holder_in) == (is_empty and not is_holder_away(marina.berths[at], today))
+  claim every _, guest in marina.guests {
+    is_flagged = flags.must_move(marina, guest, today)
+    if guest.berth == at {
+      (result == :must_move) == is_flagged
+        and (result == :due_out) == (not is_flagged and guest.leaves <= today)
+    }
+  }
+
   if marina.guest_in(at) is some(id) {
     if flags.flag_for(marina, id, today) is not none { return :must_move }
     return if marina.guests[id].leaves <= today { :due_out } else { :guest_in }
@@ -44,6 +56,9 @@ pub fn status_of(marina: Marina, at: BerthId, today: Day) -> Status {
 }
 
 pub fn rows(marina: Marina, order: [BerthId], today: Day) -> List<Row> {
+  claim result.size == order.size
+  claim every i, shown in result { shown.id == order[i] and shown.rank == i }
+
   List.filled_by(order.size, rank => row(marina, order[rank], rank, today))
 }
 
@@ -78,6 +93,13 @@ pub table Night | label: Str {
 }
 
 pub fn night_of(marina: Marina, at: BerthId, night: Day, today: Day) -> Night {
+  require at < marina.berths.size
+  spec is_unbooked = every _, guest in marina.guests {
+    guest.berth != at or (night != today and guest.leaves <= night)
+  }
+
+  claim (result == :free) == (is_unbooked and is_holder_away(marina.berths[at], night))
+
   leaves = marina.guest_in(at).map(id => marina.guests[id].leaves)
   if night == today and leaves is some(day) and day <= today { return :due_out }
 
