@@ -93,8 +93,14 @@ fn explain_limit(refusal: StayTooLong) -> Text {
   "A stay lasts up to {max_nights} nights, so {refusal.guest} has to leave by {latest}."
 }
 
-// Returns false if the berth won't do.
+// Returns false if the visitor wasn't placed.
 pub fn place(name: Name, call: Call, at: BerthId) -> Bool {
+  // Just after midnight, or as a laptop wakes, the page may still be showing an earlier day.
+  @today = current_day()
+  if call.stay.from != @today {
+    return refuse("{name} wasn't placed. The date has just changed, so look at the berths again.")
+  }
+
   commit(it => {
     _ = it.place(name, call.boat, call.stay, at)
     "Placed {name} in {it.berths[at].name} for {wording.nights(call.stay.nights())}."

@@ -1,0 +1,109 @@
+import test_tabs { BrowserTab, css, open_blank_tab, wait }
+import time
+import ./reading {
+  cell_text, edit_cell, first_guests, guests, has_announced, open_office, take_call,
+}
+
+with test_tabs
+
+// Leaves the tab as it was, and what `work` does saved by another tab that it hasn't heard from.
+fn behind_its_back(tab: BrowserTab, work: fn()) {
+  before = tab.stored(:unsent, "marina")
+  work()
+  after = tab.stored(:unsent, "marina")
+  tab.store(:unsent, "marina", before)
+  tab.store(:unsent, "marina", after, is_heard: false)
+}
+
+type Errand = move | correct | check_out | edit_a_cell | end_the_stay
+
+test "nothing brings back a guest whom another tab has just checked out" {
+  set_time_limit(120s)
+  tab = open_office()
+  edit_cell(tab, "B3", "returns", "Friday")
+  behind_its_back(tab, () => {
+    tab.click("Move or check out Kittiwake")
+    tab.click("Check out now")
+  })
+
+  without_him = tab.stored(:unsent, "marina")
+
+  match Errand.all[each(0..Errand.all.size)] {
+    :move => tab.click("Move Kittiwake to B6")
+    :correct => {
+      tab.click("Move or check out Kittiwake")
+      tab.type(css("#guest-draft"), "2")
+      tab.click("Save details")
+    }
+    :check_out => {
+      tab.click("Move or check out Kittiwake")
+      tab.click("Check out now")
+    }
+    :edit_a_cell => edit_cell(tab, "B3", "guest", "Fulmar")
+    :end_the_stay => tab.click("End the stay Fri Mar 5")
+  }
+
+  expect has_announced(tab, "That guest has already been checked out.")
+  expect cell_text(tab, "B3", "guest") == "" and tab.stored(:unsent, "marina") == without_him
+}
+
+test "a move to a berth that another tab has just given away leaves the boat where it was" {
+  tab = open_office()
+  edit_cell(tab, "B3", "returns", "Friday")
+  behind_its_back(tab, () => {
+    take_call(tab, "Skua", "11 3.7 1.9 2")
+    tab.click("Place in B6")
+  })
+
+  tab.click("Move Kittiwake to B6")
+  expect has_announced(tab, "B6 won't do: taken by Skua. The boat stays where it was.")
+  expect guests(tab) == "A3 Dabchick, B3 Kittiwake, B6 Skua, C4 Morgenster, Q2 Petrel"
+}
+
+// There the tests' clock starts at 11 at night on Sunday, February 28.
+fn open_in_hawaii() -> BrowserTab {
+  tab = open_blank_tab()
+  tab.resize(1500, 2000)
+  tab.set_time_zone("Pacific/Honolulu")
+  tab.visit("/")
+  tab
+}
+
+test "a stay begins tonight by the device's calendar, and not by UTC" {
+  tab = open_in_hawaii()
+  expect tab.texts(css(".date")) == ["Sunday, February 28, 2027"]
+  take_call(tab, "Tern", "11 3.7 1.9 2")
+  tab.press("enter")
+  expect cell_text(tab, "B6", "leaves") == "Tue Mar 2"
+}
+
+test "a visitor isn't placed by yesterday's date, even before the page has noticed midnight" {
+  midnight = time.parse("2027-03-01T10:00:00Z") else panic("not a time")
+  tab = open_in_hawaii()
+
+  // The page looks at the clock every 30 seconds, so after this it's at 25 and 55 past the minute.
+  wait(midnight - 65s - Clock.now())
+  tab.reload()
+  take_call(tab, "Tern", "11 3.7 1.9 1")
+  wait(midnight + 2s - Clock.now())
+
+  // B4's holder is back on March 1.
+  tab.click("Place in B4")
+  expect cell_text(tab, "B4", "guest") == ""
+  expect has_announced(tab, "Tern wasn't placed. The date has just changed")
+  expect cell_text(tab, "B4", "verdict") == "holder back today" and tab.is_visible("Place in B6")
+}
+
+test "Undo and Redo name each of several steps, and a refused change isn't one" {
+  tab = open_office()
+  tab.click("Check out Petrel")
+  edit_cell(tab, "A1", "depth", "1.3")
+  edit_cell(tab, "A1", "name", "B3")
+  tab.press("ctrl+z")
+  expect has_announced(tab, "Undone: Changed the depth at A1.")
+  tab.press("ctrl+z")
+  expect has_announced(tab, "Undone: Checked Petrel out of Q2.") and guests(tab) == first_guests
+  tab.press("ctrl+shift+z")
+  expect has_announced(tab, "Redone: Checked Petrel out of Q2.")
+  expect cell_text(tab, "Q2", "guest") == "" and cell_text(tab, "A1", "depth") == "1.20"
+}
