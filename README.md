@@ -21,20 +21,30 @@ It's written in Stet, whose pages are experimental, and has only been tried in C
 These are **proved**, for every marina, boat and stay:
 
 - A visitor is placed exactly when the boat fits and every night is free. It fits if it's no longer or wider than the berth, and its draft plus the margin is no more than the low-water depth. Leaving on the day that the holder returns is fine, and a day later isn't.
-- A move follows the same rule for the rest of the stay. A refused move or placing changes nothing, and one that succeeds disturbs no other guest. Nor does a check-out.
-- No two guests ever share a berth.
-- Editing cells, correcting a boat or changing the margin leaves every guest in his berth.
-- A later leaving day is refused exactly when it would add a night on which the holder is home.
-- The search finds all the suitable berths and no others, and ranks them first: the shortest, then the narrowest, then the shallowest.
-- A guest is flagged exactly when his boat doesn't fit or the holder is home by his last night, which is tonight if he's overdue. The flag names exactly the berths that would take him.
+- A move follows the same rule for the rest of the stay. A refused move or placing changes nothing.
+- Placing, moving, correcting, checking out or setting a leaving day changes just what was asked, of just that guest. Changing a berth or the margin changes nothing else.
+- No two guests ever share a berth, and no stay whose first night is known lasts over 365 nights.
+- A later leaving day is refused exactly when it would add a night on which the holder is home, or one past that limit.
+- An edit or a paste changes just the cells that it names, except that clearing a holder clears her date. It never adds, removes or moves a guest, or alters his boat. It's refused, as a whole, exactly when it would give two berths one name, give a return date to no holder, clear a guest's cell, edit a guest who isn't there, or set a leaving day that has passed or that the rule above refuses.
+- The ranking has every berth exactly once. The suitable ones come first: the shortest, then the narrowest, the shallowest, and the one whose holder is back soonest. Each of the rest has all of its true reasons for failing, with the right figures, and no others.
+- The shorter stay that's offered is the longest that any berth could give, and there's none only if no berth could give one.
+- A guest is flagged exactly when his boat doesn't fit or the holder is home by his last night, which is tonight if he's overdue. The flag names exactly the berths that would take him, snuggest first, and a move to any of them is accepted and clears it.
+- **End the stay** is offered whenever leaving sooner would clear the flag. It's accepted, clears the flag, and takes no more nights than it must.
+- A berth counts as free tonight exactly when it has no guest and no holder at home.
+- No handler but Check out, Undo, Redo and Reset can take a guest off the table, and Reset only runs after a yes. Every change that they save shows a message.
 
-The proofs cover the functions in `berths`, `marina`, `search`, `flags` and `edits`, under site/src, and say nothing of a call that panics.
+Where the proofs stop:
 
-These are **only tested**: reading sizes and dates from what's typed; which field a cell changes; the reasons and figures that are shown; the order of berths that tie or fail; the offer of a shorter stay; sorting, filters and groups; the drawings; Undo, saving and two tabs at once; and that the page passes the rules the right values and shows their answers.
+- All but the last are about the functions in `berths`, `marina`, `search`, `flags`, `edits` and `sheet`, under site/src. They don't say what's drawn, or that the page passes those functions the right values, and they say nothing of a call that panics.
+- The last is stated in app.stet and office.stet, and rests on Stet's experimental model of a page. It sees each change where `office.commit` calls `about_to_save`. It doesn't cover which marina Undo and Redo bring back, the first saving of the sample, or a save that the browser has lost or damaged.
+
+These are **checked as the page runs**: that sizes, the margin and the nights are in range, and that no name is blank. A saved marina is checked for bad sizes and names, shared berths and the limit on a stay each time that it's read. If it fails, the page says so and shows the sample.
+
+These are **only tested**: reading sizes and dates from what's typed or pasted; today's date; the wording of reasons and messages, and the room to spare; the order of berths that fail; sorting, filters and groups; the drawings; Undo, saving and two tabs at once; and that the page passes the rules the right values and shows their answers.
 
 ## Where the brief was silent
 
-- A stay begins tonight, by the device's calendar, and lasts up to 365 nights in all, however often it's lengthened. For a guest who was saved before the page kept first nights, the 365 count from tonight, and a longer stay that's already saved stands. There are no bookings ahead.
+- A stay begins tonight, by the device's calendar, and lasts up to 365 nights in all, however often it's lengthened. For a guest who was saved before the page kept first nights, the 365 count from tonight, and a longer stay that's already saved stands. There are no bookings ahead, and a placing is refused if the date has changed since its offer was drawn.
 - A guest keeps his berth until he's checked out, even after the day that he was due to go, since the boat may still be there. The page lists such guests. Only Check out, Undo, Redo and Reset can take a guest off the table, and each is announced.
 - A date that's typed with no year is the next such date, unless it fell in the past 30 days. So on March 1, `Sep 15` is this year's and `Feb 27` is two days ago. A weekday alone is the next one, counting today, and one that doesn't match its date is refused. A day shows its year if it's over 30 days past or over half a year ahead.
 - A date that's pasted, or typed in figures such as `3/9`, is read by the table itself. Without a year or a weekday it's taken as this calendar year's, or refused if that's over half a year ahead.
