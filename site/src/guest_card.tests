@@ -49,3 +49,13 @@ test "the card closes if another tab checks its guest out" {
   open_tab("/").click("Check out Petrel")
   expect tab.count(css("dialog")) == 0 and cell_text(tab, "Q2", "status") == "Free"
 }
+
+test "a boat isn't moved to a berth that's too shallow for the draft just typed on its card" {
+  tab = open_office()
+  tab.click("Move or check out Kittiwake")
+  tab.type("Move to", "B6: will do")
+  tab.type(css("#guest-draft"), "2.9")
+  tab.click("Move")
+  expect guests(tab) == first_guests
+  expect has_announced(tab, "B6 won't do: 0.60 m too shallow. The boat stays where it was.")
+}
