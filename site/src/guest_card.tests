@@ -59,3 +59,27 @@ test "a boat isn't moved to a berth that's too shallow for the draft just typed 
   expect guests(tab) == first_guests
   expect has_announced(tab, "B6 won't do: 0.60 m too shallow. The boat stays where it was.")
 }
+
+test "the card judges a move by the boat that it shows, and loses nothing that was typed" {
+  set_time_limit(120s)
+
+  // B6 is 12.00 by 4.10 m, and takes a draft of 2.30 m.
+  (field, typed, will_do) = each(
+    ("#guest", "Fulmar", true),
+    ("#guest-length", "12.00", true),
+    ("#guest-length", "12.01", false),
+    ("#guest-beam", "4.11", false),
+    ("#guest-draft", "2.30", true),
+    ("#guest-draft", "deep", false),
+  )
+  tab = open_office()
+  tab.click("Move or check out Kittiwake")
+  tab.type("Move to", "B6: will do")
+  tab.type(css(field), typed)
+  is_offered = tab.count(css("option", text: "B6: will do")) == 1
+  if tab.is_enabled("Move") { tab.click("Move") }
+  expect is_offered == will_do and guests(tab).contains("B6 Kittiwake") == will_do
+
+  if will_do { tab.click(css("[data-berth='B6'] .guest button")) }
+  expect tab.value(css(field)) == typed
+}
