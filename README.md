@@ -13,7 +13,7 @@ It's written in Stet, whose pages are experimental, and has only been tried in C
 
 - **A visitor calls.** Type the length, beam, draft and nights. Sizes are in meters, or in feet if you write `38 ft` or `6'6`. Suitable berths rise to the top, and the rest say why they fail. Once the boat has a name, Enter places it in the snuggest, or **Place** in any other. Escape clears the slip.
 - **A holder is coming home early.** Change her **Returns** cell to `tomorrow`, `Friday` or `Mar 9`, or clear it if she's home. If her guest has to move, a notice names the berths that would take him, and one click moves him.
-- **Anything else has changed.** Double-click a cell, tap it twice, type over it, or paste from a spreadsheet. The **⋯** beside a guest lets you move him, correct his boat's size or check him out.
+- **Anything else has changed.** Double-click a cell, tap it twice, type over it, or paste from a spreadsheet. The **⋯** beside a guest lets you move him, correct his boat's size or check him out. **Move** saves any correction first, and goes by it.
 - Click a heading to sort. Search, filters and **Group by dock** are above the table, and the depth margin, Undo and Redo are at the top of the page.
 
 ## The rules

@@ -33,12 +33,7 @@ pub view GuestCard() {
         "In {office.marina.berths[guest.berth].name} until {days.label(guest.leaves, office.today)}"
       </p>
     </hgroup>
-    <MoveForm id={id} guest={guest}/>
-    <DetailsForm
-      key={BoatNote.of(guest.name, guest.boat)}
-      id={id}
-      saved={BoatNote.of(guest.name, guest.boat)}
-    />
+    <Forms id={id} guest={guest}/>
     <footer>
       <button class="danger" on.click={office.check_out(id)}>"Check out now"</button>
       <button on.click={close()}>"Close"</button>
@@ -46,18 +41,41 @@ pub view GuestCard() {
   </dialog.Dialog>
 }
 
-view MoveForm(id: GuestId, guest: Guest) {
+// The two forms share the boat's details, so that a move is judged by the figures that are showing.
+view Forms(id: GuestId, guest: Guest) {
   var target: BerthId? = none
+  var note = BoatNote.of(guest.name, guest.boat)
 
+  live saved = BoatNote.of(guest.name, guest.boat)
+  live name = Name.of(@note.name.trim())
+  live boat = @note.boat()
+  live is_readable = @name is not none and @boat is not none
   live stay = guest.rest_of_stay(office.today)
-  live others = search.ranked(office.marina, guest.boat, @stay).filter(at => at != guest.berth)
+  live others =
+    search.ranked(office.marina, @boat else guest.boat, @stay).filter(at => at != guest.berth)
+
+  task follow_what_is_saved {
+    restart on @saved
+
+    @note = @saved
+  }
 
   fn verdict(at: BerthId) -> Text {
-    obstacles = office.marina.obstacles(at, guest.boat, @stay)
+    obstacles = office.marina.obstacles(at, @boat else return "needs the boat's size", @stay)
     if obstacles.is_empty() { "will do" } else { wording.obstacles(obstacles, office.today) }
   }
 
-  <form class="move" on.submit={if office.move(id, @target else return) { close() }}>
+  fn save_details() {
+    office.correct_guest(id, @name else return, @boat else return)
+  }
+
+  fn move() {
+    to = @target else return
+    if @note != @saved { save_details() }
+    if office.move(id, to) { close() }
+  }
+
+  <form class="move" on.submit={move()}>
     <label>
       "Move to"
       <select autofocus value={edit @target}>
@@ -67,18 +85,10 @@ view MoveForm(id: GuestId, guest: Guest) {
         }
       </select>
     </label>
-    <button class="primary" disabled={@target is none}>"Move"</button>
+    <button class="primary" disabled={@target is none or not @is_readable}>"Move"</button>
   </form>
-}
-
-view DetailsForm(id: GuestId, saved: BoatNote) {
-  var note: BoatNote = saved
-
-  live name = Name.of(@note.name.trim())
-  live boat = @note.boat()
-
-  <form on.submit={office.correct_guest(id, @name else return, @boat else return)}>
+  <form on.submit={save_details()}>
     <div class="boat-fields"><BoatFields id="guest" note={edit @note}/></div>
-    <button disabled={@name is none or @boat is none or @note == saved}>"Save details"</button>
+    <button disabled={not @is_readable or @note == @saved}>"Save details"</button>
   </form>
 }

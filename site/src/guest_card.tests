@@ -78,7 +78,7 @@ test "the card judges a move by the boat that it shows, and loses nothing that w
   tab.type(css(field), typed)
   is_offered = tab.count(css("option", text: "B6: will do")) == 1
   if tab.is_enabled("Move") { tab.click("Move") }
-  expect is_offered == will_do and guests(tab).contains("B6 Kittiwake") == will_do
+  expect is_offered == will_do and (cell_text(tab, "B6", "guest") != "") == will_do
 
   if will_do { tab.click(css("[data-berth='B6'] .guest button")) }
   expect tab.value(css(field)) == typed
