@@ -77,21 +77,52 @@ test "a stay begins tonight by the device's calendar, and not by UTC" {
   expect cell_text(tab, "B6", "leaves") == "Tue Mar 2"
 }
 
-test "a visitor isn't placed by yesterday's date, even before the page has noticed midnight" {
+// Does `prepare` in the last minute of Sunday, and stops just after midnight, which the page hasn't
+// yet noticed. It's in the same state when a laptop wakes in the morning.
+fn slip_past_midnight(tab: BrowserTab, prepare: fn()) {
   midnight = time.parse("2027-03-01T10:00:00Z") else panic("not a time")
-  tab = open_in_hawaii()
 
   // The page looks at the clock every 30 seconds, so after this it's at 25 and 55 past the minute.
   wait(midnight - 65s - Clock.now())
   tab.reload()
-  take_call(tab, "Tern", "11 3.7 1.9 1")
+  prepare()
   wait(midnight + 2s - Clock.now())
+}
+
+test "a visitor isn't placed by yesterday's date, even before the page has noticed midnight" {
+  tab = open_in_hawaii()
+  slip_past_midnight(tab, () => take_call(tab, "Tern", "11 3.7 1.9 1"))
 
   // B4's holder is back on March 1.
   tab.click("Place in B4")
   expect cell_text(tab, "B4", "guest") == ""
   expect has_announced(tab, "Tern wasn't placed. The date has just changed")
   expect cell_text(tab, "B4", "verdict") == "holder back today" and tab.is_visible("Place in B6")
+}
+
+test "a guest isn't moved by yesterday's date to a berth whose holder is back today" {
+  tab = open_in_hawaii()
+  slip_past_midnight(tab, () => edit_cell(tab, "C1", "returns", "Mar 1"))
+  tab.click("Move or check out Petrel")
+  tab.type("Move to", "C1: will do")
+  tab.click("Move")
+  expect guests(tab) == first_guests and has_announced(tab, "C1 won't do: holder back today.")
+}
+
+test "a day that's typed just after midnight is counted from the new date" {
+  tab = open_in_hawaii()
+  slip_past_midnight(tab, () => {})
+  edit_cell(tab, "B2", "returns", "tomorrow")
+  tab.reload()
+  expect cell_text(tab, "B2", "returns") == "tomorrow"
+}
+
+test "a stay isn't ended on a day that passed at midnight" {
+  tab = open_in_hawaii()
+  slip_past_midnight(tab, () => edit_cell(tab, "B3", "returns", "today"))
+  tab.click("End the stay today")
+  expect cell_text(tab, "B3", "leaves") == "Fri Mar 5"
+    and has_announced(tab, "That day has passed.")
 }
 
 test "Undo and Redo name each of several steps, and a refused change isn't one" {
