@@ -4,6 +4,7 @@ import widgets/toasts
 import widgets/tooltips
 import ./answer { Answer }
 import ./berth_table { BerthTable }
+import ./days
 import ./guest_card { GuestCard }
 import ./marina { Marina }
 import ./masthead { Masthead }
@@ -28,6 +29,13 @@ claim before office.start_over() { dialog.confirm returned true }
 // There's no other way to save.
 claim never uses Storage.set except [office.commit, office.restore, office.save_the_sample]
 claim never uses office.restore except [office.undo_change, office.redo_change]
+
+// These go by the clock's date, since the one that's showing may be yesterday's. So does placing,
+// but that's only tested, because the sample places guests who came yesterday.
+claim before Marina.set_leaving_day(today: day) { office.current_day returned day }
+claim before Marina.move(today: day) { office.current_day returned day }
+claim before days.read(today: day) { office.current_day returned day }
+claim before sample.marina(today: day) { office.current_day returned day }
 
 type Shortcut = undo | redo
 
