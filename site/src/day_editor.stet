@@ -20,11 +20,12 @@ pub view DayEditor(cursor: grid.cursor<Row>, editing: grid.Editing<Row>) {
 }
 
 fn for_the_grid(typed: Str) -> Text {
-  if days.read(typed, office.today) is some(day) { return "{days.date(day)}" }
+  today = office.current_day()
+  if days.read(typed, today) is some(day) { return "{days.date(day)}" }
 
   // The grid may let a wrong weekday pick another year. Given the year, it refuses that weekday.
   (_, rest) = days.cut_weekday(typed)
-  day = days.read(rest, office.today) else return typed
+  day = days.read(rest, today) else return typed
   "{typed} {days.date(day).year}"
 }
 
@@ -32,5 +33,5 @@ fn for_the_grid(typed: Str) -> Text {
 fn without_year(text: Str) -> Text {
   day = Date.parse(text)?.day_number() else return text
   short = days.format("%b %-d", day)
-  if days.read(short, office.today) == day { short } else { text }
+  if days.read(short, office.current_day()) == day { short } else { text }
 }

@@ -18,11 +18,12 @@ const guest_has_gone = "That guest has already been checked out."
 // A step for Undo: the marina, and the words that announced the change that led to it.
 data Version { marina: Marina, news: Text }
 
-fn current_day() -> Day {
+pub fn current_day() -> Day {
   date = locale.local_date(Clock.now()) else panic("the clock is outside the calendar")
   date.day_number()
 }
 
+// The date that's showing. Just after midnight, or as a laptop wakes, it's behind the clock's.
 pub var today = current_day()
 
 var history = undo.History<Version>.new(max_steps: 200)
@@ -47,8 +48,14 @@ task save_the_sample {
 task follow_the_date {
   loop {
     await sleep(30s)
-    @today = current_day()
+    update_date()
   }
+}
+
+fn update_date() -> ignorable Day {
+  day = current_day()
+  @today = day
+  day
 }
 
 // Makes a change to the newest saved marina, and announces it in the words that the change returns.
@@ -95,9 +102,7 @@ fn explain_limit(refusal: StayTooLong) -> Text {
 
 // Returns false if the visitor wasn't placed.
 pub fn place(name: Name, call: Call, at: BerthId) -> Bool {
-  // Just after midnight, or as a laptop wakes, the page may still be showing an earlier day.
-  @today = current_day()
-  if call.stay.from != @today {
+  if call.stay.from != update_date() {
     return refuse("{name} wasn't placed. The date has just changed, so look at the berths again.")
   }
 
@@ -112,7 +117,7 @@ pub fn place(name: Name, call: Call, at: BerthId) -> Bool {
 }
 
 pub fn edit_cells(changes: [Edit]) {
-  day = @today
+  day = update_date()
   commit(it => {
     it = edits.apply(it, changes, day)
     edits.describe(changes)
@@ -130,7 +135,7 @@ pub fn edit_cells(changes: [Edit]) {
 
 // Returns false if the guest stays where he was.
 pub fn move(id: GuestId, to: BerthId) -> ignorable Bool {
-  day = @today
+  day = update_date()
   commit(it => {
     guest = it.guest(id)
     news = "Moved {guest.name} from {it.berths[guest.berth].name} to {it.berths[to].name}."
@@ -147,7 +152,12 @@ pub fn move(id: GuestId, to: BerthId) -> ignorable Bool {
 }
 
 pub fn cut_stay_short(id: GuestId, leaves: Day) {
-  day = @today
+  day = update_date()
+  if leaves < day {
+    refuse("Nothing was changed. That day has passed.")
+    return
+  }
+
   commit(it => {
     it.set_leaving_day(id, leaves, day)
     "{it.guest(id).name} now leaves {days.label(leaves, day)}."
@@ -188,7 +198,7 @@ pub fn set_margin(margin: Margin) {
 }
 
 pub fn start_over() {
-  day = @today
+  day = update_date()
   commit(it => {
     it = sample.marina(day)
     "Went back to the sample marina."
