@@ -60,6 +60,24 @@ test "a move to a berth that another tab has just given away leaves the boat whe
   expect guests(tab) == "A3 Dabchick, B3 Kittiwake, B6 Skua, C4 Morgenster, Q2 Petrel"
 }
 
+test "checking out a guest whom another tab has taken back never removes a later one" {
+  set_time_limit(120s)
+  tab = open_office()
+  take_call(tab, "Tern", "11 3.7 1.9 2")
+  tab.click("Place in B6")
+  taking_back: List<Text> = each(["Undo"], ["Reset", "Replace them"])
+  behind_its_back(tab, () => {
+    for button in taking_back { tab.click(button) }
+    take_call(tab, "Skua", "18 5 2 2")
+    tab.click("Place in Q3")
+  })
+
+  tab.click("Move or check out Tern")
+  tab.click("Check out now")
+  expect guests(tab) == "{first_guests}, Q3 Skua"
+  expect has_announced(tab, "That guest has already been checked out.")
+}
+
 // There the tests' clock starts at 11 at night on Sunday, February 28.
 fn open_in_hawaii() -> BrowserTab {
   tab = open_blank_tab()
