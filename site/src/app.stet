@@ -26,6 +26,10 @@ claim never uses office.check_out except [notice_board.DueOut, GuestCard]
 claim never uses sample.marina except [office.start_over, office.first_marina]
 claim before office.start_over() { dialog.confirm returned true }
 
+// No id is freed for a later guest, or a tab that still shows the earlier one would act on him.
+claim before office.about_to_save(was, now) { now.next_id >= was.next_id }
+claim before office.about_to_restore(was, now) { now.next_id >= was.next_id }
+
 // There's no other way to save.
 claim never uses Storage.set except [office.commit, office.restore, office.save_the_sample]
 claim never uses office.restore except [office.undo_change, office.redo_change]

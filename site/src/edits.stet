@@ -26,6 +26,7 @@ pub fn apply(marina: Marina, edits: [Edit], today: Day) -> Marina {
       and may_edit_guests(marina, berths, edits, today)
       and have_different_names(berths))
   claim if succeeds { result.berths == berths and result.margin == marina.margin }
+  claim if succeeds { result.next_id >= marina.next_id }
   claim if succeeds {
     every id: GuestId {
       result.guests.get(id) == marina.guests.get(id).map(was => guest_after(was, id, edits))
@@ -56,6 +57,7 @@ fn edit_berths(edit marina: Marina, edits: [Edit]) {
   claim succeeds == may_edit_berths(before, edits)
   claim if succeeds { marina.berths == berths_after(before, edits) }
   claim identical(marina.guests, before.guests) and marina.margin == before.margin
+  claim marina.next_id >= before.next_id
 
   for i, change in edits {
     invariant marina.berths.size == before.berths.size
@@ -71,6 +73,7 @@ fn edit_guests(edit marina: Marina, edits: [Edit], today: Day) {
   spec before = old marina
   claim succeeds == may_edit_guests(before, before.berths, edits, today)
   claim marina.berths == before.berths and marina.margin == before.margin
+  claim marina.next_id >= before.next_id
   claim every id, _ in marina.guests { before.guests.has(id) }
   claim if succeeds {
     every id, was in before.guests { marina.guests.get(id) == guest_after(was, id, edits) }

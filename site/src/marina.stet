@@ -22,7 +22,7 @@ pub type Marina {
   pub readonly berths: List<Berth>,
   pub readonly guests: Map<GuestId, Guest> = Map(),
   pub readonly margin: Margin,
-  next_id: GuestId = 0,
+  pub readonly next_id: GuestId = 0,
 }
   // Every guest has a berth, and no two share one.
   claim every id, guest in @guests { guest.berth < @berths.size and id < @next_id }
@@ -43,6 +43,11 @@ pub type Marina {
   }
   claim every method except [set_berth] { @berths == old @berths }
   claim every method except [set_margin] { @margin == old @margin }
+  // A new guest gets an id that no guest has had.
+  claim every method {
+    @next_id >= old @next_id
+      and every id, _ in @guests { (old @guests).has(id) or id >= old @next_id }
+  }
 
 pub Marina is Json
 

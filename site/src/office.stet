@@ -82,8 +82,9 @@ fn commit<E>(make_change: pure fn(edit Marina) -> Text fails E) fails E {
   }
 }
 
-// This does nothing. It shows each change to the claim in app.stet, which has to allow it.
+// These do nothing. They show each change to the claims in app.stet, which have to allow it.
 fn about_to_save(_was: Marina, _now: Marina) {}
+fn about_to_restore(_was: Marina, _now: Marina) {}
 
 // Returns false, for the caller to pass on.
 fn refuse(why: Str) -> ignorable Bool {
@@ -225,6 +226,7 @@ fn newest_version() -> Version {
 fn restore(version: Version, announcement: Str) {
   claim toasts.show called
 
+  about_to_restore(@marina, version.marina)
   @saved.set(version.marina)
   @latest_news = version.news
   toasts.show(announcement)
