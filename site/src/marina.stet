@@ -161,6 +161,13 @@ pub fn Marina.check_out(edit self, id: GuestId) {
   _ = @guests.swap_remove(id) else fail GuestHasGone {}
 }
 
+// For a marina that's about to take another's place, as in Undo or Reset.
+pub fn Marina.skip_ids_used_by(edit self, other: Marina) {
+  claim identical(self, Marina { ..old self, next_id: max(old @next_id, other.next_id) })
+
+  @next_id = max(@next_id, other.next_id)
+}
+
 // A berth's details are facts, so they're recorded even if its guest then has to move.
 pub fn Marina.set_berth(edit self, at: BerthId, take berth: Berth) {
   require at < @berths.size

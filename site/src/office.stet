@@ -201,7 +201,9 @@ pub fn set_margin(margin: Margin) {
 pub fn start_over() {
   day = update_date()
   commit(it => {
-    it = sample.marina(day)
+    var fresh = sample.marina(day)
+    fresh.skip_ids_used_by(it)
+    it = fresh
     "Went back to the sample marina."
   })
 }
@@ -223,10 +225,12 @@ fn newest_version() -> Version {
   Version { marina: @marina, news: @latest_news }
 }
 
-fn restore(version: Version, announcement: Str) {
+fn restore(take version: Version, announcement: Str) {
   claim toasts.show called
 
-  about_to_restore(@marina, version.marina)
+  was = @marina
+  version.marina.skip_ids_used_by(was)
+  about_to_restore(was, version.marina)
   @saved.set(version.marina)
   @latest_news = version.news
   toasts.show(announcement)
