@@ -175,3 +175,11 @@ test "a stray space doesn't make a new dock" {
   tab.click("Group by dock")
   expect tab.count(css(".subtotal")) == 4
 }
+
+test "a date in words gets the same year however it's spelled" {
+  tab = open_office()
+  edit_cell(tab, "B3", "returns", "20th of January")
+  expect cell_text(tab, "B3", "returns") == "Jan 20, 2028"
+  edit_cell(tab, "B3", "returns", "Tues Sep 15")
+  expect tab.attribute(css(".sheet input"), "aria-invalid") == "true"
+}
