@@ -40,3 +40,25 @@ test "a day is shown with its year, or else in words that read back as that day"
     expect shown.ends_with(", {date(day).year}") or read(shown, today) == day
   }
 }
+
+type DaysAway = Int where -30 <= it < 335
+type NameLength = Int where 3 <= it <= 9
+
+test "a date in words means the same day in every spelling, and a wrong weekday is refused" (
+  away: DaysAway,
+  length: NameLength,
+) {
+  today = on("2027-03-01")
+  day = today + away
+  gap = each(" ", "", "-", "/", ". ", ", ", "\u{a0}")
+  (month, number) = (format("%B", day).first_bytes(length), date(day).day)
+  (weekday, wrong) =
+    (format("%A", day).first_bytes(length), format("%A", day - 1).first_bytes(length))
+  for text in ["{month}{gap}{number}", "{number}{gap}{month}", "the {number}th of {month}"] {
+    for said in ["{text}", "{weekday} {text}", "{text}, {weekday}"] {
+      expect read(said, today) == day
+    }
+
+    for said in ["{wrong} {text}", "{text}, {wrong}"] { expect read(said, today) is none }
+  }
+}
