@@ -47,7 +47,7 @@ These are **only tested**: reading sizes and dates from what's typed or pasted; 
 - A stay begins tonight, by the device's calendar, and lasts up to 365 nights in all, however often it's lengthened. For a guest who was saved before the page kept first nights, the 365 count from tonight, and a longer stay that's already saved stands. There are no bookings ahead.
 - The page may take 30 seconds to show a new date, but every change goes by the clock. A placing is refused if the date has changed since its offer was drawn.
 - A guest keeps his berth until he's checked out, even after the day that he was due to go, since the boat may still be there. The page lists such guests. Only Check out, Undo, Redo and Reset can take a guest off the table, and each is announced.
-- A date that's typed with no year is the next such date, unless it fell in the past 30 days. So on March 1, `Sep 15` is this year's and `Feb 27` is two days ago. A weekday alone is the next one, counting today, and one that doesn't match its date is refused. A day shows its year if it's over 30 days past or over half a year ahead.
+- A date that's typed in words with no year is the next such date, unless it fell in the past 30 days. So on March 1, `Sep 15` is this year's and `Feb 27` is two days ago. A weekday alone is the next one, counting today, and one that doesn't match its date is refused. A day shows its year if it's over 30 days past or over half a year ahead.
 - A date that's pasted, or typed in figures such as `3/9`, is read by the table itself. Without a year or a weekday it's taken as this calendar year's, or refused if that's far off, so it's best to give it a year.
 - A holder with no return date, or one that has come, is at home. A berth with no holder is kept for visitors.
 - A fact, such as an early return or a new sounding, is recorded even if it flags a guest. A promise, such as a placing, a move or a longer stay, is refused if it can't be kept.

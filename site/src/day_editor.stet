@@ -20,13 +20,11 @@ pub view DayEditor(cursor: grid.cursor<Row>, editing: grid.Editing<Row>) {
 }
 
 fn for_the_grid(typed: Str) -> Text {
-  today = office.current_day()
-  if days.read(typed, today) is some(day) { return "{days.date(day)}" }
+  if days.read(typed, office.current_day()) is some(day) { return "{days.date(day)}" }
 
-  // The grid may let a wrong weekday pick another year. Given the year, it refuses that weekday.
-  (_, rest) = days.cut_weekday(typed)
-  day = days.read(rest, today) else return typed
-  "{typed} {days.date(day).year}"
+  // With just one number, it's a date in words that has no year. The grid would pick one by a rule
+  // of its own, so a question mark makes it refuse the text instead.
+  if days.count_numbers(typed) == 1 { "{typed}?" } else { typed }
 }
 
 // The grid starts with a date such as 2027-03-11, and Mar 11 is quicker to change.

@@ -1,14 +1,22 @@
 // The rules count in whole days. A night has the number of the day on which it begins, so a stay
 // from day 10 until day 12 takes nights 10 and 11.
 import time
+import unicode
 import zone
 
 const a_month = 30
 const half_a_year = 182
 const a_year = 365
 
-const weekday_patterns: [Str] = ["%a", "%A"]
-const date_patterns: [Str] = ["%b %-d", "%B %-d", "%-d %b", "%-d %B"]
+const weekday_patterns: [Str] = ["%a"]
+const date_patterns: [Str] = ["%b %-d", "%-d %b"]
+
+// These may be cut short anywhere after their third letter, as in Tues or Sept.
+const long_names: [Str] = [
+  "monday", "tuesday", "wednesday", "thursday", "friday", "saturday", "sunday", "january",
+  "february", "march", "april", "june", "july", "august", "september", "october", "november",
+  "december",
+]
 
 // Anyone who stays for over a year isn't a visitor.
 pub const max_nights = 365
@@ -58,28 +66,39 @@ pub fn read(typed: Str, today: Day) -> Day? {
   none
 }
 
-// Parts "Thu, Mar 4" into its weekday, if it has one, and the rest.
-pub fn cut_weekday(text: Str) -> (Text?, Text) {
-  words = plain_words(text)
-  if words.first() is some(first) and next_weekday(first, 0) is not none {
-    return (first, words[1..].join(" "))
-  }
-
-  (none, text)
+pub fn count_numbers(text: Str) -> Int {
+  unicode.split_where(text, c => not c.is_digit()).count(digits => not digits.is_empty())
 }
 
-// Turns "Sept. 05th," into "sep" and "5".
+// Parts "Thu, Mar 4" into its weekday, if it has one, and the rest.
+fn cut_weekday(text: Str) -> (Text?, Text) {
+  var words = plain_words(text)
+  at = words.find_where(word => next_weekday(word, 0) is not none) else return (none, text)
+  weekday = words.remove(at)
+  (weekday, words.join(" "))
+}
+
+// Turns "Sept. 05th," or "Sep5" into "sep" and "5".
 fn plain_words(text: Str) -> List<Text> {
-  spaced = text.lower_ascii().replace(",", " ").replace(".", " ")
-  spaced.split(' ').list().filter(word => not word.is_empty()).map(plain_word)
+  lowered = text.lower_ascii()
+  var words = List<Text>()
+  for piece in unicode.split_where(
+    lowered,
+    c => c.is_space() or c is ',' | '.' | '-' | '/' | '(' | ')',
+  ) {
+    (before, rest) = unicode.split_prefix_where(piece, c => not c.is_digit())
+    (digits, after) = unicode.split_prefix_where(rest, c => c.is_digit())
+    words.push(before)
+    words.push(digits)
+    if after is not "st" | "nd" | "rd" | "th" { words.push(after) }
+  }
+
+  words.filter(word => word is not "" | "the" | "of").map(plain_word)
 }
 
 fn plain_word(word: Str) -> Text {
-  for ending in ["", "st", "nd", "rd", "th"] {
-    if word.strip_suffix(ending)?.parse_digits(10) is some(number) { return "{number}" }
-  }
-
-  if word == "sept" { "sep" } else { word }
+  if word.parse_digits(10) is some(number) { return "{number}" }
+  if long_names.any(name => name.starts_with(word)) { word.first_bytes(3) } else { word }
 }
 
 fn next_weekday(name: Str, from: Day) -> Day? {

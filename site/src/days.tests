@@ -55,7 +55,7 @@ test "a date in words means the same day in every spelling, and a wrong weekday 
   (weekday, wrong) =
     (format("%A", day).first_bytes(length), format("%A", day - 1).first_bytes(length))
   for text in ["{month}{gap}{number}", "{number}{gap}{month}", "the {number}th of {month}"] {
-    for said in ["{text}", "{weekday} {text}", "{text}, {weekday}"] {
+    for said in ["{text}", "{weekday} {text}", "{text}, {weekday}", "{text} ({weekday})"] {
       expect read(said, today) == day
     }
 

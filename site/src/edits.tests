@@ -180,6 +180,6 @@ test "a date in words gets the same year however it's spelled" {
   tab = open_office()
   edit_cell(tab, "B3", "returns", "20th of January")
   expect cell_text(tab, "B3", "returns") == "Jan 20, 2028"
-  edit_cell(tab, "B3", "returns", "Tues Sep 15")
+  edit_cell(tab, "B3", "returns", each("Tues Sep 15", "Tu Sep 15", "Ja 20"))
   expect tab.attribute(css(".sheet input"), "aria-invalid") == "true"
 }
