@@ -183,3 +183,10 @@ test "a date in words gets the same year however it's spelled" {
   edit_cell(tab, "B3", "returns", each("Tues Sep 15", "Tu Sep 15", "Ja 20"))
   expect tab.attribute(css(".sheet input"), "aria-invalid") == "true"
 }
+
+test "a paste that's refused isn't reported as a change" {
+  tab = open_office()
+  tab.click(cell("B3", "leaves"))
+  tab.paste(css("[role=grid]"), "2027-03-20")
+  expect has_announced(tab, "Nothing was changed.") and not tab.screen().contains("Changed 1 cell")
+}
