@@ -190,3 +190,27 @@ test "a paste that's refused isn't reported as a change" {
   tab.paste(css("[role=grid]"), "2027-03-20")
   expect has_announced(tab, "Nothing was changed.") and not tab.screen().contains("Changed 1 cell")
 }
+
+test "the table says that it changed something exactly when the saved marina has changed" {
+  set_time_limit(120s)
+  tab = open_office()
+
+  // These are refused by the office, refused by the grid or accepted. None stands for Delete.
+  attempts: List<(Text, Text, Text?)> = [
+    ("B3", "guest", none),
+    ("B3", "depth", "2.5"),
+    ("A1", "name", "B3"),
+    ("A2", "depth", "deep"),
+    ("C6", "returns", "2027-03-20\n2027-03-21"),
+    ("A2", "returns", none),
+    ("A1", "guest", "Skua"),
+  ]
+  for attempt in attempts {
+    (berth, field, pasted) = attempt
+    before = tab.stored(:unsent, "marina")
+    tab.click(cell(berth, field))
+    if pasted is some(text) { tab.paste(css("[role=grid]"), text) } else { tab.press("delete") }
+    expect tab.has_text(css(".berths"), "Changed ") == (tab.stored(:unsent, "marina") != before)
+    expect tab.has_text(css(".berths"), "isn't in the right format") == (pasted == "deep")
+  }
+}
