@@ -16,6 +16,7 @@ footer {
 /* The grid's own messages take up room only while there is one. */
 .berths :global(.grid-news) { margin: 0; font-weight: 600 }
 .berths :global(.grid-news:empty) { position: absolute }
+.false-news :global(.grid-news) { display: none }
 
 .sheet {
   --row-background: var(--slip);

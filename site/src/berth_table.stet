@@ -33,6 +33,7 @@ fn columns(has_call: Bool) -> List<Column> {
 
 pub view BerthTable() {
   var is_grouped = false
+  var was_refused = false
   var last_tapped: (Size, Size)? = none
 
   live order = match radio.call {
@@ -47,9 +48,16 @@ pub view BerthTable() {
     @table,
     can_edit: (_, field) => edits.noun(field) is not none,
     group_by: if @is_grouped { "dock" } else { "" },
-    on.edit: office.edit_cells(value.map(it => Edit { row: it.after, fields: it.fields })),
+    on.edit: save(value),
     on.open: open(value),
   )
+
+  // The grid reports a paste or a Delete as done, even if the office has refused it.
+  live has_false_news = @was_refused and @cursor.news.starts_with("Changed")
+
+  fn save(changes: [grid.Edit<Row>]) {
+    @was_refused = not office.edit_cells(changes.map(it => Edit { row: it.after, fields: it.fields }))
+  }
 
   // In a cell that can't be edited, Enter does what one of the row's buttons would.
   fn open(row: Row) {
@@ -78,7 +86,7 @@ pub view BerthTable() {
     }
   }
 
-  <section class="berths" aria-label="Berth table">
+  <section class="berths" class.false-news={@has_false_news} aria-label="Berth table">
     <Tools table={@table} is_grouped={edit @is_grouped}/>
     <grid.Grid
       table={@table}

@@ -117,7 +117,8 @@ pub fn place(name: Name, call: Call, at: BerthId) -> Bool {
   true
 }
 
-pub fn edit_cells(changes: [Edit]) {
+// Returns false if the changes were refused.
+pub fn edit_cells(changes: [Edit]) -> Bool {
   day = update_date()
   commit(it => {
     it = edits.apply(it, changes, day)
@@ -130,8 +131,10 @@ pub fn edit_cells(changes: [Edit]) {
       GuestHasGone(_) => guest_has_gone
     }
 
-    refuse("Nothing was changed. {why}")
+    return refuse("Nothing was changed. {why}")
   }
+
+  true
 }
 
 // Returns false if the guest stays where he was.
