@@ -1,5 +1,7 @@
-import test_tabs { css, wait }
-import ./reading { cell_text, edit_cell, first_guests, guests, has_announced, open_office }
+import test_tabs { becomes_true, css, wait }
+import ./reading {
+  cell_text, edit_cell, first_guests, guests, has_announced, open_office, take_call,
+}
 
 with test_tabs
 
@@ -50,4 +52,24 @@ test "guests who are due out stay until checked out, and a double click takes ju
     == ["Dabchick is due out of A3 today.", "Petrel was due out of Q2 yesterday."]
   tab.double_click("Check out Dabchick")
   expect guests(tab) == "B3 Kittiwake, C4 Morgenster, Q2 Petrel"
+}
+
+test "the keyboard can scroll to the last notice" {
+  set_time_limit(120s)
+  tab = open_office()
+  for name in ["Tern", "Skua"] {
+    take_call(tab, name, "5 2 0.5 1")
+    tab.press("enter")
+  }
+
+  tab.click("Check out Petrel")
+  tab.type(css("#margin"), "5")
+  tab.press("enter")
+  tab.resize(1280, 650)
+
+  tab.press_in("Try a sample call", "tab")
+  tab.press("end")
+  expect becomes_true(5s, () => {
+    tab.bounding_box(css(".board li:last-child")).overlaps(tab.bounding_box(css(".board")))
+  })
 }
