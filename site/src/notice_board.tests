@@ -54,7 +54,7 @@ test "guests who are due out stay until checked out, and a double click takes ju
   expect guests(tab) == "B3 Kittiwake, C4 Morgenster, Q2 Petrel"
 }
 
-test "the keyboard can scroll to the last notice" {
+test "the keyboard can scroll to the last notice, whether or not the notices have buttons" {
   set_time_limit(120s)
   tab = open_office()
   for name in ["Tern", "Skua"] {
@@ -62,10 +62,10 @@ test "the keyboard can scroll to the last notice" {
     tab.press("enter")
   }
 
-  tab.click("Check out Petrel")
+  if each(true, false) { tab.click("Check out Petrel") }
   tab.type(css("#margin"), "5")
   tab.press("enter")
-  tab.resize(1280, 650)
+  tab.resize(each(1280, 1000), 650)
 
   tab.press_in("Try a sample call", "tab")
   tab.press("end")
