@@ -4,7 +4,6 @@
   gap: 4px;
   margin: 0;
   padding: 0;
-  outline: none;
   list-style: none;
 }
 

@@ -7,7 +7,8 @@ import ./office
 import ./wording
 
 pub view NoticeBoard() {
-  <ul class="board" aria-label="To see to" tabindex="-1">
+  // The list may scroll and have no buttons, so Tab has to stop on it.
+  <ul class="board" aria-label="To see to" tabindex="0">
     for flag in office.raised_flags {
       <MustMove flag={flag}/>
     }
