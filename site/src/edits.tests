@@ -171,7 +171,7 @@ test "an edit keeps what another tab has changed in the same row" {
 
 test "a stray space doesn't make a new dock" {
   tab = open_office()
-  edit_cell(tab, "A1", "dock", "Quay ")
+  edit_cell(tab, "A1", "dock", each("Quay ", "Quay\u{a0}", "\u{feff}Quay"))
   tab.click("Group by dock")
   expect tab.count(css(".subtotal")) == 4
 }
