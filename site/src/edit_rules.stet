@@ -7,7 +7,7 @@ import ./marina { BerthId, Guest, GuestId, Marina }
 
 spec fn typed_name(cell: Text?) -> Name? {
   text = cell else return none
-  Name.of(text.trim())
+  Name.of(unicode.trim(text))
 }
 
 // Each edited cell changes its own field. Clearing the holder's name clears her date too.
@@ -16,8 +16,8 @@ spec fn edited_berth(was: Berth, change: Edit) -> Berth {
   holder = if fields.has("holder") { typed_name(row.holder) } else { was.holder?.name }
   back_on = if fields.has("returns") { row.returns?.day_number() } else { was.holder?.returns }
   Berth {
-    name: if fields.has("name") { row.name.trim() } else { was.name },
-    dock: if fields.has("dock") { row.dock.trim() } else { was.dock },
+    name: if fields.has("name") { unicode.trim(row.name) } else { was.name },
+    dock: if fields.has("dock") { unicode.trim(row.dock) } else { was.dock },
     length: if fields.has("length") { row.length } else { was.length },
     width: if fields.has("width") { row.width } else { was.width },
     depth: if fields.has("depth") { row.depth } else { was.depth },
@@ -51,12 +51,12 @@ spec fn may_edit_berth(was: Berth, change: Edit) -> Bool {
   not gives_a_date or edited_berth(was, change).holder is not none
 }
 
-spec fn is_about_a_guest(change: Edit) -> Bool {
+pub spec fn is_about_a_guest(change: Edit) -> Bool {
   change.fields.has("guest") or change.fields.has("leaves")
 }
 
 // A guest's cells can't be cleared, and his leaving day has to be one that can still be kept.
-spec fn may_edit_guest(was: Guest, berth: Berth, change: Edit, today: Day) -> Bool {
+pub spec fn may_edit_guest(was: Guest, berth: Berth, change: Edit, today: Day) -> Bool {
   Edit { row, fields } = change
   if fields.has("guest") and typed_name(row.guest) is none { return false }
   if not fields.has("leaves") { return true }

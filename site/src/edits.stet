@@ -3,7 +3,8 @@ import unicode
 import ./berths { Holder, Name, is_holder_away }
 import ./days { Day }
 import ./edit_rules {
-  berth_after, berths_after, guest_after, have_different_names, may_edit_berths, may_edit_guests,
+  berth_after, berths_after, guest_after, have_different_names, is_about_a_guest, may_edit_berths,
+  may_edit_guest, may_edit_guests,
 }
 import ./marina { GuestId, Marina }
 import ./sheet { Row }
@@ -98,8 +99,8 @@ fn edit_guests(edit marina: Marina, edits: [Edit], today: Day) {
 fn edit_berth(edit marina: Marina, change: Edit) {
   Edit { row, fields } = change
   var berth = marina.berths[row.id]
-  if fields.has("name") { berth.name = row.name.trim() }
-  if fields.has("dock") { berth.dock = row.dock.trim() }
+  if fields.has("name") { berth.name = unicode.trim(row.name) }
+  if fields.has("dock") { berth.dock = unicode.trim(row.dock) }
   if fields.has("length") { berth.length = row.length }
   if fields.has("width") { berth.width = row.width }
   if fields.has("depth") { berth.depth = row.depth }
@@ -120,6 +121,13 @@ fn edit_berth(edit marina: Marina, change: Edit) {
 }
 
 fn edit_guest(edit marina: Marina, change: Edit, today: Day) {
+  spec before = old marina
+  claim succeeds
+    == (not is_about_a_guest(change)
+      or (change.row.guest_id is some(edited)
+        and before.guests.get(edited) is some(was)
+        and may_edit_guest(was, before.berths[was.berth], change, today)))
+
   Edit { row, fields } = change
   if not fields.has("guest") and not fields.has("leaves") { return }
 
@@ -137,7 +145,7 @@ fn edit_guest(edit marina: Marina, change: Edit, today: Day) {
   }
 }
 
-fn name_in(cell: Text?) -> Name? { Name.of((try cell).trim()) }
+fn name_in(cell: Text?) -> Name? { Name.of(unicode.trim(try cell)) }
 
 // This comes last, so that one paste can swap two berths' names.
 fn check_names(marina: Marina) {

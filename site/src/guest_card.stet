@@ -1,4 +1,5 @@
 // A dialog for moving a guest, correcting the boat's details or checking it out.
+import unicode
 import widgets/dialog
 import ./berths { Name }
 import ./boat_fields { BoatFields }
@@ -47,7 +48,7 @@ view Forms(id: GuestId, guest: Guest) {
   var note = BoatNote.of(guest.name, guest.boat)
 
   live saved = BoatNote.of(guest.name, guest.boat)
-  live name = Name.of(@note.name.trim())
+  live name = Name.of(unicode.trim(@note.name))
   live boat = @note.boat()
   live is_readable = @name is not none and @boat is not none
   live stay = guest.rest_of_stay(office.today)
