@@ -70,6 +70,12 @@ view Forms(id: GuestId, guest: Guest) {
     office.correct_guest(id, @name else return, @boat else return)
   }
 
+  // Saving turns the button off, so the focus has to go somewhere else.
+  fn submit_details() {
+    save_details()
+    Window.focus("move-to")
+  }
+
   fn move() {
     to = @target else return
     if @note != @saved { save_details() }
@@ -79,7 +85,7 @@ view Forms(id: GuestId, guest: Guest) {
   <form class="move" on.submit={move()}>
     <label>
       "Move to"
-      <select autofocus value={edit @target}>
+      <select id="move-to" autofocus value={edit @target}>
         <option value="">"Choose a berth"</option>
         for at in @others {
           <option value="{at}">"{office.marina.berths[at].name}: {verdict(at)}"</option>
@@ -88,7 +94,7 @@ view Forms(id: GuestId, guest: Guest) {
     </label>
     <button class="primary" disabled={@target is none or not @is_readable}>"Move"</button>
   </form>
-  <form on.submit={save_details()}>
+  <form on.submit={submit_details()}>
     <div class="boat-fields"><BoatFields id="guest" note={edit @note}/></div>
     <button disabled={not @is_readable or @note == @saved}>"Save details"</button>
   </form>

@@ -28,6 +28,7 @@ test "correcting a boat's draft can flag it, and a half-made correction is dropp
   expect tab.value(css("#guest-beam")) == "3.60"
   tab.type(css("#guest-draft"), "2.4")
   tab.click("Save details")
+  expect tab.is_focused("Move to")
   tab.click("Close")
   expect tab.has_text(css(".must-move"), "0.40 m too shallow")
   expect tab.texts(css(".refuge")) == ["C1", "C3", "Q3"]
