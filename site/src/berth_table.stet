@@ -56,7 +56,8 @@ pub view BerthTable() {
   live has_false_news = @was_refused and @cursor.news.starts_with("Changed")
 
   fn save(changes: [grid.Edit<Row>]) {
-    @was_refused = not office.edit_cells(changes.map(it => Edit { row: it.after, fields: it.fields }))
+    wanted = changes.map(it => Edit { row: it.after, fields: it.fields })
+    @was_refused = not office.edit_cells(wanted)
   }
 
   // In a cell that can't be edited, Enter does what one of the row's buttons would.
