@@ -9,9 +9,19 @@ It's written in Stet, whose pages are experimental, and has only been tried in C
     stet prove
     stet release        # writes the site to site/dist
 
+## Questions for the owner
+
+- **Should a date in figures be refused if it could be read two ways?** `4/3` is March 4 in a British browser, but April 3 in an American, German or French one. That can open a berth for a month after its holder is home. For now, write the month as a word.
+- **Should typing over a guest's name ask first?** It renames him, and keeps his boat's size and dates. So if it was meant as a new boat, the old name leaves the table, and the new boat's size is never checked.
+- **Should clearing a holder's name ask first?** It opens her berth to visitors, even if she's at home. When several cells are cleared at once, the message only counts them.
+- **Should a longer stay be refused if the boat no longer fits?** It's accepted, and the guest stays flagged.
+- **Should a pasted date get its year as a typed one does?** On March 1, a pasted `5-Jan` is the last one, so the holder is at home. A typed one is the next, so her berth is free for ten months.
+- **Should `quay` be the same dock as `Quay`?** It's a separate one.
+- **Is a backup needed?** There's no export, and a reload forgets Undo, so a Reset or a check-out is then final.
+
 ## Using it
 
-- **A visitor calls.** Type the length, beam, draft and nights. Sizes are in meters, or in feet if you write `38 ft` or `6'6`. Suitable berths rise to the top, and the rest say why they fail. Once the boat has a name, Enter places it in the snuggest, or **Place** in any other. Escape clears the slip.
+- **A visitor calls.** Type the length, beam, draft and nights. On the slip, sizes are in meters, or in feet if you write `38 ft` or `6'6`. Suitable berths rise to the top, and the rest say why they fail. Once the boat has a name, Enter places it in the snuggest, or **Place** in any other. Escape clears the slip.
 - **A holder is coming home early.** Change her **Returns** cell to `tomorrow`, `Friday` or `Mar 9`, or clear it if she's home. If her guest has to move, a notice names the berths that would take him, and one click moves him.
 - **Anything else has changed.** Double-click a cell, tap it twice, type over it, or paste from a spreadsheet. The **⋯** beside a guest lets you move him, correct his boat's size or check him out. **Move** saves any correction first, and goes by it.
 - Click a heading to sort. Search, filters and **Group by dock** are above the table, and the depth margin, Undo and Redo are at the top of the page.
@@ -32,25 +42,27 @@ These are **proved**, for every marina, boat and stay:
 - **End the stay** is offered whenever leaving sooner would clear the flag. It's accepted, clears the flag, and takes no more nights than it must.
 - A berth counts as free tonight exactly when it has no guest and no holder at home.
 - No handler but Check out, Undo, Redo and Reset can take a guest off the table, and Reset only runs after a yes. Every change that they save shows a message.
+- Moves, leaving days, typed days and Reset go by the clock's date, even if the page is still showing yesterday's.
+- A visitor who's placed never takes over an earlier guest's id, even after Undo or Reset. So a tab that's out of date can't mistake one for the other.
 
 Where the proofs stop:
 
-- All but the last are about the functions in `berths`, `marina`, `search`, `flags`, `edits` and `sheet`, under site/src. They don't say what's drawn, or that the page passes those functions the right values, and they say nothing of a call that panics.
-- The last is stated in app.stet and office.stet, and rests on Stet's experimental model of a page. It sees each change where `office.commit` calls `about_to_save`. It doesn't cover which marina Undo and Redo bring back, the first saving of the sample, or a save that the browser has lost or damaged.
+- All but the last three are about the functions in `berths`, `marina`, `search`, `flags`, `edits` and `sheet`, under site/src. They don't say what's drawn, or that the page passes those functions the right values, and they say nothing of a call that panics.
+- The last three are stated in app.stet and office.stet, and rest on Stet's experimental model of a page. They see what's saved where `office` calls `about_to_save` or `about_to_restore`. They don't cover which marina Undo and Redo bring back, the first saving of the sample, or a save that the browser has lost or damaged.
 
 These are **checked as the page runs**: that sizes, the margin and the nights are in range, and that no name is blank. A saved marina is checked for bad sizes and names, shared berths and the limit on a stay each time that it's read. If it fails, the page says so and shows the sample.
 
-These are **only tested**: reading sizes and dates from what's typed or pasted; today's date; the wording of reasons and messages, and the room to spare; the order of berths that fail; sorting, filters and groups; the drawings; Undo, saving and two tabs at once; and that the page passes the rules the right values and shows their answers.
+These are **only tested**: reading sizes and dates from what's typed or pasted; working out today's date, and that a placing goes by it; the wording of reasons and messages, and the room to spare; the order of berths that fail; sorting, filters and groups; the drawings; Undo, saving and two tabs at once; and that the page passes the rules the right values and shows their answers.
 
 ## Where the brief was silent
 
 - A stay begins tonight, by the device's calendar, and lasts up to 365 nights in all, however often it's lengthened. For a guest who was saved before the page kept first nights, the 365 count from tonight, and a longer stay that's already saved stands. There are no bookings ahead.
-- The page may take 30 seconds to show a new date, but every change goes by the clock. A placing is refused if the date has changed since its offer was drawn.
+- The page may take 30 seconds to show a new date, but changes are judged by the clock. A placing is refused if the date has changed since its offer was drawn.
 - A guest keeps his berth until he's checked out, even after the day that he was due to go, since the boat may still be there. The page lists such guests. Only Check out, Undo, Redo and Reset can take a guest off the table, and each is announced.
 - A date that's typed in words with no year is the next such date, unless it fell in the past 30 days. So on March 1, `Sep 15` is this year's and `Feb 27` is two days ago. A weekday alone is the next one, counting today, and one that doesn't match its date is refused. A day shows its year if it's over 30 days past or over half a year ahead.
-- A date that's pasted, or typed in figures such as `3/9`, is read by the table itself. Without a year or a weekday it's taken as this calendar year's, or refused if that's far off, so it's best to give it a year.
+- A date that's pasted, or typed in figures such as `3/9`, is read by the table itself. Without a year or a weekday it's taken as this calendar year's, or refused if that's far off. A weekday can put it in last year or the next. `2027-03-09` always means just that.
 - A holder with no return date, or one that has come, is at home. A berth with no holder is kept for visitors.
-- A fact, such as an early return or a new sounding, is recorded even if it flags a guest. A promise, such as a placing, a move or a longer stay, is refused if it can't be kept.
+- A fact, such as an early return or a new sounding, is recorded even if it flags a guest. A placing, a move or a longer stay is a promise, and is refused by the rules above.
 - Between berths of the same size, the one whose holder is back soonest comes first, which saves the longer gap.
 - There's no allowance for fenders, so enter a berth's usable width.
 - Berths can be renamed and resized, but not added or removed. The list of them is in site/src/sample.stet.
