@@ -1,5 +1,7 @@
 import test_tabs { css, role }
-import ./reading { cell, cell_text, edit_cell, first_guests, guests, has_announced, open_office }
+import ./reading {
+  cell, cell_text, edit_cell, first_guests, guests, has_announced, open_office, paste_at,
+}
 
 with test_tabs
 
@@ -213,4 +215,32 @@ test "the table says that it changed something exactly when the saved marina has
     expect tab.has_text(css(".berths"), "Changed ") == (tab.stored(:unsent, "marina") != before)
     expect tab.has_text(css(".berths"), "isn't in the right format") == (pasted == "deep")
   }
+}
+
+test "a boat that no longer fits can leave sooner, but can't stay longer" {
+  tab = open_office()
+  edit_cell(tab, "B3", "depth", "2.0")
+  edit_cell(tab, "B3", "leaves", "Mar 9")
+  expect cell_text(tab, "B3", "leaves") == "Sat Mar 6"
+  expect has_announced(tab, "B3 won't do: 0.20 m too shallow.")
+
+  edit_cell(tab, "B3", "leaves", "Mar 4")
+  expect cell_text(tab, "B3", "leaves") == "Thu Mar 4"
+  expect cell_text(tab, "B3", "status") == "Guest must move"
+
+  edit_cell(tab, "B3", "depth", "2.2")
+  edit_cell(tab, "B3", "leaves", "Mar 9")
+  expect cell_text(tab, "B3", "leaves") == "Tue Mar 9"
+}
+
+test "a longer stay that's pasted goes by the sizes that the paste leaves" {
+  tab = open_office()
+  rest = "Maggie Carne\t2027-03-11\tKittiwake\t2027-03-09"
+  paste_at(tab, "B3", "depth", "2.0\t{rest}")
+  expect cell_text(tab, "B3", "leaves") == "Sat Mar 6" and cell_text(tab, "B3", "depth") == "2.30"
+  expect has_announced(tab, "B3 won't do: 0.20 m too shallow.")
+
+  edit_cell(tab, "B3", "depth", "2.0")
+  paste_at(tab, "B3", "depth", "2.2\t{rest}")
+  expect cell_text(tab, "B3", "leaves") == "Tue Mar 9"
 }

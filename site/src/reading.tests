@@ -42,3 +42,8 @@ pub fn edit_cell(tab: BrowserTab, berth: Str, field: Str, text: Str) {
   tab.type(css(".sheet input"), text)
   tab.press("enter")
 }
+
+pub fn paste_at(tab: BrowserTab, berth: Str, field: Str, text: Str) {
+  tab.click(cell(berth, field))
+  tab.paste(css("[role=grid]"), text)
+}
