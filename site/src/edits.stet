@@ -1,6 +1,6 @@
 // Carries what was typed or pasted into the table's cells back to the marina.
 import unicode
-import ./berths { Holder, Name, is_holder_away }
+import ./berths { Holder, Name, fits, is_holder_away }
 import ./days { Day }
 import ./edit_rules {
   berth_after, berths_after, guest_after, have_different_names, is_about_a_guest, may_edit_berths,
@@ -42,6 +42,14 @@ pub fn apply(marina: Marina, edits: [Edit], today: Day) -> Marina {
       now.boat == was.boat and every night in was.leaves..now.leaves {
         is_holder_away(result.berths[now.berth], night)
       }
+    }
+  }
+
+  // Nor does one lengthen his stay in a berth that, as the edits leave it, his boat doesn't fit.
+  claim if succeeds {
+    every id, was in marina.guests {
+      now = result.guests[id]
+      now.leaves <= was.leaves or fits(now.boat, result.berths[now.berth], result.margin)
     }
   }
 

@@ -48,6 +48,15 @@ pub type Marina {
     @next_id >= old @next_id
       and every id, _ in @guests { (old @guests).has(id) or id >= old @next_id }
   }
+  // A guest is never given more nights in a berth that his boat doesn't fit.
+  claim every method {
+    every id, now in @guests {
+      fits(now.boat, @berths[now.berth], @margin)
+        or ((old @guests).get(id) is some(was)
+          and now.berth == was.berth
+          and now.leaves <= was.leaves)
+    }
+  }
 
 pub Marina is Json
 
