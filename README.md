@@ -14,7 +14,6 @@ It's written in Stet, whose pages are experimental, and has only been tried in C
 - **Should a date in figures be refused if it could be read two ways?** `4/3` is March 4 in a British browser, but April 3 in an American, German or French one. That can open a berth for a month after its holder is home. For now, write the month as a word.
 - **Should typing over a guest's name ask first?** It renames him, and keeps his boat's size and dates. So if it was meant as a new boat, the old name leaves the table, and the new boat's size is never checked.
 - **Should clearing a holder's name ask first?** It opens her berth to visitors, even if she's at home. When several cells are cleared at once, the message only counts them.
-- **Should a longer stay be refused if the boat no longer fits?** It's accepted, and the guest stays flagged.
 - **Should a pasted date get its year as a typed one does?** On March 1, a pasted `5-Jan` is the last one, so the holder is at home. A typed one is the next, so her berth is free for ten months.
 - **Should `quay` be the same dock as `Quay`?** It's a separate one.
 - **Is a backup needed?** There's no export, and a reload forgets Undo, so a Reset or a check-out is then final.
@@ -34,7 +33,7 @@ These are **proved**, for every marina, boat and stay:
 - A move follows the same rule for the rest of the stay. A refused move or placing changes nothing.
 - Placing, moving, correcting, checking out or setting a leaving day changes just what was asked, of just that guest. Changing a berth or the margin changes nothing else.
 - No two guests ever share a berth, and no stay whose first night is known lasts over 365 nights.
-- A later leaving day is refused exactly when it would add a night on which the holder is home, or one past that limit.
+- A later leaving day is refused exactly when the boat doesn't fit its berth, or it would add a night on which the holder is home, or one past that limit. A paste goes by the sizes that it leaves. No placing, move or edit gives a guest more nights in a berth that his boat doesn't fit.
 - An edit or a paste changes just the cells that it names, except that clearing a holder clears her date. It never adds, removes or moves a guest, or alters his boat. It's refused, as a whole, exactly when it would give two berths one name, give a return date to no holder, clear a guest's cell, edit a guest who isn't there, or set a leaving day that has passed or that the rule above refuses.
 - The ranking has every berth exactly once. The suitable ones come first: the shortest, then the narrowest, the shallowest, and the one whose holder is back soonest. Each of the rest has all of its true reasons for failing, with the right figures, and no others.
 - The shorter stay that's offered is the longest that any berth could give, and there's none only if no berth could give one.

@@ -4,6 +4,7 @@ import ./berths { Berth, Holder, Name }
 import ./days { Day }
 import ./edits { Edit }
 import ./marina { BerthId, Guest, GuestId, Marina }
+import ./measures { Margin }
 
 spec fn typed_name(cell: Text?) -> Name? {
   text = cell else return none
@@ -56,11 +57,11 @@ pub spec fn is_about_a_guest(change: Edit) -> Bool {
 }
 
 // A guest's cells can't be cleared, and his leaving day has to be one that can still be kept.
-pub spec fn may_edit_guest(was: Guest, berth: Berth, change: Edit, today: Day) -> Bool {
+pub spec fn may_edit_guest(was: Guest, berth: Berth, margin: Margin, change: Edit, today: Day) -> Bool {
   Edit { row, fields } = change
   if fields.has("guest") and typed_name(row.guest) is none { return false }
   if not fields.has("leaves") { return true }
-  row.leaves?.day_number() is some(day) and day >= today and was.may_leave_on(day, berth, today)
+  row.leaves?.day_number() is some(day) and day >= today and was.may_leave_on(day, berth, margin, today)
 }
 
 pub spec fn may_edit_berths(marina: Marina, edits: [Edit]) -> Bool {
@@ -77,7 +78,7 @@ pub spec fn may_edit_guests(marina: Marina, berths: [Berth], edits: [Edit], toda
       change.row.guest_id is some(id)
         and marina.guests.get(id) is some(was)
         and berths.get(was.berth) is some(berth)
-        and may_edit_guest(guest_after(was, id, edits[..i]), berth, change, today)
+        and may_edit_guest(guest_after(was, id, edits[..i]), berth, marina.margin, change, today)
     }
   }
 }

@@ -92,6 +92,7 @@ fn edit_guests(edit marina: Marina, edits: [Edit], today: Day) {
     marina.guests.get(id) is some(now)
       and now.boat == was.boat
       and now.berth == was.berth
+      and (now.leaves <= was.leaves or fits(now.boat, marina.berths[now.berth], marina.margin))
       and every night in was.leaves..now.leaves { is_holder_away(marina.berths[now.berth], night) }
   }
 
@@ -134,7 +135,7 @@ fn edit_guest(edit marina: Marina, change: Edit, today: Day) {
     == (not is_about_a_guest(change)
       or (change.row.guest_id is some(edited)
         and before.guests.get(edited) is some(was)
-        and may_edit_guest(was, before.berths[was.berth], change, today)))
+        and may_edit_guest(was, before.berths[was.berth], before.margin, change, today)))
 
   Edit { row, fields } = change
   if not fields.has("guest") and not fields.has("leaves") { return }

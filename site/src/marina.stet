@@ -205,19 +205,20 @@ pub fn Marina.correct_guest(edit self, id: GuestId, name: Name, boat: Boat) {
   guest.boat = boat
 }
 
-// A stay can always be cut short, but it can only grow by nights that are free, and up to the
-// limit. If the guest's first night isn't known, that's counted from tonight.
+// A stay can always be cut short, but it can only grow where the boat fits, by nights that are
+// free, and up to the limit. If the guest's first night isn't known, that's counted from tonight.
 pub fn Marina.set_leaving_day(edit self, id: GuestId, leaves: Day, today: Day) {
   claim @keeps_guests_of(old self) and @differs_only_in(id, old self)
   claim if fails { identical(self, old self) }
   claim if succeeds { @guests.get(id) == Guest { ..(old @guests)[id], leaves } }
   claim succeeds
-    == ((old @guests).get(id) is some(was) and was.may_leave_on(leaves, @berths[was.berth], today))
+    == ((old @guests).get(id) is some(was) and was.may_leave_on(leaves, @berths[was.berth], @margin, today))
 
   guest = @guest(id)
   berth = @berths[guest.berth]
-  if leaves > guest.leaves and not berth.is_clear_until(leaves) and berth.holder is some(holder) {
-    fail Unsuitable { berth: berth.name, obstacles: [:held(holder)] }
+  obstacles = berth.obstacles(guest.boat, leaves, @margin)
+  if leaves > guest.leaves and not obstacles.is_empty() {
+    fail Unsuitable { berth: berth.name, obstacles }
   }
 
   latest = max(guest.leaves, (guest.arrived else today) + max_nights)
@@ -225,9 +226,9 @@ pub fn Marina.set_leaving_day(edit self, id: GuestId, leaves: Day, today: Day) {
   @guests[id].leaves = leaves
 }
 
-pub spec fn Guest.may_leave_on(self, day: Int, berth: Berth, today: Day) -> Bool {
+pub spec fn Guest.may_leave_on(self, day: Int, berth: Berth, margin: Margin, today: Day) -> Bool {
   first_night = @arrived else today
-  every night in @leaves..day { is_holder_away(berth, night) and night < first_night + 365 }
+  every night in @leaves..day { fits(@boat, berth, margin) and is_holder_away(berth, night) and night < first_night + 365 }
 }
 
 // Every guest of the earlier marina is still here, in the same berth.
