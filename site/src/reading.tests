@@ -2,8 +2,9 @@
 import test_tabs { BrowserTab, css, open_blank_tab }
 
 // The window is tall, since the table draws only the rows that are in view.
-pub fn open_office() -> BrowserTab {
+pub fn open_office(language: Str = "en-US") -> BrowserTab {
   tab = open_blank_tab()
+  tab.set_language(language)
   tab.resize(1500, 2000)
   tab.visit("/")
   tab
