@@ -1,4 +1,6 @@
 import test_tabs { css }
+import time { Date }
+import ./days
 import ./reading { cell_text, edit_cell, has_announced, open_office, paste_at }
 
 with test_tabs
@@ -71,4 +73,51 @@ test "one refused day refuses the whole paste, and its berth is named" {
   expect cell_text(tab, "A6", "returns") == "Wed Mar 24"
   expect has_announced(tab, "Nothing was changed. In A6, Returns: {advice}")
   expect tab.is_disabled("Undo") and not tab.has_text(css(".berths"), "Changed ")
+}
+
+type DaysAway = Int where -30 <= it < 335
+
+table Language | tag: Str {
+  american     | "en-US"
+  british      | "en-GB"
+  french       | "fr"
+  japanese     | "ja"
+}
+
+table Spelling | with_year: Str | without_year: Str | in_figures: Str {
+  month_first  | "%b %-d, %Y"   | "%b %-d"          | "%-m/%-d/%Y"
+  day_first    | "%-d %B %Y"    | "%-d %B"          | "%d.%m.%Y"
+  year_first   | "%Y-%m-%d"     | "%a %b %-d"       | "%Y/%m/%d"
+  short        | "%-d-%b-%y"    | "%-d-%b"          | "%-d/%-m"
+}
+
+test "typed or pasted, in any browser, a date is the day that was written, or is refused" (
+  away: DaysAway,
+  spelling: Spelling,
+  language: Language,
+) {
+  set_time_limit(120s)
+  tab = open_office(language: language.tag)
+  today = Date.of(2027, 3, 1)?.day_number() else panic("not a date")
+  day = today + away
+
+  // A1's holder has no date, so she stays at home if the text is refused.
+  (meant, refused) = (days.label(day, today), "at home")
+  entries: List<(Text, Text, Text)> = [
+    (spelling.in_figures, refused, refused),
+    (spelling.with_year, meant, meant),
+    (spelling.without_year, meant, if away > 182 { refused } else { meant }),
+  ]
+  for entry in entries {
+    (pattern, when_typed, when_pasted) = entry
+    paste_at(tab, "A1", "returns", days.format(pattern, day))
+    expect cell_text(tab, "A1", "returns") == when_pasted
+    tab.press("ctrl+z")
+
+    edit_cell(tab, "A1", "returns", days.format(pattern, day))
+    tab.press("escape")
+    expect cell_text(tab, "A1", "returns") == when_typed
+    tab.press("ctrl+z")
+    expect cell_text(tab, "A1", "returns") == refused
+  }
 }
