@@ -8,6 +8,9 @@ const a_month = 30
 const half_a_year = 182
 const a_year = 365
 
+// A year that's written with two digits is at most this far ahead, so 99 is 1999.
+const short_years_ahead = 20
+
 const weekday_patterns: [Str] = ["%a"]
 const date_patterns: [Str] = ["%b %-d", "%-d %b"]
 
@@ -46,9 +49,8 @@ pub fn format(pattern: Str, day: Day) -> Text { zone.format(pattern, date(day).s
 
 pub fn initial(day: Day) -> Text { format("%a", day).first_bytes(1) }
 
-// Reads a day that's given without a year. A weekday is the next one, counting today. So is a date
-// such as Mar 4, unless it fell in the past month: a holder who came home last week isn't away for
-// another year.
+// Reads a day, in the same way whatever the browser's language. A weekday alone is the next one,
+// counting today, and one that's given with a date has to match it.
 pub fn read(typed: Str, today: Day) -> Day? {
   text = plain_words(typed).join(" ")
   if text == "yesterday" { return today - 1 }
@@ -57,28 +59,76 @@ pub fn read(typed: Str, today: Day) -> Day? {
   if next_weekday(text, today) is some(day) { return day }
 
   (weekday, rest) = cut_weekday(text)
-  for day in today - a_month..=today + a_year {
-    if not is_written(day, rest, date_patterns) { continue }
-    if weekday is some(name) and not is_written(day, name, weekday_patterns) { return none }
-    return day
+  day = try match count_numbers(typed) {
+    1 => read_without_year(rest, today)
+    2 => read_with_year(rest, today)
+    3 if rest.size == 3 => read_figures(typed)
+    else => none
+  }
+
+  if weekday is some(name) and not is_written(day, name, weekday_patterns) { return none }
+  day
+}
+
+// A date such as Mar 4 is the next one, unless it fell in the past month: a holder who came home
+// last week isn't away for another year.
+fn read_without_year(words: [Text], today: Day) -> Day? {
+  find_date(words, today - a_month, today + a_year)
+}
+
+// The year is the number that has four digits, or else the later one, as in 4-Mar-27.
+fn read_with_year(take words: List<Text>, today: Day) -> Day? {
+  at = words.find_where(word => word.size == 4 and is_number(word))
+    else try words.find_last_where(is_number)
+  year = try read_year(words.remove(at), today)
+  if at > 0 and words[at - 1] is "'" | "’" { words.remove(at - 1) }
+
+  (first, last) = (try time.Date.of(year, 1, 1), try time.Date.of(year, 12, 31))
+  find_date(words, first.day_number(), last.day_number())
+}
+
+fn read_year(digits: Str, today: Day) -> Int? {
+  number = try digits.to_int()
+  latest = date(today).year + short_years_ahead
+  match digits.size {
+    4 => number
+    2 => latest - (latest - number).floor_mod(100)
+    else => none
+  }
+}
+
+// Only 2027-03-04 means the same day to everyone. The trim takes off any weekday.
+fn read_figures(typed: Str) -> Day? {
+  time.Date.parse(unicode.trim_where(typed, c => not c.is_digit()))?.day_number()
+}
+
+// `words` are a month and a day of it, in either order.
+fn find_date(words: [Text], first: Day, last: Day) -> Day? {
+  text = words.map(without_leading_zeros).join(" ")
+  for day in first..=last {
+    if is_written(day, text, date_patterns) { return day }
   }
 
   none
 }
 
+fn without_leading_zeros(word: Str) -> Text { "{word.parse_digits(10) else return word}" }
+
+fn is_number(word: Str) -> Bool { word.parse_digits(10) is not none }
+
 pub fn count_numbers(text: Str) -> Int {
   unicode.split_where(text, c => not c.is_digit()).count(digits => not digits.is_empty())
 }
 
-// Parts "Thu, Mar 4" into its weekday, if it has one, and the rest.
-fn cut_weekday(text: Str) -> (Text?, Text) {
+// Parts "Thu, Mar 4" into its weekday, if it has one, and the other words.
+fn cut_weekday(text: Str) -> (Text?, List<Text>) {
   var words = plain_words(text)
-  at = words.find_where(word => next_weekday(word, 0) is not none) else return (none, text)
+  at = words.find_where(word => next_weekday(word, 0) is not none) else return (none, words)
   weekday = words.remove(at)
-  (weekday, words.join(" "))
+  (weekday, words)
 }
 
-// Turns "Sept. 05th," or "Sep5" into "sep" and "5".
+// Turns "Sept. 5th," or "Sep5" into "sep" and "5".
 fn plain_words(text: Str) -> List<Text> {
   lowered = text.lower_ascii()
   var words = List<Text>()
@@ -97,7 +147,6 @@ fn plain_words(text: Str) -> List<Text> {
 }
 
 fn plain_word(word: Str) -> Text {
-  if word.parse_digits(10) is some(number) { return "{number}" }
   if long_names.any(name => name.starts_with(word)) { word.first_bytes(3) } else { word }
 }
 

@@ -62,3 +62,43 @@ test "a date in words means the same day in every spelling, and a wrong weekday 
     for said in ["{wrong} {text}", "{text}, {wrong}"] { expect read(said, today) is none }
   }
 }
+
+test "a date in words is read with its year, which may have two digits" {
+  today = on("2027-03-01")
+  for text in [
+    "4 Mar 2027", "Mar 4, 2027", "Thursday, the 4th of March 2027", "2027-Mar-04", "04Mar2027",
+    "4-Mar-27", "Mar 4, '27", "4 Mar ’27",
+  ] {
+    expect read(text, today) == on("2027-03-04")
+  }
+
+  expect read("27 Mar 04", today) == on("2004-03-27")
+  expect read("4 Mar 99", today) == on("1999-03-04")
+  expect read("31 Dec 9999", today) == on("9999-12-31")
+  for text in [
+    "Tue Mar 4 2027", "Feb 29 2027", "March 2027", "Mar '27", "'27 Mar 04", "4 Mar 202",
+  ] {
+    expect read(text, today) is none
+  }
+}
+
+test "a date in figures is read only in the form 2027-03-04" {
+  today = on("2027-03-01")
+  for text in ["2027-03-04", "\u{a0}2027-03-04 ", "Thu 2027-03-04", "2027-03-04 (Thu)"] {
+    expect read(text, today) == on("2027-03-04")
+  }
+
+  for text in [
+    "4", "4/3", "20/1", "Thu 4/3", "3/2027", "4.3.27", "04-03-2027", "27-03-04", "2027-3-4",
+    "2027/03/04", "20270304", "2027-02-29", "Fri 2027-03-04", "after 2027-03-04",
+    "2027-03-04 10:00",
+  ] {
+    expect read(text, today) is none
+  }
+}
+
+test "any day reads back as the table shows it, and as it copies it" (day: Day) {
+  today = on("2027-03-01")
+  expect read(label(day, today), today) == day
+  expect read("{date(day)}", today) == day
+}
