@@ -11,10 +11,8 @@ It's written in Stet, whose pages are experimental, and has only been tried in C
 
 ## Questions for the owner
 
-- **Should a date in figures be refused if it could be read two ways?** `4/3` is March 4 in a British browser, but April 3 in an American, German or French one. That can open a berth for a month after its holder is home. For now, write the month as a word.
 - **Should typing over a guest's name ask first?** It renames him, and keeps his boat's size and dates. So if it was meant as a new boat, the old name leaves the table, and the new boat's size is never checked.
 - **Should clearing a holder's name ask first?** It opens her berth to visitors, even if she's at home. When several cells are cleared at once, the message only counts them.
-- **Should a pasted date get its year as a typed one does?** On March 1, a pasted `5-Jan` is the last one, so the holder is at home. A typed one is the next, so her berth is free for ten months.
 - **Should `quay` be the same dock as `Quay`?** It's a separate one.
 - **Is a backup needed?** There's no export, and a reload forgets Undo, so a Reset or a check-out is then final.
 
@@ -59,7 +57,8 @@ These are **only tested**: reading sizes and dates from what's typed or pasted; 
 - The page may take 30 seconds to show a new date, but changes are judged by the clock. A placing is refused if the date has changed since its offer was drawn.
 - A guest keeps his berth until he's checked out, even after the day that he was due to go, since the boat may still be there. The page lists such guests. Only Check out, Undo, Redo and Reset can take a guest off the table, and each is announced.
 - A date that's typed in words with no year is the next such date, unless it fell in the past 30 days. So on March 1, `Sep 15` is this year's and `Feb 27` is two days ago. A weekday alone is the next one, counting today, and one that doesn't match its date is refused. A day shows its year if it's over 30 days past or over half a year ahead.
-- A date that's pasted, or typed in figures such as `3/9`, is read by the table itself. Without a year or a weekday it's taken as this calendar year's, or refused if that's far off. A weekday can put it in last year or the next. `2027-03-09` always means just that.
+- A date that's all in figures is accepted only in the form `2027-03-04`, typed or pasted, in every browser language.
+- A pasted day means what it would typed, except that one with no year is refused if it would fall over 182 days ahead. One refused cell refuses the whole paste, and the message names its berth.
 - A holder with no return date, or one that has come, is at home. A berth with no holder is kept for visitors.
 - A fact, such as an early return or a new sounding, is recorded even if it flags a guest. A placing, a move or a longer stay is a promise, and is refused by the rules above.
 - Between berths of the same size, the one whose holder is back soonest comes first, which saves the longer gap.

@@ -24,16 +24,16 @@ fn columns(has_call: Bool) -> List<Column> {
     column("width", "Width", width: 70),
     column("depth", "Depth", width: 70),
     column("holder", "Holder", width: 118),
-    column("returns", "Returns", width: 102),
+    column("returns", "Returns", width: 102, also_shows: ["return_date"]),
     column("guest", "Guest", width: 140),
-    column("leaves", "Leaves", width: 102),
+    column("leaves", "Leaves", width: 102, also_shows: ["leaving_date"]),
     column("nights", "Next {nights_shown} nights", width: 152, has_data: false),
   ]
 }
 
 pub view BerthTable() {
   var is_grouped = false
-  var was_refused = false
+  var was_all_saved = true
   var last_tapped: (Size, Size)? = none
 
   live order = match radio.call {
@@ -52,12 +52,12 @@ pub view BerthTable() {
     on.open: open(value),
   )
 
-  // The grid reports a paste or a Delete as done, even if the office has refused it.
-  live has_false_news = @was_refused and @cursor.news.starts_with("Changed")
+  // The grid reports a paste or a Delete as done, even if the office hasn't saved those cells.
+  live has_false_news = not @was_all_saved and @cursor.news.starts_with("Changed")
 
   fn save(changes: [grid.Edit<Row>]) {
     wanted = changes.map(it => Edit { row: it.after, fields: it.fields })
-    @was_refused = not office.edit_cells(wanted)
+    @was_all_saved = office.edit_cells(wanted) == edits.count_cells(wanted)
   }
 
   // In a cell that can't be edited, Enter does what one of the row's buttons would.

@@ -34,7 +34,7 @@ pub view Cell(row: Row, field: Text) {
       "holder" => if row.holder is some(name) { "{name}" } else { <i>"for visitors"</i> }
       "returns" => <Returns row={row}/>
       "guest" => <GuestName row={row}/>
-      "leaves" => if row.leaves is some(date) { "{label(date)}" }
+      "leaves" => if row.leaving_date is some(date) { "{label(date)}" }
       "nights" => <NightStrip at={row.id}/>
       else => {}
     }
@@ -45,7 +45,7 @@ fn label(date: Date) -> Text { days.label(date.day_number(), office.today) }
 
 view Tonight(row: Row) {
   <span class="tonight is-{row.status.name}">
-    if row.status == :free and row.returns is some(date) {
+    if row.status == :free and row.return_date is some(date) {
       "Free {wording.nights(date.day_number() - office.today)}"
     } else {
       "{row.status.label}"
@@ -105,7 +105,7 @@ view GuestName(row: Row) {
 }
 
 view Returns(row: Row) {
-  if row.returns is some(date) {
+  if row.return_date is some(date) {
     "{label(date)}"
   } else if row.holder is not none {
     <i>"at home"</i>

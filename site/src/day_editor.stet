@@ -1,30 +1,47 @@
 import time { Date }
 import extra/data_table/grid
-import ./days
+import ./days { Misreading }
 import ./office
 import ./sheet { Row }
 
 // A cell's editor that understands "tomorrow" and "Friday".
 pub view DayEditor(cursor: grid.cursor<Row>, editing: grid.Editing<Row>) {
   var typed = without_year(editing.text)
+  var is_refused = false
+
+  // The office reads a cell's text as if it were pasted, so a typed day is given its year here.
+  fn hand_over(is_pasted: Bool) {
+    @is_refused = false
+    day = if is_pasted { none } else { days.read(@typed, office.current_day()) }
+    cursor.set_text(day.map(it => "{days.date(it)}") else @typed)
+  }
+
+  // A day that would be refused stays in its editor, to be corrected.
+  fn check_before_keeping(key: KeyEvent) {
+    if key.key is not "Enter" | "Tab" { return }
+
+    why = misreading(cursor.editing?.text else return) else return
+    key.prevent_default()
+    key.stop_propagation()
+    @is_refused = true
+    office.refuse(why.advice)
+  }
 
   <input
     id={cursor.editor_id}
     autocomplete="off"
     aria-label={editing.column.label}
-    aria-invalid={editing.problem is not none}
+    aria-invalid={@is_refused}
     value={edit @typed}
-    on.input={cursor.set_text(for_the_grid(@typed))}
+    on.input={hand_over(event.input_type == "insertFromPaste")}
+    on.keydown={check_before_keeping(event)}
     on.blur={_ = cursor.keep()}
   />
 }
 
-fn for_the_grid(typed: Str) -> Text {
-  if days.read(typed, office.current_day()) is some(day) { return "{days.date(day)}" }
-
-  // With just one number, it's a date in words that has no year. The grid would pick one by a rule
-  // of its own, so a question mark makes it refuse the text instead.
-  if days.count_numbers(typed) == 1 { "{typed}?" } else { typed }
+fn misreading(text: Str) -> Misreading? {
+  _ = days.read_pasted(text, office.current_day()) catch why { return why }
+  none
 }
 
 // The grid starts with a date such as 2027-03-11, and Mar 11 is quicker to change.

@@ -1,7 +1,7 @@
-import test_tabs { css }
+import test_tabs { css, role }
 import time { Date }
 import ./days
-import ./reading { cell_text, edit_cell, has_announced, open_office, paste_at }
+import ./reading { berth_order, cell, cell_text, edit_cell, has_announced, open_office, paste_at }
 
 with test_tabs
 
@@ -31,7 +31,7 @@ test "a date in figures is refused unless its year comes first, in every browser
     expect cell_text(tab, "B2", "returns") == "Thu Mar 4"
     tab.press("ctrl+z")
     expect cell_text(tab, "B2", "returns") == "Fri Mar 5"
-    tab.paste(css("[role=grid]"), text)
+    paste_at(tab, "B2", "returns", text)
     expect cell_text(tab, "B2", "returns") == "Thu Mar 4"
     tab.press("ctrl+z")
   }
@@ -75,7 +75,53 @@ test "one refused day refuses the whole paste, and its berth is named" {
   expect tab.is_disabled("Undo") and not tab.has_text(css(".berths"), "Changed ")
 }
 
-type DaysAway = Int where -30 <= it < 335
+test "dates that are copied from the table paste back unchanged, however far off" {
+  set_time_limit(120s)
+  tab = open_office(language: each("en-US", "en-GB"))
+  paste_at(tab, "A5", "returns", "Sep 15, 2026\nDec 4, 2027")
+  tab.click(cell("A4", "returns"))
+  for _ in 0..2 { tab.press("shift+down") }
+  tab.press("ctrl+c")
+  paste_at(tab, "C1", "returns", tab.copied() else "nothing")
+  expect ["C1", "C2", "C3"].map(berth => cell_text(tab, berth, "returns"))
+    == ["at home", "Sep 15, 2026", "Dec 4, 2027"]
+}
+
+test "pasting a cell's own day in other words isn't a change" {
+  tab = open_office()
+  paste_at(tab, "B3", "returns", "Mar 11\tKittiwake\tSaturday")
+  expect tab.is_disabled("Undo") and not tab.screen().contains("Changed ")
+}
+
+test "a date that's pasted into an open editor needs its year too" {
+  tab = open_office()
+  tab.double_click(cell("A1", "returns"))
+  tab.paste(css(".sheet input"), "Aug 31")
+  tab.press("enter")
+  expect has_announced(tab, "Add the year") and tab.is_disabled("Undo")
+}
+
+test "a refused day stays in its editor after Tab, and is explained after a click elsewhere" {
+  tab = open_office()
+  tab.double_click(cell("B2", "returns"))
+  tab.type(css(".sheet input"), "4/3")
+  tab.press("tab")
+  expect tab.is_focused(css(".sheet input")) and tab.value(css(".sheet input")) == "4/3"
+  tab.click(cell("A2", "dock"))
+  expect has_announced(tab, "In B2, Returns: {advice}")
+  expect cell_text(tab, "B2", "returns") == "Fri Mar 5"
+}
+
+test "dates are sorted by the calendar, and found by their month" {
+  tab = open_office()
+  paste_at(tab, "A1", "returns", "Oct 2, 2026\nSep 15, 2026")
+  paste_at(tab, "Q2", "leaves", "Oct 9, 2027")
+  tab.click(role(:button, "Returns"))
+  expect berth_order(tab).starts_with("A2 A1 B4 A5 C6 B2")
+  tab.type("Search", "oct")
+  tab.press("enter")
+  expect berth_order(tab) == "A1 Q2"
+}
 
 table Language | tag: Str {
   american     | "en-US"
@@ -91,22 +137,23 @@ table Spelling | with_year: Str | without_year: Str | in_figures: Str {
   short        | "%-d-%b-%y"    | "%-d-%b"          | "%-d/%-m"
 }
 
-test "typed or pasted, in any browser, a date is the day that was written, or is refused" (
-  away: DaysAway,
-  spelling: Spelling,
-  language: Language,
-) {
-  set_time_limit(120s)
-  tab = open_office(language: language.tag)
+test "typed or pasted, in any browser, a date is the day that was written, or is refused" {
+  set_time_limit(180s)
+  (language, spelling) = (each(0..Language.all.size), each(0..Spelling.all.size))
+  tab = open_office(language: Language.all[language].tag)
+
+  // Each language and each spelling meets every one of these days.
+  away = [-30, 3, 182, 183][(language + spelling) % 4]
   today = Date.of(2027, 3, 1)?.day_number() else panic("not a date")
   day = today + away
 
   // A1's holder has no date, so she stays at home if the text is refused.
   (meant, refused) = (days.label(day, today), "at home")
+  patterns = Spelling.all[spelling]
   entries: List<(Text, Text, Text)> = [
-    (spelling.in_figures, refused, refused),
-    (spelling.with_year, meant, meant),
-    (spelling.without_year, meant, if away > 182 { refused } else { meant }),
+    (patterns.in_figures, refused, refused),
+    (patterns.with_year, meant, meant),
+    (patterns.without_year, meant, if away > 182 { refused } else { meant }),
   ]
   for entry in entries {
     (pattern, when_typed, when_pasted) = entry

@@ -70,6 +70,35 @@ pub fn read(typed: Str, today: Day) -> Day? {
   day
 }
 
+// Why a cell's text wasn't taken as a day.
+pub table Misreading | advice: Str {
+  in_figures         | "Write the month as a word, or the year first, as in Mar 4 or 2027-03-04."
+  needs_year         | "Add the year. Without one, that date is over half a year ahead."
+  unknown            | "Write a day such as tomorrow, Mar 4 or 2027-03-04, and check any weekday."
+}
+
+// A pasted day is the one that it would be typed, and a blank is none. But the list that it came
+// from may be stale, so a date that would fall far ahead has to give its year.
+pub fn read_pasted(text: Str, today: Day) -> Day? {
+  spec is_blank = unicode.trim(text).is_empty()
+  claim if succeeds {
+    result == if is_blank { none } else { read(text, today) }
+  }
+
+  claim if read(text, today) is some(typed) and typed <= today + 182 { succeeds }
+
+  if unicode.trim(text).is_empty() { return none }
+
+  day = read(text, today) else {
+    if plain_words(text).all(is_number) { fail Misreading.in_figures }
+    fail Misreading.unknown
+  }
+
+  has_year = count_numbers(text) > 1
+  if not has_year and day - today > half_a_year { fail Misreading.needs_year }
+  day
+}
+
 // A date such as Mar 4 is the next one, unless it fell in the past month: a holder who came home
 // last week isn't away for another year.
 fn read_without_year(words: [Text], today: Day) -> Day? {
@@ -116,7 +145,7 @@ fn without_leading_zeros(word: Str) -> Text { "{word.parse_digits(10) else retur
 
 fn is_number(word: Str) -> Bool { word.parse_digits(10) is not none }
 
-pub fn count_numbers(text: Str) -> Int {
+fn count_numbers(text: Str) -> Int {
   unicode.split_where(text, c => not c.is_digit()).count(digits => not digits.is_empty())
 }
 

@@ -102,3 +102,23 @@ test "any day reads back as the table shows it, and as it copies it" (day: Day) 
   expect read(label(day, today), today) == day
   expect read("{date(day)}", today) == day
 }
+
+test "a pasted date needs its year just when it's over 182 days ahead" (away: DaysAway) {
+  today = on(each("2027-03-01", "2027-12-31"))
+  day = today + away
+  for pattern in ["%b %-d, %Y", "%-d %B %Y", "%Y-%m-%d", "%-d-%b-%y"] {
+    expect read_pasted(format(pattern, day), today) == day
+  }
+
+  for pattern in ["%b %-d", "%-d %B", "%a %b %-d", "%-d-%b"] {
+    if away > 182 {
+      expect read_pasted(format(pattern, day), today) fails Misreading.needs_year
+    } else {
+      expect read_pasted(format(pattern, day), today) == day
+    }
+  }
+
+  for pattern in ["%-m/%-d/%Y", "%d.%m.%Y", "%Y/%m/%d", "%-d/%-m"] {
+    expect read_pasted(format(pattern, day), today) fails Misreading.in_figures
+  }
+}

@@ -15,7 +15,7 @@ spec fn typed_name(cell: Text?) -> Name? {
 spec fn edited_berth(was: Berth, change: Edit) -> Berth {
   Edit { row, fields } = change
   holder = if fields.has("holder") { typed_name(row.holder) } else { was.holder?.name }
-  back_on = if fields.has("returns") { row.returns?.day_number() } else { was.holder?.returns }
+  back_on = if fields.has("returns") { row.return_date?.day_number() } else { was.holder?.returns }
   Berth {
     name: if fields.has("name") { unicode.trim(row.name) } else { was.name },
     dock: if fields.has("dock") { unicode.trim(row.dock) } else { was.dock },
@@ -29,7 +29,7 @@ spec fn edited_berth(was: Berth, change: Edit) -> Berth {
 spec fn edited_guest(was: Guest, change: Edit) -> Guest {
   Edit { row, fields } = change
   name = if fields.has("guest") { typed_name(row.guest) } else { none }
-  leaves = if fields.has("leaves") { row.leaves?.day_number() } else { none }
+  leaves = if fields.has("leaves") { row.leaving_date?.day_number() } else { none }
   Guest { ..was, name: name else was.name, leaves: leaves else was.leaves }
 }
 
@@ -48,7 +48,7 @@ pub spec fn guest_after(was: Guest, id: GuestId, edits: [Edit]) -> Guest {
 
 // Only a holder can have a return date.
 spec fn may_edit_berth(was: Berth, change: Edit) -> Bool {
-  gives_a_date = change.fields.has("returns") and change.row.returns is not none
+  gives_a_date = change.fields.has("returns") and change.row.return_date is not none
   not gives_a_date or edited_berth(was, change).holder is not none
 }
 
@@ -57,11 +57,19 @@ pub spec fn is_about_a_guest(change: Edit) -> Bool {
 }
 
 // A guest's cells can't be cleared, and his leaving day has to be one that can still be kept.
-pub spec fn may_edit_guest(was: Guest, berth: Berth, margin: Margin, change: Edit, today: Day) -> Bool {
+pub spec fn may_edit_guest(
+  was: Guest,
+  berth: Berth,
+  margin: Margin,
+  change: Edit,
+  today: Day,
+) -> Bool {
   Edit { row, fields } = change
   if fields.has("guest") and typed_name(row.guest) is none { return false }
   if not fields.has("leaves") { return true }
-  row.leaves?.day_number() is some(day) and day >= today and was.may_leave_on(day, berth, margin, today)
+  row.leaving_date?.day_number() is some(day)
+    and day >= today
+    and was.may_leave_on(day, berth, margin, today)
 }
 
 pub spec fn may_edit_berths(marina: Marina, edits: [Edit]) -> Bool {

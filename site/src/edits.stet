@@ -1,12 +1,13 @@
 // Carries what was typed or pasted into the table's cells back to the marina.
+import time { Date }
 import unicode
 import ./berths { Holder, Name, fits, is_holder_away }
-import ./days { Day }
+import ./days { Day, Misreading }
 import ./edit_rules {
   berth_after, berths_after, guest_after, have_different_names, is_about_a_guest, may_edit_berths,
   may_edit_guest, may_edit_guests,
 }
-import ./marina { GuestId, Marina }
+import ./marina { BerthId, GuestId, Marina }
 import ./sheet { Row }
 
 // Only `fields` are taken from the row, since another tab may have changed the rest.
@@ -18,6 +19,28 @@ pub type Refusal =
   | no_guest(berth: Text)
   | would_remove(guest: Text)
   | leaves_in_past(guest: Text)
+
+pub data UnreadDay { berth: BerthId, heading: Text, why: Misreading }
+
+// Sets the rows' dates from the text in their cells. A cell that only spells its old date another
+// way is left out, as the grid leaves out any other that's unchanged.
+pub fn read_days(entered: [Edit], today: Day) -> List<Edit> {
+  entered.map(change => change.with_days_read(today)).filter(change => not change.fields.is_empty())
+}
+
+fn Edit.with_days_read(self, today: Day) -> Edit {
+  var row = copy @row, fields = copy @fields
+  row.return_date = date_in(row.returns, row.id, "Returns", today)
+  row.leaving_date = date_in(row.leaves, row.id, "Leaves", today)
+  if row.return_date == @row.return_date { fields.retain(field => field != "returns") }
+  if row.leaving_date == @row.leaving_date { fields.retain(field => field != "leaves") }
+  Edit { row, fields }
+}
+
+fn date_in(cell: Text?, berth: BerthId, heading: Str, today: Day) -> Date? {
+  day = days.read_pasted(try cell, today) catch why { fail UnreadDay { berth, heading, why } }
+  day.map(days.date)
+}
 
 // Returns the marina with all of the edits made. If one is refused, then so are the others.
 pub fn apply(marina: Marina, edits: [Edit], today: Day) -> Marina {
@@ -120,8 +143,8 @@ fn edit_berth(edit marina: Marina, change: Edit) {
 
   if fields.has("returns") {
     if edit berth.holder is some(holder) {
-      holder.returns = row.returns?.day_number()
-    } else if row.returns is not none {
+      holder.returns = row.return_date?.day_number()
+    } else if row.return_date is not none {
       fail Refusal.no_holder(berth.name)
     }
   }
@@ -148,7 +171,7 @@ fn edit_guest(edit marina: Marina, change: Edit, today: Day) {
   }
 
   if fields.has("leaves") {
-    leaves = row.leaves?.day_number() else fail Refusal.would_remove(guest.name)
+    leaves = row.leaving_date?.day_number() else fail Refusal.would_remove(guest.name)
     if leaves < today { fail Refusal.leaves_in_past(guest.name) }
     marina.set_leaving_day(id, leaves, today)
   }
@@ -189,8 +212,10 @@ pub fn describe(edits: [Edit]) -> Text {
     return "Changed the {what} at {only.row.name}."
   }
 
-  "Changed {edits.sum(change => change.fields.size)} cells."
+  "Changed {count_cells(edits)} cells."
 }
+
+pub fn count_cells(edits: [Edit]) -> Int { edits.sum(change => change.fields.size) }
 
 pub fn Refusal.explain(self) -> Text {
   match self {

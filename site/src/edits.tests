@@ -53,13 +53,13 @@ test "a date that's typed with last year's weekday stays in its editor" {
   expect cell_text(tab, "B2", "returns") == "Fri Mar 5"
 }
 
-test "a pasted date with no year is this year's, or is refused if that's far off" {
+test "a pasted date with no year is refused if it's far ahead" {
   tab = open_office()
   tab.click(cell("B2", "returns"))
   tab.paste(css("[role=grid]"), "Sep 15")
   expect cell_text(tab, "B2", "returns") == "Fri Mar 5"
   tab.paste(css("[role=grid]"), "Jan 20")
-  expect cell_text(tab, "B2", "returns") == "Jan 20, 2027"
+  expect cell_text(tab, "B2", "returns") == "Fri Mar 5"
 }
 
 test "Delete over a guest's cell doesn't remove the guest" {

@@ -212,7 +212,8 @@ pub fn Marina.set_leaving_day(edit self, id: GuestId, leaves: Day, today: Day) {
   claim if fails { identical(self, old self) }
   claim if succeeds { @guests.get(id) == Guest { ..(old @guests)[id], leaves } }
   claim succeeds
-    == ((old @guests).get(id) is some(was) and was.may_leave_on(leaves, @berths[was.berth], @margin, today))
+    == ((old @guests).get(id) is some(was)
+      and was.may_leave_on(leaves, @berths[was.berth], @margin, today))
 
   guest = @guest(id)
   berth = @berths[guest.berth]
@@ -228,7 +229,9 @@ pub fn Marina.set_leaving_day(edit self, id: GuestId, leaves: Day, today: Day) {
 
 pub spec fn Guest.may_leave_on(self, day: Int, berth: Berth, margin: Margin, today: Day) -> Bool {
   first_night = @arrived else today
-  every night in @leaves..day { fits(@boat, berth, margin) and is_holder_away(berth, night) and night < first_night + 365 }
+  every night in @leaves..day {
+    fits(@boat, berth, margin) and is_holder_away(berth, night) and night < first_night + 365
+  }
 }
 
 // Every guest of the earlier marina is still here, in the same berth.

@@ -87,7 +87,7 @@ fn about_to_save(_was: Marina, _now: Marina) {}
 fn about_to_restore(_was: Marina, _now: Marina) {}
 
 // Returns false, for the caller to pass on.
-fn refuse(why: Str) -> ignorable Bool {
+pub fn refuse(why: Str) -> ignorable Bool {
   toasts.show(why, kind: :error, duration: 10s)
   false
 }
@@ -117,8 +117,20 @@ pub fn place(name: Name, call: Call, at: BerthId) -> Bool {
   true
 }
 
+// Returns how many cells were changed.
+pub fn edit_cells(entered: [Edit]) -> Int {
+  changes = edits.read_days(entered, update_date()) catch unread {
+    berth = @marina.berths[unread.berth].name
+    refuse("Nothing was changed. In {berth}, {unread.heading}: {unread.why.advice}")
+    return 0
+  }
+
+  if changes.is_empty() or not save_edits(changes) { return 0 }
+  edits.count_cells(changes)
+}
+
 // Returns false if the changes were refused.
-pub fn edit_cells(changes: [Edit]) -> Bool {
+fn save_edits(changes: [Edit]) -> Bool {
   day = update_date()
   commit(it => {
     it = edits.apply(it, changes, day)

@@ -1,7 +1,7 @@
 import test_tabs { BrowserTab, css, open_blank_tab, wait }
 import time
 import ./reading {
-  cell_text, edit_cell, first_guests, guests, has_announced, open_office, take_call,
+  cell_text, edit_cell, first_guests, guests, has_announced, open_office, paste_at, take_call,
 }
 
 with test_tabs
@@ -131,6 +131,14 @@ test "a day that's typed just after midnight is counted from the new date" {
   tab = open_in_hawaii()
   slip_past_midnight(tab, () => {})
   edit_cell(tab, "B2", "returns", "tomorrow")
+  tab.reload()
+  expect cell_text(tab, "B2", "returns") == "tomorrow"
+}
+
+test "a day that's pasted just after midnight is counted from the new date" {
+  tab = open_in_hawaii()
+  slip_past_midnight(tab, () => {})
+  paste_at(tab, "B2", "returns", "tomorrow")
   tab.reload()
   expect cell_text(tab, "B2", "returns") == "tomorrow"
 }

@@ -16,6 +16,9 @@ pub table Status | label: Str {
 }
 
 // `rank` is the row's place before the dockmaster sorts by a column.
+//
+// The cells `returns` and `leaves` hold their dates as text, such as 2027-03-04. The grid hands
+// over text as it was entered, but would read a Date by rules of its own, which follow the browser.
 pub data Row {
   id: BerthId,
   rank: Int,
@@ -26,10 +29,12 @@ pub data Row {
   width: Span,
   depth: Depth,
   holder: Text?,
-  returns: Date?,
+  returns: Text?,
+  return_date: Date?,
   guest_id: GuestId?,
   guest: Text?,
-  leaves: Date?,
+  leaves: Text?,
+  leaving_date: Date?,
 }
 
 pub Row is fields.Fields
@@ -66,6 +71,8 @@ fn row(marina: Marina, id: BerthId, rank: Int, today: Day) -> Row {
   berth = marina.berths[id]
   guest_id = marina.guest_in(id)
   guest = guest_id.map(it => marina.guests[it])
+  return_date = (berth.holder?.returns).map(days.date)
+  leaving_date = guest.map(it => days.date(it.leaves))
   Row {
     id,
     rank,
@@ -76,10 +83,12 @@ fn row(marina: Marina, id: BerthId, rank: Int, today: Day) -> Row {
     width: berth.width,
     depth: berth.depth,
     holder: berth.holder?.name,
-    returns: (berth.holder?.returns).map(days.date),
+    returns: return_date.map(date => "{date}"),
+    return_date,
     guest_id,
     guest: guest?.name,
-    leaves: guest.map(it => days.date(it.leaves)),
+    leaves: leaving_date.map(date => "{date}"),
+    leaving_date,
   }
 }
 
