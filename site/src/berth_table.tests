@@ -1,5 +1,8 @@
-import test_tabs { css, role, wait }
-import ./reading { berth_order, cell_text, open_office }
+import test_tabs { BrowserTab, css, role, wait }
+import ./reading {
+  berth_order, cell, cell_text, edit_cell, first_guests, guests, has_announced, open_office,
+  paste_at, take_call,
+}
 
 with test_tabs
 
@@ -44,4 +47,77 @@ test "the page follows the date overnight, and the sample's dates stay put" {
   expect cell_text(tab, "B4", "returns") == "today"
   expect cell_text(tab, "B4", "status") == "Holder in"
   expect cell_text(tab, "Q2", "guest") == "Petrel"
+}
+
+fn is_asking(tab: BrowserTab) -> Bool { tab.count(css("dialog")) > 0 }
+
+fn asks(tab: BrowserTab, words: Str) -> Bool {
+  is_asking(tab) and tab.has_text(css("dialog"), words)
+}
+
+test "typing over a guest's name asks first" {
+  tab = open_office()
+  edit_cell(tab, "B3", "guest", "Fulmar")
+  expect guests(tab) == first_guests
+  expect asks(tab, "B3: Kittiwake becomes Fulmar. The boat's size is kept.")
+  expect tab.is_focused("Cancel")
+  tab.press(each("escape", "enter"))
+  expect guests(tab) == first_guests and tab.is_disabled("Undo")
+  expect not is_asking(tab) and tab.is_focused(css("[role=grid]"))
+
+  edit_cell(tab, "B3", "guest", "Fulmar")
+  tab.click("Make the change")
+  expect cell_text(tab, "B3", "guest") == "Fulmar" and cell_text(tab, "B3", "leaves") == "Sat Mar 6"
+  tab.click("Move or check out Fulmar")
+  expect tab.value(css("#guest-length")).to_float() == 10.9
+}
+
+test "Delete over two holders asks once, and is one step for Undo" {
+  tab = open_office()
+  tab.click(cell("B1", "holder"))
+  tab.press("shift+down")
+  tab.press("delete")
+  expect cell_text(tab, "B1", "status") == "Holder in" and not tab.screen().contains("Changed ")
+  expect asks(tab, "B1: Ines Duarte is cleared, and her berth opens to visitors.")
+  expect asks(tab, "B2: Hugh Rowe is cleared, and her berth opens to visitors.")
+  tab.click("Cancel")
+  expect cell_text(tab, "B1", "status") == "Holder in" and not tab.screen().contains("Changed ")
+
+  tab.press("delete")
+  tab.click("Make the change")
+  expect not is_asking(tab) and has_announced(tab, "Changed 2 cells.")
+  expect ["B1", "B2"].map(berth => cell_text(tab, berth, "status")) == ["Free", "Free"]
+  tab.click("Undo")
+  expect ["B1", "B2"].map(berth => cell_text(tab, berth, "holder")) == ["Ines Duarte", "Hugh Rowe"]
+  expect cell_text(tab, "B2", "returns") == "Fri Mar 5" and tab.is_disabled("Undo")
+}
+
+test "a paste that renames a guest waits whole for its yes, unless it's refused anyway" {
+  tab = open_office()
+  paste_at(tab, "B3", "guest", "Fulmar\tMar 8")
+  expect guests(tab) == first_guests
+  tab.click("Cancel")
+  expect guests(tab) == first_guests and cell_text(tab, "B3", "leaves") == "Sat Mar 6"
+
+  paste_at(tab, "B3", "guest", "Fulmar\tMar 12")
+  expect not is_asking(tab) and has_announced(tab, "holder back Thu Mar 11")
+  expect guests(tab) == first_guests
+
+  paste_at(tab, "B3", "guest", "Fulmar\tMar 8")
+  tab.click("Make the change")
+  expect cell_text(tab, "B3", "guest") == "Fulmar" and cell_text(tab, "B3", "leaves") == "Mon Mar 8"
+}
+
+test "a yes renames nobody if another tab has given the berth to a new guest" {
+  (tab, other) = (open_office(), open_office())
+  edit_cell(tab, "B3", "guest", "Fulmar")
+  expect guests(other) == first_guests
+  other.click("Move or check out Kittiwake")
+  other.click("Check out now")
+  take_call(other, "Tern", "10 3.5 1.5 2")
+  other.click("Place the visitor in B3")
+
+  tab.click("Make the change")
+  expect has_announced(tab, "That guest has already been checked out.")
+  expect guests(tab) == "A3 Dabchick, B3 Tern, C4 Morgenster, Q2 Petrel"
 }
