@@ -26,6 +26,13 @@ claim never uses office.check_out except [notice_board.DueOut, GuestCard]
 claim never uses sample.marina except [office.start_over, office.first_marina]
 claim before office.start_over() { dialog.confirm returned true }
 
+// No change renames a guest or clears a holder without a yes, except a rename on the guest's card.
+claim before office.about_to_save(was, now) {
+  now.keeps_names_of(was) or dialog.confirm returned true or office.correct_guest called
+}
+
+claim never uses office.correct_guest except [GuestCard]
+
 // No id is freed for a later guest, or a tab that still shows the earlier one would act on him.
 claim before office.about_to_save(was, now) { now.next_id >= was.next_id }
 claim before office.about_to_restore(was, now) { now.next_id >= was.next_id }

@@ -239,6 +239,17 @@ pub spec fn Marina.keeps_guests_of(self, earlier: Marina) -> Bool {
   every id, guest in earlier.guests { @guests.get(id)?.berth == guest.berth }
 }
 
+// No guest of the earlier marina has another name here, and no berth has lost its holder.
+pub spec fn Marina.keeps_names_of(self, earlier: Marina) -> Bool {
+  keeps_holders = every at, berth in earlier.berths {
+    berth.holder is none or @berths.get(at)?.holder is not none
+  }
+
+  keeps_holders and every id, was in earlier.guests {
+    if @guests.get(id) is some(now) { now.name == was.name }
+  }
+}
+
 // The berths, the margin and all the guests but this one are as they were, and none has been added.
 pub spec fn Marina.differs_only_in(self, id: GuestId, earlier: Marina) -> Bool {
   are_others_alike = every other: GuestId {
