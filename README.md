@@ -11,8 +11,6 @@ It's written in Stet, whose pages are experimental, and has only been tried in C
 
 ## Questions for the owner
 
-- **Should typing over a guest's name ask first?** It renames him, and keeps his boat's size and dates. So if it was meant as a new boat, the old name leaves the table, and the new boat's size is never checked.
-- **Should clearing a holder's name ask first?** It opens her berth to visitors, even if she's at home. When several cells are cleared at once, the message only counts them.
 - **Should `quay` be the same dock as `Quay`?** It's a separate one.
 - **Is a backup needed?** There's no export, and a reload forgets Undo, so a Reset or a check-out is then final.
 
@@ -59,6 +57,8 @@ These are **only tested**: reading sizes and dates from what's typed or pasted; 
 - A date that's typed in words with no year is the next such date, unless it fell in the past 30 days. So on March 1, `Sep 15` is this year's and `Feb 27` is two days ago. A weekday alone is the next one, counting today, and one that doesn't match its date is refused. A day shows its year if it's over 30 days past or over half a year ahead.
 - A date that's all in figures is accepted only in the form `2027-03-04`, typed or pasted, in every browser language.
 - A pasted day means what it would typed, except that one with no year is refused if it would fall over 182 days ahead. One refused cell refuses the whole paste, and the message names its berth.
+- An edit, a paste or a Delete in the table asks first if it would rename a guest or clear a holder. One question lists each such berth, and Cancel or Escape changes no cell. A yes makes the whole change as one Undo step, judged by the marina and the date as they are then. It covers just the names that were listed, so it's refused if another tab has since put another name there. A pasted `tomorrow` keeps the day that it meant when it was pasted.
+- There's no question for a change that would be refused anyway, a name that comes out the same, renaming a holder, or a rename on the guest's card.
 - A holder with no return date, or one that has come, is at home. A berth with no holder is kept for visitors.
 - A fact, such as an early return or a new sounding, is recorded even if it flags a guest. A placing, a move or a longer stay is a promise, and is refused by the rules above.
 - Between berths of the same size, the one whose holder is back soonest comes first, which saves the longer gap.

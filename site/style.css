@@ -38,6 +38,9 @@ main {
 
 button.small:not(.primary) { border: 1px solid var(--faint); background: var(--slip) }
 
+/* A question lists each berth on a line of its own, and a long list scrolls under its heading. */
+dialog.confirm > p { max-height: 50dvh; margin-top: 10px; overflow-y: auto; white-space: pre-line }
+
 /* A boat's name. */
 cite { font-family: var(--serif); font-size: 1.12em; font-style: italic }
 

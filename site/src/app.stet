@@ -28,10 +28,10 @@ claim before office.start_over() { dialog.confirm returned true }
 
 // No change renames a guest or clears a holder without a yes, except a rename on the guest's card.
 claim before office.about_to_save(was, now) {
-  now.keeps_names_of(was) or dialog.confirm returned true or office.correct_guest called
+  now.keeps_names_of(was) or dialog.confirm returned true or office.about_to_correct_guest called
 }
 
-claim never uses office.correct_guest except [GuestCard]
+claim never uses office.about_to_correct_guest except [GuestCard]
 
 // No id is freed for a later guest, or a tab that still shows the earlier one would act on him.
 claim before office.about_to_save(was, now) { now.next_id >= was.next_id }

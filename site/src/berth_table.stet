@@ -1,5 +1,6 @@
 import extra/data_table { Column, FilterOption, column }
 import extra/data_table/grid
+import widgets/dialog
 import ./cells { Cell }
 import ./day_editor { DayEditor }
 import ./edits { Edit }
@@ -55,9 +56,25 @@ pub view BerthTable() {
   // The grid reports a paste or a Delete as done, even if the office hasn't saved those cells.
   live has_false_news = not @was_all_saved and @cursor.news.starts_with("Changed")
 
-  fn save(changes: [grid.Edit<Row>]) {
+  action save(changes: List<grid.Edit<Row>>) {
+    queue if running
+
     wanted = changes.map(it => Edit { row: it.after, fields: it.fields })
-    @was_all_saved = office.edit_cells(wanted) == edits.count_cells(wanted)
+    @was_all_saved = false
+    saved = office.edit_cells(wanted) catch question { await ask(question) }
+    @was_all_saved = saved == edits.count_cells(wanted)
+  }
+
+  // Returns how many cells were changed.
+  fn ask(question: office.Question) -> Int {
+    is_sure = await dialog.confirm(
+      "Take {question.losses.size.with_noun("name", "names")} off the table?",
+      detail: question.losses.map(loss => loss.explain(office.marina)).join("\n"),
+      accept: "Make the change",
+      is_destructive: true,
+    )
+    Window.focus(@cursor.id)
+    if is_sure { office.edit_as_agreed(question) } else { 0 }
   }
 
   // In a cell that can't be edited, Enter does what one of the row's buttons would.

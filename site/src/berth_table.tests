@@ -121,3 +121,62 @@ test "a yes renames nobody if another tab has given the berth to a new guest" {
   expect has_announced(tab, "That guest has already been checked out.")
   expect guests(tab) == "A3 Dabchick, B3 Tern, C4 Morgenster, Q2 Petrel"
 }
+
+test "a yes doesn't cover a name that another tab has entered since" {
+  set_time_limit(120s)
+  (tab, other) = (open_office(), open_office())
+  (field, text) = each(("guest", "Fulmar"), ("holder", ""))
+  edit_cell(tab, "B3", field, text)
+  edit_cell(other, "B3", field, "Zoe")
+  if field == "guest" { other.click("Make the change") }
+
+  tab.click("Make the change")
+  expect cell_text(tab, "B3", field) == "Zoe" and has_announced(tab, "changed in another tab")
+}
+
+test "a yes goes by a sounding that another tab has entered since, and keeps it" {
+  set_time_limit(120s)
+  (tab, other) = (open_office(), open_office())
+  (depth, guest) = each(("2.20", "Fulmar"), ("2.10", "Kittiwake"))
+  paste_at(tab, "B3", "guest", "Fulmar\tMar 8")
+  edit_cell(other, "B3", "depth", depth)
+  tab.click("Make the change")
+  expect cell_text(tab, "B3", "guest") == guest and cell_text(tab, "B3", "depth") == depth
+}
+
+test "leaving a new name by a click elsewhere asks too, and Cancel returns to the table" {
+  set_time_limit(120s)
+  tab = open_office()
+  tab.double_click(cell("B3", "guest"))
+  tab.type(css(".sheet input"), "Fulmar")
+  tab.click(each(css("#nights"), cell("A2", "dock"), "Reset"))
+  expect tab.count(css("dialog")) == 1 and asks(tab, "Fulmar") and tab.is_focused("Cancel")
+  tab.click("Cancel")
+  expect guests(tab) == first_guests and tab.is_focused(css("[role=grid]"))
+}
+
+test "there's no question about a name that comes out the same, a holder's new name or the card" {
+  tab = open_office()
+  edit_cell(tab, "B3", "guest", " Kittiwake\u{a0}")
+  expect not is_asking(tab) and guests(tab) == first_guests
+  edit_cell(tab, "B3", "holder", "Zoe")
+  expect not is_asking(tab) and cell_text(tab, "B3", "holder") == "Zoe"
+
+  tab.click("Move or check out Kittiwake")
+  tab.type(css("#guest"), "Fulmar")
+  tab.click("Save details")
+  expect cell_text(tab, "B3", "guest") == "Fulmar"
+}
+
+test "a question about every holder lists them all, and keeps its heading in view on a phone" {
+  tab = open_office()
+  tab.click(cell("A1", "holder"))
+  tab.press("ctrl+shift+down")
+  tab.resize(390, 700)
+  tab.press("delete")
+  expect tab.texts(css("dialog p")).join("").split_text("opens to visitors").list().size == 18 + 1
+  expect tab.is_focused("Cancel")
+
+  heading = tab.bounding_box(css("dialog h2"))
+  expect heading.y >= 0 and not heading.overlaps(tab.bounding_box(css("dialog p")))
+}

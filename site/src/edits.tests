@@ -13,7 +13,11 @@ test "every cell of a row can be edited in place, and is saved" {
     ("dock", "North"), ("length", "12.25"), ("width", "4"), ("depth", "2.75"), ("holder", "Zoe"),
     ("returns", "2027-03-20"), ("guest", "Fulmar"), ("leaves", "Mar 19"), ("name", "N1"),
   ]
-  for entry in typed { edit_cell(tab, "B3", entry.0, entry.1) }
+  for entry in typed {
+    edit_cell(tab, "B3", entry.0, entry.1)
+    if entry.0 == "guest" { tab.click("Make the change") }
+  }
+
   tab.reload()
   expect typed.map(entry => cell_text(tab, "N1", entry.0)).join("|")
     == "North|12.25|4.00|2.75|Zoe|Sat Mar 20|Fulmar|Fri Mar 19|N1"
@@ -160,6 +164,7 @@ test "a double click edits the row under the pointer, in a window of any size" {
 test "clearing a holder's name says that the berth is now open" {
   tab = open_office()
   edit_cell(tab, "A1", "holder", each("", "  "))
+  tab.click("Make the change")
   expect has_announced(tab, "A1 has no holder now") and cell_text(tab, "A1", "status") == "Free"
 }
 

@@ -8,6 +8,7 @@ import ./calls { Call }
 import ./days { Day, max_nights }
 import ./edits { Edit }
 import ./flags { Flag }
+import ./losses { Loss }
 import ./marina { BerthId, GuestHasGone, GuestId, Marina, StayTooLong, Unsuitable }
 import ./measures { Margin }
 import ./sample
@@ -17,6 +18,9 @@ const guest_has_gone = "That guest has already been checked out."
 
 // A step for Undo: the marina, and the words that announced the change that led to it.
 data Version { marina: Marina, news: Text }
+
+// Edits that are waiting for a yes, and the names that they would take off the table.
+pub data Question { changes: List<Edit>, losses: List<Loss> }
 
 pub fn current_day() -> Day {
   date = locale.local_date(Clock.now()) else panic("the clock is outside the calendar")
@@ -85,6 +89,7 @@ fn commit<E>(make_change: pure fn(edit Marina) -> Text fails E) fails E {
 // These do nothing. They show each change to the claims in app.stet, which have to allow it.
 fn about_to_save(_was: Marina, _now: Marina) {}
 fn about_to_restore(_was: Marina, _now: Marina) {}
+fn about_to_correct_guest() {}
 
 // Returns false, for the caller to pass on.
 pub fn refuse(why: Str) -> ignorable Bool {
@@ -117,36 +122,51 @@ pub fn place(name: Name, call: Call, at: BerthId) -> Bool {
   true
 }
 
-// Returns how many cells were changed.
+// Returns how many cells were changed. If a name would be lost, it changes none, and fails with the
+// question to ask.
 pub fn edit_cells(entered: [Edit]) -> Int {
   changes = edits.read_days(entered, update_date()) catch unread {
     berth = @marina.berths[unread.berth].name
-    refuse("Nothing was changed. In {berth}, {unread.heading}: {unread.why.advice}")
-    return 0
+    return refuse_edits("In {berth}, {unread.heading}: {unread.why.advice}")
   }
 
-  if changes.is_empty() or not save_edits(changes) { return 0 }
-  edits.count_cells(changes)
+  if changes.is_empty() { 0 } else { save_edits(changes, agreed: []) }
 }
 
-// Returns false if the changes were refused.
-fn save_edits(changes: [Edit]) -> Bool {
+// A yes covers just the names that were asked about. Returns how many cells were changed.
+pub fn edit_as_agreed(question: Question) -> Int {
+  save_edits(question.changes, agreed: question.losses) catch Question(_) {
+    refuse_edits("A name has just been changed in another tab, so look again.")
+  }
+}
+
+fn save_edits(changes: [Edit], agreed: [Loss]) -> Int {
   day = update_date()
   commit(it => {
-    it = edits.apply(it, changes, day)
+    edited = edits.apply(it, changes, day)
+    if not losses.are_agreed(it, edited, agreed) {
+      fail Question { changes, losses: losses.between(it, edited) }
+    }
+
+    it = edited
     edits.describe(changes)
   }) catch failure {
-    why = match failure {
+    return refuse_edits(match failure {
+      Question(question) => fail question
       edits.Refusal(refusal) => refusal.explain()
       Unsuitable(refusal) => "For that long a stay, {explain(refusal)}"
       StayTooLong(refusal) => explain_limit(refusal)
       GuestHasGone(_) => guest_has_gone
-    }
-
-    return refuse("Nothing was changed. {why}")
+    })
   }
 
-  true
+  edits.count_cells(changes)
+}
+
+// Returns the number of cells changed, for the caller to pass on.
+fn refuse_edits(why: Str) -> Int {
+  refuse("Nothing was changed. {why}")
+  0
 }
 
 // Returns false if the guest stays where he was.
@@ -198,6 +218,7 @@ pub fn check_out(id: GuestId) {
 }
 
 pub fn correct_guest(id: GuestId, name: Name, boat: Boat) {
+  about_to_correct_guest()
   commit(it => {
     it.correct_guest(id, name, boat)
     "Changed the details of {name}."

@@ -78,6 +78,13 @@ test "checking out a guest whom another tab has taken back never removes a later
   expect has_announced(tab, "That guest has already been checked out.")
 }
 
+test "the question names the holder who is saved, even in a tab that's out of date" {
+  tab = open_office()
+  behind_its_back(tab, () => edit_cell(tab, "B1", "holder", "Zoe"))
+  edit_cell(tab, "B1", "holder", "")
+  expect tab.has_text(css("dialog"), "B1: Zoe is cleared")
+}
+
 // There the tests' clock starts at 11 at night on Sunday, February 28.
 fn open_in_hawaii() -> BrowserTab {
   tab = open_blank_tab()
@@ -149,6 +156,13 @@ test "a stay isn't ended on a day that passed at midnight" {
   tab.click("End the stay today")
   expect cell_text(tab, "B3", "leaves") == "Fri Mar 5"
     and has_announced(tab, "That day has passed.")
+}
+
+test "a yes after midnight is judged by the new date" {
+  tab = open_in_hawaii()
+  slip_past_midnight(tab, () => paste_at(tab, "B3", "guest", "Fulmar\ttoday"))
+  tab.click("Make the change")
+  expect guests(tab) == first_guests and has_announced(tab, "That day has passed.")
 }
 
 test "Undo and Redo name each of several steps, and a refused change isn't one" {
