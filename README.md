@@ -9,16 +9,11 @@ It's written in Stet, whose pages are experimental, and has only been tried in C
     stet prove
     stet release        # writes the site to site/dist
 
-## Questions for the owner
-
-- **Should `quay` be the same dock as `Quay`?** It's a separate one.
-- **Is a backup needed?** There's no export, and a reload forgets Undo, so a Reset or a check-out is then final.
-
 ## Using it
 
 - **A visitor calls.** Type the length, beam, draft and nights. On the slip, sizes are in meters, or in feet if you write `38 ft` or `6'6`. Suitable berths rise to the top, and the rest say why they fail. Once the boat has a name, Enter places it in the snuggest, or **Place** in any other. Escape clears the slip.
 - **A holder is coming home early.** Change her **Returns** cell to `tomorrow`, `Friday` or `Mar 9`, or clear it if she's home. If her guest has to move, a notice names the berths that would take him, and one click moves him.
-- **Anything else has changed.** Double-click a cell, tap it twice, type over it, or paste from a spreadsheet. The **⋯** beside a guest lets you move him, correct his boat's size or check him out. **Move** saves any correction first, and goes by it.
+- **Anything else has changed.** Double-click a cell, tap it twice, type over it, or paste from a spreadsheet. The table asks before it renames a guest or clears a holder. The **⋯** beside a guest lets you move him, correct his boat's size or check him out. **Move** saves any correction first, and goes by it.
 - Click a heading to sort. Search, filters and **Group by dock** are above the table, and the depth margin, Undo and Redo are at the top of the page.
 
 ## The rules
@@ -36,32 +31,43 @@ These are **proved**, for every marina, boat and stay:
 - A guest is flagged exactly when his boat doesn't fit or the holder is home by his last night, which is tonight if he's overdue. The flag names exactly the berths that would take him, snuggest first, and a move to any of them is accepted and clears it.
 - **End the stay** is offered whenever leaving sooner would clear the flag. It's accepted, clears the flag, and takes no more nights than it must.
 - A berth counts as free tonight exactly when it has no guest and no holder at home.
+- A pasted text is read as the day that it would be typed, or else is refused. It's never refused if that day is at most 182 days ahead.
+- The names found for the table's question are exactly those of the guests that the change would rename and the holders that it would clear.
+- No guest is renamed, except on his card, and no holder is cleared, without a yes. That leaves out Undo and Redo.
 - No handler but Check out, Undo, Redo and Reset can take a guest off the table, and Reset only runs after a yes. Every change that they save shows a message.
-- Moves, leaving days, typed days and Reset go by the clock's date, even if the page is still showing yesterday's.
+- Moves, leaving days, typed or pasted days and Reset go by the clock's date, even if the page is still showing yesterday's.
 - A visitor who's placed never takes over an earlier guest's id, even after Undo or Reset. So a tab that's out of date can't mistake one for the other.
 
 Where the proofs stop:
 
-- All but the last three are about the functions in `berths`, `marina`, `search`, `flags`, `edits` and `sheet`, under site/src. They don't say what's drawn, or that the page passes those functions the right values, and they say nothing of a call that panics.
-- The last three are stated in app.stet and office.stet, and rest on Stet's experimental model of a page. They see what's saved where `office` calls `about_to_save` or `about_to_restore`. They don't cover which marina Undo and Redo bring back, the first saving of the sample, or a save that the browser has lost or damaged.
+- All but the last four are about the functions in `berths`, `marina`, `search`, `flags`, `edits`, `sheet`, `days` and `losses`, under site/src. They don't say what's drawn, or that the page passes those functions the right values, and they say nothing of a call that panics.
+- The last four are stated in app.stet and office.stet, and rest on Stet's experimental model of a page. They see what's saved where `office` calls `about_to_save` or `about_to_restore`. They don't cover which marina Undo and Redo bring back, the first saving of the sample, or a save that the browser has lost or damaged.
 
-These are **checked as the page runs**: that sizes, the margin and the nights are in range, and that no name is blank. A saved marina is checked for bad sizes and names, shared berths and the limit on a stay each time that it's read. If it fails, the page says so and shows the sample.
+These are **checked as the page runs**: that sizes, the margin and the nights are in range, that no name is blank, and that a yes drops only the names that were listed. A saved marina is checked for bad sizes and names, shared berths and the limit on a stay each time that it's read. If it fails, the page says so and shows the sample.
 
-These are **only tested**: reading sizes and dates from what's typed or pasted; working out today's date, and that a placing goes by it; the wording of reasons and messages, and the room to spare; the order of berths that fail; sorting, filters and groups; the drawings; Undo, saving and two tabs at once; and that the page passes the rules the right values and shows their answers.
+These are **only tested**: which size or day a text stands for, and that a day is the same in every browser language; refusing figures, and a pasted date that needs its year; that a refused or canceled edit saves nothing; the question's focus; working out today's date, and that a placing goes by it; the wording of reasons and messages, and the room to spare; the order of berths that fail; sorting, filters and groups; the drawings; Undo, saving and two tabs at once; and that the page passes the rules the right values and shows their answers.
 
 ## Where the brief was silent
 
 - A stay begins tonight, by the device's calendar, and lasts up to 365 nights in all, however often it's lengthened. For a guest who was saved before the page kept first nights, the 365 count from tonight, and a longer stay that's already saved stands. There are no bookings ahead.
 - The page may take 30 seconds to show a new date, but changes are judged by the clock. A placing is refused if the date has changed since its offer was drawn.
 - A guest keeps his berth until he's checked out, even after the day that he was due to go, since the boat may still be there. The page lists such guests. Only Check out, Undo, Redo and Reset can take a guest off the table, and each is announced.
-- A date that's typed in words with no year is the next such date, unless it fell in the past 30 days. So on March 1, `Sep 15` is this year's and `Feb 27` is two days ago. A weekday alone is the next one, counting today, and one that doesn't match its date is refused. A day shows its year if it's over 30 days past or over half a year ahead.
+- A date that's typed with no year is the next such date, unless it fell in the past 30 days. So on March 1, `Sep 15` is this year's and `Feb 27` is two days ago. A weekday alone is the next one, counting today, and one that doesn't match its date is refused. A day shows its year if it's over 30 days past or over half a year ahead.
+- Months are in English. A date in words may have a year of two digits, which comes after its day, as in `4-Mar-27`, and is taken to be at most 20 years ahead.
 - A date that's all in figures is accepted only in the form `2027-03-04`, typed or pasted, in every browser language.
-- A pasted day means what it would typed, except that one with no year is refused if it would fall over 182 days ahead. One refused cell refuses the whole paste, and the message names its berth.
+- A pasted day means what it would typed, except that one with no year is refused if it would fall over 182 days ahead. That includes a paste into a cell's open editor. One refused cell refuses the whole paste, and the message names its berth.
 - An edit, a paste or a Delete in the table asks first if it would rename a guest or clear a holder. One question lists each such berth, and Cancel or Escape changes no cell. A yes makes the whole change as one Undo step, judged by the marina and the date as they are then. It covers just the names that were listed, so it's refused if another tab has since put another name there. A pasted `tomorrow` keeps the day that it meant when it was pasted.
 - There's no question for a change that would be refused anyway, a name that comes out the same, renaming a holder, or a rename on the guest's card.
 - A holder with no return date, or one that has come, is at home. A berth with no holder is kept for visitors.
-- A fact, such as an early return or a new sounding, is recorded even if it flags a guest. A placing, a move or a longer stay is a promise, and is refused by the rules above.
+- A fact, such as an early return or a new sounding, is recorded even if it flags a guest. A placing, a move or a longer stay is a promise, and is refused by the rules above. Undo and Redo bring back a marina as it was, even with a longer stay, and ask nothing.
 - Between berths of the same size, the one whose holder is back soonest comes first, which saves the longer gap.
+
+## Limits
+
+- There's no backup or export, and a reload forgets Undo, so a Reset or a check-out is then final.
+- `quay` is a different dock from `Quay`.
+- The table's size cells take meters only.
+- Search doesn't find words that are only drawn, such as "tomorrow" or "at home".
 - There's no allowance for fenders, so enter a berth's usable width.
 - Berths can be renamed and resized, but not added or removed. The list of them is in site/src/sample.stet.
 
@@ -71,4 +77,4 @@ The page uses the starter's look, extra/data_table with its grid, extra/undo, ic
 
 - **The combobox and menus.** A berth is picked from twenty lines of plain text, which suits the browser's own select.
 - **Panes.** The slip is only as tall as its fields, so there's nothing to resize.
-- **The grid's own editor, for dates alone,** since it doesn't read "tomorrow" or "Dec 28".
+- **The grid's own editor and reader, for dates alone,** since they don't know "tomorrow", and read `4/3` by the browser's language.
