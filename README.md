@@ -25,13 +25,13 @@ These are **proved**, for every marina, boat and stay:
 - Placing, moving, correcting, checking out or setting a leaving day changes just what was asked, of just that guest. Changing a berth or the margin changes nothing else.
 - No two guests ever share a berth, and no stay whose first night is known lasts over 365 nights.
 - A later leaving day is refused exactly when the boat doesn't fit its berth, or it would add a night on which the holder is home, or one past that limit. A paste goes by the sizes that it leaves. No placing, move or edit gives a guest more nights in a berth that his boat doesn't fit.
-- An edit or a paste changes just the cells that it names, except that clearing a holder clears her date. It never adds, removes or moves a guest, or alters his boat. It's refused, as a whole, exactly when it would give two berths one name, give a return date to no holder, clear a guest's cell, edit a guest who isn't there, or set a leaving day that has passed or that the rule above refuses.
+- An edit or a paste changes just the cells that it names, except that clearing a holder clears her date. It never adds, removes or moves a guest, or alters his boat. Once its cells have been read, it's refused, as a whole, exactly when it would give two berths one name, give a return date to no holder, clear a guest's cell, edit a guest who isn't there, or set a leaving day that has passed or that the rule above refuses.
 - The ranking has every berth exactly once. The suitable ones come first: the shortest, then the narrowest, the shallowest, and the one whose holder is back soonest. Each of the rest has all of its true reasons for failing, with the right figures, and no others.
 - The shorter stay that's offered is the longest that any berth could give, and there's none only if no berth could give one.
 - A guest is flagged exactly when his boat doesn't fit or the holder is home by his last night, which is tonight if he's overdue. The flag names exactly the berths that would take him, snuggest first, and a move to any of them is accepted and clears it.
 - **End the stay** is offered whenever leaving sooner would clear the flag. It's accepted, clears the flag, and takes no more nights than it must.
 - A berth counts as free tonight exactly when it has no guest and no holder at home.
-- A pasted text is read as the day that it would be typed, or else is refused. It's never refused if that day is at most 182 days ahead.
+- A pasted text is read as the day that it would be typed, or else is refused. It's always read if that day is at most 182 days ahead.
 - The names found for the table's question are exactly those of the guests that the change would rename and the holders that it would clear.
 - No guest is renamed, except on his card, and no holder is cleared, without a yes. That leaves out Undo and Redo.
 - No handler but Check out, Undo, Redo and Reset can take a guest off the table, and Reset only runs after a yes. Every change that they save shows a message.
@@ -49,7 +49,7 @@ These are **only tested**: which size or day a text stands for, and that a day i
 
 ## Where the brief was silent
 
-- A stay begins tonight, by the device's calendar, and lasts up to 365 nights in all, however often it's lengthened. For a guest who was saved before the page kept first nights, the 365 count from tonight, and a longer stay that's already saved stands. There are no bookings ahead.
+- A stay begins tonight, by the device's calendar, and lasts up to 365 nights from the guest's first, however often it's lengthened. For a guest who was saved before the page kept first nights, the 365 count from tonight, and a longer stay that's already saved stands. There are no bookings ahead.
 - The page may take 30 seconds to show a new date, but changes are judged by the clock. A placing is refused if the date has changed since its offer was drawn.
 - A guest keeps his berth until he's checked out, even after the day that he was due to go, since the boat may still be there. The page lists such guests. Only Check out, Undo, Redo and Reset can take a guest off the table, and each is announced.
 - A date that's typed with no year is the next such date, unless it fell in the past 30 days. So on March 1, `Sep 15` is this year's and `Feb 27` is two days ago. A weekday alone is the next one, counting today, and one that doesn't match its date is refused. A day shows its year if it's over 30 days past or over half a year ahead.
