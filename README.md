@@ -47,9 +47,19 @@ These are **checked as the page runs**: that sizes, the margin and the nights ar
 
 These are **only tested**: which size or day a text stands for, and that a day is the same in every browser language; refusing figures, and a pasted date that needs its year; that a refused or canceled edit saves nothing; the question's focus; working out today's date, and that a placing goes by it; the wording of reasons and messages, and the room to spare; the order of berths that fail; sorting, filters and groups; the drawings; Undo, saving and two tabs at once; and that the page passes the rules the right values and shows their answers.
 
+## Bookings
+
+- **Arrives** is read like a day typed in the table, and blank means tonight. It can't have passed, or be over 365 days ahead. A later day makes a booking, and a berth can have many.
+- A booking holds its remaining nights: from its arrival, or tonight if that's later, up to its leaving day. A guest holds the nights before his leaving day, and always tonight. No placing, booking, move or longer stay may take a held night, and the reason names the earliest booking in the way. One boat may arrive on the day that another leaves.
+- "Free 3 nights" counts up to the holder's return or the next booking. A berth that would be free tonight but for a booking reads "Booked", and isn't counted as free.
+- A booking can always drop nights. To add any, the boat has to fit and those nights have to be free. A move needs all its remaining nights, and keeps its dates. A booking never stands in its own way, and a refusal changes nothing.
+- From its arrival day a booking is due in. Check in is judged as a placing from tonight, and keeps the leaving day. A boat that doesn't come keeps its nights. Once its leaving day comes, it holds nothing, isn't flagged, and can only be canceled.
+- A booking is flagged when its boat doesn't fit, or the holder is home on one of its remaining nights, or it holds tonight and the berth's guest is past his leaving day.
+- Only Check in, Cancel, Undo, Redo and Reset take a booking off the list, and each is announced.
+
 ## Where the brief was silent
 
-- A stay begins tonight, by the device's calendar, and lasts up to 365 nights from the guest's first, however often it's lengthened. For a guest who was saved before the page kept first nights, the 365 count from tonight, and a longer stay that's already saved stands. There are no bookings ahead.
+- Tonight goes by the device's calendar. A stay lasts up to 365 nights from the guest's first, however often it's lengthened. For a guest who was saved before the page kept first nights, the 365 count from tonight, and a longer stay that's already saved stands.
 - The page may take 30 seconds to show a new date, but changes are judged by the clock. A placing is refused if the date has changed since its offer was drawn.
 - A guest keeps his berth until he's checked out, even after the day that he was due to go, since the boat may still be there. The page lists such guests. Only Check out, Undo, Redo and Reset can take a guest off the table, and each is announced.
 - A date that's typed with no year is the next such date, unless it fell in the past 30 days. So on March 1, `Sep 15` is this year's and `Feb 27` is two days ago. A weekday alone is the next one, counting today, and one that doesn't match its date is refused. A day shows its year if it's over 30 days past or over half a year ahead.
@@ -60,7 +70,7 @@ These are **only tested**: which size or day a text stands for, and that a day i
 - There's no question for a change that would be refused anyway, a name that comes out the same, renaming a holder, or a rename on the guest's card.
 - A holder with no return date, or one that has come, is at home. A berth with no holder is kept for visitors.
 - A fact, such as an early return or a new sounding, is recorded even if it flags a guest. A placing, a move or a longer stay is a promise, and is refused by the rules above. Undo and Redo bring back a marina as it was, even with a longer stay, and ask nothing.
-- Between berths of the same size, the one whose holder is back soonest comes first, which saves the longer gap.
+- Between berths of the same size, the one whose gap ends soonest, at the holder's return or the next booking, comes first. That saves the longer gap.
 
 ## Limits
 
