@@ -62,7 +62,8 @@ view Offer(call: Call, at: BerthId, count: Int) {
 view Regrets(call: Call) {
   <div class="words regrets">
     <p class="headline"><strong>"No berth for {wording.nights(call.stay.nights())}"</strong></p>
-    if search.longest_shorter_stay(office.marina, call.boat, call.stay) is some(stay) {
+    if search.longest_shorter_stay(office.marina, call.boat, call.stay, office.today)
+        is some(stay) {
       <p class="detail">"The most you can offer this boat is {wording.nights(stay.nights())}."</p>
       <button type="button" on.click={radio.set_nights(stay.nights())}>
         "Try {wording.nights(stay.nights())}"

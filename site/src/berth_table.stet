@@ -38,7 +38,7 @@ pub view BerthTable() {
   var last_tapped: (Size, Size)? = none
 
   live order = match radio.call {
-    some(call) => search.ranked(office.marina, call.boat, call.stay)
+    some(call) => search.ranked(office.marina, call.boat, call.stay, office.today)
     none => office.marina.berth_ids()
   }
 

@@ -1,4 +1,4 @@
-// What one berth can take, leaving aside any guest who is in it.
+// What one berth can take, leaving aside its guest and its bookings.
 import json { Json }
 import ./days { Day, Stay }
 import ./measures { Depth, Margin, Meters, Span }
@@ -27,6 +27,7 @@ pub type Obstacle =
   | too_shallow(Meters)
   | held(Holder)
   | taken(name: Text, leaves: Day)
+  | booked(name: Text, arrives: Day)
 
 // These two are the brief's rule in its own words. The claims judge the code by them.
 pub spec fn fits(boat: Boat, berth: Berth, margin: Margin) -> Bool {
@@ -51,7 +52,7 @@ pub spec fn Berth.has_obstacle(
     :too_narrow(gap) => gap > 0 and @width + gap == boat.beam
     :too_shallow(gap) => gap > 0 and @depth + gap == boat.draft + margin
     :held(holder) => @holder == holder and not is_holder_away(self, leaves - 1)
-    :taken(_, _) => false
+    :taken(_, _) | :booked(_, _) => false
   }
 }
 

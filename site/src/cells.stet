@@ -54,7 +54,7 @@ view Tonight(row: Row) {
 }
 
 view Verdict(row: Row, call: Call) {
-  live obstacles = office.marina.obstacles(row.id, call.boat, call.stay)
+  live obstacles = office.marina.obstacles(row.id, call.boat, call.stay, office.today)
 
   if @obstacles.is_empty() {
     <span class="verdict">

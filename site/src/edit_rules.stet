@@ -1,6 +1,7 @@
 // What editing the table's cells has to do. The claims in `edits` judge its code by these.
 import unicode
 import ./berths { Berth, Holder, Name }
+import ./bookings { Bookings }
 import ./days { Day }
 import ./edits { Edit }
 import ./marina { BerthId, Guest, GuestId, Marina }
@@ -61,6 +62,7 @@ pub spec fn may_edit_guest(
   was: Guest,
   berth: Berth,
   margin: Margin,
+  booked: Bookings,
   change: Edit,
   today: Day,
 ) -> Bool {
@@ -69,7 +71,7 @@ pub spec fn may_edit_guest(
   if not fields.has("leaves") { return true }
   row.leaving_date?.day_number() is some(day)
     and day >= today
-    and was.may_leave_on(day, berth, margin, today)
+    and was.may_leave_on(day, berth, margin, booked, today)
 }
 
 pub spec fn may_edit_berths(marina: Marina, edits: [Edit]) -> Bool {
@@ -86,7 +88,14 @@ pub spec fn may_edit_guests(marina: Marina, berths: [Berth], edits: [Edit], toda
       change.row.guest_id is some(id)
         and marina.guests.get(id) is some(was)
         and berths.get(was.berth) is some(berth)
-        and may_edit_guest(guest_after(was, id, edits[..i]), berth, marina.margin, change, today)
+        and may_edit_guest(
+          guest_after(was, id, edits[..i]),
+          berth,
+          marina.margin,
+          marina.bookings,
+          change,
+          today,
+        )
     }
   }
 }

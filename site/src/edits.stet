@@ -50,7 +50,10 @@ pub fn apply(marina: Marina, edits: [Edit], today: Day) -> Marina {
       and may_edit_guests(marina, berths, edits, today)
       and have_different_names(berths))
   claim if succeeds { result.berths == berths and result.margin == marina.margin }
-  claim if succeeds { result.next_id >= marina.next_id }
+  claim if succeeds {
+    result.next_id >= marina.next_id and result.bookings == marina.bookings
+  }
+
   claim if succeeds {
     every id: GuestId {
       result.guests.get(id) == marina.guests.get(id).map(was => guest_after(was, id, edits))
@@ -89,7 +92,7 @@ fn edit_berths(edit marina: Marina, edits: [Edit]) {
   claim succeeds == may_edit_berths(before, edits)
   claim if succeeds { marina.berths == berths_after(before, edits) }
   claim identical(marina.guests, before.guests) and marina.margin == before.margin
-  claim marina.next_id >= before.next_id
+  claim marina.next_id >= before.next_id and marina.bookings == before.bookings
 
   for i, change in edits {
     invariant marina.berths.size == before.berths.size
@@ -105,7 +108,7 @@ fn edit_guests(edit marina: Marina, edits: [Edit], today: Day) {
   spec before = old marina
   claim succeeds == may_edit_guests(before, before.berths, edits, today)
   claim marina.berths == before.berths and marina.margin == before.margin
-  claim marina.next_id >= before.next_id
+  claim marina.next_id >= before.next_id and marina.bookings == before.bookings
   claim every id, _ in marina.guests { before.guests.has(id) }
   claim if succeeds {
     every id, was in before.guests { marina.guests.get(id) == guest_after(was, id, edits) }
@@ -158,7 +161,14 @@ fn edit_guest(edit marina: Marina, change: Edit, today: Day) {
     == (not is_about_a_guest(change)
       or (change.row.guest_id is some(edited)
         and before.guests.get(edited) is some(was)
-        and may_edit_guest(was, before.berths[was.berth], before.margin, change, today)))
+        and may_edit_guest(
+          was,
+          before.berths[was.berth],
+          before.margin,
+          before.bookings,
+          change,
+          today,
+        )))
 
   Edit { row, fields } = change
   if not fields.has("guest") and not fields.has("leaves") { return }

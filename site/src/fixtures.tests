@@ -10,6 +10,8 @@ pub const bo = Holder { name: "Bo", returns: none }
 
 pub fn nights(count: Int) -> Stay { Stay { from: today, until: today + count } }
 
+pub fn stay(from: Day, until: Day) -> Stay { Stay { from, until } }
+
 pub fn small_marina() -> Marina {
   berths: List<Berth> = [
     Berth { name: "Away", dock: "A", length: 10, width: 3.5, depth: 2, holder: ann },

@@ -23,13 +23,14 @@ pub fn flag_for(marina: Marina, id: GuestId, today: Day) -> Flag? {
   claim if result is some(flag) { flag.id == id and marina.guests.get(id) == flag.guest }
   claim if result is some(flag) {
     every at in 0..marina.berths.size {
-      flag.refuges.has(at) == marina.can_take(at, flag.guest.boat, flag.guest.rest_of_stay(today))
+      flag.refuges.has(at)
+        == marina.can_take(at, flag.guest.boat, flag.guest.rest_of_stay(today), today)
     }
   }
 
   // That makes them snuggest first, with none named twice.
   claim if result is some(flag) {
-    flag.refuges == search.suitable(marina, flag.guest.boat, flag.guest.rest_of_stay(today))
+    flag.refuges == search.suitable(marina, flag.guest.boat, flag.guest.rest_of_stay(today), today)
   }
 
   claim if result is some(flag) {
@@ -46,7 +47,7 @@ pub fn flag_for(marina: Marina, id: GuestId, today: Day) -> Flag? {
   obstacles = marina.berths[guest.berth].obstacles(guest.boat, leaves, marina.margin)
   if obstacles.is_empty() { return none }
 
-  refuges = search.suitable(marina, guest.boat, guest.rest_of_stay(today))
+  refuges = search.suitable(marina, guest.boat, guest.rest_of_stay(today), today)
   Flag { id, guest, obstacles, refuges }
 }
 

@@ -52,8 +52,8 @@ view Forms(id: GuestId, guest: Guest) {
   live boat = @note.boat()
   live is_readable = @name is not none and @boat is not none
   live stay = guest.rest_of_stay(office.today)
-  live others =
-    search.ranked(office.marina, @boat else guest.boat, @stay).filter(at => at != guest.berth)
+  live others = search.ranked(office.marina, @boat else guest.boat, @stay, office.today)
+    .filter(at => at != guest.berth)
 
   task follow_what_is_saved {
     restart on @saved
@@ -62,7 +62,8 @@ view Forms(id: GuestId, guest: Guest) {
   }
 
   fn verdict(at: BerthId) -> Text {
-    obstacles = office.marina.obstacles(at, @boat else return "needs the boat's size", @stay)
+    obstacles =
+      office.marina.obstacles(at, @boat else return "needs the boat's size", @stay, office.today)
     if obstacles.is_empty() { "will do" } else { wording.obstacles(obstacles, office.today) }
   }
 

@@ -1,6 +1,7 @@
-// The marina and its guests. Only this file can add, move or remove a guest.
+// The marina, its guests and its bookings. Only this file can add, move or remove either.
 import json { Json }
 import ./berths { Berth, Boat, Name, Obstacle, fits, is_holder_away }
+import ./bookings { Booking, BookingId, Bookings, is_booked, is_first_in_the_way }
 import ./days { Day, Stay, max_nights }
 import ./measures { Margin }
 
@@ -21,6 +22,7 @@ pub data StayTooLong { guest: Text, latest: Day }
 pub type Marina {
   pub readonly berths: List<Berth>,
   pub readonly guests: Map<GuestId, Guest> = Map(),
+  pub readonly bookings: Bookings = Map(),
   pub readonly margin: Margin,
   pub readonly next_id: GuestId = 0,
 }
@@ -34,6 +36,9 @@ pub type Marina {
   claim every _, guest in @guests {
     if guest.arrived is some(day) { guest.leaves - day <= 365 }
   }
+  claim every id, booking in @bookings {
+    booking.berth < @berths.size and id < @next_id and booking.leaves - booking.arrives <= 365
+  }
   // Each kind of change belongs to one method, and these cover any that's added later.
   claim every method except [check_out] {
     every id, _ in old @guests { @guests.has(id) }
@@ -41,6 +46,7 @@ pub type Marina {
   claim every method except [place] {
     every id, _ in @guests { (old @guests).has(id) }
   }
+  claim every method except [book] { @bookings == old @bookings }
   claim every method except [set_berth] { @berths == old @berths }
   claim every method except [set_margin] { @margin == old @margin }
   // A new guest gets an id that no guest has had.
@@ -68,13 +74,32 @@ pub fn Marina.berth_ids(self) -> List<BerthId> {
   List.filled_by(@berths.size, at => at)
 }
 
-// The brief's rule: the boat fits, and every night is free. A guest keeps a berth until checked
-// out, whatever the date, since a boat that was due to leave may still be lying there.
-pub spec fn Marina.can_take(self, at: BerthId, boat: Boat, stay: Stay) -> Bool {
+// A guest holds tonight until checked out, whatever the date, since a boat that was due to leave
+// may still be lying there.
+pub spec fn Guest.holds(self, night: Int, today: Day) -> Bool { night < @leaves or night <= today }
+
+pub spec fn Marina.is_free(self, at: BerthId, night: Int, today: Day, besides: BookingId?) -> Bool {
   berth = @berths.get(at) else return false
-  is_empty = every _, guest in @guests { guest.berth != at }
-  is_away = every night in stay.from..stay.until { is_holder_away(berth, night) }
-  fits(boat, berth, @margin) and is_empty and is_away
+  is_empty = every _, guest in @guests { guest.berth != at or not guest.holds(night, today) }
+  is_empty and is_holder_away(berth, night) and not is_booked(@bookings, at, night, today, besides)
+}
+
+// The brief's rule: the boat fits, and every night is free.
+pub spec fn Marina.can_take(self, at: BerthId, boat: Boat, stay: Stay, today: Day) -> Bool {
+  @can_take_besides(at, boat, stay, today, none)
+}
+
+pub spec fn Marina.can_take_besides(
+  self,
+  at: BerthId,
+  boat: Boat,
+  stay: Stay,
+  today: Day,
+  besides: BookingId?,
+) -> Bool {
+  berth = @berths.get(at) else return false
+  fits(boat, berth, @margin)
+    and every night in stay.from..stay.until { @is_free(at, night, today, besides) }
 }
 
 pub fn Marina.guest(self, id: GuestId) -> Guest { @guests.get(id) else fail GuestHasGone {} }
@@ -92,35 +117,59 @@ pub fn Marina.guest_in(self, at: BerthId) -> GuestId? {
   none
 }
 
-// Returns every reason that a berth can't take the boat.
-pub fn Marina.obstacles(self, at: BerthId, boat: Boat, stay: Stay) -> List<Obstacle> {
+// Returns every reason that a berth can't take the boat, with just the earliest of its bookings.
+pub fn Marina.obstacles(
+  self,
+  at: BerthId,
+  boat: Boat,
+  stay: Stay,
+  today: Day,
+  besides: BookingId? = none,
+) -> List<Obstacle> {
   require at < @berths.size
-  claim result.is_empty() == @can_take(at, boat, stay)
+  claim result.is_empty() == @can_take_besides(at, boat, stay, today, besides)
   claim every reason: Obstacle {
     names_the_guest = any _, guest in @guests {
-      guest.berth == at and reason == :taken(guest.name, guest.leaves)
+      guest.berth == at
+        and guest.holds(stay.from, today)
+        and reason == :taken(guest.name, guest.leaves)
+    }
+
+    names_the_booking = any id, booking in @bookings {
+      is_first_in_the_way(@bookings, id, at, stay, today, besides)
+        and reason == :booked(booking.name, booking.arrives)
     }
 
     result.has(reason)
-      == (names_the_guest or @berths[at].has_obstacle(reason, boat, stay.until, @margin))
+      == (names_the_guest
+        or names_the_booking
+        or @berths[at].has_obstacle(reason, boat, stay.until, @margin))
   }
 
   var found = @berths[at].obstacles(boat, stay.until, @margin)
-  if @guest_in(at) is some(id) { found.push(:taken(@guests[id].name, @guests[id].leaves)) }
+  if @guest_in(at) is some(id) and stay.from < @guests[id].rest_of_stay(today).until {
+    found.push(:taken(@guests[id].name, @guests[id].leaves))
+  }
+
+  if bookings.first_in_the_way(@bookings, at, stay, today, besides: besides) is some(id) {
+    found.push(:booked(@bookings[id].name, @bookings[id].arrives))
+  }
+
   found
 }
 
-fn Marina.check(self, at: BerthId, boat: Boat, stay: Stay) {
+fn Marina.check(self, at: BerthId, boat: Boat, stay: Stay, today: Day) {
   require at < @berths.size
 
-  obstacles = @obstacles(at, boat, stay)
+  obstacles = @obstacles(at, boat, stay, today)
   if not obstacles.is_empty() { fail Unsuitable { berth: @berths[at].name, obstacles } }
 }
 
+// The stay begins tonight.
 pub fn Marina.place(edit self, name: Name, boat: Boat, stay: Stay, at: BerthId) -> GuestId {
   require at < @berths.size
   proved require stay.nights() <= max_nights
-  claim succeeds == (old self).can_take(at, boat, stay)
+  claim succeeds == (old self).can_take(at, boat, stay, stay.from)
   claim if fails { identical(self, old self) }
   claim if succeeds {
     @guests.get(result) == Guest { name, boat, berth: at, arrived: stay.from, leaves: stay.until }
@@ -131,7 +180,7 @@ pub fn Marina.place(edit self, name: Name, boat: Boat, stay: Stay, at: BerthId) 
     not (old @guests).has(result) and @differs_only_in(result, old self)
   }
 
-  @check(at, boat, stay)
+  @check(at, boat, stay, stay.from)
   id = @next_id
   @next_id += 1
   @guests[id] = Guest { name, boat, berth: at, arrived: stay.from, leaves: stay.until }
@@ -151,13 +200,13 @@ pub fn Marina.move(edit self, id: GuestId, to: BerthId, today: Day) {
   spec before = old self
   claim succeeds
     == (before.guests.get(id) is some(was)
-      and before.can_take(to, was.boat, was.rest_of_stay(today)))
+      and before.can_take(to, was.boat, was.rest_of_stay(today), today))
   claim if fails { identical(self, before) }
   claim if succeeds { @guests.get(id) == Guest { ..before.guests[id], berth: to } }
   claim @differs_only_in(id, before)
 
   guest = @guest(id)
-  @check(to, guest.boat, guest.rest_of_stay(today))
+  @check(to, guest.boat, guest.rest_of_stay(today), today)
   @guests[id].berth = to
 }
 
@@ -168,6 +217,36 @@ pub fn Marina.check_out(edit self, id: GuestId) {
   claim @differs_only_in(id, old self)
 
   _ = @guests.swap_remove(id) else fail GuestHasGone {}
+}
+
+pub fn Marina.book(
+  edit self,
+  name: Name,
+  boat: Boat,
+  stay: Stay,
+  at: BerthId,
+  today: Day,
+) -> BookingId {
+  require at < @berths.size
+  proved require stay.nights() <= max_nights
+  spec before = old self
+  claim succeeds == (today <= stay.from <= today + 365 and before.can_take(at, boat, stay, today))
+  claim if fails { identical(self, before) }
+  claim if succeeds {
+    @bookings.get(result)
+      == Booking { name, boat, berth: at, arrives: stay.from, leaves: stay.until }
+  }
+
+  claim if succeeds {
+    not before.bookings.has(result) and @differs_only_in_booking(result, before)
+  }
+
+  if bookings.bad_arrival(stay.from, today) is some(why) { fail why }
+  @check(at, boat, stay, today)
+  id = @next_id
+  @next_id += 1
+  @bookings[id] = Booking { name, boat, berth: at, arrives: stay.from, leaves: stay.until }
+  id
 }
 
 // For a marina that's about to take another's place, as in Undo or Reset.
@@ -213,13 +292,18 @@ pub fn Marina.set_leaving_day(edit self, id: GuestId, leaves: Day, today: Day) {
   claim if succeeds { @guests.get(id) == Guest { ..(old @guests)[id], leaves } }
   claim succeeds
     == ((old @guests).get(id) is some(was)
-      and was.may_leave_on(leaves, @berths[was.berth], @margin, today))
+      and was.may_leave_on(leaves, @berths[was.berth], @margin, @bookings, today))
 
   guest = @guest(id)
   berth = @berths[guest.berth]
-  obstacles = berth.obstacles(guest.boat, leaves, @margin)
-  if leaves > guest.leaves and not obstacles.is_empty() {
-    fail Unsuitable { berth: berth.name, obstacles }
+  if leaves > guest.leaves {
+    added = Stay { from: guest.leaves, until: leaves }
+    var obstacles = berth.obstacles(guest.boat, leaves, @margin)
+    if bookings.first_in_the_way(@bookings, guest.berth, added, today) is some(first) {
+      obstacles.push(:booked(@bookings[first].name, @bookings[first].arrives))
+    }
+
+    if not obstacles.is_empty() { fail Unsuitable { berth: berth.name, obstacles } }
   }
 
   latest = max(guest.leaves, (guest.arrived else today) + max_nights)
@@ -227,10 +311,20 @@ pub fn Marina.set_leaving_day(edit self, id: GuestId, leaves: Day, today: Day) {
   @guests[id].leaves = leaves
 }
 
-pub spec fn Guest.may_leave_on(self, day: Int, berth: Berth, margin: Margin, today: Day) -> Bool {
+pub spec fn Guest.may_leave_on(
+  self,
+  day: Int,
+  berth: Berth,
+  margin: Margin,
+  booked: Bookings,
+  today: Day,
+) -> Bool {
   first_night = @arrived else today
   every night in @leaves..day {
-    fits(@boat, berth, margin) and is_holder_away(berth, night) and night < first_night + 365
+    fits(@boat, berth, margin)
+      and is_holder_away(berth, night)
+      and not is_booked(booked, @berth, night, today, none)
+      and night < first_night + 365
   }
 }
 
@@ -257,4 +351,11 @@ pub spec fn Marina.differs_only_in(self, id: GuestId, earlier: Marina) -> Bool {
   }
 
   are_others_alike and @berths == earlier.berths and @margin == earlier.margin
+}
+
+// The guests and all the bookings but this one are as they were, and none has been added.
+pub spec fn Marina.differs_only_in_booking(self, id: BookingId, earlier: Marina) -> Bool {
+  @guests == earlier.guests and every other: BookingId {
+    other == id or @bookings.get(other) == earlier.bookings.get(other)
+  }
 }

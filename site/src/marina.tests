@@ -15,9 +15,9 @@ test "a guest keeps the berth until checked out, even after the day for leaving"
   var marina = small_marina()
   id = marina.place("Tern", sloop, nights(1), 2)
   later = Stay { from: 105, until: 106 }
-  expect marina.obstacles(2, sloop, later) == [:taken("Tern", 101)]
+  expect marina.obstacles(2, sloop, later, 105) == [:taken("Tern", 101)]
   marina.check_out(id)
-  expect marina.obstacles(2, sloop, later) == []
+  expect marina.obstacles(2, sloop, later, 105) == []
   expect marina.check_out(id) fails GuestHasGone {}
 }
 

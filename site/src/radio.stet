@@ -16,7 +16,7 @@ var nights = ""
 pub live call: Call? = calls.read(@note, @nights, office.today)
 
 pub live suitable: List<BerthId> = match @call {
-  some(call) => search.suitable(office.marina, call.boat, call.stay)
+  some(call) => search.suitable(office.marina, call.boat, call.stay, office.today)
   none => []
 }
 

@@ -1,5 +1,5 @@
 import ./berths { Holder }
-import ./fixtures { ann, bo, nights, sloop, small_marina }
+import ./fixtures { ann, bo, nights, sloop, small_marina, today }
 
 const plain = Berth { name: "Plain", dock: "A", length: 10, width: 4, depth: 3 }
 
@@ -12,7 +12,7 @@ test "the snuggest is the shortest, then the narrowest, the shallowest and the s
     Berth { ..plain, name: "Shallow", depth: 2 },
     Berth { ..plain, name: "Narrow", width: 3.5, depth: 9 },
   ]
-  names = suitable(Marina(berths, 0.3), sloop, nights(2)).map(at => berths[at].name)
+  names = suitable(Marina(berths, 0.3), sloop, nights(2), today).map(at => berths[at].name)
   expect names == ["Narrow", "Shallow", "Soon", "Late", "Plain", "Long"]
 }
 
@@ -22,18 +22,18 @@ test "near misses come before berths that fail in several ways" {
     Berth { ..plain, length: 5 },
     plain,
   ]
-  expect ranked(Marina(berths, 0.3), sloop, nights(1)) == [2, 1, 0]
+  expect ranked(Marina(berths, 0.3), sloop, nights(1), today) == [2, 1, 0]
 }
 
 test "every berth is ranked exactly once" (berths: List<Berth>, boat: Boat) {
   marina = Marina(berths, 0.3)
-  expect ranked(marina, boat, nights(2)).sorted() == marina.berth_ids()
+  expect ranked(marina, boat, nights(2), today).sorted() == marina.berth_ids()
 }
 
 test "the longest shorter stay ends on the day that the last holder returns" {
   later = Holder { ..ann, returns: 105 }
   marina = Marina([Berth { ..plain, holder: ann }, Berth { ..plain, holder: later }], 0.3)
-  expect longest_shorter_stay(marina, sloop, nights(each(6, 30))) == nights(5)
-  expect longest_shorter_stay(marina, Boat { ..sloop, beam: 5 }, nights(6)) is none
-  expect longest_shorter_stay(small_marina(), sloop, nights(1)) is none
+  expect longest_shorter_stay(marina, sloop, nights(each(6, 30)), today) == nights(5)
+  expect longest_shorter_stay(marina, Boat { ..sloop, beam: 5 }, nights(6), today) is none
+  expect longest_shorter_stay(small_marina(), sloop, nights(1), today) is none
 }

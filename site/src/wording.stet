@@ -14,6 +14,7 @@ pub fn obstacle(reason: Obstacle, today: Day) -> Text {
     :held(_) => "holder at home"
     :taken(name, leaves) if leaves <= today => "{name} not checked out"
     :taken(name, _) => "taken by {name}"
+    :booked(name, arrives) => "booked for {name} from {days.label(arrives, today)}"
   }
 }
 

@@ -1,0 +1,95 @@
+// A berth that's promised to a boat that hasn't come yet, and the nights that this holds.
+import json { Json }
+import ./berths { Boat, Name }
+import ./days { Day, Stay }
+import ./marina { BerthId }
+
+pub const max_days_ahead = 365
+
+// Bookings and guests draw their ids from one series.
+pub type BookingId = Int
+
+pub data Booking is Json { name: Name, boat: Boat, berth: BerthId, arrives: Day, leaves: Day }
+  where arrives < leaves
+
+pub type Bookings = Map<BookingId, Booking>
+
+// Why a booking can't have the dates that were asked for, in any berth.
+pub table BadDates | advice: Str {
+  past             | "That day has passed."
+  too_far          | "A boat can be booked up to 365 days ahead."
+  no_nights        | "A boat has to leave after the day that it arrives."
+  too_long         | "A stay lasts up to 365 nights."
+}
+
+// A booking holds the nights from its arrival, or tonight if that's later, up to its leaving day.
+pub spec fn Booking.holds(self, night: Int, today: Day) -> Bool {
+  @arrives <= night and today <= night and night < @leaves
+}
+
+// `besides` is a booking to leave out, since none stands in its own way.
+pub spec fn is_booked(
+  bookings: Bookings,
+  at: BerthId,
+  night: Int,
+  today: Day,
+  besides: BookingId?,
+) -> Bool {
+  any id, booking in bookings {
+    id != besides and booking.berth == at and booking.holds(night, today)
+  }
+}
+
+pub fn Booking.is_in_the_way(self, at: BerthId, stay: Stay, today: Day) -> Bool {
+  claim result == (@berth == at and any night in stay.from..stay.until { @holds(night, today) })
+
+  @berth == at and max(max(@arrives, today), stay.from) < min(@leaves, stay.until)
+}
+
+// Of two bookings that arrive together, the one that was made first counts as the earlier.
+pub spec fn is_first_in_the_way(
+  bookings: Bookings,
+  id: BookingId,
+  at: BerthId,
+  stay: Stay,
+  today: Day,
+  besides: BookingId?,
+) -> Bool {
+  first = bookings.get(id) else return false
+  id != besides and first.is_in_the_way(at, stay, today) and every other, booking in bookings {
+    if other != besides and booking.is_in_the_way(at, stay, today) {
+      first.arrives < booking.arrives or (first.arrives == booking.arrives and id <= other)
+    }
+  }
+}
+
+// Returns the earliest booking that holds one of the stay's nights in this berth.
+pub fn first_in_the_way(
+  bookings: Bookings,
+  at: BerthId,
+  stay: Stay,
+  today: Day,
+  besides: BookingId? = none,
+) -> BookingId? {
+  claim (result is none)
+    == every night in stay.from..stay.until { not is_booked(bookings, at, night, today, besides) }
+
+  claim if result is some(id) { is_first_in_the_way(bookings, id, at, stay, today, besides) }
+
+  var first: BookingId? = none
+  for id, booking in bookings {
+    if id == besides or not booking.is_in_the_way(at, stay, today) { continue }
+    if first is some(it) and (bookings[it].arrives, it) < (booking.arrives, id) { continue }
+    first = id
+  }
+
+  first
+}
+
+// Returns why a boat can't be promised a berth from this day, if it can't.
+pub fn bad_arrival(day: Day, today: Day) -> BadDates? {
+  claim (result is none) == (today <= day <= today + 365)
+
+  if day < today { return :past }
+  if day - today > max_days_ahead { :too_far } else { none }
+}
