@@ -59,6 +59,7 @@ main h2 {
 .boat-fields label { gap: 3px; min-width: 0 }
 .boat-fields .name { flex: 2.4 1 130px }
 .boat-fields .figure { flex: 1 1 68px }
+.boat-fields .day { flex: 1.5 1 104px }
 .boat-fields input { width: 100%; min-width: 0; height: 40px; font-size: 18px }
 
 @media (width < 560px) {

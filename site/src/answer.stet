@@ -16,6 +16,8 @@ pub view Answer() {
       } else {
         <Regrets call={call}/>
       }
+    } else if radio.arrival_advice is some(advice) {
+      <p class="caution">"Arrives: {advice}"</p>
     } else {
       <Prompt/>
     }
@@ -45,16 +47,17 @@ view Offer(call: Call, at: BerthId, count: Int) {
       "To spare: " <b>"{@berth.length - call.boat.length} m"</b> " in length, "
       <b>"{@berth.width - call.boat.beam} m"</b> " in width and "
       <b>"{@berth.depth - call.boat.draft} m"</b> " under the keel. "
+      if radio.is_for_later { "Arrives {days.label(call.stay.from, office.today)}. " }
       "Leaves {days.label(call.stay.until, office.today)}."
     </p>
     for flag in office.raised_flags {
-      if flag.refuges == [at] {
+      if flag.refuges == [at] and call.stay.overlaps(flag.guest.rest_of_stay(office.today)) {
         <p class="caution">
           <cite>{flag.guest.name}</cite>" must move, and has nowhere else to go."
         </p>
       }
     }
-    <button class="primary">"Place in {@berth.name}"</button>
+    <button class="primary">"{radio.verb} in {@berth.name}"</button>
   </div>
   <Sketch boat={call.boat} berth={@berth} margin={office.marina.margin}/>
 }
@@ -69,7 +72,8 @@ view Regrets(call: Call) {
         "Try {wording.nights(stay.nights())}"
       </button>
     } else {
-      <p class="detail">"Nothing that's free tonight fits. The table says why each berth fails."</p>
+      night = if radio.is_for_later { days.label(call.stay.from, office.today) } else { "tonight" }
+      <p class="detail">"Nothing that's free {night} fits. The table says why each berth fails."</p>
     }
   </div>
 }

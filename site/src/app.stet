@@ -45,6 +45,7 @@ claim never uses office.restore except [office.undo_change, office.redo_change]
 // but that's only tested, because the sample places guests who came yesterday.
 claim before Marina.set_leaving_day(today: day) { office.current_day returned day }
 claim before Marina.move(today: day) { office.current_day returned day }
+claim before Marina.book(today: day) { office.current_day returned day }
 claim before days.read(today: day) { office.current_day returned day }
 claim before sample.marina(today: day) { office.current_day returned day }
 

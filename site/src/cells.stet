@@ -65,10 +65,10 @@ view Verdict(row: Row, call: Call) {
       <button
         class="small"
         tabindex="-1"
-        aria-label="Place the visitor in {row.name}"
+        aria-label="{radio.verb} the visitor in {row.name}"
         on.click={place_and_settle(row)}
       >
-        "Place"
+        {radio.verb}
       </button>
     </span>
   } else {

@@ -31,6 +31,8 @@ pub data Stay { from: Day, until: Day } where from < until
 
 pub fn Stay.nights(self) -> Int { @until - @from }
 
+pub fn Stay.overlaps(self, other: Stay) -> Bool { @from < other.until and other.from < @until }
+
 pub fn date(day: Day) -> time.Date { time.Date.from_day_number(day) }
 
 // A day that's over half a year off shows its year, so that a mistyped one stands out. So does one
@@ -77,6 +79,10 @@ pub table Misreading | advice: Str {
   unknown            | "Write a day such as tomorrow, Mar 4 or 2027-03-04, and check any weekday."
 }
 
+pub fn why_unread(text: Str) -> Misreading {
+  if plain_words(text).all(is_number) { :in_figures } else { :unknown }
+}
+
 // A pasted day is the one that it would be typed, and a blank is none. But the list that it came
 // from may be stale, so a date that would fall far ahead has to give its year.
 pub fn read_pasted(text: Str, today: Day) -> Day? {
@@ -89,11 +95,7 @@ pub fn read_pasted(text: Str, today: Day) -> Day? {
 
   if unicode.trim(text).is_empty() { return none }
 
-  day = read(text, today) else {
-    if plain_words(text).all(is_number) { fail Misreading.in_figures }
-    fail Misreading.unknown
-  }
-
+  day = read(text, today) else fail why_unread(text)
   has_year = count_numbers(text) > 1
   if not has_year and day - today > half_a_year { fail Misreading.needs_year }
   day

@@ -15,11 +15,12 @@ pub view NightStrip(at: BerthId) {
     i => sheet.night_of(office.marina, at, office.today + i, office.today),
   )
   live free = @nights.count(night => night == :free)
-  live offered = if radio.suitable.has(at) { radio.call?.stay.nights() else 0 } else { 0 }
+  live offered = if radio.suitable.has(at) { radio.call?.stay } else { none }
 
   <span class="strip" role="img" aria-label="{@free} of the next {nights_shown} nights free">
     for i, night in @nights key i {
-      <span class="night for-{night.name}" class.offered={i < @offered}>{@initials[i]}</span>
+      is_offered = @offered is some(stay) and stay.from <= office.today + i < stay.until
+      <span class="night for-{night.name}" class.offered={is_offered}>{@initials[i]}</span>
     }
   </span>
 }

@@ -1,5 +1,5 @@
 import test_tabs { BrowserTab, css }
-import ./reading { edit_cell, open_office, take_call }
+import ./reading { edit_cell, open_office, take_call, take_later_call }
 
 with test_tabs
 
@@ -27,4 +27,10 @@ test "tonight isn't drawn as free until a guest who is due out has gone" {
   expect nights(tab, "Q2", "for-due_out") == "M"
   tab.click("Check out Petrel")
   expect nights(tab, "Q2", "for-free").size == 14
+}
+
+test "a later call's nights are drawn from its arrival" {
+  tab = open_office()
+  take_later_call(tab, "Tern", "11 3.7 1.9 3", "Friday")
+  expect nights(tab, "B6", "offered") == "FSS"
 }

@@ -4,6 +4,7 @@ import storage
 import extra/undo
 import widgets/toasts
 import ./berths { Boat, Name }
+import ./bookings { BadDates }
 import ./calls { Call }
 import ./days { Day, max_nights }
 import ./edits { Edit }
@@ -62,6 +63,8 @@ fn update_date() -> ignorable Day {
   day
 }
 
+pub fn read_day(typed: Str) -> Day? { days.read(typed, update_date()) }
+
 // Makes a change to the newest saved marina, and announces it in the words that the change returns.
 fn commit<E>(make_change: pure fn(edit Marina) -> Text fails E) fails E {
   claim if succeeds { toasts.show called }
@@ -117,6 +120,25 @@ pub fn place(name: Name, call: Call, at: BerthId) -> Bool {
     "Placed {name} in {it.berths[at].name} for {wording.nights(call.stay.nights())}."
   }) catch refusal {
     return refuse("{name} wasn't placed. {explain(refusal)}")
+  }
+
+  true
+}
+
+// Returns false if the visitor wasn't booked.
+pub fn book(name: Name, call: Call, at: BerthId) -> Bool {
+  day = update_date()
+  commit(it => {
+    _ = it.book(name, call.boat, call.stay, at, day)
+    nights = wording.nights(call.stay.nights())
+    "Booked {name} in {it.berths[at].name} for {nights} from {days.label(call.stay.from, day)}."
+  }) catch failure {
+    why = match failure {
+      Unsuitable(refusal) => explain(refusal)
+      BadDates(refusal) => "{refusal.advice}"
+    }
+
+    return refuse("{name} wasn't booked. {why}")
   }
 
   true

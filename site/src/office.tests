@@ -2,6 +2,7 @@ import test_tabs { BrowserTab, css, open_blank_tab, wait }
 import time
 import ./reading {
   cell_text, edit_cell, first_guests, guests, has_announced, open_office, paste_at, take_call,
+  take_later_call,
 }
 
 with test_tabs
@@ -148,6 +149,20 @@ test "a day that's pasted just after midnight is counted from the new date" {
   paste_at(tab, "B2", "returns", "tomorrow")
   tab.reload()
   expect cell_text(tab, "B2", "returns") == "tomorrow"
+}
+
+test "an arrival that's typed just before midnight keeps the day that it meant" {
+  tab = open_in_hawaii()
+  slip_past_midnight(tab, () => take_later_call(tab, "Tern", "11 3.7 1.9 1", "tomorrow"))
+  tab.click("Book in B6")
+  expect has_announced(tab, "Booked Tern in B6 for 1 night from today.")
+}
+
+test "an arrival that's typed just after midnight is counted from the new date" {
+  tab = open_in_hawaii()
+  slip_past_midnight(tab, () => {})
+  take_later_call(tab, "Tern", "11 3.7 1.9 1", "tomorrow")
+  expect tab.has_text(css(".answer"), "Arrives tomorrow. Leaves Wed Mar 3.")
 }
 
 test "a stay isn't ended on a day that passed at midnight" {

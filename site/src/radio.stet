@@ -4,7 +4,8 @@ import unicode
 import widgets/toasts
 import ./berths { Name }
 import ./boat_fields { BoatFields }
-import ./calls { BoatNote, Call }
+import ./calls { BoatNote, Call, DayNote }
+import ./day_field { DayField }
 import ./days { max_nights }
 import ./marina { BerthId }
 import ./office
@@ -12,15 +13,19 @@ import ./search
 
 var note = BoatNote {}
 var nights = ""
+var arrives = DayNote {}
 
-pub live call: Call? = calls.read(@note, @nights, office.today)
+pub live call: Call? = calls.read(@note, @nights, @arrives, office.today)
+pub live arrival_advice: Text? = @arrives.advice(office.today)
+pub live is_for_later: Bool = @arrives.day is some(day) and day > office.today
+pub live verb: Text = if @is_for_later { "Book" } else { "Place" }
 
 pub live suitable: List<BerthId> = match @call {
   some(call) => search.suitable(office.marina, call.boat, call.stay, office.today)
   none => []
 }
 
-pub live is_blank: Bool = @note == BoatNote {} and @nights == ""
+pub live is_blank: Bool = @note == BoatNote {} and @nights == "" and @arrives == DayNote {}
 
 pub fn take_sample_call() {
   @note = BoatNote { name: "Halcyon", length: "37 ft", beam: "3.7", draft: "1.9" }
@@ -36,6 +41,7 @@ pub fn set_nights(count: Int) {
 fn clear() {
   @note = BoatNote {}
   @nights = ""
+  @arrives = DayNote {}
   Window.focus("visitor")
 }
 
@@ -46,7 +52,13 @@ pub fn place_in(at: BerthId) {
     return Window.focus("visitor")
   }
 
-  if office.place(name, visitor, at) { clear() }
+  is_done = if @is_for_later {
+    office.book(name, visitor, at)
+  } else {
+    office.place(name, visitor, at)
+  }
+
+  if is_done { clear() }
 }
 
 // `children` is the answer, which is drawn beside the fields.
@@ -78,9 +90,22 @@ pub view CallSlip(children: view()) {
             value={edit @nights}
           />
           <small class.danger={@is_wrong}>
-            if @is_wrong { "1 to {max_nights}" } else { "from tonight" }
+            if @is_wrong {
+              "1 to {max_nights}"
+            } else if @is_for_later {
+              "from arrival"
+            } else {
+              "from tonight"
+            }
           </small>
         </label>
+        <DayField
+          id="arrives"
+          label="Arrives"
+          note={edit @arrives}
+          hint="tonight, or a day"
+          is_wrong={@arrival_advice is not none}
+        />
       </div>
     </div>
     children()

@@ -1,5 +1,8 @@
 import test_tabs { css, role }
-import ./reading { berth_order, cell_text, edit_cell, open_office, take_call }
+import ./reading {
+  berth_order, book_tern, cell_text, edit_cell, first_guests, guests, has_announced, offered,
+  open_office, paste_at, take_call, take_later_call, tern,
+}
 
 with test_tabs
 
@@ -93,4 +96,88 @@ test "the offer warns if it would take a flagged guest's only refuge" {
   expect tab.count(css(".caution")) == 0
   edit_cell(tab, "C3", "returns", "Thursday")
   expect tab.texts(css(".caution")) == ["Morgenster must move, and has nowhere else to go."]
+}
+
+test "for a later day, the ranking and the reasons go by the nights from that day" {
+  tab = open_office()
+  take_later_call(tab, "Tern", "{tern} 5", "Saturday")
+  expect offered(tab) == "B3 Q2 C3 Q3" and tab.is_visible("Book in B3")
+  expect tab.has_text(css(".answer"), "Arrives Sat Mar 6. Leaves Thu Mar 11.")
+  tab.type(css("#nights"), "6")
+  expect cell_text(tab, "B3", "verdict") == "holder back Thu Mar 11"
+  take_later_call(tab, "Tern", "{tern} 5", "Mar 5")
+  expect cell_text(tab, "B3", "verdict") == "taken by Kittiwake"
+
+  take_later_call(tab, "Tern", "{tern} 1", "today")
+  expect cell_text(tab, "Q2", "verdict") == "Petrel not checked out"
+  expect tab.is_visible("Place in B4")
+  tab.type(css("#arrives"), "tomorrow")
+  expect tab.is_visible("Book the visitor in Q2")
+  expect cell_text(tab, "C2", "verdict") == "holder at home"
+}
+
+test "Arrives refuses a day that has passed, is in figures or is over 365 days ahead" {
+  tab = open_office()
+  for attempt in [
+    ("Feb 27", "That day has passed."), ("4/3", "Write the month as a word"),
+    ("2028-03-01", "up to 365 days ahead"), ("soon", "Write a day such as"),
+  ] {
+    take_later_call(tab, "Tern", "{tern} 1", attempt.0)
+    tab.press("enter")
+    expect tab.attribute(css("#arrives"), "aria-invalid") == "true"
+    expect tab.has_text(css(".answer"), attempt.1) and offered(tab) == ""
+    expect tab.is_disabled("Undo")
+  }
+
+  tab.type(css("#arrives"), "2028-02-29")
+  tab.press("enter")
+  expect has_announced(tab, "Booked Tern in Q2 for 1 night from Feb 29, 2028.")
+  expect tab.value(css("#arrives")) == "" and guests(tab) == first_guests
+}
+
+test "a guest can stay on until a booked boat arrives, and no longer" {
+  tab = open_office()
+  book_tern(tab, "B3", "Mar 7", 3)
+  expect guests(tab) == first_guests
+  if each(true, false) {
+    edit_cell(tab, "B3", "leaves", "Mar 8")
+  } else {
+    paste_at(tab, "B3", "leaves", "Mar 8")
+  }
+
+  expect has_announced(tab, "B3 won't do: booked for Tern from Sun Mar 7.")
+  expect cell_text(tab, "B3", "leaves") == "Sat Mar 6"
+  edit_cell(tab, "B3", "leaves", "Mar 7")
+  expect cell_text(tab, "B3", "leaves") == "Sun Mar 7"
+}
+
+test "a booking shortens the stay on offer, and takes a berth from a flagged guest" {
+  set_time_limit(120s)
+  tab = open_office()
+  book_tern(tab, "Q3", "Mar 4", 3)
+  take_call(tab, "Big", "18 5.5 2.5 4")
+  expect tab.is_visible("No berth for 4 nights") and tab.is_visible("Try 3 nights")
+  take_later_call(tab, "Big", "18 5.5 2.5 5", "Mar 2")
+  expect tab.is_visible("Try 2 nights")
+  tab.type(css("#arrives"), "Mar 5")
+  expect tab.has_text(css(".answer"), "Nothing that's free Fri Mar 5 fits.")
+  tab.type(css("#arrives"), "Mar 7")
+  expect tab.is_visible("Book in Q3")
+  tab.click("Clear")
+
+  edit_cell(tab, "C4", "returns", "Mar 4")
+  expect tab.texts(css(".refuge")) == ["C3"]
+  tab.click("Move or check out Morgenster")
+  tab.type("Move to", "Q3: booked for Tern from Thu Mar 4")
+  tab.click("Move")
+  expect has_announced(tab, "Q3 won't do: booked for Tern") and guests(tab) == first_guests
+}
+
+test "a booking after a flagged guest's stay doesn't take his only refuge" {
+  tab = open_office()
+  for berth in ["C4", "C3"] { edit_cell(tab, berth, "returns", "Thursday") }
+  take_later_call(tab, "Tern", "18 5 2 1", "Mar 8")
+  expect tab.count(css(".caution")) == 1
+  tab.type(css("#arrives"), "Mar 9")
+  expect tab.count(css(".caution")) == 0
 }

@@ -1,5 +1,5 @@
 // Helpers for page tests. Their clock starts on Monday, March 1, 2027.
-import test_tabs { BrowserTab, css, open_blank_tab }
+import test_tabs { BrowserTab, css, open_blank_tab, wait }
 
 // The window is tall, since the table draws only the rows that are in view.
 pub fn open_office(language: Str = "en-US") -> BrowserTab {
@@ -25,6 +25,24 @@ pub fn take_call(tab: BrowserTab, name: Str, figures: Str) {
   tab.type(css("#visitor"), name)
   ids = ["#visitor-length", "#visitor-beam", "#visitor-draft", "#nights"]
   for i, figure in figures.split(' ').list() { tab.type(css(ids[i]), figure) }
+}
+
+pub const tern = "10.9 3.6 1.9"
+
+pub fn take_later_call(tab: BrowserTab, name: Str, figures: Str, arrives: Str) {
+  take_call(tab, name, figures)
+  tab.type(css("#arrives"), arrives)
+}
+
+pub fn book_tern(tab: BrowserTab, berth: Str, arrives: Str, nights: Int) {
+  take_later_call(tab, "Tern", "{tern} {nights}", arrives)
+  tab.click("Book the visitor in {berth}")
+  wait(1s)  // The table ignores the pointer while its rows settle.
+}
+
+// The berths that will do for the call, in the table's order.
+pub fn offered(tab: BrowserTab) -> Text {
+  tab.texts(css("tr:has(.suitable) .cell[data-field='name']")).join(" ")
 }
 
 pub fn has_announced(tab: BrowserTab, news: Str) -> Bool { tab.has_text(css(".toasts"), news) }

@@ -1,0 +1,26 @@
+import ./calls { DayNote }
+import ./days
+import ./office
+
+// A field that understands "tomorrow" and "Friday". `hint` shows while it's blank.
+pub view DayField(id: HtmlName, label: Str, edit note: DayNote, hint: Str, is_wrong: Bool) {
+  <label class="day">
+    {label}
+    <input
+      id={id}
+      autocomplete="off"
+      aria-invalid={is_wrong}
+      value={@note.text}
+      on.input={@note = DayNote { text: value, day: office.read_day(value) }}
+    />
+    <small class.danger={is_wrong}>
+      if @note.day is some(day) {
+        {days.label(day, office.today)}
+      } else if @note.is_blank() {
+        {hint}
+      } else {
+        "Not a day"
+      }
+    </small>
+  </label>
+}
