@@ -18,6 +18,8 @@
   --red-wash: light-dark(#fbe8e2, #3a2020);
   --amber: light-dark(#855500, #e8bb62);
   --amber-wash: light-dark(#faf0d2, #332a16);
+  --violet: light-dark(#5f3399, #c7a8f5);
+  --violet-wash: light-dark(#e9ddf8, #33274a);
 }
 
 body { background: var(--paper); color: var(--ink) }

@@ -26,7 +26,7 @@ fn columns(has_call: Bool) -> List<Column> {
     column("depth", "Depth", width: 70),
     column("holder", "Holder", width: 118),
     column("returns", "Returns", width: 102, also_shows: ["return_date"]),
-    column("guest", "Guest", width: 140),
+    column("guest", "Guest", width: 140, also_shows: ["booked_boats"]),
     column("leaves", "Leaves", width: 102, also_shows: ["leaving_date"]),
     column("nights", "Next {nights_shown} nights", width: 152, has_data: false),
   ]

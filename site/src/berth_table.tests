@@ -1,7 +1,7 @@
 import test_tabs { BrowserTab, css, role, wait }
 import ./reading {
-  berth_order, cell, cell_text, edit_cell, first_guests, guests, has_announced, open_office,
-  paste_at, take_call,
+  berth_order, book_tern, cell, cell_text, edit_cell, first_guests, guests, has_announced,
+  open_office, offered, paste_at, skip_days, take_call, take_later_call,
 }
 
 with test_tabs
@@ -47,6 +47,41 @@ test "the page follows the date overnight, and the sample's dates stay put" {
   expect cell_text(tab, "B4", "returns") == "today"
   expect cell_text(tab, "B4", "status") == "Holder in"
   expect cell_text(tab, "Q2", "guest") == "Petrel"
+}
+
+test "a berth is free up to its next booking, and then reads Booked until the leaving day" {
+  set_time_limit(120s)
+  var tab = open_office()
+  book_tern(tab, "Q3", "Mar 4", 3)
+  expect cell_text(tab, "Q3", "status") == "Free 3 nights"
+  expect tab.texts(css(".tally")) == ["12 of 21 at Gannet Haven"]
+  book_tern(tab, "C3", "Mar 4", 2)
+
+  // A2, A6, B5, B6, C1 and Q1 are free.
+  skip_days(edit tab, 4)
+  expect cell_text(tab, "C3", "status") == "Booked"
+  expect tab.texts(css(".tally")) == ["6 of 21 at Gannet Haven"]
+  skip_days(edit tab, 1)
+  expect cell_text(tab, "C3", "status") == "Free 11 nights"
+}
+
+test "between berths of one size, a booking ends a gap as the holder's return does" {
+  tab = open_office()
+  edit_cell(tab, "B5", "depth", "2.6")
+  take_call(tab, "Skua", "11.8 4.0 1.9 2")
+  expect offered(tab).starts_with("B6 B5 ")
+  book_tern(tab, "B5", "Mar 4", 2)
+  take_call(tab, "Skua", "11.8 4.0 1.9 2")
+  expect offered(tab).starts_with("B5 B6 ")
+  take_later_call(tab, "Skua", "11.8 4.0 1.9 1", "Mar 6")
+  expect offered(tab).starts_with("B6 B5 ")
+}
+
+test "a search finds a berth by a booked boat's name" {
+  tab = open_office()
+  book_tern(tab, "B3", "Mar 6", 5)
+  tab.type("Search", "tern")
+  expect berth_order(tab) == "B3"
 }
 
 fn is_asking(tab: BrowserTab) -> Bool { tab.count(css("dialog")) > 0 }

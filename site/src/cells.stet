@@ -35,7 +35,7 @@ pub view Cell(row: Row, field: Text) {
       "returns" => <Returns row={row}/>
       "guest" => <GuestName row={row}/>
       "leaves" => if row.leaving_date is some(date) { "{label(date)}" }
-      "nights" => <NightStrip at={row.id}/>
+      "nights" => <NightStrip at={row.id} booked_boats={row.booked_boats}/>
       else => {}
     }
   </span>
@@ -45,8 +45,8 @@ fn label(date: Date) -> Text { days.label(date.day_number(), office.today) }
 
 view Tonight(row: Row) {
   <span class="tonight is-{row.status.name}">
-    if row.status == :free and row.return_date is some(date) {
-      "Free {wording.nights(date.day_number() - office.today)}"
+    if row.status == :free and office.marina.gap_ends(row.id, office.today) is some(day) {
+      "Free {wording.nights(day - office.today)}"
     } else {
       "{row.status.label}"
     }

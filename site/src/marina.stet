@@ -117,6 +117,36 @@ pub fn Marina.guest_in(self, at: BerthId) -> GuestId? {
   none
 }
 
+pub fn Marina.is_booked_on(self, at: BerthId, night: Day, today: Day) -> Bool {
+  claim result == is_booked(@bookings, at, night, today, none)
+
+  @bookings.any((_, it) => it.berth == at and max(it.arrives, today) <= night < it.leaves)
+}
+
+// Returns the first night, from this one on, when the holder is home or the berth is booked.
+pub fn Marina.gap_ends(self, at: BerthId, from: Day) -> Day? {
+  require at < @berths.size
+  claim if result is some(day) { day >= from and not @is_in_a_gap(at, day, from) }
+  claim every night: Int {
+    if from <= night and (result is none or result is some(day) and night < day) {
+      @is_in_a_gap(at, night, from)
+    }
+  }
+
+  var ends = @berths[at].holder.map(holder => max(holder.returns else from, from))
+  for _, booking in @bookings {
+    if booking.berth != at or booking.leaves <= from { continue }
+    first = max(booking.arrives, from)
+    ends = min(ends else first, first)
+  }
+
+  ends
+}
+
+spec fn Marina.is_in_a_gap(self, at: BerthId, night: Int, from: Day) -> Bool {
+  is_holder_away(@berths[at], night) and not is_booked(@bookings, at, night, from, none)
+}
+
 // Returns every reason that a berth can't take the boat, with just the earliest of its bookings.
 pub fn Marina.obstacles(
   self,

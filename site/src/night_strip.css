@@ -14,6 +14,11 @@
 .for-guest { background: light-dark(#3f6b99, #8db4de); color: var(--slip) }
 .for-due_out { background: var(--amber); color: var(--slip) }
 .for-clash { background: var(--red); color: var(--slip) }
+
+/* A booking's bar also shows on a night that clashes, or that a guest is still to give up. */
+.for-booked { background: var(--violet-wash); color: var(--violet) }
+.for-booked, .held { box-shadow: inset 0 -4px var(--violet) }
+
 .offered { background: var(--green); box-shadow: none; color: var(--slip) }
 
 .for-holder {

@@ -9,18 +9,30 @@ pub const nights_shown = 14
 
 live initials = List.filled_by(nights_shown, i => days.initial(office.today + i))
 
-pub view NightStrip(at: BerthId) {
+pub view NightStrip(at: BerthId, booked_boats: Text) {
   live nights = List.filled_by(
     nights_shown,
     i => sheet.night_of(office.marina, at, office.today + i, office.today),
   )
   live free = @nights.count(night => night == :free)
   live offered = if radio.suitable.has(at) { radio.call?.stay } else { none }
+  live tip: Text? = if booked_boats.is_empty() { none } else { "Booked for {booked_boats}" }
 
-  <span class="strip" role="img" aria-label="{@free} of the next {nights_shown} nights free">
+  <span
+    class="strip"
+    role="img"
+    aria-label="{@free} of the next {nights_shown} nights free"
+    data-tip={@tip}
+  >
     for i, night in @nights key i {
       is_offered = @offered is some(stay) and stay.from <= office.today + i < stay.until
-      <span class="night for-{night.name}" class.offered={is_offered}>{@initials[i]}</span>
+      <span
+        class="night for-{night.name}"
+        class.held={office.marina.is_booked_on(at, office.today + i, office.today)}
+        class.offered={is_offered}
+      >
+        {@initials[i]}
+      </span>
     }
   </span>
 }

@@ -1,5 +1,5 @@
 import test_tabs { BrowserTab, css }
-import ./reading { edit_cell, open_office, take_call, take_later_call }
+import ./reading { book_tern, edit_cell, open_office, skip_days, take_call, take_later_call }
 
 with test_tabs
 
@@ -33,4 +33,25 @@ test "a later call's nights are drawn from its arrival" {
   tab = open_office()
   take_later_call(tab, "Tern", "11 3.7 1.9 3", "Friday")
   expect nights(tab, "B6", "offered") == "FSS"
+}
+
+test "booked nights are drawn unlike a guest's, and marked where the holder is home" {
+  tab = open_office()
+  book_tern(tab, "B3", "Mar 7", 3)
+  kinds = ["for-guest", "for-free", "for-booked", "for-clash", "held"]
+  expect kinds.map(kind => nights(tab, "B3", kind)) == ["MTWTF", "SW", "SMT", "", "SMT"]
+  edit_cell(tab, "B3", "returns", "Mar 9")
+  expect kinds.map(kind => nights(tab, "B3", kind)) == ["MTWTF", "S", "SM", "T", "SMT"]
+  expect tab.texts(css(".legend li")).has("Booked")
+}
+
+test "a booked night clashes with a guest who is overdue, but not with one who leaves that day" {
+  set_time_limit(120s)
+  var tab = open_office()
+  book_tern(tab, "Q2", "Mar 2", 3)
+  skip_days(edit tab, 1)
+  kinds = ["for-due_out", "for-clash", "held"]
+  expect kinds.map(kind => nights(tab, "Q2", kind)) == ["", "T", "TWT"]
+  edit_cell(tab, "Q2", "leaves", "today")
+  expect kinds.map(kind => nights(tab, "Q2", kind)) == ["T", "", "TWT"]
 }

@@ -40,6 +40,13 @@ pub fn book_tern(tab: BrowserTab, berth: Str, arrives: Str, nights: Int) {
   wait(1s)  // The table ignores the pointer while its rows settle.
 }
 
+// The page is closed meanwhile, or every one of its timers would have to run.
+pub fn skip_days(edit tab: BrowserTab, count: Int) {
+  tab.close()
+  wait(24h * count)
+  tab = open_office()
+}
+
 // The berths that will do for the call, in the table's order.
 pub fn offered(tab: BrowserTab) -> Text {
   tab.texts(css("tr:has(.suitable) .cell[data-field='name']")).join(" ")

@@ -1,21 +1,23 @@
 // Finds the berths that would take a boat, and puts them in order.
-import ./berths { Berth, Boat }
+import ./berths { Boat }
 import ./days { Day, Stay }
 import ./marina { BerthId, Marina }
 
 // For any one boat, the shorter berth is the snugger, then the narrower, then the shallower. Of two
-// that are the same size, the one whose holder is back sooner wins, which saves the longer gap.
-fn roominess(berth: Berth) -> (Int, Int, Int, Int) {
-  gap_ends = berth.holder?.returns else Int.max_value()
+// that are the same size, the one whose gap ends sooner wins, which saves the longer gap.
+fn roominess(marina: Marina, at: BerthId, from: Day) -> (Int, Int, Int, Int) {
+  berth = marina.berths[at]
+  gap_ends = marina.gap_ends(at, from) else Int.max_value()
   (berth.length.units, berth.width.units, berth.depth.units, gap_ends)
 }
 
-spec fn is_no_roomier(a: Berth, b: Berth) -> Bool {
+spec fn is_no_roomier(marina: Marina, first: BerthId, second: BerthId, from: Day) -> Bool {
+  (a, b) = (marina.berths[first], marina.berths[second])
   if a.length != b.length { return a.length < b.length }
   if a.width != b.width { return a.width < b.width }
   if a.depth != b.depth { return a.depth < b.depth }
-  b_returns = b.holder?.returns else return true
-  a.holder?.returns is some(a_returns) and a_returns <= b_returns
+  b_ends = marina.gap_ends(second, from) else return true
+  marina.gap_ends(first, from) is some(a_ends) and a_ends <= b_ends
 }
 
 // Returns all the berths that would take the boat, and no others, with the snuggest first.
@@ -29,16 +31,14 @@ pub fn suitable(marina: Marina, boat: Boat, stay: Stay, today: Day) -> List<Bert
     result,
     marina.berth_ids().filter(at => marina.can_take(at, boat, stay, today)),
   )
-  claim every i in 1..result.size {
-    is_no_roomier(marina.berths[result[i - 1]], marina.berths[result[i]])
-  }
+  claim every i in 1..result.size { is_no_roomier(marina, result[i - 1], result[i], stay.from) }
 
   var found = List<BerthId>()
   for at in marina.berth_ids() {
     if marina.obstacles(at, boat, stay, today).is_empty() { found.push(at) }
   }
 
-  found.sort_by(at => roominess(marina.berths[at]))
+  found.sort_by(at => roominess(marina, at, stay.from))
   found
 }
 

@@ -1,4 +1,4 @@
-import ./berths { Holder }
+import ./berths { Berth, Holder }
 import ./fixtures { ann, bo, nights, sloop, small_marina, today }
 
 const plain = Berth { name: "Plain", dock: "A", length: 10, width: 4, depth: 3 }

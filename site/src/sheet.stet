@@ -2,6 +2,7 @@
 import fields
 import time { Date }
 import ./berths { Name, is_holder_away }
+import ./bookings { is_booked }
 import ./days { Day }
 import ./flags
 import ./marina { BerthId, GuestId, Marina }
@@ -11,6 +12,7 @@ pub table Status | label: Str {
   must_move      | "Guest must move"
   due_out        | "Guest due out"
   free           | "Free"
+  booked         | "Booked"
   guest_in       | "Guest in"
   holder_in      | "Holder in"
 }
@@ -35,6 +37,7 @@ pub data Row {
   guest: Text?,
   leaves: Text?,
   leaving_date: Date?,
+  booked_boats: Text,
 }
 
 pub Row is fields.Fields
@@ -42,7 +45,9 @@ pub Row is fields.Fields
 pub fn status_of(marina: Marina, at: BerthId, today: Day) -> Status {
   require at < marina.berths.size
   spec is_empty = every _, guest in marina.guests { guest.berth != at }
-  claim (result == :free) == (is_empty and is_holder_away(marina.berths[at], today))
+  spec is_open = is_empty and is_holder_away(marina.berths[at], today)
+  claim (result == :free) == (is_open and not is_booked(marina.bookings, at, today, today, none))
+  claim (result == :booked) == (is_open and is_booked(marina.bookings, at, today, today, none))
   claim (result == :holder_in) == (is_empty and not is_holder_away(marina.berths[at], today))
   claim every _, guest in marina.guests {
     is_flagged = flags.must_move(marina, guest, today)
@@ -57,7 +62,8 @@ pub fn status_of(marina: Marina, at: BerthId, today: Day) -> Status {
     return if marina.guests[id].leaves <= today { :due_out } else { :guest_in }
   }
 
-  if marina.berths[at].is_clear_until(today + 1) { :free } else { :holder_in }
+  if not marina.berths[at].is_clear_until(today + 1) { return :holder_in }
+  if marina.is_booked_on(at, today, today) { :booked } else { :free }
 }
 
 pub fn rows(marina: Marina, order: [BerthId], today: Day) -> List<Row> {
@@ -89,6 +95,10 @@ fn row(marina: Marina, id: BerthId, rank: Int, today: Day) -> Row {
     guest: guest?.name,
     leaves: leaving_date.map(date => "{date}"),
     leaving_date,
+    booked_boats: marina.bookings.values()
+      .filter(it => it.berth == id)
+      .map(it => it.name)
+      .join(", "),
   }
 }
 
@@ -97,26 +107,32 @@ pub table Night | label: Str {
   free          | "Free"
   guest         | "Guest"
   due_out       | "Due out"
+  booked        | "Booked"
   holder        | "Holder"
-  clash         | "Both"
+  clash         | "Clash"
 }
 
 pub fn night_of(marina: Marina, at: BerthId, night: Day, today: Day) -> Night {
   require at < marina.berths.size
-  spec is_unbooked = every _, guest in marina.guests {
+  spec has_no_guest = every _, guest in marina.guests {
     guest.berth != at or (night != today and guest.leaves <= night)
   }
 
-  claim (result == :free) == (is_unbooked and is_holder_away(marina.berths[at], night))
+  spec is_open = has_no_guest and is_holder_away(marina.berths[at], night)
+  claim (result == :free) == (is_open and not is_booked(marina.bookings, at, night, today, none))
+  claim (result == :booked) == (is_open and is_booked(marina.bookings, at, night, today, none))
 
   leaves = marina.guest_in(at).map(id => marina.guests[id].leaves)
-  if night == today and leaves is some(day) and day <= today { return :due_out }
+  has_booking = marina.is_booked_on(at, night, today)
+  has_holder = not marina.berths[at].is_clear_until(night + 1)
+  if night == today and leaves is some(day) and day <= today {
+    return if has_booking and (has_holder or day < today) { :clash } else { :due_out }
+  }
 
   has_guest = leaves is some(day) and night < day
-  has_holder = not marina.berths[at].is_clear_until(night + 1)
-  match (has_guest, has_holder) {
+  match (has_guest or has_booking, has_holder) {
     (false, false) => :free
-    (true, false) => :guest
+    (true, false) => if has_guest { :guest } else { :booked }
     (false, true) => :holder
     (true, true) => :clash
   }
