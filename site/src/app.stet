@@ -4,6 +4,7 @@ import widgets/toasts
 import widgets/tooltips
 import ./answer { Answer }
 import ./berth_table { BerthTable }
+import ./booking_list { BookingList }
 import ./days
 import ./guest_card { GuestCard }
 import ./marina { Marina }
@@ -26,6 +27,21 @@ claim never uses office.check_out except [notice_board.DueOut, GuestCard]
 claim never uses sample.marina except [office.start_over, office.first_marina]
 claim before office.start_over() { dialog.confirm returned true }
 
+// Only Check in, Cancel, Undo, Redo and Reset can take a booking off the list.
+claim before office.about_to_save(was, now) {
+  every id, _ in was.bookings {
+    now.bookings.has(id)
+      or Marina.check_in(id: id) called
+      or Marina.cancel(id: id) called
+      or sample.marina called
+  }
+}
+
+claim never uses Marina.check_in except [office.check_in]
+claim never uses office.check_in except [notice_board.DueIn, booking_list.Buttons]
+claim never uses Marina.cancel except [office.cancel_booking]
+claim never uses office.cancel_booking except [booking_list.Buttons]
+
 // No change renames a guest or clears a holder without a yes, except a rename on the guest's card.
 claim before office.about_to_save(was, now) {
   now.keeps_names_of(was) or dialog.confirm returned true or office.about_to_correct_guest called
@@ -46,6 +62,7 @@ claim never uses office.restore except [office.undo_change, office.redo_change]
 claim before Marina.set_leaving_day(today: day) { office.current_day returned day }
 claim before Marina.move(today: day) { office.current_day returned day }
 claim before Marina.book(today: day) { office.current_day returned day }
+claim before Marina.check_in(today: day) { office.current_day returned day }
 claim before days.read(today: day) { office.current_day returned day }
 claim before sample.marina(today: day) { office.current_day returned day }
 
@@ -75,6 +92,7 @@ view Page() {
     }
     <CallSlip><Answer/></CallSlip>
     <NoticeBoard/>
+    <BookingList/>
     <BerthTable/>
     <GuestCard/>
     <dialog.ConfirmDialog/>

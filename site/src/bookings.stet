@@ -27,6 +27,29 @@ pub spec fn Booking.holds(self, night: Int, today: Day) -> Bool {
   @arrives <= night and today <= night and night < @leaves
 }
 
+// Returns the nights that it holds, or none once its leaving day has come.
+pub fn Booking.rest_of_stay(self, today: Day) -> Stay? {
+  claim (result is none) == (@leaves <= today)
+  claim if result is some(stay) { stay.from == max(@arrives, today) and stay.until == @leaves }
+
+  if @leaves <= today { none } else { Stay { from: max(@arrives, today), until: @leaves } }
+}
+
+pub fn Booking.is_due_in(self, today: Day) -> Bool {
+  claim result == @holds(today, today)
+
+  @arrives <= today < @leaves
+}
+
+pub fn by_arrival(bookings: Bookings) -> List<BookingId> {
+  claim is_permutation(result, bookings.keys())
+  claim every i in 1..result.size {
+    bookings[result[i - 1]].arrives <= bookings[result[i]].arrives
+  }
+
+  bookings.keys().sorted_by(id => (bookings[id].arrives, id))
+}
+
 // `besides` is a booking to leave out, since none stands in its own way.
 pub spec fn is_booked(
   bookings: Bookings,

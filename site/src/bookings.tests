@@ -1,5 +1,5 @@
 import ./fixtures { nights, sloop, small_marina, stay, today }
-import ./marina { Marina, Unsuitable }
+import ./marina { BookingHasLapsed, Guest, Marina, StayTooLong, Unsuitable }
 
 const away = 0
 const open = 2
@@ -68,4 +68,28 @@ test "bookings are saved, and one in a berth that isn't there isn't read" {
   saved = json.encode(with_tern().0)
   expect json.try_decode<Marina>(saved) == with_tern().0
   expect json.try_decode<Marina>(saved.replace(`"berth":2`, `"berth":4`)) is none
+}
+
+test "a boat can check in early or late, and keeps its leaving day" {
+  var (haven, id) = with_tern()
+  day: Day = each(100, 104, 106)
+  guest = haven.check_in(id, day)
+  expect haven.guests[guest]
+    == Guest { name: "Tern", boat: sloop, berth: open, arrived: day, leaves: 107 }
+  expect haven.bookings.is_empty()
+}
+
+test "a boat can't check in over an earlier booking, or on its leaving day" {
+  var (haven, id) = with_tern()
+  _ = haven.book("Auk", sloop, stay(102, 103), open, today)
+  expect haven.check_in(id, 102) fails Unsuitable { .. }
+  expect haven.check_in(id, 107) fails BookingHasLapsed { boat: "Tern" }
+  expect haven.check_in(id, 103) succeeds
+}
+
+test "checking in early can't make a stay of over 365 nights" {
+  var haven = small_marina()
+  id = haven.book("Tern", sloop, stay(101, 466), open, today)
+  expect haven.check_in(id, 100) fails StayTooLong { latest: 465, .. }
+  expect haven.check_in(id, 101) succeeds
 }

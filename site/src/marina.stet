@@ -17,6 +17,12 @@ pub data Unsuitable { berth: Text, obstacles: List<Obstacle> }
 // The guest has been checked out, perhaps in another tab.
 pub data GuestHasGone {}
 
+// The booking has been checked in or canceled, perhaps in another tab.
+pub data BookingHasGone {}
+
+// Its leaving day has come, so it can only be canceled.
+pub data BookingHasLapsed { boat: Text }
+
 pub data StayTooLong { guest: Text, latest: Day }
 
 pub type Marina {
@@ -43,16 +49,22 @@ pub type Marina {
   claim every method except [check_out] {
     every id, _ in old @guests { @guests.has(id) }
   }
-  claim every method except [place] {
+  claim every method except [place, check_in] {
     every id, _ in @guests { (old @guests).has(id) }
   }
-  claim every method except [book] { @bookings == old @bookings }
+  claim every method except [check_in, cancel] {
+    every id, _ in old @bookings { @bookings.has(id) }
+  }
+  claim every method except [book, check_in, cancel] { @bookings == old @bookings }
   claim every method except [set_berth] { @berths == old @berths }
   claim every method except [set_margin] { @margin == old @margin }
   // A new guest gets an id that no guest has had.
   claim every method {
     @next_id >= old @next_id
       and every id, _ in @guests { (old @guests).has(id) or id >= old @next_id }
+  }
+  claim every method {
+    every id, _ in @bookings { (old @bookings).has(id) or id >= old @next_id }
   }
   // A guest is never given more nights in a berth that his boat doesn't fit.
   claim every method {
@@ -188,10 +200,10 @@ pub fn Marina.obstacles(
   found
 }
 
-fn Marina.check(self, at: BerthId, boat: Boat, stay: Stay, today: Day) {
+fn Marina.check(self, at: BerthId, boat: Boat, stay: Stay, today: Day, besides: BookingId? = none) {
   require at < @berths.size
 
-  obstacles = @obstacles(at, boat, stay, today)
+  obstacles = @obstacles(at, boat, stay, today, besides: besides)
   if not obstacles.is_empty() { fail Unsuitable { berth: @berths[at].name, obstacles } }
 }
 
@@ -277,6 +289,60 @@ pub fn Marina.book(
   @next_id += 1
   @bookings[id] = Booking { name, boat, berth: at, arrives: stay.from, leaves: stay.until }
   id
+}
+
+pub fn Marina.booking(self, id: BookingId) -> Booking {
+  @bookings.get(id) else fail BookingHasGone {}
+}
+
+fn Marina.nights_held_by(self, id: BookingId, today: Day) -> Stay {
+  booking = @booking(id)
+  booking.rest_of_stay(today) else fail BookingHasLapsed { boat: booking.name }
+}
+
+// This is judged as a placing from tonight, so the boat may be early or late.
+pub fn Marina.check_in(edit self, id: BookingId, today: Day) -> GuestId {
+  spec before = old self
+  claim succeeds
+    == (before.bookings.get(id) is some(was)
+      and today < was.leaves <= today + 365
+      and before.can_take_besides(
+        was.berth,
+        was.boat,
+        Stay { from: today, until: was.leaves },
+        today,
+        id,
+      ))
+  claim if fails { identical(self, before) }
+  claim if succeeds {
+    Booking { name, boat, berth, leaves, .. } = before.bookings[id]
+    @guests.get(result) == Guest { name, boat, berth, arrived: today, leaves }
+  }
+
+  claim if succeeds {
+    not before.guests.has(result) and @differs_only_in(result, before)
+  }
+
+  claim if succeeds { not @bookings.has(id) and @has_other_bookings_of(before, id) }
+
+  stay = Stay { from: today, until: @nights_held_by(id, today).until }
+  Booking { name, boat, berth, .. } = @booking(id)
+  @check(berth, boat, stay, today, besides: id)
+  if stay.nights() > max_nights { fail StayTooLong { guest: name, latest: today + max_nights } }
+
+  guest_id = @next_id
+  @next_id += 1
+  @guests[guest_id] = Guest { name, boat, berth, arrived: today, leaves: stay.until }
+  _ = @bookings.swap_remove(id)
+  guest_id
+}
+
+pub fn Marina.cancel(edit self, id: BookingId) {
+  claim succeeds == (old @bookings).has(id)
+  claim not @bookings.has(id)
+  claim @differs_only_in_booking(id, old self)
+
+  _ = @bookings.swap_remove(id) else fail BookingHasGone {}
 }
 
 // For a marina that's about to take another's place, as in Undo or Reset.
@@ -385,7 +451,11 @@ pub spec fn Marina.differs_only_in(self, id: GuestId, earlier: Marina) -> Bool {
 
 // The guests and all the bookings but this one are as they were, and none has been added.
 pub spec fn Marina.differs_only_in_booking(self, id: BookingId, earlier: Marina) -> Bool {
-  @guests == earlier.guests and every other: BookingId {
+  @guests == earlier.guests and @has_other_bookings_of(earlier, id)
+}
+
+pub spec fn Marina.has_other_bookings_of(self, earlier: Marina, id: BookingId) -> Bool {
+  every other: BookingId {
     other == id or @bookings.get(other) == earlier.bookings.get(other)
   }
 }

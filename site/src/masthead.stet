@@ -56,7 +56,7 @@ action ask_to_start_over() {
 
   is_sure = await dialog.confirm(
     "Go back to the sample marina?",
-    detail: "This replaces all of your berths and guests.",
+    detail: "This replaces all of your berths, guests and bookings.",
     accept: "Replace them",
     is_destructive: true,
   )

@@ -24,6 +24,7 @@ b { color: var(--tone) }
 
 .must-move { --tone: var(--red); background: var(--red-wash) }
 .due-out { --tone: var(--amber); background: var(--amber-wash) }
+.due-in { --tone: var(--violet); background: var(--violet-wash) }
 .choices { display: flex; flex-wrap: wrap; align-items: center; gap: 6px }
 
 /* However many notices there are, they leave room for the table. */

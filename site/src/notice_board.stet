@@ -1,5 +1,6 @@
-// The guests whom the dockmaster has to see to.
+// The guests and bookings that the dockmaster has to see to.
 import icons { Icon }
+import ./bookings { Booking, BookingId }
 import ./days
 import ./flags { Flag }
 import ./marina { Guest, GuestId }
@@ -14,6 +15,10 @@ pub view NoticeBoard() {
     }
     for id, guest in office.marina.guests key id {
       if guest.leaves <= office.today { <DueOut id={id} guest={guest}/> }
+    }
+    for id in bookings.by_arrival(office.marina.bookings) {
+      booking = office.marina.bookings[id]
+      if booking.is_due_in(office.today) { <DueIn id={id} booking={booking}/> }
     }
   </ul>
 }
@@ -64,6 +69,30 @@ view DueOut(id: GuestId, guest: Guest) {
     </p>
     <button class="small" aria-label="Check out {guest.name}" on.click={office.check_out(id)}>
       "Check out"
+    </button>
+  </li>
+}
+
+view DueIn(id: BookingId, booking: Booking) {
+  live berth = office.marina.berths[booking.berth].name
+
+  <li class="due-in">
+    <Icon name={icons.anchor}/>
+    <p>
+      <cite>{booking.name}</cite>
+      " is due in at {@berth}"
+      if booking.arrives == office.today {
+        " today."
+      } else {
+        ", and was expected {days.label(booking.arrives, office.today)}."
+      }
+    </p>
+    <button
+      class="small"
+      aria-label="Check in {booking.name} at {@berth}"
+      on.click={office.check_in(id)}
+    >
+      "Check in"
     </button>
   </li>
 }

@@ -4,13 +4,15 @@ import storage
 import extra/undo
 import widgets/toasts
 import ./berths { Boat, Name }
-import ./bookings { BadDates }
+import ./bookings { BadDates, BookingId }
 import ./calls { Call }
 import ./days { Day, max_nights }
 import ./edits { Edit }
 import ./flags { Flag }
 import ./losses { Loss }
-import ./marina { BerthId, GuestHasGone, GuestId, Marina, StayTooLong, Unsuitable }
+import ./marina {
+  BerthId, BookingHasGone, BookingHasLapsed, GuestHasGone, GuestId, Marina, StayTooLong, Unsuitable,
+}
 import ./measures { Margin }
 import ./sample
 import ./wording
@@ -247,6 +249,45 @@ pub fn correct_guest(id: GuestId, name: Name, boat: Boat) {
   }) catch GuestHasGone(_) {
     refuse(guest_has_gone)
   }
+}
+
+// Returns false if the change was refused.
+fn change_booking(
+  make_change: pure fn(
+    edit Marina,
+  ) -> Text fails Unsuitable | BadDates | StayTooLong | BookingHasGone | BookingHasLapsed,
+) -> ignorable Bool {
+  commit(make_change) catch failure {
+    why = match failure {
+      Unsuitable(refusal) => explain(refusal)
+      BadDates(refusal) => "{refusal.advice}"
+      StayTooLong(refusal) => explain_limit(refusal)
+      BookingHasGone(_) => "That booking has already been checked in or canceled."
+      BookingHasLapsed(it) =>
+        "The leaving day has come for {it.boat}, so that booking can only be canceled."
+    }
+
+    return refuse("Nothing was changed. {why}")
+  }
+
+  true
+}
+
+pub fn check_in(id: BookingId) {
+  day = update_date()
+  change_booking(it => {
+    booking = it.booking(id)
+    _ = it.check_in(id, day)
+    "Checked {booking.name} in to {it.berths[booking.berth].name}, until {days.label(booking.leaves, day)}."
+  })
+}
+
+pub fn cancel_booking(id: BookingId) {
+  change_booking(it => {
+    booking = it.booking(id)
+    it.cancel(id)
+    "Canceled the booking for {booking.name} in {it.berths[booking.berth].name}."
+  })
 }
 
 pub fn set_margin(margin: Margin) {

@@ -1,20 +1,11 @@
 import test_tabs { BrowserTab, css, open_blank_tab, wait }
 import time
 import ./reading {
-  cell_text, edit_cell, first_guests, guests, has_announced, open_office, paste_at, take_call,
-  take_later_call,
+  behind_its_back, cell_text, edit_cell, first_guests, guests, has_announced, open_office, paste_at,
+  take_call, take_later_call,
 }
 
 with test_tabs
-
-// Leaves the tab as it was, and what `work` does saved by another tab that it hasn't heard from.
-fn behind_its_back(tab: BrowserTab, work: fn()) {
-  before = tab.stored(:unsent, "marina")
-  work()
-  after = tab.stored(:unsent, "marina")
-  tab.store(:unsent, "marina", before)
-  tab.store(:unsent, "marina", after, is_heard: false)
-}
 
 type Errand = move | correct | check_out | edit_a_cell | end_the_stay
 

@@ -61,6 +61,13 @@ pub fn guests(tab: BrowserTab) -> Text {
   List.filled_by(names.size, i => "{berths[i]} {names[i]}").join(", ")
 }
 
+// Lists the bookings, as in "Tern B3 Sat Mar 6 to Thu Mar 11".
+pub fn booked(tab: BrowserTab) -> List<Text> {
+  (names, berths) = (tab.texts(css(".bookings cite")), tab.texts(css(".bookings b")))
+  dates = tab.texts(css(".bookings .when"))
+  List.filled_by(names.size, i => "{names[i]} {berths[i]} {dates[2 * i]} to {dates[2 * i + 1]}")
+}
+
 pub const first_guests = "A3 Dabchick, B3 Kittiwake, C4 Morgenster, Q2 Petrel"
 
 pub fn edit_cell(tab: BrowserTab, berth: Str, field: Str, text: Str) {
@@ -72,4 +79,13 @@ pub fn edit_cell(tab: BrowserTab, berth: Str, field: Str, text: Str) {
 pub fn paste_at(tab: BrowserTab, berth: Str, field: Str, text: Str) {
   tab.click(cell(berth, field))
   tab.paste(css("[role=grid]"), text)
+}
+
+// Leaves the tab as it was, and what `work` does saved by another tab that it hasn't heard from.
+pub fn behind_its_back(tab: BrowserTab, work: fn()) {
+  before = tab.stored(:unsent, "marina")
+  work()
+  after = tab.stored(:unsent, "marina")
+  tab.store(:unsent, "marina", before)
+  tab.store(:unsent, "marina", after, is_heard: false)
 }

@@ -1,0 +1,63 @@
+// Every booking, by arrival.
+import fields
+import extra/data_table { Column, column }
+import ./bookings { Booking, BookingId }
+import ./days { Day }
+import ./office
+
+data Line { id: BookingId, boat: Text, berth: Text, arrives: Day, leaves: Day }
+Line is fields.Fields
+
+fn columns(count: Int) -> List<Column> {
+  [
+    column("boat", "Bookings ({count})", sortable: false),
+    column("berth", "Berth", sortable: false, width: 60),
+    column("arrival", "Arrives", width: 100, has_data: false),
+    column("leaving", "Leaves", width: 100, has_data: false),
+    data_table.actions_column("What to do", width: 226),
+  ]
+}
+
+fn line(id: BookingId, booking: Booking) -> Line {
+  berth = office.marina.berths[booking.berth].name
+  Line { id, boat: booking.name, berth, arrives: booking.arrives, leaves: booking.leaves }
+}
+
+pub view BookingList() {
+  live booked = office.marina.bookings
+  live lines = bookings.by_arrival(@booked).map(id => line(id, @booked[id]))
+  live table = data_table.table(@lines, it => "{it.id}", columns(@lines.size), is_paged: false)
+
+  if not @lines.is_empty() {
+    <data_table.Table table={@table} label="Bookings" class="bookings" cell={Cell}/>
+  }
+}
+
+view Cell(line: Line, field: Text) {
+  match field {
+    "boat" => <cite data-tip={line.boat}>{line.boat}</cite>
+    "berth" => <b>{line.berth}</b>
+    "arrival" => <span class="when">{days.label(line.arrives, office.today)}</span>
+    "leaving" => <span class="when">{days.label(line.leaves, office.today)}</span>
+    else => <Buttons line={line}/>
+  }
+}
+
+view Buttons(line: Line) {
+  <span class="buttons">
+    if line.leaves <= office.today {
+      <i class="lapsed">"never checked in"</i>
+    } else {
+      <button class="small" aria-label="Check in {line.boat}" on.click={office.check_in(line.id)}>
+        "Check in"
+      </button>
+    }
+    <button
+      class="small"
+      aria-label="Cancel the booking for {line.boat}"
+      on.click={office.cancel_booking(line.id)}
+    >
+      "Cancel"
+    </button>
+  </span>
+}
