@@ -67,3 +67,14 @@ main h2 {
 @media (width < 560px) {
   .boat-fields .name { flex-basis: 100% }
 }
+
+/* The card for a guest or a booking. */
+.boat-card { width: 560px; max-width: calc(100vw - 24px); background: var(--slip); color: var(--ink) }
+.boat-card h2 { font-size: 24px; letter-spacing: 0; text-transform: none; overflow-wrap: anywhere }
+.boat-card :is(form, footer) { padding-top: 14px; border-top: 1px solid var(--rule) }
+.boat-card form { gap: 8px; max-width: none }
+.boat-card .move { display: grid; grid-template-columns: minmax(0, 1fr) auto; align-items: end }
+.boat-card .move button { align-self: end }
+.boat-card select { width: 100%; min-width: 0 }
+.boat-card footer { display: flex; justify-content: space-between }
+.boat-card footer > :only-child { margin-left: auto }

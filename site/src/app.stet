@@ -4,6 +4,7 @@ import widgets/toasts
 import widgets/tooltips
 import ./answer { Answer }
 import ./berth_table { BerthTable }
+import ./booking_card { BookingCard }
 import ./booking_list { BookingList }
 import ./days
 import ./guest_card { GuestCard }
@@ -63,6 +64,8 @@ claim before Marina.set_leaving_day(today: day) { office.current_day returned da
 claim before Marina.move(today: day) { office.current_day returned day }
 claim before Marina.book(today: day) { office.current_day returned day }
 claim before Marina.check_in(today: day) { office.current_day returned day }
+claim before Marina.move_booking(today: day) { office.current_day returned day }
+claim before Marina.correct_booking(today: day) { office.current_day returned day }
 claim before days.read(today: day) { office.current_day returned day }
 claim before sample.marina(today: day) { office.current_day returned day }
 
@@ -95,6 +98,7 @@ view Page() {
     <BookingList/>
     <BerthTable/>
     <GuestCard/>
+    <BookingCard/>
     <dialog.ConfirmDialog/>
     <toasts.ToastList/>
     <tooltips.Tooltips/>

@@ -1,6 +1,7 @@
 // Every booking, by arrival.
 import fields
 import extra/data_table { Column, column }
+import ./booking_card
 import ./bookings { Booking, BookingId }
 import ./days { Day }
 import ./office
@@ -50,6 +51,13 @@ view Buttons(line: Line) {
     } else {
       <button class="small" aria-label="Check in {line.boat}" on.click={office.check_in(line.id)}>
         "Check in"
+      </button>
+      <button
+        class="small"
+        aria-label="Move or change {line.boat}"
+        on.click={booking_card.open(line.id)}
+      >
+        "Change"
       </button>
     }
     <button

@@ -93,3 +93,20 @@ test "checking in early can't make a stay of over 365 nights" {
   expect haven.check_in(id, 100) fails StayTooLong { latest: 465, .. }
   expect haven.check_in(id, 101) succeeds
 }
+
+test "a move needs just the nights that remain, and a booking isn't in its own way" {
+  var (haven, id) = with_tern()
+  haven.set_berth(away, haven.berths[open])
+  _ = haven.book("Auk", sloop, stay(103, 105), away, today)
+  expect haven.move_booking(id, open, today) succeeds
+  expect haven.move_booking(id, away, 104) fails Unsuitable { .. }
+  haven.move_booking(id, away, 105)
+  expect haven.bookings[id] == Booking { ..with_tern().0.bookings[id], berth: away }
+}
+
+test "a booking whose leaving day has come can only be canceled" {
+  var (haven, id) = with_tern()
+  expect haven.move_booking(id, open, 107) fails BookingHasLapsed { .. }
+  expect haven.correct_booking(id, "Auk", sloop, 107) fails BookingHasLapsed { .. }
+  expect haven.cancel(id) succeeds
+}

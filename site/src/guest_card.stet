@@ -27,7 +27,7 @@ pub view GuestCard() {
   id = @shown else return
   guest = office.marina.guests.get(id) else return
 
-  <dialog.Dialog class="guest-card" aria-label={guest.name} on.close={close()}>
+  <dialog.Dialog class="boat-card" aria-label={guest.name} on.close={close()}>
     <hgroup>
       <h2><cite>{guest.name}</cite></h2>
       <p>

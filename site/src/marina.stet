@@ -55,7 +55,9 @@ pub type Marina {
   claim every method except [check_in, cancel] {
     every id, _ in old @bookings { @bookings.has(id) }
   }
-  claim every method except [book, check_in, cancel] { @bookings == old @bookings }
+  claim every method except [book, check_in, cancel, move_booking, correct_booking] {
+    @bookings == old @bookings
+  }
   claim every method except [set_berth] { @berths == old @berths }
   claim every method except [set_margin] { @margin == old @margin }
   // A new guest gets an id that no guest has had.
@@ -335,6 +337,40 @@ pub fn Marina.check_in(edit self, id: BookingId, today: Day) -> GuestId {
   @guests[guest_id] = Guest { name, boat, berth, arrived: today, leaves: stay.until }
   _ = @bookings.swap_remove(id)
   guest_id
+}
+
+pub fn Marina.move_booking(edit self, id: BookingId, to: BerthId, today: Day) {
+  require to < @berths.size
+  spec before = old self
+  claim succeeds
+    == (before.bookings.get(id) is some(was)
+      and was.rest_of_stay(today) is some(stay)
+      and before.can_take_besides(to, was.boat, stay, today, id))
+  claim if fails { identical(self, before) }
+  claim if succeeds {
+    @bookings.get(id) == Booking { ..before.bookings[id], berth: to }
+  }
+
+  claim @differs_only_in_booking(id, before)
+
+  @check(to, @booking(id).boat, @nights_held_by(id, today), today, besides: id)
+  @bookings[id].berth = to
+}
+
+// As for a guest, a name and a size are recorded whatever they upset.
+pub fn Marina.correct_booking(edit self, id: BookingId, name: Name, boat: Boat, today: Day) {
+  spec before = old self
+  claim succeeds == (before.bookings.get(id) is some(was) and today < was.leaves)
+  claim if fails { identical(self, before) }
+  claim if succeeds {
+    @bookings.get(id) == Booking { ..before.bookings[id], name, boat }
+  }
+
+  claim @differs_only_in_booking(id, before)
+
+  _ = @nights_held_by(id, today)
+  @bookings[id].name = name
+  @bookings[id].boat = boat
 }
 
 pub fn Marina.cancel(edit self, id: BookingId) {

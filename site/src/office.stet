@@ -282,6 +282,24 @@ pub fn check_in(id: BookingId) {
   })
 }
 
+// Returns false if the booking stays where it was.
+pub fn move_booking(id: BookingId, to: BerthId) -> ignorable Bool {
+  day = update_date()
+  change_booking(it => {
+    booking = it.booking(id)
+    it.move_booking(id, to, day)
+    "Moved the booking for {booking.name} from {it.berths[booking.berth].name} to {it.berths[to].name}."
+  })
+}
+
+pub fn correct_booking(id: BookingId, name: Name, boat: Boat) {
+  day = update_date()
+  change_booking(it => {
+    it.correct_booking(id, name, boat, day)
+    "Changed the details of {name}."
+  })
+}
+
 pub fn cancel_booking(id: BookingId) {
   change_booking(it => {
     booking = it.booking(id)

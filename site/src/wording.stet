@@ -1,8 +1,13 @@
 // The phrases that several parts of the page share.
 import ./berths { Boat, Obstacle }
+import ./bookings { Booking }
 import ./days { Day }
 
 pub fn nights(count: Int) -> Text { count.with_noun("night", "nights") }
+
+pub fn dates(booking: Booking, today: Day) -> Text {
+  "from {days.label(booking.arrives, today)} until {days.label(booking.leaves, today)}"
+}
 
 pub fn obstacle(reason: Obstacle, today: Day) -> Text {
   match reason {

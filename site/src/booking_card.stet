@@ -1,0 +1,95 @@
+// A dialog for moving a booking, or correcting its boat's details.
+import unicode
+import widgets/dialog
+import ./berths { Name }
+import ./boat_fields { BoatFields }
+import ./bookings { Booking, BookingId }
+import ./calls { BoatNote }
+import ./days { Stay }
+import ./marina { BerthId }
+import ./office
+import ./search
+import ./wording
+
+var shown: BookingId? = none
+
+pub fn open(id: BookingId) { @shown = id }
+
+fn close() { @shown = none }
+
+// Without this, the card would come back by itself if a cancellation were undone.
+task close_once_gone {
+  run while @shown is some(id) and not office.marina.bookings.has(id)
+
+  close()
+}
+
+pub view BookingCard() {
+  id = @shown else return
+  booking = office.marina.bookings.get(id) else return
+  stay = booking.rest_of_stay(office.today) else return
+
+  <dialog.Dialog class="boat-card" aria-label={booking.name} on.close={close()}>
+    <hgroup>
+      <h2><cite>{booking.name}</cite></h2>
+      <p>
+        "Booked in {office.marina.berths[booking.berth].name} {wording.dates(booking, office.today)}"
+      </p>
+    </hgroup>
+    <Forms id={id} booking={booking} stay={stay}/>
+    <footer><button on.click={close()}>"Close"</button></footer>
+  </dialog.Dialog>
+}
+
+// Each button makes one change, judged by what's saved. So it waits for any unsaved figures that
+// it depends on, and a refusal never leaves half a change behind.
+view Forms(id: BookingId, booking: Booking, stay: Stay) {
+  var target: BerthId? = none
+  var note = BoatNote.of(booking.name, booking.boat)
+
+  live saved = BoatNote.of(booking.name, booking.boat)
+  live name = Name.of(unicode.trim(@note.name))
+  live boat = @note.boat()
+  live has_new_details = @name != booking.name or @boat != booking.boat
+  live others =
+    search.ranked(office.marina, booking.boat, stay, office.today).filter(at => at != booking.berth)
+
+  task follow_the_saved_details {
+    restart on @saved
+
+    @note = @saved
+  }
+
+  fn verdict(at: BerthId) -> Text {
+    obstacles = office.marina.obstacles(at, booking.boat, stay, office.today)
+    if obstacles.is_empty() { "will do" } else { wording.obstacles(obstacles, office.today) }
+  }
+
+  // Saving turns the button off, so the focus has to go somewhere else.
+  fn save_details() {
+    office.correct_booking(id, @name else return, @boat else return)
+    Window.focus("move-to")
+  }
+
+  <form class="move" on.submit={if office.move_booking(id, @target else return) { close() }}>
+    <label>
+      "Move to"
+      <select id="move-to" autofocus value={edit @target}>
+        <option value="">"Choose a berth"</option>
+        for at in @others {
+          <option value="{at}">"{office.marina.berths[at].name}: {verdict(at)}"</option>
+        }
+      </select>
+    </label>
+    <button class="primary" disabled={@target is none or @has_new_details}>"Move"</button>
+  </form>
+  <form on.submit={save_details()}>
+    <div class="boat-fields"><BoatFields id="booking" note={edit @note}/></div>
+    <div class="row">
+      <button disabled={@name is none or @boat is none or not @has_new_details}>
+        "Save details"
+      </button>
+      if @has_new_details { <small>"Save these before any other change."</small> }
+    </div>
+  </form>
+}
