@@ -66,6 +66,7 @@ claim before Marina.book(today: day) { office.current_day returned day }
 claim before Marina.check_in(today: day) { office.current_day returned day }
 claim before Marina.move_booking(today: day) { office.current_day returned day }
 claim before Marina.correct_booking(today: day) { office.current_day returned day }
+claim before Marina.set_booking_dates(today: day) { office.current_day returned day }
 claim before days.read(today: day) { office.current_day returned day }
 claim before sample.marina(today: day) { office.current_day returned day }
 

@@ -1,11 +1,13 @@
-// A dialog for moving a booking, or correcting its boat's details.
+// A dialog for moving a booking, changing its dates or correcting its boat's details.
 import unicode
 import widgets/dialog
 import ./berths { Name }
 import ./boat_fields { BoatFields }
 import ./bookings { Booking, BookingId }
-import ./calls { BoatNote }
-import ./days { Stay }
+import ./calls { BoatNote, DayNote }
+import ./day_editor
+import ./day_field { DayField }
+import ./days { Day, Stay }
 import ./marina { BerthId }
 import ./office
 import ./search
@@ -19,7 +21,8 @@ fn close() { @shown = none }
 
 // Without this, the card would come back by itself if a cancellation were undone.
 task close_once_gone {
-  run while @shown is some(id) and not office.marina.bookings.has(id)
+  run while @shown is some(id)
+    and office.marina.bookings.get(id)?.rest_of_stay(office.today) is none
 
   close()
 }
@@ -41,16 +44,23 @@ pub view BookingCard() {
   </dialog.Dialog>
 }
 
+fn note_of(day: Day) -> DayNote {
+  DayNote { text: day_editor.without_year("{days.date(day)}"), day }
+}
+
 // Each button makes one change, judged by what's saved. So it waits for any unsaved figures that
 // it depends on, and a refusal never leaves half a change behind.
 view Forms(id: BookingId, booking: Booking, stay: Stay) {
   var target: BerthId? = none
   var note = BoatNote.of(booking.name, booking.boat)
+  var arrives = note_of(booking.arrives)
+  var leaves = note_of(booking.leaves)
 
   live saved = BoatNote.of(booking.name, booking.boat)
   live name = Name.of(unicode.trim(@note.name))
   live boat = @note.boat()
   live has_new_details = @name != booking.name or @boat != booking.boat
+  live has_new_dates = @arrives.day != booking.arrives or @leaves.day != booking.leaves
   live others =
     search.ranked(office.marina, booking.boat, stay, office.today).filter(at => at != booking.berth)
 
@@ -58,6 +68,13 @@ view Forms(id: BookingId, booking: Booking, stay: Stay) {
     restart on @saved
 
     @note = @saved
+  }
+
+  task follow_the_saved_dates {
+    restart on booking.arrives, booking.leaves
+
+    @arrives = note_of(booking.arrives)
+    @leaves = note_of(booking.leaves)
   }
 
   fn verdict(at: BerthId) -> Text {
@@ -71,6 +88,10 @@ view Forms(id: BookingId, booking: Booking, stay: Stay) {
     Window.focus("move-to")
   }
 
+  fn save_dates() {
+    if office.set_booking_dates(id, @arrives, @leaves) { Window.focus("move-to") }
+  }
+
   <form class="move" on.submit={if office.move_booking(id, @target else return) { close() }}>
     <label>
       "Move to"
@@ -81,7 +102,31 @@ view Forms(id: BookingId, booking: Booking, stay: Stay) {
         }
       </select>
     </label>
-    <button class="primary" disabled={@target is none or @has_new_details}>"Move"</button>
+    <button class="primary" disabled={@target is none or @has_new_details or @has_new_dates}>
+      "Move"
+    </button>
+  </form>
+  <form on.submit={save_dates()}>
+    <div class="boat-fields">
+      <DayField
+        id="booking-arrives"
+        label="Arrives"
+        note={edit @arrives}
+        hint="tonight"
+        is_wrong={@arrives.arrival(office.today) is none}
+      />
+      <DayField
+        id="booking-leaves"
+        label="Leaves"
+        note={edit @leaves}
+        hint="needs a day"
+        is_wrong={@leaves.day is none}
+      />
+    </div>
+    <div class="row">
+      <button disabled={not @has_new_dates or @has_new_details}>"Save dates"</button>
+      if @has_new_dates { <small>"Save these before a move."</small> }
+    </div>
   </form>
   <form on.submit={save_details()}>
     <div class="boat-fields"><BoatFields id="booking" note={edit @note}/></div>

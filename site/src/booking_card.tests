@@ -1,5 +1,5 @@
 import test_tabs { css }
-import ./reading { book_tern, booked, has_announced, open_office }
+import ./reading { book_tern, booked, edit_cell, has_announced, open_office, set_dates }
 
 with test_tabs
 
@@ -43,4 +43,42 @@ test "the card closes if another tab cancels its booking" {
   expect tab.count(css("dialog")) == 0
   other.click("Undo")
   expect tab.count(css("dialog")) == 0 and booked(tab).size == 1
+}
+
+test "a booking can grow into free nights alone, and that's one step for Undo" {
+  tab = open_office()
+  book_tern(tab, "B3", "Mar 7", 3)
+  edit_cell(tab, "B3", "leaves", "Mar 7")
+  tab.click("Move or change Tern")
+  expect tab.value(css("#booking-arrives")) == "Mar 7" and tab.is_disabled("Save dates")
+  for attempt in [
+    ("Mar 6", "Mar 10", "B3 won't do: taken by Kittiwake."),
+    ("Mar 7", "Mar 12", "B3 won't do: holder back Thu Mar 11."),
+    ("Feb 27", "Mar 10", "That day has passed."),
+    ("7/3", "Mar 10", "Arrives: Write the month as a word"),
+    ("Mar 7", "", "Leaves: Write a day such as"),
+  ] {
+    set_dates(tab, attempt.0, attempt.1)
+    expect has_announced(tab, "Nothing was changed. {attempt.2}")
+  }
+
+  set_dates(tab, "Mar 7", "Mar 11")
+  expect has_announced(tab, "Tern is now booked from Sun Mar 7 until Thu Mar 11.")
+  tab.click("Close")
+  expect booked(tab) == ["Tern B3 Sun Mar 7 to Thu Mar 11"]
+  tab.click("Undo")
+  expect booked(tab) == ["Tern B3 Sun Mar 7 to Wed Mar 10"]
+}
+
+test "dates that aren't saved hold up a move, and are kept while the details are saved" {
+  tab = open_office()
+  book_tern(tab, "B3", "Mar 7", 3)
+  tab.click("Move or change Tern")
+  tab.type("Move to", "Q2: will do")
+  tab.type(css("#booking-leaves"), "Mar 11")
+  expect tab.is_disabled("Move")
+  tab.type(css("#booking-draft"), "2")
+  expect tab.is_disabled("Save dates")
+  for button in ["Save details", "Save dates", "Move"] { tab.click(button) }
+  expect booked(tab) == ["Tern Q2 Sun Mar 7 to Thu Mar 11"]
 }

@@ -1,7 +1,7 @@
 // A berth that's promised to a boat that hasn't come yet, and the nights that this holds.
 import json { Json }
 import ./berths { Boat, Name }
-import ./days { Day, Stay }
+import ./days { Day, Stay, max_nights }
 import ./marina { BerthId }
 
 pub const max_days_ahead = 365
@@ -115,4 +115,22 @@ pub fn bad_arrival(day: Day, today: Day) -> BadDates? {
 
   if day < today { return :past }
   if day - today > max_days_ahead { :too_far } else { none }
+}
+
+// New dates keep to the slip's limits. A late boat may keep an arrival that has passed.
+pub spec fn Booking.may_have_dates(self, arrives: Day, leaves: Day, today: Day) -> Bool {
+  (arrives == @arrives or today <= arrives <= today + 365)
+    and 1 <= leaves - arrives <= 365
+    and today <= leaves
+}
+
+pub fn Booking.with_dates(self, arrives: Day, leaves: Day, today: Day) -> Booking {
+  claim succeeds == @may_have_dates(arrives, leaves, today)
+  claim if succeeds { result == Booking { ..self, arrives, leaves } }
+
+  if arrives != @arrives and bad_arrival(arrives, today) is some(why) { fail why }
+  if leaves < today { fail BadDates.past }
+  if leaves <= arrives { fail BadDates.no_nights }
+  if leaves - arrives > max_nights { fail BadDates.too_long }
+  Booking { ..self, arrives, leaves }
 }

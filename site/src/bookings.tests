@@ -1,3 +1,4 @@
+import ./berths { Berth, Holder }
 import ./fixtures { nights, sloop, small_marina, stay, today }
 import ./marina { BookingHasLapsed, Guest, Marina, StayTooLong, Unsuitable }
 
@@ -109,4 +110,40 @@ test "a booking whose leaving day has come can only be canceled" {
   expect haven.move_booking(id, open, 107) fails BookingHasLapsed { .. }
   expect haven.correct_booking(id, "Auk", sloop, 107) fails BookingHasLapsed { .. }
   expect haven.cancel(id) succeeds
+}
+
+test "only the nights that are added are judged" {
+  var (haven, id) = with_tern()
+  haven.set_berth(open, Berth { ..haven.berths[open], holder: Holder { name: "Cy", returns: 105 } })
+  expect haven.set_booking_dates(id, 104, 108, today) fails Unsuitable { .. }
+  expect haven.set_booking_dates(id, 103, 107, today) succeeds
+
+  haven.set_margin(2)
+  expect haven.set_booking_dates(id, 102, 104, today) fails Unsuitable { .. }
+  expect haven.set_booking_dates(id, 104, 106, today) succeeds
+}
+
+test "new dates keep to the slip's limits, but a late boat keeps its arrival" {
+  var (haven, id) = with_tern()
+  expect haven.set_booking_dates(id, 99, 107, today) fails BadDates.past
+  expect haven.set_booking_dates(id, 466, 467, today) fails BadDates.too_far
+  expect haven.set_booking_dates(id, 104, 104, today) fails BadDates.no_nights
+  expect haven.set_booking_dates(id, 104, 470, today) fails BadDates.too_long
+  expect haven.set_booking_dates(id, 104, 105, 106) fails BadDates.past
+  expect haven.set_booking_dates(id, 107, 109, 107) fails BookingHasLapsed { .. }
+  expect haven == with_tern().0
+  expect haven.set_booking_dates(id, 104, each(106, 469), 106) succeeds
+}
+
+test "growing at both ends gives each reason once, and the earliest booking" {
+  var (haven, id) = with_tern()
+  _ = haven.book("Skua", sloop, stay(107, 108), open, today)
+  _ = haven.book("Auk", sloop, stay(103, 104), open, today)
+  haven.set_margin(2)
+  haven.set_booking_dates(id, 103, 108, today) catch Unsuitable(refusal) {
+    expect refusal.obstacles == [:too_shallow(0.5), :booked("Auk", 103)]
+    return
+  }
+
+  panic("accepted")
 }

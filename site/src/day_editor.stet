@@ -45,7 +45,7 @@ fn misreading(text: Str) -> Misreading? {
 }
 
 // The grid starts with a date such as 2027-03-11, and Mar 11 is quicker to change.
-fn without_year(text: Str) -> Text {
+pub fn without_year(text: Str) -> Text {
   day = Date.parse(text)?.day_number() else return text
   short = days.format("%b %-d", day)
   if days.read(short, office.current_day()) == day { short } else { text }

@@ -80,7 +80,8 @@ pub table Misreading | advice: Str {
 }
 
 pub fn why_unread(text: Str) -> Misreading {
-  if plain_words(text).all(is_number) { :in_figures } else { :unknown }
+  is_blank = unicode.trim(text).is_empty()
+  if not is_blank and plain_words(text).all(is_number) { :in_figures } else { :unknown }
 }
 
 // A pasted day is the one that it would be typed, and a blank is none. But the list that it came

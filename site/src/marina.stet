@@ -55,9 +55,14 @@ pub type Marina {
   claim every method except [check_in, cancel] {
     every id, _ in old @bookings { @bookings.has(id) }
   }
-  claim every method except [book, check_in, cancel, move_booking, correct_booking] {
-    @bookings == old @bookings
-  }
+  claim every method except [
+    book,
+    check_in,
+    cancel,
+    move_booking,
+    correct_booking,
+    set_booking_dates,
+  ] { @bookings == old @bookings }
   claim every method except [set_berth] { @berths == old @berths }
   claim every method except [set_margin] { @margin == old @margin }
   // A new guest gets an id that no guest has had.
@@ -355,6 +360,58 @@ pub fn Marina.move_booking(edit self, id: BookingId, to: BerthId, today: Day) {
 
   @check(to, @booking(id).boat, @nights_held_by(id, today), today, besides: id)
   @bookings[id].berth = to
+}
+
+// Nights can always be dropped, but any that are added have to be free, and the boat has to fit.
+pub fn Marina.set_booking_dates(edit self, id: BookingId, arrives: Day, leaves: Day, today: Day) {
+  spec before = old self
+  claim succeeds
+    == (before.bookings.get(id) is some(was)
+      and today < was.leaves
+      and was.may_have_dates(arrives, leaves, today)
+      and every night in max(arrives, today)..leaves {
+        was.holds(night, today)
+          or (fits(was.boat, @berths[was.berth], @margin)
+            and before.is_free(was.berth, night, today, none))
+      })
+
+  claim if fails { identical(self, before) }
+  claim if succeeds {
+    @bookings.get(id) == Booking { ..before.bookings[id], arrives, leaves }
+  }
+
+  claim @differs_only_in_booking(id, before)
+
+  held = @nights_held_by(id, today)
+  changed = @booking(id).with_dates(arrives, leaves, today)
+  from = max(arrives, today)
+  sooner = @obstacles_to_adding(changed, from, min(leaves, held.from), today)
+  later = @obstacles_to_adding(changed, max(from, held.until), leaves, today)
+  if not sooner.is_empty() or not later.is_empty() {
+    fail Unsuitable { berth: @berths[changed.berth].name, obstacles: joined(sooner, later) }
+  }
+
+  @bookings[id] = changed
+}
+
+fn Marina.obstacles_to_adding(
+  self,
+  booking: Booking,
+  from: Day,
+  until: Day,
+  today: Day,
+) -> List<Obstacle> {
+  if from < until {
+    @obstacles(booking.berth, booking.boat, Stay { from, until }, today)
+  } else {
+    []
+  }
+}
+
+// Gives each reason once, and names just the earliest booking.
+fn joined(sooner: [Obstacle], later: [Obstacle]) -> List<Obstacle> {
+  names_a_booking = sooner.any(it => it is :booked(_, _))
+  sooner + later.filter(it => not sooner.has(it) and not (names_a_booking and it is :booked(_, _)))
 }
 
 // As for a guest, a name and a size are recorded whatever they upset.

@@ -5,7 +5,7 @@ import extra/undo
 import widgets/toasts
 import ./berths { Boat, Name }
 import ./bookings { BadDates, BookingId }
-import ./calls { Call }
+import ./calls { Call, DayNote }
 import ./days { Day, max_nights }
 import ./edits { Edit }
 import ./flags { Flag }
@@ -290,6 +290,22 @@ pub fn move_booking(id: BookingId, to: BerthId) -> ignorable Bool {
     it.move_booking(id, to, day)
     "Moved the booking for {booking.name} from {it.berths[booking.berth].name} to {it.berths[to].name}."
   })
+}
+
+// Returns false if the booking keeps its dates.
+pub fn set_booking_dates(id: BookingId, arrives: DayNote, leaves: DayNote) -> Bool {
+  day = update_date()
+  from = arrives.arrival(day) else return refuse_unread("Arrives", arrives)
+  until = leaves.day else return refuse_unread("Leaves", leaves)
+  change_booking(it => {
+    it.set_booking_dates(id, from, until, day)
+    booking = it.booking(id)
+    "{booking.name} is now booked {wording.dates(booking, day)}."
+  })
+}
+
+fn refuse_unread(heading: Str, note: DayNote) -> Bool {
+  refuse("Nothing was changed. {heading}: {days.why_unread(note.text).advice}")
 }
 
 pub fn correct_booking(id: BookingId, name: Name, boat: Boat) {

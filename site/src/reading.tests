@@ -40,6 +40,13 @@ pub fn book_tern(tab: BrowserTab, berth: Str, arrives: Str, nights: Int) {
   wait(1s)  // The table ignores the pointer while its rows settle.
 }
 
+// On a booking's card.
+pub fn set_dates(tab: BrowserTab, arrives: Str, leaves: Str) {
+  tab.type(css("#booking-arrives"), arrives)
+  tab.type(css("#booking-leaves"), leaves)
+  tab.click("Save dates")
+}
+
 // The page is closed meanwhile, or every one of its timers would have to run.
 pub fn skip_days(edit tab: BrowserTab, count: Int) {
   tab.close()
