@@ -52,14 +52,21 @@ view Offer(call: Call, at: BerthId, count: Int) {
     </p>
     for flag in office.raised_flags {
       if flag.refuges == [at] and call.stay.overlaps(flag.guest.rest_of_stay(office.today)) {
-        <p class="caution">
-          <cite>{flag.guest.name}</cite>" must move, and has nowhere else to go."
-        </p>
+        <Caution boat={flag.guest.name}/>
+      }
+    }
+    for flag in office.flagged_bookings {
+      if flag.refuges == [at] and call.stay.overlaps(flag.stay) {
+        <Caution boat={flag.booking.name}/>
       }
     }
     <button class="primary">"{radio.verb} in {@berth.name}"</button>
   </div>
   <Sketch boat={call.boat} berth={@berth} margin={office.marina.margin}/>
+}
+
+view Caution(boat: Text) {
+  <p class="caution"><cite>{boat}</cite>" must move, and has nowhere else to go."</p>
 }
 
 view Regrets(call: Call) {

@@ -1,5 +1,6 @@
 // Every booking, by arrival.
 import fields
+import icons { Icon }
 import extra/data_table { Column, column }
 import ./booking_card
 import ./bookings { Booking, BookingId }
@@ -36,12 +37,21 @@ pub view BookingList() {
 
 view Cell(line: Line, field: Text) {
   match field {
-    "boat" => <cite data-tip={line.boat}>{line.boat}</cite>
+    "boat" => <BoatName line={line}/>
     "berth" => <b>{line.berth}</b>
     "arrival" => <span class="when">{days.label(line.arrives, office.today)}</span>
     "leaving" => <span class="when">{days.label(line.leaves, office.today)}</span>
     else => <Buttons line={line}/>
   }
+}
+
+view BoatName(line: Line) {
+  <span class="boat">
+    if office.flagged_bookings.any(flag => flag.id == line.id) {
+      <span class="flagged" role="img" aria-label="Must move"><Icon name={icons.flag}/></span>
+    }
+    <cite data-tip={line.boat}>{line.boat}</cite>
+  </span>
 }
 
 view Buttons(line: Line) {

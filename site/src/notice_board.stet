@@ -1,9 +1,10 @@
 // The guests and bookings that the dockmaster has to see to.
 import icons { Icon }
+import ./booking_flags { BookingFlag }
 import ./bookings { Booking, BookingId }
 import ./days
 import ./flags { Flag }
-import ./marina { Guest, GuestId }
+import ./marina { BerthId, Guest, GuestId }
 import ./office
 import ./wording
 
@@ -12,6 +13,9 @@ pub view NoticeBoard() {
   <ul class="board" aria-label="To see to" tabindex="0">
     for flag in office.raised_flags {
       <MustMove flag={flag}/>
+    }
+    for flag in office.flagged_bookings {
+      <BookingMustMove flag={flag}/>
     }
     for id, guest in office.marina.guests key id {
       if guest.leaves <= office.today { <DueOut id={id} guest={guest}/> }
@@ -35,20 +39,11 @@ view MustMove(flag: Flag) {
       "Booked until {days.label(flag.guest.leaves, office.today)}."
     </p>
     <div class="choices">
-      <span>
-        if flag.refuges.is_empty() { "No berth would take this boat." } else { "Move to" }
-      </span>
-      for rank, at in flag.refuges key at {
-        name = office.marina.berths[at].name
-        <button
-          class="small refuge"
-          class.primary={rank == 0}
-          aria-label="Move {flag.guest.name} to {name}"
-          on.click={office.move(flag.id, at)}
-        >
-          {name}
-        </button>
-      }
+      <Refuges
+        boat={flag.guest.name}
+        refuges={flag.refuges}
+        on.choose={office.move(flag.id, value)}
+      />
       if flag.early_leaving_day(office.today) is some(day) {
         if not flag.refuges.is_empty() { <span>"or"</span> }
         <button class="small" on.click={office.cut_stay_short(flag.id, day)}>
@@ -57,6 +52,44 @@ view MustMove(flag: Flag) {
       }
     </div>
   </li>
+}
+
+view BookingMustMove(flag: BookingFlag) {
+  <li class="must-move">
+    <Icon name={icons.flag}/>
+    <p>
+      <b>
+        "The booking for " <cite>{flag.booking.name}</cite>
+        " must move from {office.marina.berths[flag.booking.berth].name}"
+      </b>
+      ": {wording.obstacles(flag.obstacles, office.today)}. "
+      "Booked {wording.dates(flag.booking, office.today)}."
+    </p>
+    <div class="choices">
+      <Refuges
+        boat="the booking for {flag.booking.name}"
+        refuges={flag.refuges}
+        on.choose={office.move_booking(flag.id, value)}
+      />
+    </div>
+  </li>
+}
+
+view Refuges(boat: Text, refuges: List<BerthId>, on.choose: BerthId) {
+  <span>
+    if refuges.is_empty() { "No berth would take this boat." } else { "Move to" }
+  </span>
+  for rank, at in refuges key at {
+    name = office.marina.berths[at].name
+    <button
+      class="small refuge"
+      class.primary={rank == 0}
+      aria-label="Move {boat} to {name}"
+      on.click={on.choose(at)}
+    >
+      {name}
+    </button>
+  }
 }
 
 view DueOut(id: GuestId, guest: Guest) {

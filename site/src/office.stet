@@ -4,6 +4,7 @@ import storage
 import extra/undo
 import widgets/toasts
 import ./berths { Boat, Name }
+import ./booking_flags { BookingFlag }
 import ./bookings { BadDates, BookingId }
 import ./calls { Call, DayNote }
 import ./days { Day, max_nights }
@@ -42,6 +43,7 @@ live saved =
 
 pub live marina: Marina = @saved.value
 pub live raised_flags: List<Flag> = flags.all(@marina, @today)
+pub live flagged_bookings: List<BookingFlag> = booking_flags.all(@marina, @today)
 pub live can_undo = @history.can_undo()
 pub live can_redo = @history.can_redo()
 pub live is_unreadable = @saved.is_unreadable
@@ -72,7 +74,7 @@ fn commit<E>(make_change: pure fn(edit Marina) -> Text fails E) fails E {
   claim if succeeds { toasts.show called }
 
   before = newest_version()
-  flagged_before = @raised_flags.map(flag => flag.id)
+  flagged_before = flagged_boats().map(((id, _)) => id)
   news = @saved.change(it => {
     was = copy it
     words = make_change(edit it)
@@ -83,12 +85,18 @@ fn commit<E>(make_change: pure fn(edit Marina) -> Text fails E) fails E {
   @history.record(before)
   @latest_news = news
 
-  upset = @raised_flags.filter(flag => not flagged_before.has(flag.id)).map(flag => flag.guest.name)
+  upset = flagged_boats().filter(((id, _)) => not flagged_before.has(id)).map(((_, name)) => name)
   if upset.is_empty() {
     toasts.show(news, kind: :success)
   } else {
     toasts.show("{news} {locale.list(upset)} must move.", kind: :warning)
   }
+}
+
+// The id and name of each guest and booking that has to move.
+fn flagged_boats() -> List<(Int, Text)> {
+  guests: List<(Int, Text)> = @raised_flags.map(flag => (flag.id, flag.guest.name))
+  guests + @flagged_bookings.map(flag => (flag.id, flag.booking.name))
 }
 
 // These do nothing. They show each change to the claims in app.stet, which have to allow it.
