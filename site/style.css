@@ -29,13 +29,29 @@ main {
   flex-direction: column;
   gap: 14px;
   max-width: 1520px;
+  min-height: 100dvh;
   margin-inline: auto;
   padding: 16px clamp(12px, 2vw, 28px);
+}
+
+/* The notices and the bookings. */
+.desk { display: flex; flex: none; flex-direction: column; gap: 14px }
+.desk:not(:has(li, table)) { display: none }
+
+/* The legend ends the page, so messages that start above it never cover it. */
+.toasts { --toasts-inset: auto 1rem 5rem auto }
+
+/* On a phone, that's where an open dialog has its buttons. */
+@media (width < 560px) {
+  :root:has(:modal) .toasts { --toasts-inset: auto 1rem 1rem auto }
 }
 
 /* Where there's room, the slip stays in view and only the table scrolls. */
 @media screen and (width >= 1000px) and (height >= 600px) {
   main { height: 100dvh; padding-bottom: 10px }
+  .desk { flex-direction: row; align-items: start }
+  .desk > * { flex: 1 1 0 }
+  .toasts { --toasts-inset: auto 1rem 2.5rem auto }
 }
 
 button.small:not(.primary) { border: 1px solid var(--faint); background: var(--slip) }
@@ -61,7 +77,8 @@ main h2 {
 .boat-fields label { gap: 3px; min-width: 0 }
 .boat-fields .name { flex: 2.4 1 130px }
 .boat-fields .figure { flex: 1 1 68px }
-.boat-fields .day { flex: 1.5 1 104px }
+.boat-fields .day-field { flex: 1.5 1 104px }
+.boat-fields small { white-space: nowrap }
 .boat-fields input { width: 100%; min-width: 0; height: 40px; font-size: 18px }
 
 @media (width < 560px) {

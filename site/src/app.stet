@@ -87,7 +87,11 @@ view Page() {
     }
   }
 
-  <main on.keydown={press(event)}>
+  <main
+    on.keydown={press(event)}
+    on.mousedown={notice_board.hold_still()}
+    on.mouseup={notice_board.let_go()}
+  >
     <Masthead/>
     if office.is_unreadable {
       <p class="alert danger" role="alert">
@@ -95,8 +99,10 @@ view Page() {
       </p>
     }
     <CallSlip><Answer/></CallSlip>
-    <NoticeBoard/>
-    <BookingList/>
+    <div class="desk">
+      <NoticeBoard/>
+      <BookingList/>
+    </div>
     <BerthTable/>
     <GuestCard/>
     <BookingCard/>

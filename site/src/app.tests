@@ -1,5 +1,5 @@
-import test_tabs { css, open_blank_tab }
-import ./reading { cell, open_office }
+import test_tabs { becomes_true, css, open_blank_tab }
+import ./reading { cell, fill_the_book, has_announced, open_office, skip_days }
 
 with test_tabs
 
@@ -22,6 +22,51 @@ test "every column fits on a small laptop during a call" {
   tab.resize(1280, 2000)
   tab.click("Try a sample call")
   expect not tab.overflows_horizontally(css(".sheet"))
+}
+
+test "thirty bookings and their notices leave the table in view on a laptop" {
+  set_time_limit(120s)
+  var tab = open_office()
+  fill_the_book(tab, 30)
+  skip_days(edit tab, 1)
+  (width, height) = each((1366, 768), (1280, 650), (1000, 650))
+  tab.resize(width, height)
+  tab.click("Try a sample call")
+  sheet = tab.bounding_box(css(".sheet"))
+  expect sheet.height > 130 and sheet.y + sheet.height < F64(height)
+  expect not tab.overflows_horizontally(css(".bookings"))
+
+  tab.scroll_by(css(".bookings"), 0, 5000)
+  expect becomes_true(5s, () => tab.is_visible("Cancel the booking for Shearwater 30"))
+}
+
+test "a booking can be changed on a phone, among thirty" {
+  tab = open_office()
+  fill_the_book(tab, 30)
+  tab.resize(390, 800)
+  expect not tab.overflows_horizontally(css("html"))
+    and not tab.overflows_horizontally(css(".bookings"))
+  tab.click("Move or change Shearwater 2")
+  tab.type(css("#booking-leaves"), "Mar 3")
+  tab.click("Save dates")
+  expect has_announced(tab, "Shearwater 2 is now booked from tomorrow until Wed Mar 3.")
+  expect not tab.overflows_horizontally(css("dialog"))
+}
+
+test "messages stay clear of the legend, however short the table is" {
+  set_time_limit(120s)
+  tab = open_office()
+  (width, height) = each((1366, 768), (1000, 650), (800, 1000), (390, 800))
+  tab.resize(width, height)
+  tab.click("Check out Petrel")
+  tab.click("Undo")
+  for search in ["", "rosa"] {
+    tab.type("Search", search)
+    tab.hover(css(".legend"))
+    toasts = tab.bounding_boxes(css(".toast"))
+    expect toasts.size == 2
+    expect not toasts.any(toast => toast.overlaps(tab.bounding_box(css(".legend"))))
+  }
 }
 
 test "clicking and typing at random never breaks the page" {

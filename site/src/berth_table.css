@@ -9,6 +9,7 @@ footer {
   flex-wrap: wrap;
   justify-content: space-between;
   gap: 4px 16px;
+  margin-top: auto;
   color: var(--faint);
   font-size: 13px;
 }

@@ -12,11 +12,11 @@ Line is fields.Fields
 
 fn columns(count: Int) -> List<Column> {
   [
-    column("boat", "Bookings ({count})", sortable: false),
+    column("boat", "Bookings ({count})", sortable: false, width: 136),
     column("berth", "Berth", sortable: false, width: 60),
     column("arrival", "Arrives", width: 100, has_data: false),
     column("leaving", "Leaves", width: 100, has_data: false),
-    data_table.actions_column("What to do", width: 226),
+    data_table.actions_column("What to do", width: 216),
   ]
 }
 
@@ -31,7 +31,10 @@ pub view BookingList() {
   live table = data_table.table(@lines, it => "{it.id}", columns(@lines.size), is_paged: false)
 
   if not @lines.is_empty() {
-    <data_table.Table table={@table} label="Bookings" class="bookings" cell={Cell}/>
+    <section>
+      <h2>"Bookings ({@lines.size})"</h2>
+      <data_table.Table table={@table} label="Bookings" class="bookings" cell={Cell}/>
+    </section>
   }
 }
 

@@ -10,7 +10,7 @@ i { color: var(--faint) }
 .verdict { display: flex; align-items: center; justify-content: space-between; gap: 8px }
 .suitable { overflow: hidden; text-overflow: ellipsis; color: var(--green); font-weight: 600 }
 .reasons { display: block; color: var(--red); font-size: 12.5px; line-height: 1.15; white-space: normal }
-.reasons span { white-space: nowrap }
+.reasons span { display: inline-block }
 
 .guest { display: flex; align-items: center; gap: 4px }
 .guest cite { flex: 1; overflow: hidden; text-overflow: ellipsis }

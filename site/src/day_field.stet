@@ -4,7 +4,7 @@ import ./office
 
 // A field that understands "tomorrow" and "Friday". `hint` shows while it's blank.
 pub view DayField(id: HtmlName, label: Str, edit note: DayNote, hint: Str, is_wrong: Bool) {
-  <label class="day">
+  <label class="day-field">
     {label}
     <input
       id={id}

@@ -1,6 +1,5 @@
 .board {
   display: grid;
-  flex: none;
   gap: 4px;
   margin: 0;
   padding: 0;

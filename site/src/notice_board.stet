@@ -4,24 +4,51 @@ import ./booking_flags { BookingFlag }
 import ./bookings { Booking, BookingId }
 import ./days
 import ./flags { Flag }
-import ./marina { BerthId, Guest, GuestId }
+import ./marina { BerthId, Guest, GuestId, Marina }
 import ./office
 import ./wording
+
+data Notices { marina: Marina, flags: List<Flag>, flagged_bookings: List<BookingFlag> }
+
+var held: Notices? = none
+
+live latest = Notices {
+  marina: office.marina,
+  flags: office.raised_flags,
+  flagged_bookings: office.flagged_bookings,
+}
+
+live shown = @held else @latest
+
+// A press can save the field that it leaves, and a new notice would then push the button from under
+// the pointer. So the notices wait for the release, or for a second if that's never heard.
+pub action hold_still() {
+  restart if running
+
+  @held = @latest
+  await sleep(1s)
+  @held = none
+}
+
+pub fn let_go() {
+  hold_still.stop()
+  @held = none
+}
 
 pub view NoticeBoard() {
   // The list may scroll and have no buttons, so Tab has to stop on it.
   <ul class="board" aria-label="To see to" tabindex="0">
-    for flag in office.raised_flags {
+    for flag in @shown.flags {
       <MustMove flag={flag}/>
     }
-    for flag in office.flagged_bookings {
+    for flag in @shown.flagged_bookings {
       <BookingMustMove flag={flag}/>
     }
-    for id, guest in office.marina.guests key id {
+    for id, guest in @shown.marina.guests key id {
       if guest.leaves <= office.today { <DueOut id={id} guest={guest}/> }
     }
-    for id in bookings.by_arrival(office.marina.bookings) {
-      booking = office.marina.bookings[id]
+    for id in bookings.by_arrival(@shown.marina.bookings) {
+      booking = @shown.marina.bookings[id]
       if booking.is_due_in(office.today) { <DueIn id={id} booking={booking}/> }
     }
   </ul>

@@ -73,3 +73,16 @@ test "the keyboard can scroll to the last notice, whether or not the notices hav
     tab.bounding_box(css(".board li:last-child")).overlaps(tab.bounding_box(css(".board")))
   })
 }
+
+test "a notice that's raised by leaving a field doesn't push a button from under the click" {
+  tab = open_office()
+  if each(true, false) {
+    tab.type(css("#margin"), "0.5")
+  } else {
+    tab.double_click(reading.cell("B3", "returns"))
+    tab.type(css(".sheet input"), "Friday")
+  }
+
+  tab.click("Group by dock")
+  expect tab.is_checked("Group by dock") and tab.has_text(css(".board"), "Kittiwake must move")
+}

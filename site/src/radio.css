@@ -1,6 +1,6 @@
 .slip {
   display: grid;
-  grid-template-columns: minmax(0, 1fr) minmax(0, 1fr);
+  grid-template-columns: minmax(590px, 1fr) minmax(0, 1fr);
   gap: 0;
   max-width: none;
   border: 1px solid var(--ink);

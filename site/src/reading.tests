@@ -1,5 +1,10 @@
 // Helpers for page tests. Their clock starts on Monday, March 1, 2027.
+import json
 import test_tabs { BrowserTab, css, open_blank_tab, wait }
+import time { Date }
+import ./berths { Boat }
+import ./days { Stay }
+import ./sample
 
 // The window is tall, since the table draws only the rows that are in view.
 pub fn open_office(language: Str = "en-US") -> BrowserTab {
@@ -38,6 +43,27 @@ pub fn book_tern(tab: BrowserTab, berth: Str, arrives: Str, nights: Int) {
   take_later_call(tab, "Tern", "{tern} {nights}", arrives)
   tab.click("Book the visitor in {berth}")
   wait(1s)  // The table ignores the pointer while its rows settle.
+}
+
+// Saves the sample with this many bookings of two nights, by turns in Q1, Q2 and Q3 from tomorrow.
+pub fn fill_the_book(tab: BrowserTab, count: Int) {
+  today = Date.of(2027, 3, 1)?.day_number() else panic("not a date")
+  var marina = sample.marina(today)
+  for i in 0..count {
+    from = today + 1 + 2 * (i / 3)
+    boat = Boat { length: 7, beam: 2.5, draft: 0.5 }
+    _ = marina.book(
+      "Shearwater {i + 1}",
+      boat,
+      Stay { from, until: from + 2 },
+      18 + i % 3,
+      today,
+    ) catch _ {
+      panic("refused")
+    }
+  }
+
+  tab.store(:unsent, "marina", json.encode(marina))
 }
 
 // On a booking's card.
