@@ -66,7 +66,9 @@ pub spec fn is_booked(
 pub fn Booking.is_in_the_way(self, at: BerthId, stay: Stay, today: Day) -> Bool {
   claim result == (@berth == at and any night in stay.from..stay.until { @holds(night, today) })
 
-  @berth == at and max(max(@arrives, today), stay.from) < min(@leaves, stay.until)
+  first = max(max(@arrives, today), stay.from)
+  prove if first < @leaves { @holds(first, today) }
+  @berth == at and first < min(@leaves, stay.until)
 }
 
 // Of two bookings that arrive together, the one that was made first counts as the earlier.
@@ -101,6 +103,18 @@ pub fn first_in_the_way(
 
   var first: BookingId? = none
   for id, booking in bookings {
+    invariant if first is some(it) {
+      it != besides and bookings.get(it) is some(found) and found.is_in_the_way(at, stay, today)
+    }
+
+    invariant every other, seen in bookings {
+      if not _rest.has(other) and other != besides and seen.is_in_the_way(at, stay, today) {
+        first is some(it)
+          and (bookings[it].arrives < seen.arrives
+            or (bookings[it].arrives == seen.arrives and it <= other))
+      }
+    }
+
     if id == besides or not booking.is_in_the_way(at, stay, today) { continue }
     if first is some(it) and (bookings[it].arrives, it) < (booking.arrives, id) { continue }
     first = id

@@ -79,6 +79,9 @@ pub fn apply(marina: Marina, edits: [Edit], today: Day) -> Marina {
     }
   }
 
+  // Nor does one promise a berth to two boats.
+  claim if succeeds and marina.promises_once_from(today) { result.promises_once_from(today) }
+
   // The berths come first, so that a longer stay is judged by the holders' new dates.
   var edited = copy marina
   edit_berths(edit edited, edits)
@@ -108,6 +111,7 @@ fn edit_guests(edit marina: Marina, edits: [Edit], today: Day) {
   spec before = old marina
   claim succeeds == may_edit_guests(before, before.berths, edits, today)
   claim marina.berths == before.berths and marina.margin == before.margin
+  claim if before.promises_once_from(today) { marina.promises_once_from(today) }
   claim marina.next_id >= before.next_id and marina.bookings == before.bookings
   claim every id, _ in marina.guests { before.guests.has(id) }
   claim if succeeds {

@@ -82,6 +82,33 @@ pub type Marina {
           and now.leaves <= was.leaves)
     }
   }
+  // A booking is never given a night in a berth that its boat doesn't fit, or whose holder is home.
+  claim every method {
+    every id, now in @bookings {
+      berth = @berths[now.berth]
+      every night in now.arrives..now.leaves {
+        (fits(now.boat, berth, @margin) and is_holder_away(berth, night))
+          or ((old @bookings).get(id) is some(was)
+            and was.berth == now.berth
+            and was.arrives <= night < was.leaves)
+      }
+    }
+  }
+  // No change promises a berth to two boats, for tonight or any later night. The methods that are
+  // left out here each claim that for the date that they're given.
+  claim every method except [
+    place,
+    move,
+    set_leaving_day,
+    book,
+    check_in,
+    move_booking,
+    set_booking_dates,
+  ] {
+    every day: Day {
+      if (old self).promises_once_from(day) { @promises_once_from(day) }
+    }
+  }
 
 pub Marina is Json
 
@@ -219,6 +246,7 @@ pub fn Marina.place(edit self, name: Name, boat: Boat, stay: Stay, at: BerthId) 
   require at < @berths.size
   proved require stay.nights() <= max_nights
   claim succeeds == (old self).can_take(at, boat, stay, stay.from)
+  claim if (old self).promises_once_from(stay.from) { @promises_once_from(stay.from) }
   claim if fails { identical(self, old self) }
   claim if succeeds {
     @guests.get(result) == Guest { name, boat, berth: at, arrived: stay.from, leaves: stay.until }
@@ -250,6 +278,7 @@ pub fn Marina.move(edit self, id: GuestId, to: BerthId, today: Day) {
   claim succeeds
     == (before.guests.get(id) is some(was)
       and before.can_take(to, was.boat, was.rest_of_stay(today), today))
+  claim if (old self).promises_once_from(today) { @promises_once_from(today) }
   claim if fails { identical(self, before) }
   claim if succeeds { @guests.get(id) == Guest { ..before.guests[id], berth: to } }
   claim @differs_only_in(id, before)
@@ -280,6 +309,7 @@ pub fn Marina.book(
   proved require stay.nights() <= max_nights
   spec before = old self
   claim succeeds == (today <= stay.from <= today + 365 and before.can_take(at, boat, stay, today))
+  claim if (old self).promises_once_from(today) { @promises_once_from(today) }
   claim if fails { identical(self, before) }
   claim if succeeds {
     @bookings.get(result)
@@ -320,6 +350,7 @@ pub fn Marina.check_in(edit self, id: BookingId, today: Day) -> GuestId {
         today,
         id,
       ))
+  claim if (old self).promises_once_from(today) { @promises_once_from(today) }
   claim if fails { identical(self, before) }
   claim if succeeds {
     Booking { name, boat, berth, leaves, .. } = before.bookings[id]
@@ -351,6 +382,7 @@ pub fn Marina.move_booking(edit self, id: BookingId, to: BerthId, today: Day) {
     == (before.bookings.get(id) is some(was)
       and was.rest_of_stay(today) is some(stay)
       and before.can_take_besides(to, was.boat, stay, today, id))
+  claim if (old self).promises_once_from(today) { @promises_once_from(today) }
   claim if fails { identical(self, before) }
   claim if succeeds {
     @bookings.get(id) == Booking { ..before.bookings[id], berth: to }
@@ -375,6 +407,7 @@ pub fn Marina.set_booking_dates(edit self, id: BookingId, arrives: Day, leaves: 
             and before.is_free(was.berth, night, today, none))
       })
 
+  claim if (old self).promises_once_from(today) { @promises_once_from(today) }
   claim if fails { identical(self, before) }
   claim if succeeds {
     @bookings.get(id) == Booking { ..before.bookings[id], arrives, leaves }
@@ -477,6 +510,7 @@ pub fn Marina.correct_guest(edit self, id: GuestId, name: Name, boat: Boat) {
 // free, and up to the limit. If the guest's first night isn't known, that's counted from tonight.
 pub fn Marina.set_leaving_day(edit self, id: GuestId, leaves: Day, today: Day) {
   claim @keeps_guests_of(old self) and @differs_only_in(id, old self)
+  claim if (old self).promises_once_from(today) { @promises_once_from(today) }
   claim if fails { identical(self, old self) }
   claim if succeeds { @guests.get(id) == Guest { ..(old @guests)[id], leaves } }
   claim succeeds
@@ -515,6 +549,29 @@ pub spec fn Guest.may_leave_on(
       and not is_booked(booked, @berth, night, today, none)
       and night < first_night + 365
   }
+}
+
+// From this night on, no booking shares a night with another in its berth, or with its guest's
+// stay.
+pub spec fn Marina.promises_once_from(self, first: Day) -> Bool {
+  every id, booking in @bookings {
+    every night: Int {
+      has_a_guest = any _, guest in @guests {
+        guest.berth == booking.berth and night < guest.leaves
+      }
+
+      if booking.holds(night, first) {
+        not has_a_guest and not is_booked(@bookings, booking.berth, night, first, id)
+      }
+    }
+  }
+}
+
+// A marina starts with no berth promised twice, and none comes to be as the days pass.
+pub proof fn time_promises_nothing(marina: Marina, today: Day, later: Day) {
+  require today <= later
+  claim if marina.bookings.is_empty() { marina.promises_once_from(today) }
+  claim if marina.promises_once_from(today) { marina.promises_once_from(later) }
 }
 
 // Every guest of the earlier marina is still here, in the same berth.
