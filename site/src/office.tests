@@ -1,8 +1,8 @@
 import test_tabs { BrowserTab, css, open_blank_tab, wait }
 import time
 import ./reading {
-  behind_its_back, cell_text, edit_cell, first_guests, guests, has_announced, open_office, paste_at,
-  take_call, take_later_call,
+  behind_its_back, book_tern, booked, cell_text, edit_cell, first_guests, guests, has_announced,
+  open_office, paste_at, take_call, take_later_call,
 }
 
 with test_tabs
@@ -156,6 +156,21 @@ test "an arrival that's typed just after midnight is counted from the new date" 
   expect tab.has_text(css(".answer"), "Arrives tomorrow. Leaves Wed Mar 3.")
 }
 
+test "a booking whose leaving day came at midnight can't be checked in" {
+  set_time_limit(120s)
+  tab = open_in_hawaii()
+  slip_past_midnight(tab, () => {
+    book_tern(tab, "B6", "tomorrow", 1)
+    tab.click("Move or change Tern")
+    reading.set_dates(tab, "", "tomorrow")
+    tab.click("Close")
+  })
+
+  tab.click("Check in Tern at B6")
+  expect has_announced(tab, "that booking can only be canceled.")
+  expect guests(tab) == first_guests and booked(tab) == ["Tern B6 yesterday to today"]
+}
+
 test "a stay isn't ended on a day that passed at midnight" {
   tab = open_in_hawaii()
   slip_past_midnight(tab, () => edit_cell(tab, "B3", "returns", "today"))
@@ -183,4 +198,19 @@ test "Undo and Redo name each of several steps, and a refused change isn't one" 
   tab.press("ctrl+shift+z")
   expect has_announced(tab, "Redone: Checked Petrel out of Q2.")
   expect cell_text(tab, "Q2", "guest") == "" and cell_text(tab, "A1", "depth") == "1.20"
+}
+
+// This is how the page saved a marina before it took bookings.
+const older_save = `{"berths":[{"name":"Q2","dock":"Quay","length":13.50,"width":4.50,`
+  + `"depth":2.50}],"guests":[[3,{"name":"Petrel","boat":{"length":12.20,"beam":3.90,`
+  + `"draft":1.80},"berth":0,"arrived":20877,"leaves":20880}]],"margin":0.30,"next_id":4}`
+
+test "a marina that was saved before there were bookings opens unchanged, and can take one" {
+  tab = open_office()
+  tab.store(:unsent, "marina", older_save)
+  tab.reload()
+  expect guests(tab) == "Q2 Petrel" and cell_text(tab, "Q2", "leaves") == "Wed Mar 3"
+  expect booked(tab) == [] and tab.stored(:unsent, "marina") == older_save
+  book_tern(tab, "Q2", "Mar 3", 2)
+  expect guests(tab) == "Q2 Petrel" and booked(tab) == ["Tern Q2 Wed Mar 3 to Fri Mar 5"]
 }
