@@ -40,6 +40,7 @@ main {
 
 /* The legend ends the page, so messages that start above it never cover it. */
 .toasts { --toasts-inset: auto 1rem 5rem auto }
+.toast { max-height: 25dvh; overflow-y: auto }
 
 /* On a phone, that's where an open dialog has its buttons. */
 @media (width < 560px) {

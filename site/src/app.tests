@@ -69,6 +69,17 @@ test "messages stay clear of the legend, however short the table is" {
   }
 }
 
+test "a message that names hundreds of bookings still stays clear of the legend" {
+  set_time_limit(120s)
+  tab = open_office()
+  fill_the_book(tab, 540)
+  tab.resize(1366, 768)
+  tab.type(css("#margin"), "2.5")
+  tab.press("enter")
+  expect has_announced(tab, "Shearwater 539")
+  expect not tab.bounding_box(css(".toast")).overlaps(tab.bounding_box(css(".legend")))
+}
+
 test "clicking and typing at random never breaks the page" {
   set_time_limit(180s)
   tab = open_office()

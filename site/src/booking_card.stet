@@ -60,7 +60,8 @@ view Forms(id: BookingId, booking: Booking, stay: Stay) {
   live name = Name.of(unicode.trim(@note.name))
   live boat = @note.boat()
   live has_new_details = @name != booking.name or @boat != booking.boat
-  live has_new_dates = @arrives.day != booking.arrives or @leaves.day != booking.leaves
+  live has_new_dates =
+    @arrives.arrival(office.today) != booking.arrives or @leaves.day != booking.leaves
   live others =
     search.ranked(office.marina, booking.boat, stay, office.today).filter(at => at != booking.berth)
 

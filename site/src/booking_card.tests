@@ -82,3 +82,14 @@ test "dates that aren't saved hold up a move, and are kept while the details are
   for button in ["Save details", "Save dates", "Move"] { tab.click(button) }
   expect booked(tab) == ["Tern Q2 Sun Mar 7 to Thu Mar 11"]
 }
+
+test "a blank Arrives on the card means tonight, and then doesn't hold up a move" {
+  tab = open_office()
+  book_tern(tab, "C3", "Mar 4", 2)
+  tab.click("Move or change Tern")
+  set_dates(tab, "", "Mar 6")
+  expect booked(tab) == ["Tern C3 today to Sat Mar 6"]
+  tab.type(css("#booking-arrives"), "")
+  tab.type("Move to", "Q3: will do")
+  expect tab.is_disabled("Save dates") and tab.is_enabled("Move")
+}
