@@ -12,7 +12,8 @@ It's written in Stet, whose pages are experimental, and has only been tried in C
 ## Using it
 
 - **A visitor calls.** Type the length, beam, draft and nights. On the slip, sizes are in meters, or in feet if you write `38 ft` or `6'6`. Suitable berths rise to the top, and the rest say why they fail. Once the boat has a name, Enter places it in the snuggest, or **Place** in any other. Escape clears the slip.
-- **A holder is coming home early.** Change her **Returns** cell to `tomorrow`, `Friday` or `Mar 9`, or clear it if she's home. If her guest has to move, a notice names the berths that would take him, and one click moves him.
+- **He wants a later day.** Type it in **Arrives**, and Place becomes **Book**. The bookings are listed above the table, where you can **Check in** or **Cancel** one. **Change** lets you move it, or change its dates, name or size.
+- **A holder is coming home early.** Change her **Returns** cell to `tomorrow`, `Friday` or `Mar 9`, or clear it if she's home. If her guest or a booking has to move, a notice names the berths that would take the boat, and one click moves it.
 - **Anything else has changed.** Double-click a cell, tap it twice, type over it, or paste from a spreadsheet. The table asks before it renames a guest or clears a holder. The **⋯** beside a guest lets you move him, correct his boat's size or check him out. **Move** saves any correction first, and goes by it.
 - Click a heading to sort. Search, filters and **Group by dock** are above the table, and the depth margin, Undo and Redo are at the top of the page.
 
@@ -20,32 +21,37 @@ It's written in Stet, whose pages are experimental, and has only been tried in C
 
 These are **proved**, for every marina, boat and stay:
 
-- A visitor is placed exactly when the boat fits and every night is free. It fits if it's no longer or wider than the berth, and its draft plus the margin is no more than the low-water depth. Leaving on the day that the holder returns is fine, and a day later isn't.
-- A move follows the same rule for the rest of the stay. A refused move or placing changes nothing.
-- Placing, moving, correcting, checking out or setting a leaving day changes just what was asked, of just that guest. Changing a berth or the margin changes nothing else.
+- A visitor is placed exactly when the boat fits and every night is free of the holder, the guest and the bookings. A booking is made by the same rule, for an arrival that's from today to 365 days ahead. A boat fits if it's no longer or wider than the berth, and its draft plus the margin is no more than the low-water depth. Leaving on the day that the holder returns is fine, and a day later isn't.
+- A move follows the same rule for the rest of the stay, and so does Check in, from tonight and for up to 365 nights. A booking isn't in its own way. A refused placing, booking, move, check-in or change of dates changes nothing.
+- No change promises a berth to two boats for tonight or any later night, and nor does the passing of a day. An overdue guest may still be lying in a booked berth, which flags the booking.
+- A booking's new dates are accepted exactly when they keep to the limits below, and every night that they add is free in a berth that the boat fits. No booking ever gains a night where its boat doesn't fit or the holder is home. Once its leaving day has come, it can only be canceled.
+- Placing, moving, correcting, checking out or setting a leaving day changes just what was asked, of just that guest. The same goes for a booking, and Check in makes it a guest with its name, boat, berth and leaving day. Changing a berth or the margin changes nothing else.
 - No two guests ever share a berth, and no stay whose first night is known lasts over 365 nights.
-- A later leaving day is refused exactly when the boat doesn't fit its berth, or it would add a night on which the holder is home, or one past that limit. A paste goes by the sizes that it leaves. No placing, move or edit gives a guest more nights in a berth that his boat doesn't fit.
-- An edit or a paste changes just the cells that it names, except that clearing a holder clears her date. It never adds, removes or moves a guest, or alters his boat. Once its cells have been read, it's refused, as a whole, exactly when it would give two berths one name, give a return date to no holder, clear a guest's cell, edit a guest who isn't there, or set a leaving day that has passed or that the rule above refuses.
-- The ranking has every berth exactly once. The suitable ones come first: the shortest, then the narrowest, the shallowest, and the one whose holder is back soonest. Each of the rest has all of its true reasons for failing, with the right figures, and no others.
+- A later leaving day is refused exactly when the boat doesn't fit its berth, or it would add a night on which the holder is home or the berth is booked, or one past that limit. A paste goes by the sizes that it leaves. No placing, move or edit gives a guest more nights in a berth that his boat doesn't fit.
+- An edit or a paste changes just the cells that it names, except that clearing a holder clears her date. It never adds, removes or moves a guest, alters his boat or changes a booking. Once its cells have been read, it's refused, as a whole, exactly when it would give two berths one name, give a return date to no holder, clear a guest's cell, edit a guest who isn't there, or set a leaving day that has passed or that the rule above refuses.
+- The ranking has every berth exactly once. The suitable ones come first: the shortest, then the narrowest, the shallowest, and the one whose gap ends soonest. Each of the rest has all of its true reasons for failing, with the right figures, and no others. Of the bookings in the way, just the earliest is given.
 - The shorter stay that's offered is the longest that any berth could give, and there's none only if no berth could give one.
 - A guest is flagged exactly when his boat doesn't fit or the holder is home by his last night, which is tonight if he's overdue. The flag names exactly the berths that would take him, snuggest first, and a move to any of them is accepted and clears it.
+- A booking is flagged exactly when the rule under Bookings says so. Its flag has the true reasons and names exactly the berths that would take it, snuggest first. A move to any of them is accepted and clears it.
 - **End the stay** is offered whenever leaving sooner would clear the flag. It's accepted, clears the flag, and takes no more nights than it must.
-- A berth counts as free tonight exactly when it has no guest and no holder at home.
+- A berth counts as free tonight exactly when it has no guest, no holder at home and no booking for tonight, and as booked when it has only the booking. Its gap ends on the first night that the holder is home or it's booked.
+- The list has every booking once, by arrival.
 - A pasted text is read as the day that it would be typed, or else is refused. It's always read if that day is at most 182 days ahead.
 - The names found for the table's question are exactly those of the guests that the change would rename and the holders that it would clear.
 - No guest is renamed, except on his card, and no holder is cleared, without a yes. That leaves out Undo and Redo.
-- No handler but Check out, Undo, Redo and Reset can take a guest off the table, and Reset only runs after a yes. Every change that they save shows a message.
-- Moves, leaving days, typed or pasted days and Reset go by the clock's date, even if the page is still showing yesterday's.
-- A visitor who's placed never takes over an earlier guest's id, even after Undo or Reset. So a tab that's out of date can't mistake one for the other.
+- No handler but Check out, Undo, Redo and Reset can take a guest off the table, and none but Check in, Cancel, Undo, Redo and Reset can take a booking off the list. Reset only runs after a yes. Every change that they save shows a message.
+- Bookings, check-ins, moves, leaving days, typed or pasted days and Reset go by the clock's date, even if the page is still showing yesterday's.
+- A new guest never takes over an earlier guest's id, nor a booking an earlier booking's, even after Undo or Reset. So a tab that's out of date can't mistake one for the other.
 
 Where the proofs stop:
 
-- All but the last four are about the functions in `berths`, `marina`, `search`, `flags`, `edits`, `sheet`, `days` and `losses`, under site/src. They don't say what's drawn, or that the page passes those functions the right values, and they say nothing of a call that panics.
+- All but the last four are about the functions in `berths`, `bookings`, `marina`, `search`, `flags`, `booking_flags`, `edits`, `sheet`, `days` and `losses`, under site/src. They don't say what's drawn, or that the page passes those functions the right values, and they say nothing of a call that panics.
+- That no berth is promised twice is proved of each change, given that it was so before. It takes the device's date never to go back, and isn't checked when a save is read.
 - The last four are stated in app.stet and office.stet, and rest on Stet's experimental model of a page. They see what's saved where `office` calls `about_to_save` or `about_to_restore`. They don't cover which marina Undo and Redo bring back, the first saving of the sample, or a save that the browser has lost or damaged.
 
-These are **checked as the page runs**: that sizes, the margin and the nights are in range, that no name is blank, and that a yes drops only the names that were listed. A saved marina is checked for bad sizes and names, shared berths and the limit on a stay each time that it's read. If it fails, the page says so and shows the sample.
+These are **checked as the page runs**: that sizes, the margin and the nights are in range, that no name is blank, and that a yes drops only the names that were listed. A saved marina is checked for bad sizes and names, guests who share a berth and the limit on a stay or a booking each time that it's read. If it fails, the page says so and shows the sample.
 
-These are **only tested**: which size or day a text stands for, and that a day is the same in every browser language; refusing figures, and a pasted date that needs its year; that a refused or canceled edit saves nothing; the question's focus; working out today's date, and that a placing goes by it; the wording of reasons and messages, and the room to spare; the order of berths that fail; sorting, filters and groups; the drawings; Undo, saving and two tabs at once; and that the page passes the rules the right values and shows their answers.
+These are **only tested**: which size or day a text stands for, and that a day is the same in every browser language; refusing figures, and a pasted date that needs its year; that a refused or canceled edit saves nothing; the question's focus; working out today's date, and that a placing goes by it; the wording of reasons and messages, and the room to spare; the order of berths that fail; the reasons for refusing a booking's new dates; which bookings a message names; sorting, filters and groups; the drawings and the layout; Undo, saving and two tabs at once; and that the page passes the rules the right values and shows their answers.
 
 ## Bookings
 
@@ -56,6 +62,15 @@ These are **only tested**: which size or day a text stands for, and that a day i
 - From its arrival day a booking is due in. Check in is judged as a placing from tonight, and keeps the leaving day. A boat that doesn't come keeps its nights. Once its leaving day comes, it holds nothing, isn't flagged, and can only be canceled.
 - A booking is flagged when its boat doesn't fit, or the holder is home on one of its remaining nights, or it holds tonight and the berth's guest is past his leaving day.
 - Only Check in, Cancel, Undo, Redo and Reset take a booking off the list, and each is announced.
+
+Where the ticket was silent:
+
+- A day in Arrives keeps the date that it meant when it was typed, even if midnight passes before it's booked.
+- New dates keep to the slip's limits, and the 365 nights count from the arrival. A late boat may keep an arrival that has passed. Its leaving day can be today, which gives up all its nights, but no earlier.
+- An early check-in is refused if it would make a stay of over 365 nights.
+- On a booking's card, Move waits until any new dates or details are saved, and Save dates waits for new details. So each button is one change.
+- A guest who is due out today doesn't flag the boat that's due in, though he has to be checked out before it can check in.
+- Cancel asks nothing, as Check out doesn't. A booking whose leaving day has come is no longer due in, and search still finds it.
 
 ## Where the brief was silent
 
@@ -74,7 +89,9 @@ These are **only tested**: which size or day a text stands for, and that a day i
 
 ## Limits
 
-- There's no backup or export, and a reload forgets Undo, so a Reset or a check-out is then final.
+- There's no backup or export, and a reload forgets Undo, so a Reset, a check-out or a cancellation is then final.
+- A version of the page from before bookings drops them when it saves, so reload any tab that was open before this one was put up.
+- The strips show the next 14 nights, so a later booking or call isn't drawn on them.
 - `quay` is a different dock from `Quay`.
 - The table's size cells take meters only.
 - Search doesn't find words that are only drawn, such as "tomorrow" or "at home".
@@ -87,4 +104,5 @@ The page uses the starter's look, extra/data_table with its grid, extra/undo, ic
 
 - **The combobox and menus.** A berth is picked from twenty lines of plain text, which suits the browser's own select.
 - **Panes.** The slip is only as tall as its fields, so there's nothing to resize.
+- **Tabs.** The bookings sit beside the notices, so that the table stays in view with them.
 - **The grid's own editor and reader, for dates alone,** since they don't know "tomorrow", and read `4/3` by the browser's language.
