@@ -14,6 +14,7 @@ It's written in Stet, whose pages are experimental, and has only been tried in C
 - **A visitor calls.** Type the length, beam, draft and nights. On the slip, sizes are in meters, or in feet if you write `38 ft` or `6'6`. Suitable berths rise to the top, and the rest say why they fail. Once the boat has a name, Enter places it in the snuggest, or **Place** in any other. Escape clears the slip.
 - **He wants a later day.** Type it in **Arrives**, and Place becomes **Book**. The bookings are listed above the table, where you can **Check in** or **Cancel** one. **Change** lets you move it, or change its dates, name or size.
 - **A holder is coming home early.** Change her **Returns** cell to `tomorrow`, `Friday` or `Mar 9`, or clear it if she's home. If her guest or a booking has to move, a notice names the berths that would take the boat, and one click moves it.
+- **A skipper wants to stay on.** Click **One more night** on his due-out notice, or **One more night for all** above the notices when two or more guests are due out.
 - **Anything else has changed.** Double-click a cell, tap it twice, type over it, or paste from a spreadsheet. The table asks before it renames a guest or clears a holder. The **⋯** beside a guest lets you move him, correct his boat's size or check him out. **Move** saves any correction first, and goes by it.
 - Click a heading to sort. Search, filters and **Group by dock** are above the table, and the depth margin, Undo and Redo are at the top of the page.
 
@@ -71,6 +72,21 @@ Where the ticket was silent:
 - On a booking's card, Move waits until any new dates or details are saved, and Save dates waits for new details. So each button is one change.
 - A guest who is due out today doesn't flag the boat that's due in, though he has to be checked out before it can check in.
 - Cancel asks nothing, as Check out doesn't. A booking whose leaving day has come is no longer due in, and search still finds it.
+
+## One more night
+
+- It makes a due-out guest's leaving day tomorrow, by the clock, however long ago he was due to go. It asks nothing.
+- **One more night for all** does that for the guests on the due-out notices that are showing, whatever the table's search or filters. One message names everyone whose day changed, and one Undo takes back the whole click.
+- A guest who has been checked out, or is no longer due out, is left as he is. If that leaves nothing to do, the message says so.
+- A double click acts once.
+- "To see to (5)" counts the notices of every kind. It stays in sight with One more night for all while they scroll.
+
+Where the ticket was silent:
+
+- One more night is a longer stay, so it's refused as one typed in Leaves would be: if the boat doesn't fit, the holder is home tonight, the berth is booked tonight, or the stay would pass 365 nights. The guest keeps his day and his notice.
+- One refusal doesn't hold up the other guests. A second message names each boat that can't stay, and why.
+- A click that changes nothing isn't a step for Undo.
+- A guest who is both flagged and due out has two notices, and both are counted.
 
 ## Where the brief was silent
 
