@@ -1,0 +1,91 @@
+// One more night, for guests who are due out.
+import ./berths { fits, is_holder_away }
+import ./bookings { is_booked }
+import ./days { Day }
+import ./marina { Guest, GuestId, Marina }
+
+pub data Departure { key id: GuestId, guest: Guest }
+
+// His stay has been lengthened already, perhaps in another tab.
+pub data NotDueOut {}
+
+pub fn due_out(marina: Marina, today: Day) -> List<Departure> {
+  claim every it in result {
+    marina.guests.get(it.id) == it.guest and it.guest.leaves <= today
+  }
+
+  claim every id, guest in marina.guests {
+    if guest.leaves <= today { result.has(Departure { id, guest }) }
+  }
+
+  var found = List<Departure>()
+  for id, guest in marina.guests {
+    if guest.leaves <= today { found.push(Departure { id, guest }) }
+  }
+
+  found
+}
+
+// He's due out, and tonight could be promised to him as it could in any longer stay.
+spec fn can_stay(marina: Marina, guest: Guest, today: Day) -> Bool {
+  berth = marina.berths[guest.berth]
+  guest.leaves <= today
+    and fits(guest.boat, berth, marina.margin)
+    and is_holder_away(berth, today)
+    and not is_booked(marina.bookings, guest.berth, today, today, none)
+    and today < (guest.arrived else today) + 365
+}
+
+pub fn give(edit marina: Marina, id: GuestId, today: Day) {
+  spec before = old marina
+  claim succeeds == (before.guests.get(id) is some(was) and can_stay(before, was, today))
+  claim if fails { identical(marina, before) }
+  claim if succeeds {
+    marina.guests.get(id) == Guest { ..before.guests[id], leaves: today + 1 }
+  }
+
+  if marina.guest(id).leaves > today { fail NotDueOut {} }
+  marina.set_leaving_day(id, today + 1, today)
+}
+
+// Returns the guests who now leave tomorrow. One who is refused doesn't hold up the rest.
+pub fn give_each(edit marina: Marina, asked: [GuestId], today: Day) -> List<GuestId> {
+  spec before = old marina
+  claim every id: GuestId {
+    result.has(id)
+      == (asked.has(id) and before.guests.get(id) is some(was) and can_stay(before, was, today))
+  }
+
+  claim every id, was in before.guests {
+    marina.guests.get(id) == if result.has(id) { Guest { ..was, leaves: today + 1 } } else { was }
+  }
+
+  // The harm: a stay that's cut short, a change that isn't reported, or a berth promised twice.
+  claim only_lengthens_stays_that_are_due(before, marina, today)
+  claim every id, was in before.guests { result.has(id) == (marina.guests.get(id) != was) }
+  claim if before.promises_once_from(today) { marina.promises_once_from(today) }
+
+  var staying = List<GuestId>()
+  for id in asked {
+    give(edit marina, id, today) catch _ { continue }
+    staying.push(id)
+  }
+
+  staying
+}
+
+// Nothing differs but the leaving days of guests who were due out, and none of those is earlier.
+pub spec fn only_lengthens_stays_that_are_due(was: Marina, now: Marina, today: Day) -> Bool {
+  keeps_guests = every id, guest in was.guests {
+    now.guests.get(id) is some(it)
+      and it == Guest { ..guest, leaves: it.leaves }
+      and (it.leaves == guest.leaves or (guest.leaves <= today and it.leaves > guest.leaves))
+  }
+
+  adds_none = every id, _ in now.guests { was.guests.has(id) }
+  keeps_guests
+    and adds_none
+    and now.berths == was.berths
+    and now.bookings == was.bookings
+    and now.margin == was.margin
+}
