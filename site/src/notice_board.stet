@@ -3,8 +3,9 @@ import icons { Icon }
 import ./booking_flags { BookingFlag }
 import ./bookings { Booking, BookingId }
 import ./days
+import ./extra_night { Departure }
 import ./flags { Flag }
-import ./marina { BerthId, Guest, GuestId, Marina }
+import ./marina { BerthId, Marina }
 import ./office
 import ./wording
 
@@ -19,6 +20,7 @@ live latest = Notices {
 }
 
 live shown = @held else @latest
+live due_out = extra_night.due_out(@shown.marina, office.today)
 
 // A press can save the field that it leaves, and a new notice would then push the button from under
 // the pointer. So the notices wait for the release, or for a second if that's never heard.
@@ -44,8 +46,8 @@ pub view NoticeBoard() {
     for flag in @shown.flagged_bookings {
       <BookingMustMove flag={flag}/>
     }
-    for id, guest in @shown.marina.guests key id {
-      if guest.leaves <= office.today { <DueOut id={id} guest={guest}/> }
+    for departure in @due_out {
+      <DueOut departure={departure}/>
     }
     for id in bookings.by_arrival(@shown.marina.bookings) {
       booking = @shown.marina.bookings[id]
@@ -119,7 +121,9 @@ view Refuges(boat: Text, refuges: List<BerthId>, on.choose: BerthId) {
   }
 }
 
-view DueOut(id: GuestId, guest: Guest) {
+view DueOut(departure: Departure) {
+  Departure { id, guest } = departure
+
   <li class="due-out">
     <Icon name={icons.clock}/>
     <p>
@@ -127,9 +131,18 @@ view DueOut(id: GuestId, guest: Guest) {
       if guest.leaves == office.today { " is" } else { " was" }
       " due out of {office.marina.berths[guest.berth].name} {days.label(guest.leaves, office.today)}."
     </p>
-    <button class="small" aria-label="Check out {guest.name}" on.click={office.check_out(id)}>
-      "Check out"
-    </button>
+    <div class="choices">
+      <button class="small" aria-label="Check out {guest.name}" on.click={office.check_out(id)}>
+        "Check out"
+      </button>
+      <button
+        class="small"
+        aria-label="One more night for {guest.name}"
+        on.click={office.give_one_more_night([departure])}
+      >
+        "One more night"
+      </button>
+    </div>
   </li>
 }
 

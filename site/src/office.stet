@@ -9,6 +9,7 @@ import ./bookings { BadDates, BookingId }
 import ./calls { Call, DayNote }
 import ./days { Day, max_nights }
 import ./edits { Edit }
+import ./extra_night { Departure, NotDueOut }
 import ./flags { Flag }
 import ./losses { Loss }
 import ./marina {
@@ -25,6 +26,8 @@ data Version { marina: Marina, news: Text }
 
 // Edits that are waiting for a yes, and the names that they would take off the table.
 pub data Question { changes: List<Edit>, losses: List<Loss> }
+
+data NobodyStays {}
 
 pub fn current_day() -> Day {
   date = locale.local_date(Clock.now()) else panic("the clock is outside the calendar")
@@ -236,6 +239,36 @@ pub fn cut_stay_short(id: GuestId, leaves: Day) {
       GuestHasGone(_) => guest_has_gone
     })
   }
+}
+
+// `asked` are the guests as their notices showed them, and another tab may have changed them since.
+pub fn give_one_more_night(asked: [Departure]) {
+  day = update_date()
+  ids = asked.map(departure => departure.id)
+  commit(it => {
+    staying = extra_night.give_each(edit it, ids, day)
+    if staying.is_empty() { fail NobodyStays {} }
+    wording.now_leave_tomorrow(staying.map(id => it.guests[id].name))
+  }) catch NobodyStays(_) {
+    refuse("Nothing was changed. {why_no_more_nights(asked, day)}")
+  }
+}
+
+// Finds the reasons by trying each guest on a copy of the marina.
+fn why_no_more_nights(refused: [Departure], day: Day) -> Text {
+  var trial = copy @marina, reasons = List<Text>()
+  for Departure { id, guest } in refused {
+    extra_night.give(edit trial, id, day) catch failure {
+      reasons.push(match failure {
+        Unsuitable(refusal) => "For {guest.name} to stay, {explain(refusal)}"
+        StayTooLong(refusal) => explain_limit(refusal)
+        NotDueOut(_) => "{guest.name} is no longer due out."
+        GuestHasGone(_) => "{guest.name} has already been checked out."
+      })
+    }
+  }
+
+  reasons.join(" ")
 }
 
 pub fn check_out(id: GuestId) {

@@ -179,6 +179,15 @@ test "a stay isn't ended on a day that passed at midnight" {
     and has_announced(tab, "That day has passed.")
 }
 
+test "one more night goes by the clock, even while the page shows yesterday's date" {
+  tab = open_in_hawaii()
+  slip_past_midnight(tab, () => {})
+  expect tab.texts(css(".date")) == ["Sunday, February 28, 2027"]
+  tab.click("One more night for Petrel")
+  expect tab.texts(css(".date")) == ["Monday, March 1, 2027"]
+  expect cell_text(tab, "Q2", "leaves") == "tomorrow"
+}
+
 test "a yes after midnight is judged by the new date" {
   tab = open_in_hawaii()
   slip_past_midnight(tab, () => paste_at(tab, "B3", "guest", "Fulmar\ttoday"))

@@ -87,6 +87,11 @@ pub fn offered(tab: BrowserTab) -> Text {
 
 pub fn has_announced(tab: BrowserTab, news: Str) -> Bool { tab.has_text(css(".toasts"), news) }
 
+// Leaves out each message's close button.
+pub fn messages(tab: BrowserTab) -> List<Text> {
+  tab.texts(css(".toast")).map(text => text.replace(" ×", ""))
+}
+
 // Lists the guests in the table's order, as in "A3 Dabchick, B3 Kittiwake".
 pub fn guests(tab: BrowserTab) -> Text {
   berths = tab.texts(css("tr:has(cite) .cell[data-field='name']"))

@@ -9,6 +9,14 @@ pub fn dates(booking: Booking, today: Day) -> Text {
   "from {days.label(booking.arrives, today)} until {days.label(booking.leaves, today)}"
 }
 
+pub fn now_leave_tomorrow(boats: [Text]) -> Text {
+  require not boats.is_empty()
+
+  (others, last) = (boats[..boats.size - 1], boats[boats.size - 1])
+  if others.is_empty() { return "{last} now leaves tomorrow." }
+  "{others.join(", ")} and {last} now leave tomorrow."
+}
+
 pub fn obstacle(reason: Obstacle, today: Day) -> Text {
   match reason {
     :too_short(gap) => "{gap} m too short"

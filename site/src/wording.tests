@@ -13,3 +13,9 @@ test obstacle {
   :taken("Tern", 11), 10  => "taken by Tern"
   :booked("Tern", 12), 10 => "booked for Tern from Tue Jan 13"
 }
+
+test now_leave_tomorrow {
+  ["Tern"]                 => "Tern now leaves tomorrow."
+  ["Tern", "Skua"]         => "Tern and Skua now leave tomorrow."
+  ["Tern", "Skua", "Tern"] => "Tern, Skua and Tern now leave tomorrow."
+}

@@ -1,0 +1,71 @@
+// The One more night buttons, on the page.
+import test_tabs { BrowserTab, css }
+import ./reading {
+  behind_its_back, book_tern, cell_text, edit_cell, has_announced, messages, open_office, skip_days,
+}
+
+with test_tabs
+
+fn open_on_march(day: Int) -> BrowserTab {
+  var tab = open_office()
+  skip_days(edit tab, day - 1)
+  tab
+}
+
+fn due_out(tab: BrowserTab) -> List<Text> { tab.texts(css(".due-out cite")) }
+
+// These are Dabchick's, Kittiwake's, Morgenster's and Petrel's.
+fn leaving_days(tab: BrowserTab) -> Text {
+  ["A3", "B3", "C4", "Q2"].map(berth => cell_text(tab, berth, "leaves")).join(", ")
+}
+
+test "one more night can be undone, is saved, and can be given again the next day" {
+  set_time_limit(120s)
+  var tab = open_office()
+  tab.click("One more night for Petrel")
+  expect messages(tab) == ["Petrel now leaves tomorrow."] and due_out(tab) == []
+  expect cell_text(tab, "Q2", "leaves") == "tomorrow"
+    and cell_text(tab, "Q2", "status") == "Guest in"
+
+  tab.click("Undo")
+  expect cell_text(tab, "Q2", "leaves") == "today" and due_out(tab) == ["Petrel"]
+  tab.click("Redo")
+  tab.reload()
+  expect cell_text(tab, "Q2", "leaves") == "tomorrow"
+
+  skip_days(edit tab, 1)
+  tab.click("One more night for Petrel")
+  expect leaving_days(tab) == "tomorrow, Sat Mar 6, Tue Mar 9, tomorrow"
+}
+
+test "an overdue guest's one more night is tonight, and nobody else gets it" {
+  tab = open_on_march(4)
+  tab.click("One more night for Petrel")
+  expect leaving_days(tab) == "yesterday, Sat Mar 6, Tue Mar 9, tomorrow"
+  expect due_out(tab) == ["Dabchick"]
+}
+
+test "a guest whom another tab has checked out or kept longer is left as he is" {
+  tab = open_office()
+  has_gone = each(true, false)
+  behind_its_back(tab, () => {
+    if has_gone { tab.click("Check out Petrel") } else { edit_cell(tab, "Q2", "leaves", "Mar 6") }
+  })
+
+  saved = tab.stored(:unsent, "marina")
+  tab.click("One more night for Petrel")
+  why = if has_gone { "has already been checked out" } else { "is no longer due out" }
+  expect has_announced(tab, "Nothing was changed. Petrel {why}.")
+  expect tab.stored(:unsent, "marina") == saved and due_out(tab) == [] and tab.is_disabled("Undo")
+}
+
+test "one more night is refused in a berth that's booked tonight, and that isn't a step for Undo" {
+  set_time_limit(120s)
+  var tab = open_office()
+  book_tern(tab, "Q2", "Mar 2", 1)
+  skip_days(edit tab, 1)
+  tab.click("One more night for Petrel")
+  expect messages(tab)
+    == ["Nothing was changed. For Petrel to stay, Q2 won't do: booked for Tern from today."]
+  expect cell_text(tab, "Q2", "leaves") == "yesterday" and tab.is_disabled("Undo")
+}
