@@ -1,5 +1,5 @@
 import test_tabs { becomes_true, css, open_blank_tab }
-import ./reading { cell, fill_the_book, has_announced, open_office, skip_days }
+import ./reading { cell, fill_the_berths, fill_the_book, has_announced, open_office, skip_days }
 
 with test_tabs
 
@@ -78,6 +78,31 @@ test "a message that names hundreds of bookings still stays clear of the legend"
   tab.press("enter")
   expect has_announced(tab, "Shearwater 539")
   expect not tab.bounding_box(css(".toast")).overlaps(tab.bounding_box(css(".legend")))
+}
+
+test "the count and One more night for all stay in sight while the notices scroll" {
+  set_time_limit(120s)
+  tab = open_office()
+  fill_the_berths(tab)
+  (width, height) = each((1366, 768), (1000, 650), (800, 600), (390, 800), (320, 600))
+  tab.resize(width, height)
+  tab.hover("One more night for Puffin 21")
+
+  // At 320 pixels the masthead is too wide for the window, with or without notices.
+  expect not tab.overflows_horizontally(css(if width == 320 { ".desk" } else { "html" }))
+  for target in [css(".notices h2", text: "To see to (21)"), "One more night for all"] {
+    box = tab.bounding_box(target)
+    expect box.y >= 0 and box.y + box.height < tab.bounding_box("One more night for Puffin 21").y
+  }
+
+  if width >= 1000 {
+    sheet = tab.bounding_box(css(".sheet"))
+    expect sheet.height > 130 and sheet.y + sheet.height < F64(height)
+  }
+
+  tab.click("One more night for all")
+  others = List.filled_by(20, i => "Puffin {i + 1}").join(", ")
+  expect reading.messages(tab) == ["{others} and Puffin 21 now leave tomorrow."]
 }
 
 test "clicking and typing at random never breaks the page" {

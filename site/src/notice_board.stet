@@ -22,6 +22,11 @@ live latest = Notices {
 live shown = @held else @latest
 live due_out = extra_night.due_out(@shown.marina, office.today)
 
+live due_in = bookings.by_arrival(@shown.marina.bookings)
+  .filter(id => @shown.marina.bookings[id].is_due_in(office.today))
+
+live count = @shown.flags.size + @shown.flagged_bookings.size + @due_out.size + @due_in.size
+
 // A press can save the field that it leaves, and a new notice would then push the button from under
 // the pointer. So the notices wait for the release, or for a second if that's never heard.
 pub action hold_still() {
@@ -38,22 +43,33 @@ pub fn let_go() {
 }
 
 pub view NoticeBoard() {
-  // The list may scroll and have no buttons, so Tab has to stop on it.
-  <ul class="board" aria-label="To see to" tabindex="0">
-    for flag in @shown.flags {
-      <MustMove flag={flag}/>
-    }
-    for flag in @shown.flagged_bookings {
-      <BookingMustMove flag={flag}/>
-    }
-    for departure in @due_out {
-      <DueOut departure={departure}/>
-    }
-    for id in bookings.by_arrival(@shown.marina.bookings) {
-      booking = @shown.marina.bookings[id]
-      if booking.is_due_in(office.today) { <DueIn id={id} booking={booking}/> }
-    }
-  </ul>
+  if @count == 0 { return }
+
+  <section class="notices">
+    <header>
+      <h2>"To see to ({@count})"</h2>
+      if @due_out.size >= 2 {
+        <button class="small" on.click={office.give_one_more_night(@due_out)}>
+          "One more night for all"
+        </button>
+      }
+    </header>
+    // The list may scroll and have no buttons, so Tab has to stop on it.
+    <ul class="board" aria-label="To see to" tabindex="0">
+      for flag in @shown.flags {
+        <MustMove flag={flag}/>
+      }
+      for flag in @shown.flagged_bookings {
+        <BookingMustMove flag={flag}/>
+      }
+      for departure in @due_out {
+        <DueOut departure={departure}/>
+      }
+      for id in @due_in {
+        <DueIn id={id} booking={@shown.marina.bookings[id]}/>
+      }
+    </ul>
+  </section>
 }
 
 view MustMove(flag: Flag) {

@@ -1,6 +1,7 @@
-import test_tabs { becomes_true, css, wait }
+import test_tabs { BrowserTab, becomes_true, css, wait }
 import ./reading {
-  cell_text, edit_cell, first_guests, guests, has_announced, open_office, take_call,
+  book_tern, cell_text, edit_cell, first_guests, guests, has_announced, open_office, skip_days,
+  take_call,
 }
 
 with test_tabs
@@ -85,4 +86,25 @@ test "a notice that's raised by leaving a field doesn't push a button from under
 
   tab.click("Group by dock")
   expect tab.is_checked("Group by dock") and tab.has_text(css(".board"), "Kittiwake must move")
+}
+
+fn heading(tab: BrowserTab) -> List<Text> { tab.texts(css(".notices h2")) }
+
+test "the notices are counted whenever there are any" {
+  set_time_limit(120s)
+  var tab = open_office()
+  book_tern(tab, "C3", "Mar 3", 2)
+  skip_days(edit tab, 2)
+  expect heading(tab) == ["To see to (3)"]
+  tab.click("One more night for all")
+  expect heading(tab) == ["To see to (1)"]
+  tab.click("Check in Tern at C3")
+  expect heading(tab) == []
+}
+
+test "guests and bookings that must move are counted too" {
+  tab = open_office()
+  book_tern(tab, "B3", "Mar 6", 2)
+  edit_cell(tab, "B3", "returns", "Friday")
+  expect heading(tab) == ["To see to (3)"] and tab.count(css(".board li")) == 3
 }

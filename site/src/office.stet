@@ -251,7 +251,11 @@ pub fn give_one_more_night(asked: [Departure]) {
     wording.now_leave_tomorrow(staying.map(id => it.guests[id].name))
   }) catch NobodyStays(_) {
     refuse("Nothing was changed. {why_no_more_nights(asked, day)}")
+    return
   }
+
+  refused = extra_night.due_out(@marina, day).filter(departure => ids.has(departure.id))
+  if not refused.is_empty() { refuse(why_no_more_nights(refused, day)) }
 }
 
 // Finds the reasons by trying each guest on a copy of the marina.
@@ -260,7 +264,8 @@ fn why_no_more_nights(refused: [Departure], day: Day) -> Text {
   for Departure { id, guest } in refused {
     extra_night.give(edit trial, id, day) catch failure {
       reasons.push(match failure {
-        Unsuitable(refusal) => "For {guest.name} to stay, {explain(refusal)}"
+        Unsuitable(refusal) =>
+          "{guest.name} can't stay in {refusal.berth}: {wording.obstacles(refusal.obstacles, day)}."
         StayTooLong(refusal) => explain_limit(refusal)
         NotDueOut(_) => "{guest.name} is no longer due out."
         GuestHasGone(_) => "{guest.name} has already been checked out."

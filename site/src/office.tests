@@ -188,6 +188,18 @@ test "one more night goes by the clock, even while the page shows yesterday's da
   expect cell_text(tab, "Q2", "leaves") == "tomorrow"
 }
 
+test "one more night for all leaves out a guest who came due at midnight, and had no notice" {
+  tab = open_in_hawaii()
+  slip_past_midnight(tab, () => {
+    edit_cell(tab, "A3", "leaves", "today")
+    edit_cell(tab, "B3", "leaves", "tomorrow")
+  })
+
+  tab.click("One more night for all")
+  expect has_announced(tab, "Dabchick and Petrel now leave tomorrow.")
+  expect cell_text(tab, "A3", "leaves") == "tomorrow" and cell_text(tab, "B3", "leaves") == "today"
+}
+
 test "a yes after midnight is judged by the new date" {
   tab = open_in_hawaii()
   slip_past_midnight(tab, () => paste_at(tab, "B3", "guest", "Fulmar\ttoday"))

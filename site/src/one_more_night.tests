@@ -6,6 +6,8 @@ import ./reading {
 
 with test_tabs
 
+const for_all = "One more night for all"
+
 fn open_on_march(day: Int) -> BrowserTab {
   var tab = open_office()
   skip_days(edit tab, day - 1)
@@ -22,6 +24,7 @@ fn leaving_days(tab: BrowserTab) -> Text {
 test "one more night can be undone, is saved, and can be given again the next day" {
   set_time_limit(120s)
   var tab = open_office()
+  expect not tab.is_visible(for_all)
   tab.click("One more night for Petrel")
   expect messages(tab) == ["Petrel now leaves tomorrow."] and due_out(tab) == []
   expect cell_text(tab, "Q2", "leaves") == "tomorrow"
@@ -40,9 +43,10 @@ test "one more night can be undone, is saved, and can be given again the next da
 
 test "an overdue guest's one more night is tonight, and nobody else gets it" {
   tab = open_on_march(4)
+  expect tab.is_visible(for_all)
   tab.click("One more night for Petrel")
   expect leaving_days(tab) == "yesterday, Sat Mar 6, Tue Mar 9, tomorrow"
-  expect due_out(tab) == ["Dabchick"]
+  expect due_out(tab) == ["Dabchick"] and not tab.is_visible(for_all)
 }
 
 test "a guest whom another tab has checked out or kept longer is left as he is" {
@@ -66,6 +70,63 @@ test "one more night is refused in a berth that's booked tonight, and that isn't
   skip_days(edit tab, 1)
   tab.click("One more night for Petrel")
   expect messages(tab)
-    == ["Nothing was changed. For Petrel to stay, Q2 won't do: booked for Tern from today."]
+    == ["Nothing was changed. Petrel can't stay in Q2: booked for Tern from today."]
   expect cell_text(tab, "Q2", "leaves") == "yesterday" and tab.is_disabled("Undo")
+}
+
+test "one more night for all ignores the search, names every boat, and is one step for Undo" {
+  tab = open_on_march(3)
+  tab.type("Search", "rosa")
+  expect reading.berth_order(tab) == "C1"
+  tab.click(for_all)
+  expect messages(tab) == ["Dabchick and Petrel now leave tomorrow."]
+  tab.type("Search", "")
+  expect leaving_days(tab) == "tomorrow, Sat Mar 6, Tue Mar 9, tomorrow"
+
+  tab.click("Undo")
+  expect leaving_days(tab) == "today, Sat Mar 6, Tue Mar 9, Mon Mar 1" and tab.is_disabled("Undo")
+}
+
+test "one more night for all doesn't shorten a stay that another tab has just lengthened" {
+  set_time_limit(120s)
+  (first, second) = (open_on_march(3), open_office())
+  untouched = first.stored(:unsent, "marina")
+  edit_cell(first, "Q2", "leaves", "Mar 6")
+  lengthened = first.stored(:unsent, "marina")
+  second.store(:unsent, "marina", untouched)
+  second.store(:unsent, "marina", lengthened, is_heard: false)
+  expect due_out(second) == ["Dabchick", "Petrel"]
+
+  second.click(for_all)
+  expect messages(second) == ["Dabchick now leaves tomorrow."]
+  for tab in [first, second] {
+    expect leaving_days(tab) == "tomorrow, Sat Mar 6, Tue Mar 9, Sat Mar 6"
+  }
+
+  second.click("Undo")
+  expect leaving_days(second) == "today, Sat Mar 6, Tue Mar 9, Sat Mar 6"
+}
+
+test "one more night for all says so if another tab has left it nothing to do" {
+  tab = open_on_march(3)
+  behind_its_back(tab, () => {
+    tab.click("Check out Petrel")
+    edit_cell(tab, "A3", "leaves", "Mar 5")
+  })
+
+  tab.click(for_all)
+  why = "Dabchick is no longer due out. Petrel has already been checked out."
+  expect has_announced(tab, "Nothing was changed. {why}")
+  expect leaving_days(tab) == "Fri Mar 5, Sat Mar 6, Tue Mar 9, " and tab.is_disabled("Undo")
+}
+
+test "guests whose holders are home keep their notices, and the rest get their night" {
+  tab = open_on_march(9)
+  tab.click(for_all)
+  expect messages(tab).sorted() == [
+    "Dabchick can't stay in A3: holder at home. Morgenster can't stay in C4: holder back today.",
+    "Kittiwake and Petrel now leave tomorrow.",
+  ]
+  expect leaving_days(tab) == "Wed Mar 3, tomorrow, today, tomorrow"
+  expect due_out(tab) == ["Dabchick", "Morgenster"]
 }

@@ -66,6 +66,28 @@ pub fn fill_the_book(tab: BrowserTab, count: Int) {
   tab.store(:unsent, "marina", json.encode(marina))
 }
 
+// Saves the sample with a guest in every berth, and with the holders away for a year. All of the
+// guests have been due out since March 1.
+pub fn fill_the_berths(tab: BrowserTab) {
+  today = Date.of(2027, 3, 1)?.day_number() else panic("not a date")
+  var marina = sample.marina(today)
+  for id in marina.guests.keys() {
+    marina.check_out(id) catch _ { panic("refused") }
+  }
+
+  for at in marina.berth_ids() {
+    var berth = marina.berths[at]
+    if edit berth.holder is some(holder) { holder.returns = today + 365 }
+    marina.set_berth(at, berth)
+    boat = Boat { length: 7, beam: 2.5, draft: 0.5 }
+    _ = marina.place("Puffin {at + 1}", boat, Stay { from: today - 1, until: today }, at) catch _ {
+      panic("refused")
+    }
+  }
+
+  tab.store(:unsent, "marina", json.encode(marina))
+}
+
 // On a booking's card.
 pub fn set_dates(tab: BrowserTab, arrives: Str, leaves: Str) {
   tab.type(css("#booking-arrives"), arrives)
