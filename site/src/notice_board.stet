@@ -42,17 +42,19 @@ pub fn let_go() {
   @held = none
 }
 
+// The page drops a double click's second half only if another control has slid under it. These
+// buttons may stay, after a refusal or when a new date has brought new notices.
+fn give_one_more_night(click: PointerEvent, asked: [Departure]) {
+  if click.click_count <= 1 { office.give_one_more_night(asked) }
+}
+
 pub view NoticeBoard() {
   if @count == 0 { return }
 
   <section class="notices">
     <header>
       <h2>"To see to ({@count})"</h2>
-      if @due_out.size >= 2 {
-        <button class="small" on.click={office.give_one_more_night(@due_out)}>
-          "One more night for all"
-        </button>
-      }
+      if @due_out.size >= 2 { <OneMoreNightForAll/> }
     </header>
     // The list may scroll and have no buttons, so Tab has to stop on it.
     <ul class="board" aria-label="To see to" tabindex="0">
@@ -70,6 +72,20 @@ pub view NoticeBoard() {
       }
     </ul>
   </section>
+}
+
+// The notices are held until the click, so that it covers just those that showed at the press.
+view OneMoreNightForAll() {
+  <button
+    class="small"
+    on.mouseup={event.stop_propagation()}
+    on.click={
+      give_one_more_night(event, @due_out)
+      let_go()
+    }
+  >
+    "One more night for all"
+  </button>
 }
 
 view MustMove(flag: Flag) {
@@ -154,7 +170,7 @@ view DueOut(departure: Departure) {
       <button
         class="small"
         aria-label="One more night for {guest.name}"
-        on.click={office.give_one_more_night([departure])}
+        on.click={give_one_more_night(event, [departure])}
       >
         "One more night"
       </button>

@@ -200,6 +200,18 @@ test "one more night for all leaves out a guest who came due at midnight, and ha
   expect cell_text(tab, "A3", "leaves") == "tomorrow" and cell_text(tab, "B3", "leaves") == "today"
 }
 
+test "a double click on one more night for all doesn't reach the notices that midnight brings" {
+  set_time_limit(120s)
+  tab = open_in_hawaii()
+  slip_past_midnight(tab, () => {
+    edit_cell(tab, "A3", "leaves", "today")
+    for berth in ["B3", "C4"] { edit_cell(tab, berth, "leaves", "tomorrow") }
+  })
+
+  tab.double_click("One more night for all")
+  expect tab.texts(css(".due-out cite")) == ["Kittiwake", "Morgenster"]
+}
+
 test "a yes after midnight is judged by the new date" {
   tab = open_in_hawaii()
   slip_past_midnight(tab, () => paste_at(tab, "B3", "guest", "Fulmar\ttoday"))

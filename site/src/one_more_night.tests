@@ -1,5 +1,5 @@
 // The One more night buttons, on the page.
-import test_tabs { BrowserTab, css }
+import test_tabs { BrowserTab, css, open_blank_tab, wait }
 import ./reading {
   behind_its_back, book_tern, cell_text, edit_cell, has_announced, messages, open_office, skip_days,
 }
@@ -129,4 +129,75 @@ test "guests whose holders are home keep their notices, and the rest get their n
   ]
   expect leaving_days(tab) == "Wed Mar 3, tomorrow, today, tomorrow"
   expect due_out(tab) == ["Dabchick", "Morgenster"]
+}
+
+test "a double click gives one guest one night, and doesn't touch the notice that slides up" {
+  set_time_limit(120s)
+  tab = open_on_march(3)
+  tab.resize(each(1366, 390), 768)
+  tab.double_click("One more night for Dabchick")
+  expect messages(tab) == ["Dabchick now leaves tomorrow."] and due_out(tab) == ["Petrel"]
+  tab.resize(1500, 2000)
+  expect leaving_days(tab) == "tomorrow, Sat Mar 6, Tue Mar 9, Mon Mar 1"
+}
+
+test "a double click on the last notice doesn't touch the table that slides up" {
+  set_time_limit(120s)
+  tab = open_office()
+  tab.resize(each(1366, 390), 768)
+  tab.double_click("One more night for Petrel")
+  expect messages(tab) == ["Petrel now leaves tomorrow."]
+  expect tab.count(css(".sheet input")) == 0 and reading.berth_order(tab).starts_with("A1 A2 A3")
+}
+
+test "a double click on a button that's refused, and so stays, acts once" {
+  set_time_limit(120s)
+  tab = open_on_march(9)
+  (button, count) = each(("One more night for Dabchick", 1), (for_all, 2))
+  tab.double_click(button)
+  expect messages(tab).size == count
+}
+
+test "one more night for all goes by the notices that were showing when it was pressed" {
+  set_time_limit(120s)
+  tab = open_on_march(3)
+  (berth, typed, after) = each(
+    ("B3", "today", "tomorrow, today, Tue Mar 9, tomorrow"),
+    ("Q2", "Mar 6", "tomorrow, Sat Mar 6, Tue Mar 9, Sat Mar 6"),
+  )
+
+  // The press saves this cell.
+  tab.double_click(reading.cell(berth, "leaves"))
+  tab.type(css(".sheet input"), typed)
+  tab.click(for_all)
+  expect leaving_days(tab) == after
+}
+
+test "both buttons work by touch on a phone, where a double tap acts once" {
+  set_time_limit(120s)
+  open_office().close()
+  wait(48h)
+  tab = open_blank_tab()
+  tab.add_touch_screen()
+  tab.resize(390, 800)
+  tab.visit("/")
+  (button, left): (Text, List<Text>) =
+    each(("One more night for Dabchick", ["Petrel"]), (for_all, []))
+  tab.hover(button)
+  box = tab.bounding_box(button)
+  for _ in 0..2 {
+    page = tab.bounding_box(css("html"))
+    tab.finger_down(css("html"), box.x + 20 - page.x, box.y + 10 - page.y)
+    tab.finger_up()
+  }
+
+  expect messages(tab).size == 1 and due_out(tab) == left
+}
+
+test "both buttons work from the keyboard, and so does Undo" {
+  tab = open_on_march(3)
+  tab.press_in(each(for_all, "One more night for Petrel"), "enter")
+  expect cell_text(tab, "Q2", "leaves") == "tomorrow"
+  tab.press("ctrl+z")
+  expect leaving_days(tab) == "today, Sat Mar 6, Tue Mar 9, Mon Mar 1"
 }
