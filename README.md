@@ -39,20 +39,22 @@ These are **proved**, for every marina, boat and stay:
 - The list has every booking once, by arrival.
 - A pasted text is read as the day that it would be typed, or else is refused. It's always read if that day is at most 182 days ahead.
 - The names found for the table's question are exactly those of the guests that the change would rename and the holders that it would clear.
+- Of the guests that it's asked for, One more night makes tomorrow the leaving day of exactly those who are due out and can have tonight. It changes nothing else, and never shortens a stay. It reports exactly the guests whose day changed, and its message holds every name that it's given.
+- The guests found to be due out are exactly those whose leaving day has come.
 - No guest is renamed, except on his card, and no holder is cleared, without a yes. That leaves out Undo and Redo.
 - No handler but Check out, Undo, Redo and Reset can take a guest off the table, and none but Check in, Cancel, Undo, Redo and Reset can take a booking off the list. Reset only runs after a yes. Every change that they save shows a message.
-- Bookings, check-ins, moves, leaving days, typed or pasted days and Reset go by the clock's date, even if the page is still showing yesterday's.
+- Bookings, check-ins, moves, leaving days, One more night, typed or pasted days and Reset go by the clock's date, even if the page is still showing yesterday's.
 - A new guest never takes over an earlier guest's id, nor a booking an earlier booking's, even after Undo or Reset. So a tab that's out of date can't mistake one for the other.
 
 Where the proofs stop:
 
-- All but the last four are about the functions in `berths`, `bookings`, `marina`, `search`, `flags`, `booking_flags`, `edits`, `sheet`, `days` and `losses`, under site/src. They don't say what's drawn, or that the page passes those functions the right values, and they say nothing of a call that panics.
+- All but the last four are about the functions in `berths`, `bookings`, `marina`, `search`, `flags`, `booking_flags`, `edits`, `extra_night`, `sheet`, `days`, `wording` and `losses`, under site/src. They don't say what's drawn, or that the page passes those functions the right values, and they say nothing of a call that panics.
 - That no berth is promised twice is proved of each change, given that it was so before. It takes the device's date never to go back, and isn't checked when a save is read.
 - The last four are stated in app.stet and office.stet, and rest on Stet's experimental model of a page. They see what's saved where `office` calls `about_to_save` or `about_to_restore`. They don't cover which marina Undo and Redo bring back, the first saving of the sample, or a save that the browser has lost or damaged.
 
 These are **checked as the page runs**: that sizes, the margin and the nights are in range, that no name is blank, and that a yes drops only the names that were listed. A saved marina is checked for bad sizes and names, guests who share a berth and the limit on a stay or a booking each time that it's read. If it fails, the page says so and shows the sample.
 
-These are **only tested**: which size or day a text stands for, and that a day is the same in every browser language; refusing figures, and a pasted date that needs its year; that a refused or canceled edit saves nothing; the question's focus; working out today's date, and that a placing goes by it; the wording of reasons and messages, and the room to spare; the order of berths that fail; the reasons for refusing a booking's new dates; which bookings a message names; sorting, filters and groups; the drawings and the layout; Undo, saving and two tabs at once; and that the page passes the rules the right values and shows their answers.
+These are **only tested**: which size or day a text stands for, and that a day is the same in every browser language; refusing figures, and a pasted date that needs its year; that a refused or canceled edit saves nothing; the question's focus; working out today's date, and that a placing goes by it; the wording of reasons and messages, and the room to spare; the order of berths that fail; the reasons for refusing a booking's new dates; which bookings a message names; which guests One more night is asked for, looking up their names, and that a double click acts once; the count of notices; sorting, filters and groups; the drawings and the layout; Undo, saving and two tabs at once; and that the page passes the rules the right values and shows their answers.
 
 ## Bookings
 
@@ -78,7 +80,7 @@ Where the ticket was silent:
 - It makes a due-out guest's leaving day tomorrow, by the clock, however long ago he was due to go. It asks nothing.
 - **One more night for all** does that for the guests on the due-out notices that are showing, whatever the table's search or filters. One message names everyone whose day changed, and one Undo takes back the whole click.
 - A guest who has been checked out, or is no longer due out, is left as he is. If that leaves nothing to do, the message says so.
-- A double click acts once.
+- A double click acts once. A notice that's raised by the press itself, as it saves an open cell, isn't included.
 - "To see to (5)" counts the notices of every kind. It stays in sight with One more night for all while they scroll.
 
 Where the ticket was silent:
@@ -108,6 +110,7 @@ Where the ticket was silent:
 - There's no backup or export, and a reload forgets Undo, so a Reset, a check-out or a cancellation is then final.
 - A version of the page from before bookings drops them when it saves, so reload any tab that was open before this one was put up.
 - The strips show the next 14 nights, so a later booking or call isn't drawn on them.
+- The masthead is too wide for a window of 320 pixels.
 - `quay` is a different dock from `Quay`.
 - The table's size cells take meters only.
 - Search doesn't find words that are only drawn, such as "tomorrow" or "at home".

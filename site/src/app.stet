@@ -7,6 +7,7 @@ import ./berth_table { BerthTable }
 import ./booking_card { BookingCard }
 import ./booking_list { BookingList }
 import ./days
+import ./extra_night
 import ./guest_card { GuestCard }
 import ./marina { Marina }
 import ./masthead { Masthead }
@@ -61,6 +62,7 @@ claim never uses office.restore except [office.undo_change, office.redo_change]
 // These go by the clock's date, since the one that's showing may be yesterday's. So does placing,
 // but that's only tested, because the sample places guests who came yesterday.
 claim before Marina.set_leaving_day(today: day) { office.current_day returned day }
+claim before extra_night.give_each(today: day) { office.current_day returned day }
 claim before Marina.move(today: day) { office.current_day returned day }
 claim before Marina.book(today: day) { office.current_day returned day }
 claim before Marina.check_in(today: day) { office.current_day returned day }

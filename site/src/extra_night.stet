@@ -66,7 +66,19 @@ pub fn give_each(edit marina: Marina, asked: [GuestId], today: Day) -> List<Gues
   claim if before.promises_once_from(today) { marina.promises_once_from(today) }
 
   var staying = List<GuestId>()
-  for id in asked {
+  for i, id in asked {
+    invariant every it: GuestId {
+      staying.has(it)
+        == (asked[..i].has(it)
+          and before.guests.get(it) is some(was)
+          and can_stay(before, was, today))
+    }
+
+    invariant every it, was in before.guests {
+      marina.guests.get(it)
+        == if staying.has(it) { Guest { ..was, leaves: today + 1 } } else { was }
+    }
+
     give(edit marina, id, today) catch _ { continue }
     staying.push(id)
   }
@@ -88,4 +100,5 @@ pub spec fn only_lengthens_stays_that_are_due(was: Marina, now: Marina, today: D
     and now.berths == was.berths
     and now.bookings == was.bookings
     and now.margin == was.margin
+    and now.next_id == was.next_id
 }

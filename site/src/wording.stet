@@ -11,6 +11,7 @@ pub fn dates(booking: Booking, today: Day) -> Text {
 
 pub fn now_leave_tomorrow(boats: [Text]) -> Text {
   require not boats.is_empty()
+  claim every boat in boats { result.contains(boat) }
 
   (others, last) = (boats[..boats.size - 1], boats[boats.size - 1])
   if others.is_empty() { return "{last} now leaves tomorrow." }
