@@ -20,41 +20,69 @@ It's written in Stet, whose pages are experimental, and has only been tried in C
 
 ## The rules
 
-These are **proved**, for every marina, boat and stay:
+These are **proved**, for every marina, boat and stay, except where a line says otherwise. The proofs cover the rules, and not that a click reaches the berth or boat that you meant. REVIEWS.md has cases where it doesn't.
 
-- A visitor is placed exactly when the boat fits and every night is free of the holder, the guest and the bookings. A booking is made by the same rule, for an arrival that's from today to 365 days ahead. A boat fits if it's no longer or wider than the berth, and its draft plus the margin is no more than the low-water depth. Leaving on the day that the holder returns is fine, and a day later isn't.
-- A move follows the same rule for the rest of the stay, and so does Check in, from tonight and for up to 365 nights. A booking isn't in its own way. A refused placing, booking, move, check-in or change of dates changes nothing.
-- No change promises a berth to two boats for tonight or any later night, and nor does the passing of a day. An overdue guest may still be lying in a booked berth, which flags the booking.
-- A booking's new dates are accepted exactly when they keep to the limits below, and every night that they add is free in a berth that the boat fits. No booking ever gains a night where its boat doesn't fit or the holder is home. Once its leaving day has come, it can only be canceled.
-- Placing, moving, correcting, checking out or setting a leaving day changes just what was asked, of just that guest. The same goes for a booking, and Check in makes it a guest with its name, boat, berth and leaving day. Changing a berth or the margin changes nothing else.
-- No two guests ever share a berth, and no stay whose first night is known lasts over 365 nights.
-- A later leaving day is refused exactly when the boat doesn't fit its berth, or it would add a night on which the holder is home or the berth is booked, or one past that limit. A paste goes by the sizes that it leaves. No placing, move or edit gives a guest more nights in a berth that his boat doesn't fit.
-- An edit or a paste changes just the cells that it names, except that clearing a holder clears her date. It never adds, removes or moves a guest, alters his boat or changes a booking. Once its cells have been read, it's refused, as a whole, exactly when it would give two berths one name, give a return date to no holder, clear a guest's cell, edit a guest who isn't there, or set a leaving day that has passed or that the rule above refuses.
-- The ranking has every berth exactly once. The suitable ones come first: the shortest, then the narrowest, the shallowest, and the one whose gap ends soonest. Each of the rest has all of its true reasons for failing, with the right figures, and no others. Of the bookings in the way, just the earliest is given.
-- The shorter stay that's offered is the longest that any berth could give, and there's none only if no berth could give one.
-- A guest is flagged exactly when his boat doesn't fit or the holder is home by his last night, which is tonight if he's overdue. The flag names exactly the berths that would take him, snuggest first, and a move to any of them is accepted and clears it.
-- A booking is flagged exactly when the rule under Bookings says so. Its flag has the true reasons and names exactly the berths that would take it, snuggest first. A move to any of them is accepted and clears it.
-- **End the stay** is offered whenever leaving sooner would clear the flag. It's accepted, clears the flag, and takes no more nights than it must.
-- A berth counts as free tonight exactly when it has no guest, no holder at home and no booking for tonight, and as booked when it has only the booking. Its gap ends on the first night that the holder is home or it's booked.
-- The list has every booking once, by arrival.
-- A pasted text is read as the day that it would be typed, or else is refused. It's always read if that day is at most 182 days ahead.
-- The names found for the table's question are exactly those of the guests that the change would rename and the holders that it would clear.
-- Of the guests that it's asked for, One more night makes tomorrow the leaving day of exactly those who are due out and can have tonight. It changes nothing else, and never shortens a stay. It reports exactly the guests whose day changed, and its message holds every name that it's given.
-- The guests found to be due out are exactly those whose leaving day has come.
-- No guest is renamed, except on his card, and no holder is cleared, without a yes. That leaves out Undo and Redo.
-- No handler but Check out, Undo, Redo and Reset can take a guest off the table, and none but Check in, Cancel, Undo, Redo and Reset can take a booking off the list. Reset only runs after a yes. Every change that they save shows a message.
-- Bookings, check-ins, moves, leaving days, One more night, typed or pasted days and Reset go by the clock's date, even if the page is still showing yesterday's.
-- A new guest never takes over an earlier guest's id, nor a booking an earlier booking's, even after Undo or Reset. So a tab that's out of date can't mistake one for the other.
+**Finding a berth**
+
+- A boat fits if it's no longer or wider than the berth, and its draft plus the margin is no more than the low-water depth.
+- A visitor is placed exactly when the boat fits and every night is free of the holder, the guest and the bookings. Leaving on the day that the holder returns is fine, and a day later isn't.
+- The ranking has every berth once. The suitable ones come first: the shortest, then the narrowest, the shallowest, and the one whose gap ends soonest. A gap ends on the first night that the holder is home or the berth is booked.
+- Each of the other berths has all of its true reasons for failing, with the right figures, and no others. Of the bookings in the way, just the earliest is given.
+- The shorter stay that's offered is the longest that any berth could give. There's none only if no berth could give one.
+- A berth is "Free" tonight exactly when it has no guest, no holder at home and no booking for tonight. It's "Booked" when it has only the booking.
+
+**Guests and bookings**
+
+- A booking is made by the same rule as a placing, for an arrival from today to 365 days ahead. A move follows that rule for the rest of the stay, and Check in follows it from tonight. A booking is never in its own way.
+- No two guests share a berth. No change promises a berth to two boats for tonight or a later night, and nor does the passing of a day. An overdue guest may still be lying in a berth that's booked for tonight, which flags the booking.
+- A later leaving day is refused exactly when the boat doesn't fit, or it adds a night on which the holder is home or the berth is booked, or the stay would pass 365 nights. No stay is longer than that, if its first night is known.
+- A booking's new dates are accepted exactly when they keep to the limits under Bookings, and any night that they add is free in a berth that the boat fits. Once its leaving day has come, a booking can only be canceled.
+- No guest or booking gains a night in a berth that the boat doesn't fit. No booking gains one on which the holder is home.
+- A change to a guest, a booking, a berth or the margin changes just what was asked. Check in keeps the booking's name, boat, berth and leaving day.
+- A refused placing, booking, move, check-in or change of dates changes nothing. A correction that **Move** saved first on a guest's card still stands.
+- The list of bookings has each one once, by arrival.
+
+**Notices**
+
+- A guest is flagged exactly when his boat doesn't fit or the holder is home by his last night, which is tonight if he's overdue. A booking is flagged exactly when the rule under Bookings says so.
+- A flag gives the true reasons, and names exactly the berths that would take the boat, snuggest first. A move to any of them is accepted and clears the flag.
+- **End the stay** is offered whenever leaving sooner would clear a guest's flag. It's accepted, clears the flag, and takes no more nights than it must.
+- A guest is due out exactly when his leaving day has come.
+- **One more night** makes a guest's leaving day tomorrow exactly when he's due out and could stay tonight. It changes nothing else, and never shortens a stay. That it acts on just the notices that were showing, and that its message names the right boats, is only tested.
+
+**Editing the table**
+
+- An edit or a paste changes just its own cells, except that clearing a holder clears her date. It never adds, removes or moves a guest, alters his boat's size or changes a booking.
+- It's refused, as a whole, exactly when it would give two berths one name, give a return date to no holder, clear a guest's cell, edit a guest who isn't there, or set a leaving day that has passed or is refused above. A paste that also changes a berth is judged by the berth's new details.
+- The question before an edit lists exactly the guests that it would rename and the holders that it would clear.
+- A pasted date means the same day as if it were typed, or else is refused. One that could be typed is always taken if it's at most 182 days ahead.
+- Those rules start once the cells have been read. Which day or size a text stands for, and refusing a text that can't be read, are only tested.
+
+**Across the whole page**
+
+- A guest is taken off the table only from his due-out notice or his card, or by Undo, Redo or Reset. A booking is taken off the list only from its due-in notice or its row, or by the same three. That it's just the Check out, Check in and Cancel buttons there that do so is only tested.
+- Reset needs a yes. So does clearing a holder, or renaming a guest anywhere but on his card, unless it's by Undo or Redo. Replacing a holder's name with another needs none.
+- Every change that's saved shows a message.
+- Changes go by the clock's date, even if the page still shows yesterday's. For a placing, and for an edit whose yes comes after midnight, that's only tested.
+- A tab that's out of date can't mistake a new guest or booking for an earlier one, even after Undo or Reset. That's proved of those that you add. It doesn't hold for the four sample guests that Reset brings back.
 
 Where the proofs stop:
 
-- All but the last four are about the functions in `berths`, `bookings`, `marina`, `search`, `flags`, `booking_flags`, `edits`, `extra_night`, `sheet`, `days`, `wording` and `losses`, under site/src. They don't say what's drawn, or that the page passes those functions the right values, and they say nothing of a call that panics.
+- They don't say what's drawn, or that the page passes the rules the right values. They say nothing of a step that panics.
+- They don't cover which marina Undo and Redo bring back, the first saving of the sample, or a save that the browser has lost or damaged.
 - That no berth is promised twice is proved of each change, given that it was so before. It takes the device's date never to go back, and isn't checked when a save is read.
-- The last four are stated in app.stet and office.stet, and rest on Stet's experimental model of a page. They see what's saved where `office` calls `about_to_save` or `about_to_restore`. They don't cover which marina Undo and Redo bring back, the first saving of the sample, or a save that the browser has lost or damaged.
+- The rules under "Across the whole page" rest on Stet's experimental model of a page. They're stated in app.stet and office.stet, under site/src, and see a save only where `office` calls `about_to_save` or `about_to_restore`. The rest are stated beside their functions.
 
 These are **checked as the page runs**: that sizes, the margin and the nights are in range, that no name is blank, and that a yes drops only the names that were listed. A saved marina is checked for bad sizes and names, guests who share a berth and the limit on a stay or a booking each time that it's read. If it fails, the page says so and shows the sample.
 
-These are **only tested**: which size or day a text stands for, and that a day is the same in every browser language; refusing figures, and a pasted date that needs its year; that a refused or canceled edit saves nothing; the question's focus; working out today's date, and that a placing goes by it; the wording of reasons and messages, and the room to spare; the order of berths that fail; the reasons for refusing a booking's new dates; which bookings a message names; which guests One more night is asked for, looking up their names, and that a double click acts once; the count of notices; sorting, filters and groups; the drawings and the layout; Undo, saving and two tabs at once; and that the page passes the rules the right values and shows their answers.
+These are also **only tested**:
+
+- working out today's date, that a day is the same in every browser language, and refusing a date in figures or a pasted one that needs its year
+- that a refused or canceled edit saves nothing, that a double click acts once, and the question's focus
+- the wording of reasons and messages, which bookings a message names, and the reasons for refusing a booking's new dates
+- the room to spare, the order of berths that fail, and the counts of notices and free berths
+- sorting, filters, groups, the drawings and the layout
+- Undo, saving and two tabs at once
 
 ## Bookings
 
