@@ -57,3 +57,50 @@ These follow README.md, or it says nothing of them, but each could hurt.
 - **Should a margin that can't be read say so?** `0,5`, `0.505` and `6` each go back to 0.30 with no message, though the slip takes `0,5`. Berths are then offered by the old margin.
 - **Is a holder whose date is cleared home since today?** On March 6, Kittiwake's leaving day, `today` in B3's Returns leaves her due out. Clearing the cell, as the hint advises for a holder at home, says that she must move.
 - **Does a clock that's put back need a warning?** I placed a guest on March 3 in a berth whose booking had ended that day, and set the date back to March 2. Both boats then held that night with no flag, though Check in was refused.
+
+## January 8, 2027, again, at d07356b
+
+I drove the built page in Chromium, where the review above hadn't looked. The code hasn't changed, so its five bugs are still open, and the numbers here follow on. Each case starts from the sample marina on Monday, March 1, 2027.
+
+These held up: sizes typed in the table in English, German and French; filters, with odd dock names and during a call; correcting a boat on its card after choosing a berth; a cell left open while another tab replaces its guest or date; a tab that's frozen or brought back by Back; full storage; a browser killed on its first visit; Ctrl+Z in a field or a dialog; a double click or a held Enter as the question opens; control characters and very long names; and New Year and February 29.
+
+### Bugs, worst first
+
+**6. Once the table is scrolled, a click on its top row goes to other berths.**
+
+- Input: in a 1366 by 768 window, scroll the table until B3 is the top row, and shows in full. Click B3's Returns a little above its middle, with an ordinary press of a tenth of a second and the mouse still. Type `Mar 4` and press Enter.
+- Right: B3's holder returns on March 4, and Kittiwake is flagged, since that's the one cell that was clicked.
+- Seen: the table scrolls up during the press, and selects every Returns from B3 to A2. The message is "Changed the holder's return at **A2**." B3 keeps March 11, and Kittiwake has no flag.
+
+A longer press goes further, but even an instant one reached B2. It happens in the upper half of a whole top row, and on one that's cut off by the heading. The toolchain's `pointer_down` shows it too. These also went wrong:
+
+| On the top row | Seen |
+|-|-|
+| The same click, then paste `Mar 20` | "Changed 8 cells." B1's holder is at home, but B1 is now the snuggest for a boat of 10 by 3.5 m, draft 1.5 m, for 10 nights |
+| Click B3's Returns, then press Delete | Five holders' dates are cleared, with no question |
+| Scroll to the end, click B6's Returns, and type `Mar 20` | A6's is changed |
+| In a call from Tern, 7.5 by 2.7 m, draft 1.1 m, for 2 nights, double-click B2's **Place** | "Placed Tern in **A2**". A single click places nobody |
+
+It also happens sideways. In a window 700 wide that's scrolled to the right, a click on Holder beside the pinned column selects several columns.
+
+**7. On a touch screen, tapping another cell throws away what was just typed.**
+
+- Input: on a phone or a tablet, tap B3's Returns twice and replace it with `Mar 3`. Tap B2's Returns.
+- Right: March 3 is saved, and Kittiwake is flagged. The date is a good one, and it's kept after the same steps with a mouse, or after a tap outside the table.
+- Seen: B3 goes back to March 11, with no flag and no message of the usual kind. A line under the table says "“2027-03-03” wasn't kept." At 390 by 800 that line was all but off the screen, and the next tap took it away. Depth, Holder and Guest lose their edits too.
+
+**8. During a call, a double click on another button can place the visitor.**
+
+- Input: in a 1024 by 768 window, check Petrel out and set B3's Returns to `Mar 3`. Take a call from Tern, 11 by 3.7 m, draft 1.9 m, for 3 nights. Double-click **B6** on Kittiwake's notice.
+- Right: Kittiwake moves, and nothing else happens. Nobody asked to place Tern, and README.md says that a double click acts once.
+- Seen: "Moved Kittiwake from B3 to B6", and also "**Placed Tern in C1** for 3 nights." The slip is cleared.
+
+After the same steps at 390 by 800, a double tap on **End the stay** places Tern in B6. At 1024 by 768, a double click on a card's **Check out now** does it too, if a suitable berth's "Fits" lies behind the button. I didn't see it at 1366 by 768.
+
+### For the owner to decide
+
+- **Should a paste that swaps berths' names ask first?** I copied Berth to Returns for B1 to B6, sorted those rows by Holder, and pasted them back. Each berth took another's name and details, while the guests stayed in their rows. Kittiwake was then listed in B5, after only "Changed 36 cells. Kittiwake must move." README.md says that a paste never moves a guest.
+- **Should Tab stop when its row leaves the table?** With Dock filtered to Inner, I typed `Middle` in A2's Dock, then Tab, `9` and Enter. That changed A3's length.
+- **Should switching tabs save a half-typed date?** Leaving after `Mar 2`, on the way to `Mar 20`, saves March 2. The message may have gone by the time that he's back.
+- **Should a new holder inherit the last one's return date?** Typing another name over Owen Pascoe leaves A6 "Free 23 nights".
+- **Should a very early check-in ask first?** One click on Check in, which is beside Change, made a two-night booking for August 1 into a stay from March 1 to August 3.
