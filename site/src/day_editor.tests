@@ -1,7 +1,10 @@
 import test_tabs { css, role }
 import time { Date }
 import ./days
-import ./reading { berth_order, cell, cell_text, edit_cell, has_announced, open_office, paste_at }
+import ./reading {
+  berth_order, book_tern, booked, cell, cell_text, edit_cell, has_announced, offered, open_office,
+  paste_at, set_dates, take_later_call, tern,
+}
 
 with test_tabs
 
@@ -167,4 +170,47 @@ test "typed or pasted, in any browser, a date is the day that was written, or is
     tab.press("ctrl+z")
     expect cell_text(tab, "A1", "returns") == refused
   }
+}
+
+test "a span of days is refused, typed or pasted, and a two-digit year counts only where it's plain" {
+  set_time_limit(180s)
+  tab = open_office()
+  for text in ["27/28 March", "Mar 28-30", "Mar 9-12", "26-27 Mar", "Mar 27 28", "Mar 4, 27"] {
+    edit_cell(tab, "B3", "returns", text)
+    tab.press("escape")
+    expect cell_text(tab, "B3", "returns") == "Thu Mar 11" and has_announced(tab, "Give one day")
+    tab.reload()
+    paste_at(tab, "B3", "returns", text)
+    expect cell_text(tab, "B3", "returns") == "Thu Mar 11"
+    expect has_announced(tab, "In B3, Returns: Give one day")
+    tab.reload()
+  }
+
+  for (text, shown) in [
+    ("4-Mar-27", "Thu Mar 4"), ("4 Mar 28", "Mar 4, 2028"), ("Mar 4 '28", "Mar 4, 2028"),
+    ("Mar 4, 2028", "Mar 4, 2028"),
+  ] {
+    edit_cell(tab, "B2", "returns", text)
+    expect cell_text(tab, "B2", "returns") == shown
+    tab.press("ctrl+z")
+  }
+}
+
+test "a span of days is refused in Leaves, in Arrives and on a booking's card" {
+  set_time_limit(120s)
+  tab = open_office()
+  edit_cell(tab, "Q2", "leaves", "26-27 Mar")
+  tab.press("escape")
+  expect cell_text(tab, "Q2", "leaves") == "today" and has_announced(tab, "Give one day")
+
+  take_later_call(tab, "Tern", "{tern} 2", "26-27 Mar")
+  expect tab.has_text(css(".answer"), "Arrives: Give one day") and offered(tab) == ""
+
+  book_tern(tab, "Q3", "Mar 20", 10)
+  tab.click("Move or change Tern")
+  set_dates(tab, "26-27 Mar", "Mar 30")
+  expect has_announced(tab, "Arrives: Give one day")
+  set_dates(tab, "Mar 20", "26-27 Mar")
+  expect has_announced(tab, "Leaves: Give one day")
+  expect booked(tab) == ["Tern Q3 Sat Mar 20 to Tue Mar 30"]
 }
