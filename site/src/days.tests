@@ -122,3 +122,58 @@ test "a pasted date needs its year just when it's over 182 days ahead" (away: Da
     expect read_pasted(format(pattern, day), today) fails Misreading.in_figures
   }
 }
+
+type DayOfMonth = Int where 1 <= it <= 28
+type Month = Int where 1 <= it <= 12
+type TwoDigits = Int where 0 <= it <= 99
+
+const gaps: [Str] = [" ", "-", "/", ", ", ".", " - ", "\u{a0}"]
+
+fn month_name(month: Month) -> Text { format("%B", on("2027-{month.zero_pad(2)}-01")) }
+
+test "two days of a month are never a day and a year" (
+  first: DayOfMonth,
+  second: DayOfMonth,
+  month: Month,
+) {
+  today = on("2027-03-01")
+  name = month_name(month)
+  for gap in gaps + ["–", " or ", " to ", "&"] {
+    for days in [
+      "{first}{gap}{second}",
+      "{first.zero_pad(2)}{gap}{second.zero_pad(2)}",
+      "{first}th{gap}{second}th",
+    ] {
+      for text in ["{days} {name}", "{name} {days}", "the {days} of {name}", "{days} {name} '27"] {
+        expect read(text, today) is none
+      }
+    }
+
+    expect read("{first}th {name}{gap}{second}th", today) is none
+  }
+}
+
+test "a two-digit year counts after the day and then the month, or after an apostrophe" (
+  day: DayOfMonth,
+  month: Month,
+  year: TwoDigits,
+) {
+  today = on("2027-03-01")
+  (name, short) = (month_name(month), year.zero_pad(2))
+  full = if year <= 47 { 2000 + year } else { 1900 + year }
+  meant = on("{full}-{month.zero_pad(2)}-{day.zero_pad(2)}")
+  gap = gaps[each(0..gaps.size)]
+  for text in [
+    "{day}{gap}{name}{gap}{short}",
+    "{name}{gap}{day}{gap}'{short}",
+    "{day}{gap}{name}{gap}’{short}",
+    "{name}{gap}{day}{gap}{full}",
+    "{day}{gap}{full}{gap}{name}",
+  ] {
+    expect read(text, today) == meant and read_pasted(text, today) == meant
+  }
+
+  for text in ["{name}{gap}{day}{gap}{short}", "{day}{gap}{short}{gap}{name}"] {
+    expect read(text, today) is none and why_unread(text).advice.starts_with("Give one day")
+  }
+}
