@@ -124,7 +124,7 @@ Where the ticket was silent:
 - The page may take 30 seconds to show a new date, but changes are judged by the clock. A placing is refused if the date has changed since its offer was drawn.
 - A guest keeps his berth until he's checked out, even after the day that he was due to go, since the boat may still be there. The page lists such guests. Only Check out, Undo, Redo and Reset can take a guest off the table, and each is announced.
 - A date that's typed with no year is the next such date, unless it fell in the past 30 days. So on March 1, `Sep 15` is this year's and `Feb 27` is two days ago. A weekday alone is the next one, counting today, and one that doesn't match its date is refused. A day shows its year if it's over 30 days past or over half a year ahead.
-- Months are in English. A date in words may have a year of two digits, which comes after its day, as in `4-Mar-27`, and is taken to be at most 20 years ahead.
+- Months are in English. A year of two digits is taken to be at most 20 years ahead, and Limits says where one counts.
 - A date that's all in figures is accepted only in the form `2027-03-04`, typed or pasted, in every browser language.
 - A pasted day means what it would typed, except that one with no year is refused if it would fall over 182 days ahead. That includes a paste into a cell's open editor. One refused cell refuses the whole paste, and the message names its berth.
 - An edit, a paste or a Delete in the table asks first if it would rename a guest or clear a holder. One question lists each such berth, and Cancel or Escape changes no cell. A yes makes the whole change as one Undo step, judged by the marina and the date as they are then. It covers just the names that were listed, so it's refused if another tab has since put another name there. A pasted `tomorrow` keeps the day that it meant when it was pasted.
@@ -135,6 +135,7 @@ Where the ticket was silent:
 
 ## Limits
 
+- Wherever a day is typed or pasted, a two-digit year counts only if the month stands between the day and it, as in `4-Mar-27`, or it follows the day with an apostrophe, as in `Mar 4 '27`. Any other is refused, even `Mar 4, 27`, and the page asks for one day, since `27/28 March` is two. `28th` is never a year, but `27 Mar 28` is March 27, 2028.
 - There's no backup or export, and a reload forgets Undo, so a Reset, a check-out or a cancellation is then final.
 - A version of the page from before bookings drops them when it saves, so reload any tab that was open before this one was put up.
 - The strips show the next 14 nights, so a later booking or call isn't drawn on them.

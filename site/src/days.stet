@@ -63,7 +63,7 @@ pub fn read(typed: Str, today: Day) -> Day? {
   (weekday, rest) = cut_weekday(text)
   day = try match count_numbers(typed) {
     1 => read_without_year(rest, today)
-    2 => read_with_year(rest, today)
+    2 => read_with_year(rest, try find_year(typed, rest), today)
     3 if rest.size == 3 => read_figures(typed)
     else => none
   }
@@ -76,12 +76,18 @@ pub fn read(typed: Str, today: Day) -> Day? {
 pub table Misreading | advice: Str {
   in_figures         | "Write the month as a word, or the year first, as in Mar 4 or 2027-03-04."
   needs_year         | "Add the year. Without one, that date is over half a year ahead."
+  two_days           | "Give one day, such as Mar 4. If you meant a year, write it as in Mar 4, 2027."
   unknown            | "Write a day such as tomorrow, Mar 4 or 2027-03-04, and check any weekday."
 }
 
 pub fn why_unread(text: Str) -> Misreading {
   is_blank = unicode.trim(text).is_empty()
-  if not is_blank and plain_words(text).all(is_number) { :in_figures } else { :unknown }
+  if not is_blank and plain_words(text).all(is_number) { return :in_figures }
+
+  (_, rest) = cut_weekday(text)
+  has_two_days =
+    count_numbers(text) == 2 and not rest.all(is_number) and find_year(text, rest) is none
+  if has_two_days { :two_days } else { :unknown }
 }
 
 // A pasted day is the one that it would be typed, and a blank is none. But the list that it came
@@ -108,12 +114,33 @@ fn read_without_year(words: [Text], today: Day) -> Day? {
   find_date(words, today - a_month, today + a_year)
 }
 
-// The year is the number that has four digits, or else the later one, as in 4-Mar-27.
-fn read_with_year(take words: List<Text>, today: Day) -> Day? {
-  at = words.find_where(word => word.size == 4 and is_number(word))
-    else try words.find_last_where(is_number)
+// Finds which of a date's `words` is its year. A number that hasn't four digits may be a second
+// day, as in 27/28 March, so it counts only after an apostrophe, or after the day and then the
+// month.
+fn find_year(typed: Str, words: [Text]) -> Size? {
+  if words.find_where(word => word.size == 4 and is_number(word)) is some(at) { return at }
+
+  at = try words.find_last_where(is_number)
+  if at == 0 or ends_with_ordinal(typed) { return none }
+
+  is_after_month = at == 2 and is_number(words[0]) and not is_number(words[1])
+  if is_after_month or is_apostrophe(words[at - 1]) { at } else { none }
+}
+
+fn is_apostrophe(word: Str) -> Bool { word is "'" | "’" }
+
+// Whether the last number is written as in 28th, which no year is.
+fn ends_with_ordinal(typed: Str) -> Bool {
+  after = unicode.split_where(typed, c => c.is_digit()).last() else return false
+  (letters, _) = unicode.split_prefix_where(after.lower_ascii(), c => c is 'a'..='z')
+  is_ordinal_ending(letters)
+}
+
+fn is_ordinal_ending(letters: Str) -> Bool { letters is "st" | "nd" | "rd" | "th" }
+
+fn read_with_year(take words: List<Text>, at: Size, today: Day) -> Day? {
   year = try read_year(words.remove(at), today)
-  if at > 0 and words[at - 1] is "'" | "’" { words.remove(at - 1) }
+  if at > 0 and is_apostrophe(words[at - 1]) { words.remove(at - 1) }
 
   (first, last) = (try time.Date.of(year, 1, 1), try time.Date.of(year, 12, 31))
   find_date(words, first.day_number(), last.day_number())
@@ -172,7 +199,7 @@ fn plain_words(text: Str) -> List<Text> {
     (digits, after) = unicode.split_prefix_where(rest, c => c.is_digit())
     words.push(before)
     words.push(digits)
-    if after is not "st" | "nd" | "rd" | "th" { words.push(after) }
+    if not is_ordinal_ending(after) { words.push(after) }
   }
 
   words.filter(word => word is not "" | "the" | "of").map(plain_word)
