@@ -15,6 +15,14 @@ pub fn open_office(language: Str = "en-US") -> BrowserTab {
   tab
 }
 
+pub fn open_touch_screen(width: Int = 390, height: Int = 800) -> BrowserTab {
+  tab = open_blank_tab()
+  tab.add_touch_screen()
+  tab.resize(width, height)
+  tab.visit("/")
+  tab
+}
+
 pub fn cell(berth: Str, field: Str) -> Text {
   css(".cell[data-berth='{berth}'][data-field='{field}']")
 }
@@ -134,6 +142,11 @@ pub fn edit_cell(tab: BrowserTab, berth: Str, field: Str, text: Str) {
   tab.double_click(cell(berth, field))
   tab.type(css(".sheet input"), text)
   tab.press("enter")
+}
+
+pub fn leave_open_by_touch(tab: BrowserTab, berth: Str, field: Str, text: Str) {
+  for _ in 0..2 { tab.tap(cell(berth, field)) }
+  tab.type(css(".sheet input"), text)
 }
 
 pub fn paste_at(tab: BrowserTab, berth: Str, field: Str, text: Str) {
