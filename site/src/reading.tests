@@ -15,8 +15,9 @@ pub fn open_office(language: Str = "en-US") -> BrowserTab {
   tab
 }
 
+// This is another browser, with a marina of its own.
 pub fn open_touch_screen(width: Int = 390, height: Int = 800) -> BrowserTab {
-  tab = open_blank_tab()
+  tab = open_blank_tab(browser: "touch")
   tab.add_touch_screen()
   tab.resize(width, height)
   tab.visit("/")
@@ -138,9 +139,13 @@ pub fn booked(tab: BrowserTab) -> List<Text> {
 
 pub const first_guests = "A3 Dabchick, B3 Kittiwake, C4 Morgenster, Q2 Petrel"
 
-pub fn edit_cell(tab: BrowserTab, berth: Str, field: Str, text: Str) {
+pub fn leave_open(tab: BrowserTab, berth: Str, field: Str, text: Str) {
   tab.double_click(cell(berth, field))
   tab.type(css(".sheet input"), text)
+}
+
+pub fn edit_cell(tab: BrowserTab, berth: Str, field: Str, text: Str) {
+  leave_open(tab, berth, field, text)
   tab.press("enter")
 }
 

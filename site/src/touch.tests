@@ -1,6 +1,8 @@
 // Editing the table on a touch screen.
-import test_tabs { css }
-import ./reading { cell, cell_text, leave_open_by_touch, messages, open_touch_screen }
+import test_tabs { BrowserTab, css }
+import ./reading {
+  cell, cell_text, leave_open, leave_open_by_touch, messages, open_office, open_touch_screen,
+}
 
 with test_tabs
 
@@ -30,4 +32,40 @@ test "a tap on another cell asks about a guest's new name" {
   expect tab.has_text(css("body"), "B3: Kittiwake becomes Fulmar.")
   tab.tap("Cancel")
   expect cell_text(tab, "B3", "guest") == "Kittiwake" and tab.is_disabled("Undo")
+}
+
+// For each of B3's cells that can be edited, a text that's kept or asked about, and one that's not.
+table Entry | good: Str | refused: Str {
+  name      | "B9"      | "A1"
+  dock      | "Outer"   | ""
+  length    | "10"      | "long"
+  width     | "4.2"     | "-1"
+  depth     | "2.1"     | "deep"
+  holder    | ""        | "Maggie Carne"
+  returns   | "Mar 3"   | "27/28 March"
+  guest     | "Fulmar"  | ""
+  leaves    | "Mar 8"   | "Mar 20"
+}
+
+fn outcome(tab: BrowserTab) -> (Text?, List<Text>) {
+  (tab.stored(:unsent, "marina"), tab.texts(css(".toast, .grid-news, dialog, .notices")))
+}
+
+test "in every column, a tap on another cell keeps, refuses or asks just as a click does" {
+  set_time_limit(180s)
+  entry = Entry.all[each(0..Entry.all.size)]
+  (mouse, finger) = (open_office(), open_touch_screen(1500, 2000))
+  untouched = finger.stored(:unsent, "marina")
+  other = cell("B2", Entry.all[(Int(entry) + 4) % Entry.all.size].name)
+  for text in [entry.refused, entry.good] {
+    expect finger.stored(:unsent, "marina") == untouched
+    leave_open(mouse, "B3", entry.name, text)
+    mouse.click(other)
+    leave_open_by_touch(finger, "B3", entry.name, text)
+    finger.tap(other)
+    expect outcome(finger) == outcome(mouse)
+  }
+
+  if entry is :holder | :guest { finger.tap("Make the change") }
+  expect finger.stored(:unsent, "marina") != untouched
 }
