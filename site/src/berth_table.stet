@@ -86,6 +86,10 @@ pub view BerthTable() {
     }
   }
 
+  // The grid begins a drag at a mousedown and ends it at a pointerup, but a tap sends those in the
+  // other order. The next touch would carry on the drag, which gives up any open edit.
+  fn end_drag() { @cursor.end_drag() }
+
   // A finger may have no double click, so a second tap on a cell edits it.
   fn tap() {
     cell = @cursor.cell else return
@@ -115,6 +119,7 @@ pub view BerthTable() {
       class.settling={cells.are_rows_settling}
       role="presentation"
       cell={Cell}
+      on.mouseup={end_drag()}
       on.click={if event.touch { tap() }}
     >
       view editor(editing) {
