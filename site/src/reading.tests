@@ -15,6 +15,14 @@ pub fn open_office(language: Str = "en-US") -> BrowserTab {
   tab
 }
 
+pub fn open_laptop() -> BrowserTab {
+  tab = open_office()
+  tab.resize(1366, 768)
+  tab
+}
+
+pub fn show_every_row(tab: BrowserTab) { tab.resize(1500, 2000) }
+
 // This is another browser, with a marina of its own.
 pub fn open_touch_screen(width: Int = 390, height: Int = 800) -> BrowserTab {
   tab = open_blank_tab(browser: "touch")
@@ -149,6 +157,13 @@ pub fn edit_cell(tab: BrowserTab, berth: Str, field: Str, text: Str) {
   tab.press("enter")
 }
 
+// Types over whichever cell is selected.
+pub fn type_over(tab: BrowserTab, text: Str) {
+  tab.press("x")
+  tab.type(css(".sheet input"), text)
+  tab.press("enter")
+}
+
 pub fn leave_open_by_touch(tab: BrowserTab, berth: Str, field: Str, text: Str) {
   for _ in 0..2 { tab.tap(cell(berth, field)) }
   tab.type(css(".sheet input"), text)
@@ -166,4 +181,31 @@ pub fn behind_its_back(tab: BrowserTab, work: fn()) {
   after = tab.stored(:unsent, "marina")
   tab.store(:unsent, "marina", before)
   tab.store(:unsent, "marina", after, is_heard: false)
+}
+
+// Moves the mouse to a point of the window, whatever is there.
+pub fn point_to(tab: BrowserTab, x: F64, y: F64) {
+  page = tab.bounding_box(css("html"))
+  tab.point_at(css("html"), x - page.x, y - page.y)
+}
+
+// Presses the target's middle, and lets go a pixel to the right, wherever the target has gone.
+pub fn click_slowly(tab: BrowserTab, target: Str, time: Duration) {
+  tab.hover(target)
+  box = tab.bounding_box(target)
+  tab.pointer_down()
+  wait(time)
+  point_to(tab, box.x + box.width / 2 + 1, box.y + box.height / 2)
+  tab.pointer_up()
+}
+
+// Taps the same point of the screen twice, wherever the target has gone.
+pub fn double_tap(tab: BrowserTab, target: Str) {
+  tab.hover(target)
+  box = tab.bounding_box(target)
+  for _ in 0..2 {
+    page = tab.bounding_box(css("html"))
+    tab.finger_down(css("html"), box.x + box.width / 2 - page.x, box.y + box.height / 2 - page.y)
+    tab.finger_up()
+  }
 }

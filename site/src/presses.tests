@@ -1,0 +1,68 @@
+// A press saves the field or the cell that it leaves, and still acts on what was pressed.
+import test_tabs { BrowserTab, css, role }
+import ./reading {
+  cell, cell_text, click_slowly, first_guests, guests, has_announced, leave_open, open_laptop,
+  show_every_row, take_call, type_over,
+}
+
+with test_tabs
+
+fn take_terns_call(tab: BrowserTab) { take_call(tab, "Tern", "11 3.7 1.9 3") }
+
+fn fits(berth: Str) -> Text { css(".cell[data-berth='{berth}'] .suitable") }
+
+fn returns(tab: BrowserTab, berths: [Str]) -> Text {
+  show_every_row(tab)
+  berths.map(berth => cell_text(tab, berth, "returns")).join(", ")
+}
+
+test "a double click edits the cell that was pressed, though the open one raises a notice" {
+  tab = open_laptop()
+  leave_open(tab, "B3", "returns", "Wed")
+  tab.double_click(cell("B2", "returns"))
+  tab.type(css(".sheet input"), "Mar 20")
+  tab.press("enter")
+  expect returns(tab, ["B3", "B2", "B1"]) == "Wed Mar 3, Sat Mar 20, at home"
+  expect tab.texts(css(".must-move cite")) == ["Kittiwake"]
+}
+
+test "a click selects the cell that was pressed, though the open one reorders the rows" {
+  tab = open_laptop()
+  tab.click(role(:button, "Returns"))
+  leave_open(tab, "B4", "returns", "Mar 30")
+  tab.click(cell("B2", "returns"))
+  type_over(tab, "Mar 20")
+  expect returns(tab, ["B4", "B2", "C1"]) == "Tue Mar 30, Sat Mar 20, Sat Mar 6"
+}
+
+test "Fits and Place put the visitor in the berth that was pressed, though the rows are reordered" {
+  set_time_limit(120s)
+  tab = open_laptop()
+  take_terns_call(tab)
+  leave_open(tab, "B6", "returns", "tomorrow")
+  if each(true, false) {
+    tab.double_click(fits("C1"))
+  } else {
+    click_slowly(tab, "Place the visitor in C1", 2s)
+  }
+
+  expect returns(tab, ["B6"]) == "tomorrow"
+  expect guests(tab) == "A3 Dabchick, B3 Kittiwake, C1 Tern, C4 Morgenster, Q2 Petrel"
+}
+
+test "if the pressed berth drops out of a search, typing doesn't go to the one in its place" {
+  set_time_limit(120s)
+  tab = open_laptop()
+  tab.type("Search", "inner")
+  tab.press("enter")
+  leave_open(tab, "A2", "dock", "Middle")
+  if each(true, false) {
+    tab.click(cell("A2", "length"))
+  } else {
+    tab.double_click(cell("A2", "length"))
+  }
+
+  tab.press("9")
+  expect tab.count(css(".sheet input")) == 0 and tab.is_focused("Show all 21 berths")
+  expect reading.messages(tab) == ["Changed the dock at A2."]
+}
