@@ -200,6 +200,19 @@ test "one more night for all leaves out a guest who came due at midnight, and ha
   expect cell_text(tab, "A3", "leaves") == "tomorrow" and cell_text(tab, "B3", "leaves") == "today"
 }
 
+test "one more night for all leaves out a guest whose notice came of the cell that it saved" {
+  tab = open_in_hawaii()
+  slip_past_midnight(tab, () => {
+    edit_cell(tab, "A3", "leaves", "today")
+    edit_cell(tab, "B3", "leaves", "tomorrow")
+    reading.leave_open(tab, "C1", "depth", "2.9")
+  })
+
+  tab.click("One more night for all")
+  expect has_announced(tab, "Dabchick and Petrel now leave tomorrow.")
+  expect cell_text(tab, "B3", "leaves") == "today" and cell_text(tab, "C1", "depth") == "2.90"
+}
+
 test "a double click on one more night for all doesn't reach the notices that midnight brings" {
   set_time_limit(120s)
   tab = open_in_hawaii()

@@ -173,6 +173,13 @@ test "one more night for all goes by the notices that were showing when it was p
   expect leaving_days(tab) == after
 }
 
+test "one more night for all goes by those notices however long it's held" {
+  tab = open_on_march(3)
+  reading.leave_open(tab, "B3", "leaves", "today")
+  reading.click_slowly(tab, for_all, 2s)
+  expect leaving_days(tab) == "tomorrow, today, Tue Mar 9, tomorrow"
+}
+
 test "both buttons work by touch on a phone, where a double tap acts once" {
   set_time_limit(120s)
   open_office().close()

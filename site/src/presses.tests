@@ -1,8 +1,8 @@
 // A press saves the field or the cell that it leaves, and still acts on what was pressed.
-import test_tabs { BrowserTab, css, role }
+import test_tabs { BrowserTab, css, role, wait }
 import ./reading {
-  cell, cell_text, click_slowly, first_guests, guests, has_announced, leave_open, open_laptop,
-  show_every_row, take_call, type_over,
+  booked, cell, cell_text, click_slowly, edit_cell, first_guests, guests, has_announced, leave_open,
+  open_laptop, open_office, open_touch_screen, show_every_row, take_call, type_over,
 }
 
 with test_tabs
@@ -65,4 +65,71 @@ test "if the pressed berth drops out of a search, typing doesn't go to the one i
   tab.press("9")
   expect tab.count(css(".sheet input")) == 0 and tab.is_focused("Show all 21 berths")
   expect reading.messages(tab) == ["Changed the dock at A2."]
+}
+
+test "Place in B6 saves the margin, and places her in B6 however long it's held" {
+  set_time_limit(120s)
+  tab = open_laptop()
+  take_terns_call(tab)
+  tab.type(css("#margin"), "0.2")
+  click_slowly(tab, "Place in B6", each(100ms, 2s))
+  show_every_row(tab)
+  expect tab.value(css("#margin")).to_float() == 0.2
+  expect guests(tab) == "A3 Dabchick, B3 Kittiwake, B6 Tern, C4 Morgenster, Q2 Petrel"
+}
+
+test "Book in B6 saves the margin, and books her in B6" {
+  tab = open_laptop()
+  take_terns_call(tab)
+  tab.type(css("#arrives"), "Mar 2")
+  tab.type(css("#margin"), "0.2")
+  tab.click("Book in B6")
+  expect tab.value(css("#margin")).to_float() == 0.2
+    and booked(tab) == ["Tern B6 tomorrow to Fri Mar 5"]
+}
+
+test "a margin that's entered first changes the offer" {
+  tab = open_laptop()
+  take_terns_call(tab)
+  tab.type(css("#margin"), "0.2")
+  tab.press("enter")
+  tab.click("Place in B5")
+  expect has_announced(tab, "Placed Tern in B5")
+}
+
+test "Place in B6 is refused if the open cell rules B6 out, and the call stays on the slip" {
+  set_time_limit(120s)
+  tab = open_laptop()
+  take_terns_call(tab)
+  leave_open(tab, "B6", "returns", "tomorrow")
+  if each(true, false) { tab.click("Place in B6") } else { tab.double_click("Place in B6") }
+  expect has_announced(tab, "Tern wasn't placed. B6 won't do: holder back tomorrow.")
+  expect returns(tab, ["B6"]) == "tomorrow" and guests(tab) == first_guests
+  tab.click("Place in C1")
+  expect guests(tab) == "A3 Dabchick, B3 Kittiwake, C1 Tern, C4 Morgenster, Q2 Petrel"
+}
+
+test "a message that a press brings up doesn't take the click from the button under it" {
+  set_time_limit(120s)
+  tab = open_touch_screen()
+  take_terns_call(tab)
+  button = tab.bounding_box("Place in B6")
+  tab.resize(390, (button.y + 120).to_int() else panic("not a number"))
+  tab.type(css("#margin"), "0.2")
+  if each(true, false) { tab.tap("Place in B6") } else { tab.click("Place in B6") }
+  expect has_announced(tab, "Placed Tern in B6")
+  expect tab.bounding_boxes(css(".toast")).any(toast => toast.overlaps(button))
+}
+
+test "a double click on a notice doesn't place the visitor in the berth that slides under it" {
+  tab = open_office()
+  tab.resize(1024, 768)
+  tab.click("Check out Petrel")
+  wait(1s)
+  edit_cell(tab, "B3", "returns", "Mar 3")
+  take_terns_call(tab)
+  tab.double_click("Move Kittiwake to B6")
+  show_every_row(tab)
+  expect guests(tab) == "A3 Dabchick, B6 Kittiwake, C4 Morgenster"
+  expect tab.value(css("#visitor")) == "Tern"
 }
