@@ -1,8 +1,10 @@
 // A press saves the field or the cell that it leaves, and still acts on what was pressed.
+import random
 import test_tabs { BrowserTab, css, role, wait }
 import ./reading {
-  booked, cell, cell_text, click_slowly, edit_cell, first_guests, guests, has_announced, leave_open,
-  open_laptop, open_office, open_touch_screen, show_every_row, take_call, type_over,
+  booked, cell, cell_text, click_slowly, double_tap, edit_cell, first_guests, guests, has_announced,
+  leave_open, messages, open_laptop, open_office, open_touch_screen, show_every_row, take_call,
+  type_over,
 }
 
 with test_tabs
@@ -64,7 +66,7 @@ test "if the pressed berth drops out of a search, typing doesn't go to the one i
 
   tab.press("9")
   expect tab.count(css(".sheet input")) == 0 and tab.is_focused("Show all 21 berths")
-  expect reading.messages(tab) == ["Changed the dock at A2."]
+  expect messages(tab) == ["Changed the dock at A2."]
 }
 
 test "Place in B6 saves the margin, and places her in B6 however long it's held" {
@@ -132,4 +134,66 @@ test "a double click on a notice doesn't place the visitor in the berth that sli
   show_every_row(tab)
   expect guests(tab) == "A3 Dabchick, B6 Kittiwake, C4 Morgenster"
   expect tab.value(css("#visitor")) == "Tern"
+}
+
+// Each way in which the edit that a press saves can move the table's cells.
+table Upheaval   | news: Str {
+  notice_raised  | "Changed the holder's return at B3. Kittiwake must move."
+  notice_cleared | "Changed the guest's leaving day at Q2."
+  sorted         | "Changed the holder's return at B4."
+  regrouped      | "Changed the dock at A2."
+  ranked         | "Changed the holder's return at B6."
+  new_margin     | "Set the depth margin to 0.50 m. Kittiwake and Dabchick must move."
+}
+
+fn Upheaval.prepare(self, tab: BrowserTab) {
+  match self {
+    :sorted => tab.click(role(:button, "Returns"))
+    :regrouped => tab.click("Group by dock")
+    :ranked | :new_margin => tab.click("Try a sample call")
+    else => {}
+  }
+
+  match self {
+    :notice_raised => leave_open(tab, "B3", "returns", "Wed")
+    :notice_cleared => leave_open(tab, "Q2", "leaves", "Mar 5")
+    :sorted => leave_open(tab, "B4", "returns", "Mar 30")
+    :regrouped => leave_open(tab, "A2", "dock", "Quay")
+    :ranked => leave_open(tab, "B6", "returns", "tomorrow")
+    :new_margin => tab.type(css("#margin"), "0.5")
+  }
+}
+
+type Gesture = click | long_click | double_click | tap | double_tap
+
+test "whatever a press saves, what's typed next goes to the cell that was pressed" {
+  set_time_limit(240s)
+  upheaval = Upheaval.all[each(0..Upheaval.all.size)]
+  var draws = random.new(u64(Int(upheaval)))
+  tab = open_touch_screen(1366, 1500)
+  sample = tab.stored(:unsent, "marina")
+  for gesture in Gesture.all {
+    tab.store(:unsent, "marina", sample)
+    tab.reload()
+    upheaval.prepare(tab)
+
+    // The top row's second press may land on a heading, a filter or a notice.
+    berths = tab.texts(css(".cell[data-field='name']"))
+    berth = berths[if gesture == :double_click { 0 } else { draws.below(berths.size) }]
+    field = ["length", "width", "depth"][draws.below(3)]
+    target = cell(berth, field)
+    match gesture {
+      :click => tab.click(target)
+      :long_click => click_slowly(tab, target, 2s)
+      :double_click => tab.double_click(target)
+      :tap => tab.tap(target)
+      :double_tap => double_tap(tab, target)
+    }
+
+    if gesture is :click | :long_click | :tap { tab.press("9") }
+    tab.type(css(".sheet input"), "9.87")
+    tab.press("enter")
+    expect cell_text(tab, berth, field) == "9.87"
+    expect messages(tab).size == 2 and messages(tab).has(upheaval.news)
+  }
 }
