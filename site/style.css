@@ -42,6 +42,10 @@ main {
 .toasts { --toasts-inset: auto 1rem 5rem auto }
 .toast { max-height: 25dvh; overflow-y: auto }
 
+/* A message that comes up during a press mustn't take the click from what's under it. */
+main:active .toasts:not(:active),
+main:active .toasts:not(:active) * { pointer-events: none }
+
 /* On a phone, that's where an open dialog has its buttons. */
 @media (width < 560px) {
   :root:has(:modal) .toasts { --toasts-inset: auto 1rem 1rem auto }

@@ -13,6 +13,7 @@ import ./marina { Marina }
 import ./masthead { Masthead }
 import ./notice_board { NoticeBoard }
 import ./office
+import ./presses
 import ./radio { CallSlip }
 import ./sample
 
@@ -89,11 +90,7 @@ view Page() {
     }
   }
 
-  <main
-    on.keydown={press(event)}
-    on.mousedown={notice_board.hold_still()}
-    on.mouseup={notice_board.let_go()}
-  >
+  <main on.keydown={press(event)} on.mount={presses.listen()}>
     <Masthead/>
     if office.is_unreadable {
       <p class="alert danger" role="alert">

@@ -5,42 +5,16 @@ import ./bookings { Booking, BookingId }
 import ./days
 import ./extra_night { Departure }
 import ./flags { Flag }
-import ./marina { BerthId, Marina }
+import ./marina { BerthId }
 import ./office
 import ./wording
 
-data Notices { marina: Marina, flags: List<Flag>, flagged_bookings: List<BookingFlag> }
+live due_out = extra_night.due_out(office.marina, office.today)
 
-var held: Notices? = none
+live due_in = bookings.by_arrival(office.marina.bookings)
+  .filter(id => office.marina.bookings[id].is_due_in(office.today))
 
-live latest = Notices {
-  marina: office.marina,
-  flags: office.raised_flags,
-  flagged_bookings: office.flagged_bookings,
-}
-
-live shown = @held else @latest
-live due_out = extra_night.due_out(@shown.marina, office.today)
-
-live due_in = bookings.by_arrival(@shown.marina.bookings)
-  .filter(id => @shown.marina.bookings[id].is_due_in(office.today))
-
-live count = @shown.flags.size + @shown.flagged_bookings.size + @due_out.size + @due_in.size
-
-// A press can save the field that it leaves, and a new notice would then push the button from under
-// the pointer. So the notices wait for the release, or for a second if that's never heard.
-pub action hold_still() {
-  restart if running
-
-  @held = @latest
-  await sleep(1s)
-  @held = none
-}
-
-pub fn let_go() {
-  hold_still.stop()
-  @held = none
-}
+live count = office.raised_flags.size + office.flagged_bookings.size + @due_out.size + @due_in.size
 
 // The page drops a double click's second half only if another control has slid under it. These
 // buttons may stay, after a refusal or when a new date has brought new notices.
@@ -54,38 +28,28 @@ pub view NoticeBoard() {
   <section class="notices">
     <header>
       <h2>"To see to ({@count})"</h2>
-      if @due_out.size >= 2 { <OneMoreNightForAll/> }
+      if @due_out.size >= 2 {
+        <button class="small" on.click={give_one_more_night(event, @due_out)}>
+          "One more night for all"
+        </button>
+      }
     </header>
     // The list may scroll and have no buttons, so Tab has to stop on it.
     <ul class="board" aria-label="To see to" tabindex="0">
-      for flag in @shown.flags {
+      for flag in office.raised_flags {
         <MustMove flag={flag}/>
       }
-      for flag in @shown.flagged_bookings {
+      for flag in office.flagged_bookings {
         <BookingMustMove flag={flag}/>
       }
       for departure in @due_out {
         <DueOut departure={departure}/>
       }
       for id in @due_in {
-        <DueIn id={id} booking={@shown.marina.bookings[id]}/>
+        <DueIn id={id} booking={office.marina.bookings[id]}/>
       }
     </ul>
   </section>
-}
-
-// The notices are held until the click, so that it covers just those that showed at the press.
-view OneMoreNightForAll() {
-  <button
-    class="small"
-    on.mouseup={event.stop_propagation()}
-    on.click={
-      give_one_more_night(event, @due_out)
-      let_go()
-    }
-  >
-    "One more night for all"
-  </button>
 }
 
 view MustMove(flag: Flag) {

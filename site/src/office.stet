@@ -27,6 +27,9 @@ data Version { marina: Marina, news: Text }
 // Edits that are waiting for a yes, and the names that they would take off the table.
 pub data Question { changes: List<Edit>, losses: List<Loss> }
 
+// All that the page is drawn from.
+data Scene { marina: Marina, today: Day, flags: List<Flag>, flagged_bookings: List<BookingFlag> }
+
 data NobodyStays {}
 
 pub fn current_day() -> Day {
@@ -34,9 +37,8 @@ pub fn current_day() -> Day {
   date.day_number()
 }
 
-// The date that's showing. Just after midnight, or as a laptop wakes, it's behind the clock's.
-pub var today = current_day()
-
+var latest_day = current_day()
+var held: Scene? = none
 var history = undo.History<Version>.new(max_steps: 200)
 var latest_news = ""
 var first_marina = sample.marina(current_day())
@@ -44,9 +46,21 @@ var first_marina = sample.marina(current_day())
 live saved =
   storage.slot("marina", @first_marina, area: :unsent, on.outside_change: @history.clear())
 
-pub live marina: Marina = @saved.value
-pub live raised_flags: List<Flag> = flags.all(@marina, @today)
-pub live flagged_bookings: List<BookingFlag> = booking_flags.all(@marina, @today)
+live newest = Scene {
+  marina: @saved.value,
+  today: @latest_day,
+  flags: flags.all(@saved.value, @latest_day),
+  flagged_bookings: booking_flags.all(@saved.value, @latest_day),
+}
+
+// These are what's showing, and no change is judged by them. They stand still during a press, and
+// just after midnight, or as a laptop wakes, the date is behind the clock's.
+live shown = @held else @newest
+pub live marina: Marina = @shown.marina
+pub live today: Day = @shown.today
+pub live raised_flags: List<Flag> = @shown.flags
+pub live flagged_bookings: List<BookingFlag> = @shown.flagged_bookings
+
 pub live can_undo = @history.can_undo()
 pub live can_redo = @history.can_redo()
 pub live is_unreadable = @saved.is_unreadable
@@ -66,9 +80,14 @@ task follow_the_date {
 
 fn update_date() -> ignorable Day {
   day = current_day()
-  @today = day
+  @latest_day = day
   day
 }
+
+// Changes are still saved, but the page doesn't show them until `let_go`.
+pub fn hold_still() { @held = @shown }
+
+pub fn let_go() { @held = none }
 
 pub fn read_day(typed: Str) -> Day? { days.read(typed, update_date()) }
 
@@ -98,8 +117,8 @@ fn commit<E>(make_change: pure fn(edit Marina) -> Text fails E) fails E {
 
 // The id and name of each guest and booking that has to move.
 fn flagged_boats() -> List<(Int, Text)> {
-  guests: List<(Int, Text)> = @raised_flags.map(flag => (flag.id, flag.guest.name))
-  guests + @flagged_bookings.map(flag => (flag.id, flag.booking.name))
+  guests: List<(Int, Text)> = @newest.flags.map(flag => (flag.id, flag.guest.name))
+  guests + @newest.flagged_bookings.map(flag => (flag.id, flag.booking.name))
 }
 
 // These do nothing. They show each change to the claims in app.stet, which have to allow it.
@@ -114,11 +133,11 @@ pub fn refuse(why: Str) -> ignorable Bool {
 }
 
 fn explain(refusal: Unsuitable) -> Text {
-  "{refusal.berth} won't do: {wording.obstacles(refusal.obstacles, @today)}."
+  "{refusal.berth} won't do: {wording.obstacles(refusal.obstacles, @latest_day)}."
 }
 
 fn explain_limit(refusal: StayTooLong) -> Text {
-  latest = days.label(refusal.latest, @today)
+  latest = days.label(refusal.latest, @latest_day)
   "A stay lasts up to {max_nights} nights, so {refusal.guest} has to leave by {latest}."
 }
 
@@ -161,7 +180,7 @@ pub fn book(name: Name, call: Call, at: BerthId) -> Bool {
 // question to ask.
 pub fn edit_cells(entered: [Edit]) -> Int {
   changes = edits.read_days(entered, update_date()) catch unread {
-    berth = @marina.berths[unread.berth].name
+    berth = @saved.value.berths[unread.berth].name
     return refuse_edits("In {berth}, {unread.heading}: {unread.why.advice}")
   }
 
@@ -254,13 +273,13 @@ pub fn give_one_more_night(asked: [Departure]) {
     return
   }
 
-  refused = extra_night.due_out(@marina, day).filter(departure => ids.has(departure.id))
+  refused = extra_night.due_out(@saved.value, day).filter(departure => ids.has(departure.id))
   if not refused.is_empty() { refuse(why_no_more_nights(refused, day)) }
 }
 
 // Finds the reasons by trying each guest on a copy of the marina.
 fn why_no_more_nights(refused: [Departure], day: Day) -> Text {
-  var trial = copy @marina, reasons = List<Text>()
+  var trial = copy @saved.value, reasons = List<Text>()
   for Departure { id, guest } in refused {
     extra_night.give(edit trial, id, day) catch failure {
       reasons.push(match failure {
@@ -401,13 +420,13 @@ pub fn redo_change() {
 // Reading again brings in any change from another tab, which clears the history.
 fn newest_version() -> Version {
   @saved.read_again()
-  Version { marina: @marina, news: @latest_news }
+  Version { marina: @saved.value, news: @latest_news }
 }
 
 fn restore(take version: Version, announcement: Str) {
   claim toasts.show called
 
-  was = @marina
+  was = @saved.value
   version.marina.skip_ids_used_by(was)
   about_to_restore(was, version.marina)
   @saved.set(version.marina)

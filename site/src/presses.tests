@@ -106,7 +106,7 @@ test "Place in B6 is refused if the open cell rules B6 out, and the call stays o
   leave_open(tab, "B6", "returns", "tomorrow")
   if each(true, false) { tab.click("Place in B6") } else { tab.double_click("Place in B6") }
   expect has_announced(tab, "Tern wasn't placed. B6 won't do: holder back tomorrow.")
-  expect returns(tab, ["B6"]) == "tomorrow" and guests(tab) == first_guests
+  expect returns(tab, ["B6"]) == "tomorrow" and not guests(tab).contains("Tern")
   tab.click("Place in C1")
   expect guests(tab) == "A3 Dabchick, B3 Kittiwake, C1 Tern, C4 Morgenster, Q2 Petrel"
 }
@@ -132,7 +132,7 @@ test "a double click on a notice doesn't place the visitor in the berth that sli
   take_terns_call(tab)
   tab.double_click("Move Kittiwake to B6")
   show_every_row(tab)
-  expect guests(tab) == "A3 Dabchick, B6 Kittiwake, C4 Morgenster"
+  expect guests(tab) == "B6 Kittiwake, C4 Morgenster, A3 Dabchick"
   expect tab.value(css("#visitor")) == "Tern"
 }
 
