@@ -7,6 +7,7 @@ import ./edits { Edit }
 import ./guest_card
 import ./night_strip { Legend, nights_shown }
 import ./office
+import ./pointing
 import ./radio
 import ./search
 import ./sheet { Row, Status }
@@ -35,7 +36,6 @@ fn columns(has_call: Bool) -> List<Column> {
 pub view BerthTable() {
   var is_grouped = false
   var was_all_saved = true
-  var last_tapped: (Size, Size)? = none
 
   live order = match radio.call {
     some(call) => search.ranked(office.marina, call.boat, call.stay, office.today)
@@ -52,6 +52,7 @@ pub view BerthTable() {
     on.edit: save(value),
     on.open: open(value),
   )
+  live pointer = pointing.pointer(@table, @cursor)
 
   // The grid reports a paste or a Delete as done, even if the office hasn't saved those cells.
   live has_false_news = not @was_all_saved and @cursor.news.starts_with("Changed")
@@ -86,18 +87,6 @@ pub view BerthTable() {
     }
   }
 
-  // The grid begins a drag at a mousedown and ends it at a pointerup, but a tap sends those in the
-  // other order. The next touch would carry on the drag, which gives up any open edit.
-  fn end_drag() { @cursor.end_drag() }
-
-  // A finger may have no double click, so a second tap on a cell edits it.
-  fn tap() {
-    cell = @cursor.cell else return
-    tapped = (cell.line, cell.column)
-    if tapped == @last_tapped and @cursor.editing is none { _ = @cursor.begin() }
-    @last_tapped = tapped
-  }
-
   // A new call puts the best berths at the top, whatever the table was sorted by.
   task show_best_first {
     restart on radio.call
@@ -119,8 +108,9 @@ pub view BerthTable() {
       class.settling={cells.are_rows_settling}
       role="presentation"
       cell={Cell}
-      on.mouseup={end_drag()}
-      on.click={if event.touch { tap() }}
+      on.mousedown={@pointer.press(event)}
+      on.mouseup={@pointer.release()}
+      on.click={if event.touch { @pointer.tap(event) }}
     >
       view editor(editing) {
         if editing.column.field is "returns" | "leaves" {
@@ -155,7 +145,7 @@ view Tools(table: data_table.table<Row>, edit is_grouped: Bool) {
     <data_table.Filter table={table} field="dock"/>
     <label><input type="checkbox" checked={edit @is_grouped}/>"Group by dock"</label>
     if table.shown_query.is_filtered() {
-      <button class="link" on.click={table.show(table.shown_query.unfiltered())}>
+      <button id="show-all" class="link" on.click={table.show(table.shown_query.unfiltered())}>
         "Show all {table.records.size} berths"
       </button>
     }

@@ -136,6 +136,29 @@ test "a double click on a notice doesn't place the visitor in the berth that sli
   expect tab.value(css("#visitor")) == "Tern"
 }
 
+test "a double tap's second half doesn't reach the berth that the first half put under it" {
+  set_time_limit(120s)
+  tab = open_touch_screen(1024, 1500)
+  take_terns_call(tab)
+  leave_open(tab, "B6", "returns", "tomorrow")
+  (target, news) = each(
+    (fits("C1"), "Placed Tern in C1 for 3 nights."),
+    ("Place the visitor in C1", "Placed Tern in C1 for 3 nights."),
+    ("Place the visitor in B6", "Tern wasn't placed. B6 won't do: holder back tomorrow."),
+    ("Place in B6", "Tern wasn't placed. B6 won't do: holder back tomorrow."),
+  )
+  double_tap(tab, target)
+  expect messages(tab).sorted() == ["Changed the holder's return at B6.", news]
+  expect tab.count(css("dialog, .sheet input")) == 0
+}
+
+test "a double tap that brings a question doesn't answer it, or open a cell behind it" {
+  tab = open_touch_screen()
+  leave_open(tab, "B3", "guest", "Fulmar")
+  double_tap(tab, cell("B2", "guest"))
+  expect tab.is_focused("Cancel") and tab.count(css(".sheet input")) == 0 and messages(tab) == []
+}
+
 // Each way in which the edit that a press saves can move the table's cells.
 table Upheaval   | news: Str {
   notice_raised  | "Changed the holder's return at B3. Kittiwake must move."
@@ -177,9 +200,11 @@ test "whatever a press saves, what's typed next goes to the cell that was presse
     tab.reload()
     upheaval.prepare(tab)
 
-    // The top row's second press may land on a heading, a filter or a notice.
+    // The top row's second press may land on a heading, a filter or a notice. No time passes within
+    // a test's double click, so it's the double tap that sees the page change between its halves.
     berths = tab.texts(css(".cell[data-field='name']"))
-    berth = berths[if gesture == :double_click { 0 } else { draws.below(berths.size) }]
+    berth =
+      berths[if gesture is :double_click | :double_tap { 0 } else { draws.below(berths.size) }]
     field = ["length", "width", "depth"][draws.below(3)]
     target = cell(berth, field)
     match gesture {

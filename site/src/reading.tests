@@ -204,8 +204,9 @@ pub fn double_tap(tab: BrowserTab, target: Str) {
   tab.hover(target)
   box = tab.bounding_box(target)
   for _ in 0..2 {
-    page = tab.bounding_box(css("html"))
-    tab.finger_down(css("html"), box.x + box.width / 2 - page.x, box.y + box.height / 2 - page.y)
+    top = css(if tab.count(css("dialog")) > 0 { "dialog" } else { "html" })
+    corner = tab.bounding_box(top)
+    tab.finger_down(top, box.x + box.width / 2 - corner.x, box.y + box.height / 2 - corner.y)
     tab.finger_up()
   }
 }

@@ -1,5 +1,5 @@
 // Editing the table on a touch screen.
-import test_tabs { BrowserTab, css }
+import test_tabs { BrowserTab, css, role }
 import ./reading {
   cell, cell_text, leave_open, leave_open_by_touch, messages, open_office, open_touch_screen,
 }
@@ -32,6 +32,13 @@ test "a tap on another cell asks about a guest's new name" {
   expect tab.has_text(css("body"), "B3: Kittiwake becomes Fulmar.")
   tab.tap("Cancel")
   expect cell_text(tab, "B3", "guest") == "Kittiwake" and tab.is_disabled("Undo")
+}
+
+test "a tap on a heading doesn't edit the cell that was tapped before it" {
+  tab = open_touch_screen(1366, 768)
+  tab.tap(cell("A1", "name"))
+  tab.tap(role(:button, "Berth"))
+  expect tab.count(css(".sheet input")) == 0
 }
 
 // For each of B3's cells that can be edited, a text that's kept or asked about, and one that's not.
