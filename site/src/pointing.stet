@@ -41,8 +41,8 @@ pub helper pointer(table: data_table.table<Row>, cursor: grid.cursor<Row>) {
     if not cursor.lines.any(line => cursor.key_of(line) == ended.row) { Window.focus("show-all") }
   }
 
-  // The cursor has followed its row. If the grid has lost the focus, that row has gone, or there's a
-  // question to answer.
+  // The cursor has followed its row. If the grid has lost the focus, that row has gone, or there's
+  // a question to answer.
   task finish_double_click {
     run while presses.has_strayed_from_cell
 

@@ -1,0 +1,101 @@
+// Clicking and dragging at the edges of the scrolled table.
+import test_tabs { BoundingBox, BrowserTab, css, wait }
+import ./reading {
+  cell_text, has_announced, messages, open_laptop, open_office, point_to, show_every_row, take_call,
+  type_over,
+}
+
+with test_tabs
+
+const row_height = 36.0
+
+// The whole of a cell, with its padding.
+fn box_of(tab: BrowserTab, berth: Str, field: Str) -> BoundingBox {
+  tab.bounding_box(css("td:has([data-berth='{berth}'][data-field='{field}'])"))
+}
+
+fn scroll(tab: BrowserTab, right: F64, down: F64) {
+  tab.scroll_by(css(".sheet"), right, down)
+  wait(1s)
+}
+
+// The mouse slips a pixel sideways while it's down.
+fn slipping_click(tab: BrowserTab, x: F64, y: F64, time: Duration = 100ms) {
+  point_to(tab, x, y)
+  tab.pointer_down()
+  wait(time)
+  point_to(tab, x + 1, y)
+  tab.pointer_up()
+}
+
+fn drag(tab: BrowserTab, from: (F64, F64), to: (F64, F64)) {
+  point_to(tab, from.0, from.1)
+  tab.pointer_down()
+  point_to(tab, to.0, to.1)
+  wait(500ms)
+  tab.pointer_up()
+}
+
+fn returns(tab: BrowserTab) -> List<Text> {
+  show_every_row(tab)
+  ["B2", "B3", "B4", "B5", "B6"].map(berth => cell_text(tab, berth, "returns"))
+}
+
+test "a slipping click on the top row edits that berth alone" {
+  set_time_limit(120s)
+  tab = open_laptop()
+  (hidden, time) = each((0.0, 100ms), (0.0, 1s), (12.0, 100ms))
+  scroll(tab, 0, 8 * row_height + hidden)
+  box = box_of(tab, "B3", "returns")
+  slipping_click(tab, box.x + 30, box.y + hidden + 10, time: time)
+  type_over(tab, "Mar 4")
+  expect messages(tab) == ["Changed the holder's return at B3. Kittiwake must move."]
+  expect returns(tab) == ["Fri Mar 5", "Thu Mar 4", "tomorrow", "Sat Mar 13", "Mon Mar 8"]
+}
+
+test "a paste or a Delete after a slipping click on the top row changes that berth alone" {
+  set_time_limit(120s)
+  tab = open_laptop()
+  scroll(tab, 0, 8 * row_height)
+  box = box_of(tab, "B3", "returns")
+  slipping_click(tab, box.x + 30, box.y + 10)
+  is_paste = each(true, false)
+  if is_paste { tab.paste(css("[role=grid]"), "Mar 20") } else { tab.press("delete") }
+  expect messages(tab).size == 1 and has_announced(tab, "Changed the holder's return at B3.")
+  expect returns(tab)[1] == if is_paste { "Sat Mar 20" } else { "at home" }
+}
+
+test "a drag from the top row, or up to it, selects just the cells that it crossed" {
+  set_time_limit(120s)
+  tab = open_laptop()
+  scroll(tab, 0, 8 * row_height)
+  box = box_of(tab, "B3", "returns")
+  b3 = (box.x + 30, box.y + 10)
+  b5 = (box.x + 30, box.y + 2.5 * row_height)
+  if each(true, false) { drag(tab, b3, b5) } else { drag(tab, b5, b3) }
+  tab.paste(css("[role=grid]"), "Mar 20")
+  expect messages(tab) == ["Changed 3 cells."]
+  expect returns(tab) == ["Fri Mar 5", "Sat Mar 20", "Sat Mar 20", "Sat Mar 20", "Mon Mar 8"]
+}
+
+test "a slipping click beside the Berth column edits that cell alone" {
+  tab = open_office()
+  tab.resize(700, 1200)
+  scroll(tab, 432, 0)
+  box = box_of(tab, "A2", "holder")
+  slipping_click(tab, box.x + 14, box.y + 18)
+  type_over(tab, "Ann Lee")
+  expect messages(tab) == ["Changed the holder at A2."]
+  expect cell_text(tab, "A2", "holder") == "Ann Lee"
+}
+
+test "Place on the top row puts the visitor in that berth" {
+  set_time_limit(120s)
+  tab = open_laptop()
+  take_call(tab, "Tern", "7.5 2.7 1.1 2")
+  berth = tab.texts(css(".cell[data-field='name']"))[3]
+  scroll(tab, 0, 3 * row_height + 12)
+  button = tab.bounding_box("Place the visitor in {berth}")
+  slipping_click(tab, button.x + 10, button.y + 12)
+  expect messages(tab) == ["Placed Tern in {berth} for 2 nights."]
+}
