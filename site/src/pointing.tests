@@ -1,4 +1,5 @@
 // Clicking and dragging at the edges of the scrolled table.
+import random
 import test_tabs { BoundingBox, BrowserTab, css, wait }
 import ./reading {
   cell_text, has_announced, messages, open_laptop, open_office, point_to, show_every_row, take_call,
@@ -98,4 +99,74 @@ test "Place on the top row puts the visitor in that berth" {
   button = tab.bounding_box("Place the visitor in {berth}")
   slipping_click(tab, button.x + 10, button.y + 12)
   expect messages(tab) == ["Placed Tern in {berth} for 2 nights."]
+}
+
+// A point up to 40 pixels inside one edge of the area, and anywhere along it.
+fn near_edge(area: BoundingBox, edge: Int, edit draws: random.Rng) -> (F64, F64) {
+  depth = 2 + 38 * draws.float()
+  x = area.x + 2 + (area.width - 8) * draws.float()
+  y = area.y + 2 + (area.height - 4) * draws.float()
+  match edge {
+    0 => (x, area.y + depth)
+    1 => (area.x + depth, y)
+    2 => (x, area.y + area.height - depth)
+    else => (area.x + area.width - 4 - depth, y)
+  }
+}
+
+// What's in sight of the cells that scroll both ways, short of the scroll bars.
+fn open_area(tab: BrowserTab) -> BoundingBox {
+  (sheet, corner) = (tab.bounding_box(css(".sheet")), tab.bounding_box(css("th:first-child")))
+  (x, y) = (corner.x + corner.width, corner.y + corner.height)
+  BoundingBox {
+    x,
+    y,
+    width: sheet.x + sheet.width - 16 - x,
+    height: sheet.y + sheet.height - 16 - y,
+  }
+}
+
+// The browser rounds a point on a line between cells, so this moves it off the line.
+fn inside(cells: [BoundingBox], point: (F64, F64)) -> (F64, F64) {
+  dot = BoundingBox { x: point.0, y: point.1, width: 0.01, height: 0.01 }
+  box = cells.first_where(it => it.overlaps(dot)) else panic("no cell is there")
+  (
+    point.0.clamp(box.x + 1.5, box.x + box.width - 1.5),
+    point.1.clamp(box.y + 1.5, box.y + box.height - 1.5),
+  )
+}
+
+test "at any edge and any scroll, a click selects its cell, and a drag the block between its ends" {
+  set_time_limit(180s)
+  (width, height) = each((1366, 768), (1000, 650), (700, 1200))
+  tab = open_office()
+  tab.resize(width, height)
+  var draws = random.new(u64(width))
+  for round in 0..8 {
+    scroll(tab, -2000, -2000)
+    scroll(tab, F64(draws.below(400)), F64(draws.below(400)))
+    cells = tab.bounding_boxes(css("td:not(:first-child)"))
+    area = open_area(tab)
+    from = inside(cells, near_edge(area, round % 4, edit draws))
+    is_drag = round >= 4
+    to = if is_drag { inside(cells, near_edge(area, draws.below(4), edit draws)) } else { from }
+    if is_drag { drag(tab, from, to) } else { slipping_click(tab, from.0, from.1) }
+
+    span = BoundingBox {
+      x: min(from.0, to.0),
+      y: min(from.1, to.1),
+      width: (from.0 - to.0).abs() + 0.01,
+      height: (from.1 - to.1).abs() + 0.01,
+    }
+
+    expect tab.bounding_boxes(css("td[aria-selected=true]"))
+      == cells.filter(it => it.overlaps(span))
+  }
+}
+
+test "a click that slips over the line between two cells selects just the one that was pressed" {
+  tab = open_laptop()
+  box = box_of(tab, "A2", "returns")
+  drag(tab, (box.x + 30, box.y + box.height - 1.5), (box.x + 30, box.y + box.height + 1.5))
+  expect tab.texts(css("td[aria-selected=true]")) == ["Wed Mar 10"]
 }
