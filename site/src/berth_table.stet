@@ -108,8 +108,10 @@ pub view BerthTable() {
       class.settling={cells.are_rows_settling}
       role="presentation"
       cell={Cell}
+      on.pointerdown={@pointer.before_press()}
       on.mousedown={@pointer.press(event)}
-      on.mouseup={@pointer.release()}
+      on.mousemove={@pointer.drag(event)}
+      on.mouseover={@pointer.drag(event)}
       on.click={if event.touch { @pointer.tap(event) }}
     >
       view editor(editing) {

@@ -7,22 +7,47 @@ import extra/data_table/grid
 import ./presses
 import ./sheet { Row }
 
+// A press that moves no further than this is a click, even if it slips onto the next cell.
+const slip_pixels = 4.0
+
 // `row` is the key that stays with a row wherever it moves.
-data Press { row: Text }
+data Press { row: Text, x: F64, y: F64, is_drag: Bool = false }
+
+data Scroll { id: Text, left: Int, top: Int }
 
 pub helper pointer(table: data_table.table<Row>, cursor: grid.cursor<Row>) {
   var pressed: Press? = none
+  var scrolls: List<Scroll> = []
   var last_tapped: (Text, Size)? = none
 
-  // The grid has already saved any open edit, and selected the cell.
+  pub fn before_press() { @scrolls = read_scrolls() }
+
+  // The grid has saved any open edit, selected the cell and begun a drag of its own. That takes in
+  // any cell that comes under the pointer, and after a tap it goes on until the next touch, which
+  // then gives up an open edit. So `drag` takes its place.
   pub fn press(event: PointerEvent) {
+    cursor.end_drag()
+    if cursor.editing is not none { return }
+
     cell = cell_under(event) else return
-    @pressed = Press { row: row_of(cell) }
+    scroll_back(@scrolls)
+    @pressed = Press { row: row_of(cell), x: event.client_x, y: event.client_y }
   }
 
-  // The grid begins a drag at a mousedown and ends it at a pointerup, but a tap sends those in the
-  // other order. The next touch would carry on the drag, which gives up any open edit.
-  pub fn release() { cursor.end_drag() }
+  pub fn drag(event: PointerEvent) {
+    if browser.event_of(event.handle)?.as<MouseEvent>()?.buttons != 1 { return }
+
+    edit began = @pressed else return
+    if max((event.client_x - began.x).abs(), (event.client_y - began.y).abs()) > slip_pixels {
+      began.is_drag = true
+    }
+
+    if began.is_drag and cell_under(event) is some(cell) {
+      before = read_scrolls()
+      cursor.go_to(cell, extend: true)
+      scroll_back(before)
+    }
+  }
 
   // A finger may have no double click, so a second tap on a cell edits it.
   pub fn tap(event: PointerEvent) {
@@ -62,4 +87,19 @@ pub helper pointer(table: data_table.table<Row>, cursor: grid.cursor<Row>) {
 
     none
   }
+}
+
+fn read_scrolls() -> List<Scroll> { [scroll_of("html", "html"), scroll_of("sheet", "#sheet")] }
+
+fn scroll_of(id: Str, selector: Str) -> Scroll {
+  box = document.query_selector(selector) else panic("the table isn't drawn")
+  Scroll { id, left: whole(box.scroll_left), top: whole(box.scroll_top) }
+}
+
+fn whole(pixels: F64) -> Int { pixels.round().to_int() else panic("a scroll has no size") }
+
+// The grid scrolls its cursor well clear of the edges, which would put another cell under the
+// pointer.
+fn scroll_back(scrolls: [Scroll]) {
+  for was in scrolls { Window.scroll(was.id, was.left, was.top) }
 }

@@ -115,14 +115,14 @@ fn near_edge(area: BoundingBox, edge: Int, edit draws: random.Rng) -> (F64, F64)
 }
 
 // What's in sight of the cells that scroll both ways, short of the scroll bars.
-fn open_area(tab: BrowserTab) -> BoundingBox {
+fn open_area(tab: BrowserTab, window_height: Int) -> BoundingBox {
   (sheet, corner) = (tab.bounding_box(css(".sheet")), tab.bounding_box(css("th:first-child")))
   (x, y) = (corner.x + corner.width, corner.y + corner.height)
   BoundingBox {
     x,
     y,
     width: sheet.x + sheet.width - 16 - x,
-    height: sheet.y + sheet.height - 16 - y,
+    height: min(sheet.y + sheet.height - 16, F64(window_height)) - y,
   }
 }
 
@@ -146,7 +146,7 @@ test "at any edge and any scroll, a click selects its cell, and a drag the block
     scroll(tab, -2000, -2000)
     scroll(tab, F64(draws.below(400)), F64(draws.below(400)))
     cells = tab.bounding_boxes(css("td:not(:first-child)"))
-    area = open_area(tab)
+    area = open_area(tab, height)
     from = inside(cells, near_edge(area, round % 4, edit draws))
     is_drag = round >= 4
     to = if is_drag { inside(cells, near_edge(area, draws.below(4), edit draws)) } else { from }
