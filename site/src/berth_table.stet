@@ -52,7 +52,7 @@ pub view BerthTable() {
     on.edit: save(value),
     on.open: open(value),
   )
-  live pointer = pointing.pointer(@table, @cursor)
+  live pointer = pointing.pointer(@table, @cursor, on.lose_row: focus_way_back())
 
   // The grid reports a paste or a Delete as done, even if the office hasn't saved those cells.
   live has_false_news = not @was_all_saved and @cursor.news.starts_with("Changed")
@@ -85,6 +85,11 @@ pub view BerthTable() {
       "verdict" => radio.place_in(row.id)
       else => guest_card.open(row.guest_id else return)
     }
+  }
+
+  // The keys go to the control that would bring a hidden row back, and not to its neighbor.
+  fn focus_way_back() {
+    Window.focus(if @table.shown_query.is_filtered() { "show-all" } else { "group-by-dock" })
   }
 
   // A new call puts the best berths at the top, whatever the table was sorted by.
@@ -145,7 +150,7 @@ view Tools(table: data_table.table<Row>, edit is_grouped: Bool) {
     <data_table.Search table={table}/>
     <data_table.Filter table={table} field="status"/>
     <data_table.Filter table={table} field="dock"/>
-    <label><input type="checkbox" checked={edit @is_grouped}/>"Group by dock"</label>
+    <label><input id="group-by-dock" type="checkbox" checked={edit @is_grouped}/>"Group by dock"</label>
     if table.shown_query.is_filtered() {
       <button id="show-all" class="link" on.click={table.show(table.shown_query.unfiltered())}>
         "Show all {table.records.size} berths"

@@ -15,7 +15,9 @@ data Press { row: Text, x: F64, y: F64, is_drag: Bool = false }
 
 data Scroll { id: Text, left: Int, top: Int }
 
-pub helper pointer(table: data_table.table<Row>, cursor: grid.cursor<Row>) {
+// `on.lose_row` says that the edit that a press saved has taken the pressed row out of the table,
+// which leaves the cursor on another berth.
+pub helper pointer(table: data_table.table<Row>, cursor: grid.cursor<Row>, on.lose_row) {
   var pressed: Press? = none
   var scrolls: List<Scroll> = []
   var last_tapped: (Text, Size)? = none
@@ -57,13 +59,11 @@ pub helper pointer(table: data_table.table<Row>, cursor: grid.cursor<Row>) {
     @last_tapped = tapped
   }
 
-  // The edit that a press saved can take the pressed row out of a search or a filter. The cursor is
-  // then on another berth, so the keys mustn't reach it.
   task end_press {
     run while not presses.is_down
 
     ended = @pressed.take() else return
-    if not cursor.lines.any(line => cursor.key_of(line) == ended.row) { Window.focus("show-all") }
+    if not cursor.lines.any(line => cursor.key_of(line) == ended.row) { on.lose_row() }
   }
 
   // The cursor has followed its row. If the grid has lost the focus, that row has gone, or there's

@@ -69,6 +69,16 @@ test "if the pressed berth drops out of a search, typing doesn't go to the one i
   expect messages(tab) == ["Changed the dock at A2."]
 }
 
+test "nor does it if the pressed berth goes into a folded group" {
+  tab = open_office()
+  tab.click("Group by dock")
+  tab.click(css(".table-group button", showing: "Quay"))
+  leave_open(tab, "A2", "dock", "Quay")
+  tab.click(cell("A2", "length"))
+  tab.press("9")
+  expect tab.count(css(".sheet input")) == 0 and tab.is_focused("Group by dock")
+}
+
 test "Place in B6 saves the margin, and places her in B6 however long it's held" {
   set_time_limit(120s)
   tab = open_laptop()
