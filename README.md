@@ -20,7 +20,7 @@ It's written in Stet, whose pages are experimental, and has only been tried in C
 
 ## The rules
 
-These are **proved**, for every marina, boat and stay, except where a line says otherwise. The proofs cover the rules, and not that a click reaches the berth or boat that you meant. REVIEWS.md has cases where it doesn't.
+These are **proved**, for every marina, boat and stay, except where a line says otherwise. The proofs cover the rules. That a click reaches the berth or boat that you pressed is only tested.
 
 **Finding a berth**
 
@@ -52,7 +52,7 @@ These are **proved**, for every marina, boat and stay, except where a line says 
 
 **Editing the table**
 
-- An edit or a paste changes just its own cells, except that clearing a holder clears her date. It never adds, removes or moves a guest, alters his boat's size or changes a booking.
+- An edit or a paste changes just its own cells, except that clearing a holder clears her date. It never adds or removes a guest, moves him to another row, alters his boat's size or changes a booking. A guest stays with his row when its berth is renamed.
 - It's refused, as a whole, exactly when it would give two berths one name, give a return date to no holder, clear a guest's cell, edit a guest who isn't there, or set a leaving day that has passed or is refused above. A paste that also changes a berth is judged by the berth's new details.
 - The question before an edit lists exactly the guests that it would rename and the holders that it would clear.
 - A pasted date means the same day as if it were typed, or else is refused. One that could be typed is always taken if it's at most 182 days ahead.
@@ -78,11 +78,28 @@ These are **checked as the page runs**: that sizes, the margin and the nights ar
 These are also **only tested**:
 
 - working out today's date, that a day is the same in every browser language, and refusing a date in figures or a pasted one that needs its year
+- where a two-digit year counts, and that two days of a month aren't taken for a day and a year
+- everything under Clicks and taps, though the tests can't pause between the halves of a mouse's double click, so a double tap stands in for that
 - that a refused or canceled edit saves nothing, that a double click acts once, and the question's focus
 - the wording of reasons and messages, which bookings a message names, and the reasons for refusing a booking's new dates
 - the room to spare, the order of berths that fail, and the counts of notices and free berths
 - sorting, filters, groups, the drawings and the layout
 - Undo, saving and two tabs at once
+
+## Clicks and taps
+
+- A click, a double click or a tap acts on the berth that was pressed, and never on another that moves into its place.
+- A click selects just its cell, at any edge of the table. Dragging selects the cells from there to the pointer.
+- Pressing another cell, with the mouse or a finger, first saves the open cell or the margin, or else refuses it or asks about it. So does pressing a button.
+- **Place in B6** and **Book in B6** then use B6. If it no longer suits, the message says why, and the call stays on the slip.
+
+Where the ticket was silent:
+
+- What a press saves is announced at once, but the page shows it only when you let go.
+- A press that moves up to 4 pixels is still a click. Neither a press nor a drag scrolls the table, so turn the wheel or use Shift to select more.
+- If the page changes between the halves of a double click, the second half doesn't reach whatever is now under the pointer. Two taps in one place within half a second are a double tap.
+- If the open cell brings a question, the press does nothing more. Answer, and press again.
+- If the edit hides the row that was pressed, the keys go to **Show all** or **Group by dock**, and not to the row that takes its place.
 
 ## Bookings
 
@@ -135,16 +152,35 @@ Where the ticket was silent:
 
 ## Limits
 
+**Dates**
+
 - Wherever a day is typed or pasted, a two-digit year counts only if the month stands between the day and it, as in `4-Mar-27`, or it follows the day with an apostrophe, as in `Mar 4 '27`. Any other is refused, even `Mar 4, 27`, and the page asks for one day, since `27/28 March` is two. `28th` is never a year, but `27 Mar 28` is March 27, 2028.
-- There's no backup or export, and a reload forgets Undo, so a Reset, a check-out or a cancellation is then final.
-- A version of the page from before bookings drops them when it saves, so reload any tab that was open before this one was put up.
-- The strips show the next 14 nights, so a later booking or call isn't drawn on them.
-- The masthead is too wide for a window of 320 pixels.
-- `quay` is a different dock from `Quay`.
+- A typed date with no year is taken without a question, however far ahead it falls. On March 1, `Jan 29` in Returns opens the berth for 11 months.
+- Switching to another tab saves a half-typed date, so `Mar 2` on the way to `Mar 20` is March 2. The message may have gone by the time that you're back.
+- Clearing a holder's date doesn't say when she came home. So a guest who leaves today is flagged as having to move, where `today` in Returns leaves him just due out.
+- There's no warning if the device's clock is put back. Two boats can then hold the same night, with no flag.
+
+**The table**
+
+- Replacing holders' names asks nothing, even when a paste lands in the wrong column.
+- A new holder inherits the last one's return date.
+- A paste that swaps berths' names asks nothing. Guests and bookings stay with their rows, so they're then listed under the new names.
+- If an edit takes its row out of a search or a filter, Tab goes on in the row that takes its place.
 - The table's size cells take meters only.
+- `quay` is a different dock from `Quay`.
 - Search doesn't find words that are only drawn, such as "tomorrow" or "at home".
-- There's no allowance for fenders, so enter a berth's usable width.
+- The strips show the next 14 nights, so a later booking or call isn't drawn on them.
 - Berths can be renamed and resized, but not added or removed. The list of them is in site/src/sample.stet.
+
+**The rest**
+
+- A margin that can't be read, such as `0,5`, `0.505` or `6`, goes back to the old one with no message.
+- Check in asks nothing, however early it is. On March 1, it makes a booking for August into a stay from tonight.
+- After a Reset in another tab, a tab that hasn't yet heard of it can act on one of the four sample guests in place of the one that it shows. If Petrel had been renamed Fulmar, Check out on Fulmar's notice checks Petrel out.
+- There's no backup or export, and a reload forgets Undo, so a Reset, a check-out or a cancellation is then final. A damaged save shows the sample with a warning, which the first change takes away, and the page has no way to get the save back.
+- A version of the page from before bookings drops them when it saves, so reload any tab that was open before this one was put up.
+- The masthead is too wide for a window of 320 pixels, and for a touch screen of 360.
+- There's no allowance for fenders, so enter a berth's usable width.
 
 ## Stet's parts
 
@@ -154,3 +190,4 @@ The page uses the starter's look, extra/data_table with its grid, extra/undo, ic
 - **Panes.** The slip is only as tall as its fields, so there's nothing to resize.
 - **Tabs.** The bookings sit beside the notices, so that the table stays in view with them.
 - **The grid's own editor and reader, for dates alone,** since they don't know "tomorrow", and read `4/3` by the browser's language.
+- **The grid's own dragging, and its scrolling to a pressed cell,** since together they select cells that the pointer never went to. site/src/pointing.stet takes their place.

@@ -1,5 +1,7 @@
 # Reviews
 
+Of the bugs below, only 5 is still there. The owner has answered all eleven questions: the page stays as it is. README.md gives each of those, and bug 5, under Limits.
+
 ## January 8, 2027, at e8418db
 
 I drove the built page in Chromium, at laptop and phone sizes. Each case below starts from the sample marina, first opened on Monday, March 1, 2027.
