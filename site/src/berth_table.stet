@@ -150,7 +150,9 @@ view Tools(table: data_table.table<Row>, edit is_grouped: Bool) {
     <data_table.Search table={table}/>
     <data_table.Filter table={table} field="status"/>
     <data_table.Filter table={table} field="dock"/>
-    <label><input id="group-by-dock" type="checkbox" checked={edit @is_grouped}/>"Group by dock"</label>
+    <label>
+      <input id="group-by-dock" type="checkbox" checked={edit @is_grouped}/>"Group by dock"
+    </label>
     if table.shown_query.is_filtered() {
       <button id="show-all" class="link" on.click={table.show(table.shown_query.unfiltered())}>
         "Show all {table.records.size} berths"
