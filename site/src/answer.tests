@@ -1,5 +1,7 @@
 import test_tabs { css }
-import ./reading { cell, cell_text, first_guests, guests, has_announced, open_office, take_call }
+import ./helpers/opening { open_office }
+import ./helpers/reading { cell, cell_text, first_guests, guests, has_announced }
+import ./helpers/typing { take_call }
 
 with test_tabs
 

@@ -1,5 +1,7 @@
 import test_tabs { becomes_true, css, open_blank_tab }
-import ./reading { cell, fill_the_berths, fill_the_book, has_announced, open_office, skip_days }
+import ./helpers/filling { fill_the_berths, fill_the_book }
+import ./helpers/opening { open_office, skip_days }
+import ./helpers/reading { cell, has_announced, messages }
 
 with test_tabs
 
@@ -102,7 +104,7 @@ test "the count and One more night for all stay in sight while the notices scrol
 
   tab.click("One more night for all")
   others = List.filled_by(20, i => "Puffin {i + 1}").join(", ")
-  expect reading.messages(tab) == ["{others} and Puffin 21 now leave tomorrow."]
+  expect messages(tab) == ["{others} and Puffin 21 now leave tomorrow."]
 }
 
 test "clicking and typing at random never breaks the page" {

@@ -1,8 +1,9 @@
 import test_tabs { BrowserTab, css, role, wait }
-import ./reading {
-  berth_order, book_tern, cell, cell_text, edit_cell, first_guests, guests, has_announced,
-  open_office, offered, paste_at, skip_days, take_call, take_later_call,
+import ./helpers/opening { open_office, skip_days }
+import ./helpers/reading {
+  berth_order, cell, cell_text, first_guests, guests, has_announced, offered,
 }
+import ./helpers/typing { book_tern, edit_cell, paste_at, take_call, take_later_call }
 
 with test_tabs
 

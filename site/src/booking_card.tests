@@ -1,5 +1,7 @@
 import test_tabs { css }
-import ./reading { book_tern, booked, edit_cell, has_announced, open_office, set_dates }
+import ./helpers/opening { open_office }
+import ./helpers/reading { booked, has_announced }
+import ./helpers/typing { book_tern, edit_cell, set_dates }
 
 with test_tabs
 

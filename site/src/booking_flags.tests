@@ -1,7 +1,7 @@
 import test_tabs { css }
-import ./reading {
-  book_tern, booked, edit_cell, has_announced, open_office, set_dates, skip_days, take_later_call,
-}
+import ./helpers/opening { open_office, skip_days }
+import ./helpers/reading { booked, has_announced }
+import ./helpers/typing { book_tern, edit_cell, set_dates, take_later_call }
 
 with test_tabs
 

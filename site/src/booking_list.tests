@@ -1,8 +1,8 @@
 import test_tabs { css }
-import ./reading {
-  behind_its_back, berth_order, book_tern, booked, cell_text, first_guests, guests, has_announced,
-  open_office, skip_days, take_later_call, tern,
-}
+import ./helpers/filling { behind_its_back }
+import ./helpers/opening { open_office, skip_days }
+import ./helpers/reading { berth_order, booked, cell_text, first_guests, guests, has_announced }
+import ./helpers/typing { book_tern, take_later_call, tern }
 
 with test_tabs
 

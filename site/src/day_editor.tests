@@ -1,10 +1,9 @@
 import test_tabs { css, role }
 import time { Date }
 import ./days
-import ./reading {
-  berth_order, book_tern, booked, cell, cell_text, edit_cell, has_announced, offered, open_office,
-  paste_at, set_dates, take_later_call, tern,
-}
+import ./helpers/opening { open_office }
+import ./helpers/reading { berth_order, booked, cell, cell_text, has_announced, offered }
+import ./helpers/typing { book_tern, edit_cell, paste_at, set_dates, take_later_call, tern }
 
 with test_tabs
 

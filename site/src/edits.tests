@@ -1,7 +1,7 @@
 import test_tabs { css, role }
-import ./reading {
-  cell, cell_text, edit_cell, first_guests, guests, has_announced, open_office, paste_at,
-}
+import ./helpers/opening { open_office }
+import ./helpers/reading { cell, cell_text, first_guests, guests, has_announced }
+import ./helpers/typing { edit_cell, paste_at }
 
 with test_tabs
 

@@ -1,5 +1,6 @@
 import test_tabs { css, open_tab }
-import ./reading { cell, cell_text, first_guests, guests, has_announced, open_office }
+import ./helpers/opening { open_office }
+import ./helpers/reading { cell, cell_text, first_guests, guests, has_announced }
 
 with test_tabs
 

@@ -1,7 +1,7 @@
 import test_tabs { BrowserTab, css }
-import ./reading {
-  cell_text, edit_cell, first_guests, guests, has_announced, open_office, take_call,
-}
+import ./helpers/opening { open_office }
+import ./helpers/reading { cell_text, first_guests, guests, has_announced }
+import ./helpers/typing { edit_cell, take_call }
 
 with test_tabs
 

@@ -1,5 +1,6 @@
 import test_tabs { BrowserTab, css }
-import ./reading { book_tern, edit_cell, open_office, skip_days, take_call, take_later_call }
+import ./helpers/opening { open_office, skip_days }
+import ./helpers/typing { book_tern, edit_cell, take_call, take_later_call }
 
 with test_tabs
 

@@ -1,8 +1,10 @@
 import test_tabs { BrowserTab, css, open_blank_tab, wait }
 import time
-import ./reading {
-  behind_its_back, book_tern, booked, cell_text, edit_cell, first_guests, guests, has_announced,
-  open_office, paste_at, take_call, take_later_call,
+import ./helpers/filling { behind_its_back }
+import ./helpers/opening { open_office }
+import ./helpers/reading { booked, cell_text, first_guests, guests, has_announced }
+import ./helpers/typing {
+  book_tern, edit_cell, leave_open, paste_at, set_dates, take_call, take_later_call,
 }
 
 with test_tabs
@@ -162,7 +164,7 @@ test "a booking whose leaving day came at midnight can't be checked in" {
   slip_past_midnight(tab, () => {
     book_tern(tab, "B6", "tomorrow", 1)
     tab.click("Move or change Tern")
-    reading.set_dates(tab, "", "tomorrow")
+    set_dates(tab, "", "tomorrow")
     tab.click("Close")
   })
 
@@ -205,7 +207,7 @@ test "one more night for all leaves out a guest whose notice came of the cell th
   slip_past_midnight(tab, () => {
     edit_cell(tab, "A3", "leaves", "today")
     edit_cell(tab, "B3", "leaves", "tomorrow")
-    reading.leave_open(tab, "C1", "depth", "2.9")
+    leave_open(tab, "C1", "depth", "2.9")
   })
 
   tab.click("One more night for all")

@@ -1,8 +1,10 @@
 // The One more night buttons, on the page.
 import test_tabs { BrowserTab, css, open_blank_tab, wait }
-import ./reading {
-  behind_its_back, book_tern, cell_text, edit_cell, has_announced, messages, open_office, skip_days,
-}
+import ./helpers/filling { behind_its_back }
+import ./helpers/gestures { click_slowly }
+import ./helpers/opening { open_office, skip_days }
+import ./helpers/reading { berth_order, cell, cell_text, has_announced, messages }
+import ./helpers/typing { book_tern, edit_cell, leave_open }
 
 with test_tabs
 
@@ -77,7 +79,7 @@ test "one more night is refused in a berth that's booked tonight, and that isn't
 test "one more night for all ignores the search, names every boat, and is one step for Undo" {
   tab = open_on_march(3)
   tab.type("Search", "rosa")
-  expect reading.berth_order(tab) == "C1"
+  expect berth_order(tab) == "C1"
   tab.click(for_all)
   expect messages(tab) == ["Dabchick and Petrel now leave tomorrow."]
   tab.type("Search", "")
@@ -147,7 +149,7 @@ test "a double click on the last notice doesn't touch the table that slides up" 
   tab.resize(each(1366, 390), 768)
   tab.double_click("One more night for Petrel")
   expect messages(tab) == ["Petrel now leaves tomorrow."]
-  expect tab.count(css(".sheet input")) == 0 and reading.berth_order(tab).starts_with("A1 A2 A3")
+  expect tab.count(css(".sheet input")) == 0 and berth_order(tab).starts_with("A1 A2 A3")
 }
 
 test "a double click on a button that's refused, and so stays, acts once" {
@@ -167,7 +169,7 @@ test "one more night for all goes by the notices that were showing when it was p
   )
 
   // The press saves this cell.
-  tab.double_click(reading.cell(berth, "leaves"))
+  tab.double_click(cell(berth, "leaves"))
   tab.type(css(".sheet input"), typed)
   tab.click(for_all)
   expect leaving_days(tab) == after
@@ -175,8 +177,8 @@ test "one more night for all goes by the notices that were showing when it was p
 
 test "one more night for all goes by those notices however long it's held" {
   tab = open_on_march(3)
-  reading.leave_open(tab, "B3", "leaves", "today")
-  reading.click_slowly(tab, for_all, 2s)
+  leave_open(tab, "B3", "leaves", "today")
+  click_slowly(tab, for_all, 2s)
   expect leaving_days(tab) == "tomorrow, today, Tue Mar 9, tomorrow"
 }
 

@@ -1,10 +1,10 @@
 // Clicking and dragging at the edges of the scrolled table.
 import random
 import test_tabs { BoundingBox, BrowserTab, css, wait }
-import ./reading {
-  cell_text, has_announced, messages, open_laptop, open_office, point_to, show_every_row, take_call,
-  type_over,
-}
+import ./helpers/gestures { point_to }
+import ./helpers/opening { open_laptop, open_office, show_every_row }
+import ./helpers/reading { cell_text, has_announced, messages }
+import ./helpers/typing { take_call, type_over }
 
 with test_tabs
 

@@ -1,11 +1,10 @@
 // A press saves the field or the cell that it leaves, and still acts on what was pressed.
 import random
 import test_tabs { BrowserTab, css, role, wait }
-import ./reading {
-  booked, cell, cell_text, click_slowly, double_tap, edit_cell, first_guests, guests, has_announced,
-  leave_open, messages, open_laptop, open_office, open_touch_screen, show_every_row, take_call,
-  type_over,
-}
+import ./helpers/gestures { click_slowly, double_tap }
+import ./helpers/opening { open_laptop, open_office, open_touch_screen, show_every_row }
+import ./helpers/reading { booked, cell, cell_text, guests, has_announced, messages }
+import ./helpers/typing { edit_cell, leave_open, take_call, type_over }
 
 with test_tabs
 

@@ -1,8 +1,9 @@
 import test_tabs { css, role }
-import ./reading {
-  berth_order, book_tern, cell_text, edit_cell, first_guests, guests, has_announced, offered,
-  open_office, paste_at, take_call, take_later_call, tern,
+import ./helpers/opening { open_office }
+import ./helpers/reading {
+  berth_order, cell, cell_text, first_guests, guests, has_announced, offered,
 }
+import ./helpers/typing { book_tern, edit_cell, paste_at, take_call, take_later_call, tern }
 
 with test_tabs
 
@@ -46,9 +47,9 @@ test "a call scrolls the table back to its top" {
   tab = open_office()
   tab.resize(1400, 600)
   tab.scroll_by(css(".sheet"), 0, 200)
-  expect tab.bounding_box(reading.cell("A3", "name")).y < tab.bounding_box(css(".sheet")).y
+  expect tab.bounding_box(cell("A3", "name")).y < tab.bounding_box(css(".sheet")).y
   tab.click("Try a sample call")
-  top_row = tab.bounding_box(reading.cell("B6", "name"))
+  top_row = tab.bounding_box(cell("B6", "name"))
   expect top_row.y > tab.bounding_box(css(".sheet")).y
 }
 

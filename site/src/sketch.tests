@@ -1,5 +1,6 @@
 import test_tabs { css }
-import ./reading { open_office, take_call }
+import ./helpers/opening { open_office }
+import ./helpers/typing { take_call }
 
 test "the sketch is to scale" with test_tabs {
   tab = open_office()

@@ -1,8 +1,8 @@
 // Editing the table on a touch screen.
 import test_tabs { BrowserTab, css, role }
-import ./reading {
-  cell, cell_text, leave_open, leave_open_by_touch, messages, open_office, open_touch_screen,
-}
+import ./helpers/opening { open_office, open_touch_screen }
+import ./helpers/reading { cell, cell_text, messages }
+import ./helpers/typing { leave_open, leave_open_by_touch }
 
 with test_tabs
 
