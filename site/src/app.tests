@@ -1,15 +1,12 @@
-import test_tabs { becomes_true, css, open_blank_tab }
+import test_tabs { becomes_true, css }
 import ./helpers/filling { fill_the_berths, fill_the_book }
-import ./helpers/opening { open_office, skip_days }
+import ./helpers/opening { open_office, open_touch_screen, skip_days }
 import ./helpers/reading { cell, has_announced, messages }
 
 with test_tabs
 
 test "the page fits a phone, where a second tap edits a cell" {
-  tab = open_blank_tab()
-  tab.add_touch_screen()
-  tab.resize(390, 800)
-  tab.visit("/")
+  tab = open_touch_screen()
   tab.tap("Try a sample call")
   expect not tab.overflows_horizontally(css("html"))
 

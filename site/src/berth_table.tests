@@ -3,7 +3,7 @@ import ./helpers/opening { open_office, skip_days }
 import ./helpers/reading {
   berth_order, cell, cell_text, first_guests, guests, has_announced, offered,
 }
-import ./helpers/typing { book_tern, edit_cell, paste_at, take_call, take_later_call }
+import ./helpers/typing { book_tern, edit_cell, leave_open, paste_at, take_call, take_later_call }
 
 with test_tabs
 
@@ -183,8 +183,7 @@ test "a yes goes by a sounding that another tab has entered since, and keeps it"
 test "leaving a new name by a click elsewhere asks too, and Cancel returns to the table" {
   set_time_limit(120s)
   tab = open_office()
-  tab.double_click(cell("B3", "guest"))
-  tab.type(css(".sheet input"), "Fulmar")
+  leave_open(tab, "B3", "guest", "Fulmar")
   tab.click(each(css("#nights"), cell("A2", "dock"), "Reset"))
   expect tab.count(css("dialog")) == 1 and asks(tab, "Fulmar") and tab.is_focused("Cancel")
   tab.click("Cancel")

@@ -3,7 +3,9 @@ import time { Date }
 import ./days
 import ./helpers/opening { open_office }
 import ./helpers/reading { berth_order, booked, cell, cell_text, has_announced, offered }
-import ./helpers/typing { book_tern, edit_cell, paste_at, set_dates, take_later_call, tern }
+import ./helpers/typing {
+  book_tern, edit_cell, leave_open, paste_at, set_dates, take_later_call, tern,
+}
 
 with test_tabs
 
@@ -105,8 +107,7 @@ test "a date that's pasted into an open editor needs its year too" {
 
 test "a refused day stays in its editor after Tab, and is explained after a click elsewhere" {
   tab = open_office()
-  tab.double_click(cell("B2", "returns"))
-  tab.type(css(".sheet input"), "4/3")
+  leave_open(tab, "B2", "returns", "4/3")
   tab.press("tab")
   expect tab.is_focused(css(".sheet input")) and tab.value(css(".sheet input")) == "4/3"
   tab.click(cell("A2", "dock"))

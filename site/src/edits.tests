@@ -1,7 +1,7 @@
 import test_tabs { css, role }
 import ./helpers/opening { open_office }
 import ./helpers/reading { cell, cell_text, first_guests, guests, has_announced }
-import ./helpers/typing { edit_cell, paste_at }
+import ./helpers/typing { edit_cell, leave_open, paste_at }
 
 with test_tabs
 
@@ -59,8 +59,7 @@ test "a date that's typed with last year's weekday stays in its editor" {
 
 test "a pasted date with no year is refused if it's far ahead" {
   tab = open_office()
-  tab.click(cell("B2", "returns"))
-  tab.paste(css("[role=grid]"), "Sep 15")
+  paste_at(tab, "B2", "returns", "Sep 15")
   expect cell_text(tab, "B2", "returns") == "Fri Mar 5"
   tab.paste(css("[role=grid]"), "Jan 20")
   expect cell_text(tab, "B2", "returns") == "Fri Mar 5"
@@ -115,22 +114,18 @@ test "a size that can't be right stays in its editor, and Escape gives it up" {
 
 test "a paste is made whole or not at all" {
   tab = open_office()
-  tab.click(cell("C6", "returns"))
-  tab.paste(css("[role=grid]"), "2027-03-20\n2027-03-21")
+  paste_at(tab, "C6", "returns", "2027-03-20\n2027-03-21")
   expect has_announced(tab, "Q1 has no holder") and cell_text(tab, "C6", "returns") == "Thu Mar 4"
-  tab.click(cell("Q1", "holder"))
-  tab.paste(css("[role=grid]"), "Zoe\t2027-03-21")
+  paste_at(tab, "Q1", "holder", "Zoe\t2027-03-21")
   expect has_announced(tab, "Changed 2 cells.")
     and cell_text(tab, "Q1", "status") == "Free 20 nights"
 }
 
 test "one paste can swap two names, or put off a holder's return and lengthen her guest's stay" {
   tab = open_office()
-  tab.click(cell("A1", "name"))
-  tab.paste(css("[role=grid]"), "A2\nA1")
+  paste_at(tab, "A1", "name", "A2\nA1")
   expect cell_text(tab, "A1", "holder") == "Sam Okafor"
-  tab.click(cell("B3", "returns"))
-  tab.paste(css("[role=grid]"), "2027-03-20\tKittiwake\t2027-03-20")
+  paste_at(tab, "B3", "returns", "2027-03-20\tKittiwake\t2027-03-20")
   expect cell_text(tab, "B3", "leaves") == "Sat Mar 20"
   tab.paste(css("[role=grid]"), "2027-03-22\tKittiwake\t2027-03-23")
   expect has_announced(tab, "B3 won't do") and cell_text(tab, "B3", "returns") == "Sat Mar 20"
@@ -147,8 +142,7 @@ test "typing over a date begins an edit, and clicking elsewhere keeps it" {
 
 test "Escape gives up a half-typed date" {
   tab = open_office()
-  tab.double_click(cell("A2", "returns"))
-  tab.type(css(".sheet input"), "fri")
+  leave_open(tab, "A2", "returns", "fri")
   tab.press("escape")
   expect cell_text(tab, "A2", "returns") == "Wed Mar 10"
 }
@@ -193,8 +187,7 @@ test "a date in words gets the same year however it's spelled" {
 
 test "a paste that's refused isn't reported as a change" {
   tab = open_office()
-  tab.click(cell("B3", "leaves"))
-  tab.paste(css("[role=grid]"), "2027-03-20")
+  paste_at(tab, "B3", "leaves", "2027-03-20")
   expect has_announced(tab, "Nothing was changed.") and not tab.screen().contains("Changed 1 cell")
 }
 

@@ -1,7 +1,7 @@
 import test_tabs { BrowserTab, css }
 import ./helpers/opening { open_office }
 import ./helpers/reading { cell_text, first_guests, guests, has_announced }
-import ./helpers/typing { edit_cell, take_call }
+import ./helpers/typing { edit_cell, take_call, tern }
 
 with test_tabs
 
@@ -12,7 +12,7 @@ fn set_margin(tab: BrowserTab, meters: Str) {
 
 test "the depth margin decides which berths are deep enough" {
   tab = open_office()
-  take_call(tab, "Tern", "11 3.7 1.9 3")
+  take_call(tab, "Tern", "{tern} 3")
   set_margin(tab, "0.21")
   expect cell_text(tab, "B5", "verdict") == "0.01 m too shallow"
   set_margin(tab, "0.2")
@@ -30,7 +30,7 @@ test "a wider margin flags guests, and a blank or negative one isn't taken" {
 
 test "Undo and Redo say what they did" {
   tab = open_office()
-  take_call(tab, "Tern", "11 3.7 1.9 3")
+  take_call(tab, "Tern", "{tern} 3")
   tab.press("enter")
   edit_cell(tab, "B6", "depth", "2.5")
   tab.press("ctrl+z")
@@ -75,7 +75,7 @@ test "a damaged save is reported, and isn't written over just by opening the pag
 test "when the browser can't save, the page says so and still keeps its guests" {
   tab = open_office()
   tab.set_storage_full(true)
-  take_call(tab, "Tern", "11 3.7 1.9 3")
+  take_call(tab, "Tern", "{tern} 3")
   tab.press("enter")
   tab.click("Check out Petrel")
   expect tab.has_text(css("body"), "couldn't be saved")

@@ -1,6 +1,6 @@
 import test_tabs { BrowserTab, css }
 import ./helpers/opening { open_office, skip_days }
-import ./helpers/typing { book_tern, edit_cell, take_call, take_later_call }
+import ./helpers/typing { book_tern, edit_cell, take_call, take_later_call, tern }
 
 with test_tabs
 
@@ -19,7 +19,7 @@ test "a strip shows the guest's nights, the gap, and then the holder's" {
 
 test "the visitor's nights are marked only in berths that will do" {
   tab = open_office()
-  take_call(tab, "Tern", "11 3.7 1.9 3")
+  take_call(tab, "Tern", "{tern} 3")
   expect nights(tab, "B6", "offered") == "MTW" and nights(tab, "A2", "offered") == ""
 }
 
@@ -32,7 +32,7 @@ test "tonight isn't drawn as free until a guest who is due out has gone" {
 
 test "a later call's nights are drawn from its arrival" {
   tab = open_office()
-  take_later_call(tab, "Tern", "11 3.7 1.9 3", "Friday")
+  take_later_call(tab, "Tern", "{tern} 3", "Friday")
   expect nights(tab, "B6", "offered") == "FSS"
 }
 

@@ -1,7 +1,7 @@
 import test_tabs { BrowserTab, becomes_true, css, wait }
 import ./helpers/opening { open_office, skip_days }
-import ./helpers/reading { cell, cell_text, first_guests, guests, has_announced }
-import ./helpers/typing { book_tern, edit_cell, take_call }
+import ./helpers/reading { cell_text, first_guests, guests, has_announced }
+import ./helpers/typing { book_tern, edit_cell, leave_open, take_call }
 
 with test_tabs
 
@@ -79,8 +79,7 @@ test "a notice that's raised by leaving a field doesn't push a button from under
   if each(true, false) {
     tab.type(css("#margin"), "0.5")
   } else {
-    tab.double_click(cell("B3", "returns"))
-    tab.type(css(".sheet input"), "Friday")
+    leave_open(tab, "B3", "returns", "Friday")
   }
 
   tab.click("Group by dock")

@@ -4,7 +4,7 @@ import ./helpers/filling { behind_its_back }
 import ./helpers/opening { open_office }
 import ./helpers/reading { booked, cell_text, first_guests, guests, has_announced }
 import ./helpers/typing {
-  book_tern, edit_cell, leave_open, paste_at, set_dates, take_call, take_later_call,
+  book_tern, edit_cell, leave_open, paste_at, set_dates, take_call, take_later_call, tern,
 }
 
 with test_tabs
@@ -45,7 +45,7 @@ test "a move to a berth that another tab has just given away leaves the boat whe
   tab = open_office()
   edit_cell(tab, "B3", "returns", "Friday")
   behind_its_back(tab, () => {
-    take_call(tab, "Skua", "11 3.7 1.9 2")
+    take_call(tab, "Skua", "{tern} 2")
     tab.click("Place in B6")
   })
 
@@ -57,7 +57,7 @@ test "a move to a berth that another tab has just given away leaves the boat whe
 test "checking out a guest whom another tab has taken back never removes a later one" {
   set_time_limit(120s)
   tab = open_office()
-  take_call(tab, "Tern", "11 3.7 1.9 2")
+  take_call(tab, "Tern", "{tern} 2")
   tab.click("Place in B6")
   taking_back: List<Text> = each(["Undo"], ["Reset", "Replace them"])
   behind_its_back(tab, () => {
@@ -91,7 +91,7 @@ fn open_in_hawaii() -> BrowserTab {
 test "a stay begins tonight by the device's calendar, and not by UTC" {
   tab = open_in_hawaii()
   expect tab.texts(css(".date")) == ["Sunday, February 28, 2027"]
-  take_call(tab, "Tern", "11 3.7 1.9 2")
+  take_call(tab, "Tern", "{tern} 2")
   tab.press("enter")
   expect cell_text(tab, "B6", "leaves") == "Tue Mar 2"
 }
@@ -110,7 +110,7 @@ fn slip_past_midnight(tab: BrowserTab, prepare: fn()) {
 
 test "a visitor isn't placed by yesterday's date, even before the page has noticed midnight" {
   tab = open_in_hawaii()
-  slip_past_midnight(tab, () => take_call(tab, "Tern", "11 3.7 1.9 1"))
+  slip_past_midnight(tab, () => take_call(tab, "Tern", "{tern} 1"))
 
   // B4's holder is back on March 1.
   tab.click("Place in B4")
@@ -146,7 +146,7 @@ test "a day that's pasted just after midnight is counted from the new date" {
 
 test "an arrival that's typed just before midnight keeps the day that it meant" {
   tab = open_in_hawaii()
-  slip_past_midnight(tab, () => take_later_call(tab, "Tern", "11 3.7 1.9 1", "tomorrow"))
+  slip_past_midnight(tab, () => take_later_call(tab, "Tern", "{tern} 1", "tomorrow"))
   tab.click("Book in B6")
   expect has_announced(tab, "Booked Tern in B6 for 1 night from today.")
 }
@@ -154,7 +154,7 @@ test "an arrival that's typed just before midnight keeps the day that it meant" 
 test "an arrival that's typed just after midnight is counted from the new date" {
   tab = open_in_hawaii()
   slip_past_midnight(tab, () => {})
-  take_later_call(tab, "Tern", "11 3.7 1.9 1", "tomorrow")
+  take_later_call(tab, "Tern", "{tern} 1", "tomorrow")
   expect tab.has_text(css(".answer"), "Arrives tomorrow. Leaves Wed Mar 3.")
 }
 

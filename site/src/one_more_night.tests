@@ -1,9 +1,9 @@
 // The One more night buttons, on the page.
-import test_tabs { BrowserTab, css, open_blank_tab, wait }
+import test_tabs { BrowserTab, css, wait }
 import ./helpers/filling { behind_its_back }
-import ./helpers/gestures { click_slowly }
-import ./helpers/opening { open_office, skip_days }
-import ./helpers/reading { berth_order, cell, cell_text, has_announced, messages }
+import ./helpers/gestures { click_slowly, double_tap }
+import ./helpers/opening { open_office, open_touch_screen, skip_days }
+import ./helpers/reading { berth_order, cell_text, has_announced, messages }
 import ./helpers/typing { book_tern, edit_cell, leave_open }
 
 with test_tabs
@@ -169,8 +169,7 @@ test "one more night for all goes by the notices that were showing when it was p
   )
 
   // The press saves this cell.
-  tab.double_click(cell(berth, "leaves"))
-  tab.type(css(".sheet input"), typed)
+  leave_open(tab, berth, "leaves", typed)
   tab.click(for_all)
   expect leaving_days(tab) == after
 }
@@ -184,22 +183,12 @@ test "one more night for all goes by those notices however long it's held" {
 
 test "both buttons work by touch on a phone, where a double tap acts once" {
   set_time_limit(120s)
-  open_office().close()
+  open_touch_screen().close()
   wait(48h)
-  tab = open_blank_tab()
-  tab.add_touch_screen()
-  tab.resize(390, 800)
-  tab.visit("/")
+  tab = open_touch_screen()
   (button, left): (Text, List<Text>) =
     each(("One more night for Dabchick", ["Petrel"]), (for_all, []))
-  tab.hover(button)
-  box = tab.bounding_box(button)
-  for _ in 0..2 {
-    page = tab.bounding_box(css("html"))
-    tab.finger_down(css("html"), box.x + 20 - page.x, box.y + 10 - page.y)
-    tab.finger_up()
-  }
-
+  double_tap(tab, button)
   expect messages(tab).size == 1 and due_out(tab) == left
 }
 

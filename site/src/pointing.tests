@@ -3,12 +3,13 @@ import random
 import test_tabs { BoundingBox, BrowserTab, css, wait }
 import ./helpers/gestures { point_to }
 import ./helpers/opening { open_laptop, open_office, show_every_row }
-import ./helpers/reading { cell_text, has_announced, messages }
+import ./helpers/reading { cell_text, has_announced, messages, returns }
 import ./helpers/typing { take_call, type_over }
 
 with test_tabs
 
 const row_height = 36.0
+const b2_to_b6: [Str] = ["B2", "B3", "B4", "B5", "B6"]
 
 // The whole of a cell, with its padding.
 fn box_of(tab: BrowserTab, berth: Str, field: Str) -> BoundingBox {
@@ -37,11 +38,6 @@ fn drag(tab: BrowserTab, from: (F64, F64), to: (F64, F64)) {
   tab.pointer_up()
 }
 
-fn returns(tab: BrowserTab) -> List<Text> {
-  show_every_row(tab)
-  ["B2", "B3", "B4", "B5", "B6"].map(berth => cell_text(tab, berth, "returns"))
-}
-
 test "a slipping click on the top row edits that berth alone" {
   set_time_limit(120s)
   tab = open_laptop()
@@ -51,7 +47,8 @@ test "a slipping click on the top row edits that berth alone" {
   slipping_click(tab, box.x + 30, box.y + hidden + 10, time: time)
   type_over(tab, "Mar 4")
   expect messages(tab) == ["Changed the holder's return at B3. Kittiwake must move."]
-  expect returns(tab) == ["Fri Mar 5", "Thu Mar 4", "tomorrow", "Sat Mar 13", "Mon Mar 8"]
+  show_every_row(tab)
+  expect returns(tab, b2_to_b6) == "Fri Mar 5, Thu Mar 4, tomorrow, Sat Mar 13, Mon Mar 8"
 }
 
 test "a paste or a Delete after a slipping click on the top row changes that berth alone" {
@@ -63,7 +60,8 @@ test "a paste or a Delete after a slipping click on the top row changes that ber
   is_paste = each(true, false)
   if is_paste { tab.paste(css("[role=grid]"), "Mar 20") } else { tab.press("delete") }
   expect messages(tab).size == 1 and has_announced(tab, "Changed the holder's return at B3.")
-  expect returns(tab)[1] == if is_paste { "Sat Mar 20" } else { "at home" }
+  show_every_row(tab)
+  expect returns(tab, ["B3"]) == if is_paste { "Sat Mar 20" } else { "at home" }
 }
 
 test "a drag from the top row, or up to it, selects just the cells that it crossed" {
@@ -76,7 +74,8 @@ test "a drag from the top row, or up to it, selects just the cells that it cross
   if each(true, false) { drag(tab, b3, b5) } else { drag(tab, b5, b3) }
   tab.paste(css("[role=grid]"), "Mar 20")
   expect messages(tab) == ["Changed 3 cells."]
-  expect returns(tab) == ["Fri Mar 5", "Sat Mar 20", "Sat Mar 20", "Sat Mar 20", "Mon Mar 8"]
+  show_every_row(tab)
+  expect returns(tab, b2_to_b6) == "Fri Mar 5, Sat Mar 20, Sat Mar 20, Sat Mar 20, Mon Mar 8"
 }
 
 test "a slipping click beside the Berth column edits that cell alone" {

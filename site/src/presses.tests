@@ -3,19 +3,12 @@ import random
 import test_tabs { BrowserTab, css, role, wait }
 import ./helpers/gestures { click_slowly, double_tap }
 import ./helpers/opening { open_laptop, open_office, open_touch_screen, show_every_row }
-import ./helpers/reading { booked, cell, cell_text, guests, has_announced, messages }
-import ./helpers/typing { edit_cell, leave_open, take_call, type_over }
+import ./helpers/reading { booked, cell, cell_text, guests, has_announced, messages, returns }
+import ./helpers/typing { edit_cell, leave_open, take_call, tern, type_over }
 
 with test_tabs
 
-fn take_terns_call(tab: BrowserTab) { take_call(tab, "Tern", "11 3.7 1.9 3") }
-
 fn fits(berth: Str) -> Text { css(".cell[data-berth='{berth}'] .suitable") }
-
-fn returns(tab: BrowserTab, berths: [Str]) -> Text {
-  show_every_row(tab)
-  berths.map(berth => cell_text(tab, berth, "returns")).join(", ")
-}
 
 test "a double click edits the cell that was pressed, though the open one raises a notice" {
   tab = open_laptop()
@@ -23,6 +16,7 @@ test "a double click edits the cell that was pressed, though the open one raises
   tab.double_click(cell("B2", "returns"))
   tab.type(css(".sheet input"), "Mar 20")
   tab.press("enter")
+  show_every_row(tab)
   expect returns(tab, ["B3", "B2", "B1"]) == "Wed Mar 3, Sat Mar 20, at home"
   expect tab.texts(css(".must-move cite")) == ["Kittiwake"]
 }
@@ -33,13 +27,14 @@ test "a click selects the cell that was pressed, though the open one reorders th
   leave_open(tab, "B4", "returns", "Mar 30")
   tab.click(cell("B2", "returns"))
   type_over(tab, "Mar 20")
+  show_every_row(tab)
   expect returns(tab, ["B4", "B2", "C1"]) == "Tue Mar 30, Sat Mar 20, Sat Mar 6"
 }
 
 test "Fits and Place put the visitor in the berth that was pressed, though the rows are reordered" {
   set_time_limit(120s)
   tab = open_laptop()
-  take_terns_call(tab)
+  take_call(tab, "Tern", "{tern} 3")
   leave_open(tab, "B6", "returns", "tomorrow")
   if each(true, false) {
     tab.double_click(fits("C1"))
@@ -47,6 +42,7 @@ test "Fits and Place put the visitor in the berth that was pressed, though the r
     click_slowly(tab, "Place the visitor in C1", 2s)
   }
 
+  show_every_row(tab)
   expect returns(tab, ["B6"]) == "tomorrow"
   expect guests(tab) == "A3 Dabchick, B3 Kittiwake, C1 Tern, C4 Morgenster, Q2 Petrel"
 }
@@ -81,7 +77,7 @@ test "nor does it if the pressed berth goes into a folded group" {
 test "Place in B6 saves the margin, and places her in B6 however long it's held" {
   set_time_limit(120s)
   tab = open_laptop()
-  take_terns_call(tab)
+  take_call(tab, "Tern", "{tern} 3")
   tab.type(css("#margin"), "0.2")
   click_slowly(tab, "Place in B6", each(100ms, 2s))
   show_every_row(tab)
@@ -91,7 +87,7 @@ test "Place in B6 saves the margin, and places her in B6 however long it's held"
 
 test "Book in B6 saves the margin, and books her in B6" {
   tab = open_laptop()
-  take_terns_call(tab)
+  take_call(tab, "Tern", "{tern} 3")
   tab.type(css("#arrives"), "Mar 2")
   tab.type(css("#margin"), "0.2")
   tab.click("Book in B6")
@@ -101,7 +97,7 @@ test "Book in B6 saves the margin, and books her in B6" {
 
 test "a margin that's entered first changes the offer" {
   tab = open_laptop()
-  take_terns_call(tab)
+  take_call(tab, "Tern", "{tern} 3")
   tab.type(css("#margin"), "0.2")
   tab.press("enter")
   tab.click("Place in B5")
@@ -111,10 +107,11 @@ test "a margin that's entered first changes the offer" {
 test "Place in B6 is refused if the open cell rules B6 out, and the call stays on the slip" {
   set_time_limit(120s)
   tab = open_laptop()
-  take_terns_call(tab)
+  take_call(tab, "Tern", "{tern} 3")
   leave_open(tab, "B6", "returns", "tomorrow")
   if each(true, false) { tab.click("Place in B6") } else { tab.double_click("Place in B6") }
   expect has_announced(tab, "Tern wasn't placed. B6 won't do: holder back tomorrow.")
+  show_every_row(tab)
   expect returns(tab, ["B6"]) == "tomorrow" and not guests(tab).contains("Tern")
   tab.click("Place in C1")
   expect guests(tab) == "A3 Dabchick, B3 Kittiwake, C1 Tern, C4 Morgenster, Q2 Petrel"
@@ -123,7 +120,7 @@ test "Place in B6 is refused if the open cell rules B6 out, and the call stays o
 test "a message that a press brings up doesn't take the click from the button under it" {
   set_time_limit(120s)
   tab = open_touch_screen()
-  take_terns_call(tab)
+  take_call(tab, "Tern", "{tern} 3")
   button = tab.bounding_box("Place in B6")
   tab.resize(390, (button.y + 120).to_int() else panic("not a number"))
   tab.type(css("#margin"), "0.2")
@@ -138,7 +135,7 @@ test "a double click on a notice doesn't place the visitor in the berth that sli
   tab.click("Check out Petrel")
   wait(1s)
   edit_cell(tab, "B3", "returns", "Mar 3")
-  take_terns_call(tab)
+  take_call(tab, "Tern", "{tern} 3")
   tab.double_click("Move Kittiwake to B6")
   show_every_row(tab)
   expect guests(tab) == "B6 Kittiwake, C4 Morgenster, A3 Dabchick"
@@ -148,7 +145,7 @@ test "a double click on a notice doesn't place the visitor in the berth that sli
 test "a double tap's second half doesn't reach the berth that the first half put under it" {
   set_time_limit(120s)
   tab = open_touch_screen(1024, 1500)
-  take_terns_call(tab)
+  take_call(tab, "Tern", "{tern} 3")
   leave_open(tab, "B6", "returns", "tomorrow")
   (target, news) = each(
     (fits("C1"), "Placed Tern in C1 for 3 nights."),

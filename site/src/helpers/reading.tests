@@ -9,6 +9,11 @@ pub fn cell_text(tab: BrowserTab, berth: Str, field: Str) -> Text {
   tab.texts(cell(berth, field)).join("|")
 }
 
+// Lists these berths' Returns cells, as in "tomorrow, at home".
+pub fn returns(tab: BrowserTab, berths: [Str]) -> Text {
+  berths.map(berth => cell_text(tab, berth, "returns")).join(", ")
+}
+
 pub fn berth_order(tab: BrowserTab) -> Text { tab.texts(css(".cell[data-field='name']")).join(" ") }
 
 // The berths that will do for the call, in the table's order.

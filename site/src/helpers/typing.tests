@@ -2,7 +2,8 @@
 import test_tabs { BrowserTab, css, wait }
 import ./reading { cell }
 
-pub const tern = "10.9 3.6 1.9"
+// The length, beam and draft of the usual visitor.
+pub const tern = "11 3.7 1.9"
 
 // `figures` is the length, beam, draft and nights, with spaces between them.
 pub fn take_call(tab: BrowserTab, name: Str, figures: Str) {
