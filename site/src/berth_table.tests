@@ -1,8 +1,6 @@
 import test_tabs { BrowserTab, css, role, wait }
 import ./helpers/opening { open_office, skip_days }
-import ./helpers/reading {
-  berth_order, cell, cell_text, first_guests, guests, has_announced, offered,
-}
+import ./helpers/reading { berth_order, cell, cell_text, first_guests, guests, has_announced, offered }
 import ./helpers/typing { book_tern, edit_cell, leave_open, paste_at, take_call, take_later_call }
 
 with test_tabs

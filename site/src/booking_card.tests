@@ -1,6 +1,6 @@
 import test_tabs { css }
 import ./helpers/opening { open_office }
-import ./helpers/reading { booked, has_announced }
+import ./helpers/reading { booked, has_announced, messages }
 import ./helpers/typing { book_tern, edit_cell, set_dates }
 
 with test_tabs
@@ -94,4 +94,35 @@ test "a blank Arrives on the card means tonight, and then doesn't hold up a move
   tab.type(css("#booking-arrives"), "")
   tab.type("Move to", "Q3: will do")
   expect tab.is_disabled("Save dates") and tab.is_enabled("Move")
+}
+
+test "a booking's new dates have to give it from 1 to 365 nights" {
+  tab = open_office()
+  book_tern(tab, "Q3", "Mar 6", 3)
+  tab.click("Move or change Tern")
+  for (leaves, news) in [
+    ("Mar 6", "Nothing was changed. A boat has to leave after the day that it arrives."),
+    ("Mar 6, 2028", "Nothing was changed. A stay lasts up to 365 nights."),
+    ("Mar 5, 2028", "Tern is now booked from Sat Mar 6 until Mar 5, 2028."),
+  ] {
+    tab.type(css("#booking-leaves"), leaves)
+    tab.click("Save dates")
+    expect messages(tab).has(news)
+  }
+}
+
+test "the card says what has to be saved first, and judges a move by the size that's saved" {
+  tab = open_office()
+  book_tern(tab, "Q3", "Mar 6", 3)
+  tab.click("Move or change Tern")
+  tab.type(css("#booking-leaves"), "soon")
+  expect tab.is_visible("Not a day") and tab.is_visible("Save these before a move.")
+  tab.type(css("#booking-leaves"), "")
+  expect tab.is_visible("needs a day")
+
+  tab.type(css("#booking-leaves"), "Mar 9")
+  tab.type(css("#booking-draft"), "deep")
+  expect tab.is_visible("Save these before any other change.") and tab.is_disabled("Save details")
+  expect not tab.is_visible("Save these before a move.")
+  expect tab.count(css("option", text: "C3: will do")) == 1
 }

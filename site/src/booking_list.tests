@@ -1,8 +1,10 @@
 import test_tabs { css }
 import ./helpers/filling { behind_its_back }
 import ./helpers/opening { open_office, skip_days }
-import ./helpers/reading { berth_order, booked, cell_text, first_guests, guests, has_announced }
-import ./helpers/typing { book_tern, take_later_call, tern }
+import ./helpers/reading {
+  berth_order, booked, cell_text, first_guests, guests, has_announced, messages,
+}
+import ./helpers/typing { book_tern, set_dates, take_later_call, tern }
 
 with test_tabs
 
@@ -102,4 +104,16 @@ test "a booking that another tab has taken back isn't mistaken for a later one" 
   tab.click(each("Check in Tern", "Cancel the booking for Tern"))
   expect has_announced(tab, "That booking has already been checked in or canceled.")
   expect booked(tab) == ["Tern Q3 Thu Mar 4 to Sat Mar 6"] and guests(tab) == first_guests
+}
+
+test "a boat can't check in so early that its stay would pass 365 nights" {
+  tab = open_office()
+  book_tern(tab, "Q3", "Mar 6", 3)
+  tab.click("Move or change Tern")
+  set_dates(tab, "Mar 6", "Mar 5, 2028")
+  tab.click("Close")
+  tab.click("Check in Tern")
+  why = "A stay lasts up to 365 nights, so Tern has to leave by Feb 29, 2028."
+  expect messages(tab).has("Nothing was changed. {why}")
+  expect booked(tab) == ["Tern Q3 Sat Mar 6 to Mar 5, 2028"] and guests(tab) == first_guests
 }

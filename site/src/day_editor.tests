@@ -3,9 +3,7 @@ import time { Date }
 import ./days
 import ./helpers/opening { open_office }
 import ./helpers/reading { berth_order, booked, cell, cell_text, has_announced, offered }
-import ./helpers/typing {
-  book_tern, edit_cell, leave_open, paste_at, set_dates, take_later_call, tern,
-}
+import ./helpers/typing { book_tern, edit_cell, leave_open, paste_at, set_dates, take_later_call, tern }
 
 with test_tabs
 

@@ -1,6 +1,6 @@
 import test_tabs { css, open_tab }
 import ./helpers/opening { open_office }
-import ./helpers/reading { cell, cell_text, first_guests, guests, has_announced }
+import ./helpers/reading { cell, cell_text, first_guests, guests, has_announced, messages }
 
 with test_tabs
 
@@ -84,4 +84,35 @@ test "the card judges a move by the boat that it shows, and loses nothing that w
 
   if will_do { tab.click(css("[data-berth='B6'] .guest button")) }
   expect tab.value(css(field)) == typed
+}
+
+test "no berth is judged while the boat's size can't be read" {
+  tab = open_office()
+  tab.click("Move or check out Kittiwake")
+  tab.type(css("#guest-draft"), "deep")
+  expect tab.count(css("option", text: "C3: needs the boat's size")) == 1
+}
+
+test "Move saves new details first, as a step of their own for Undo" {
+  tab = open_office()
+  tab.click("Move or check out Kittiwake")
+  tab.type("Move to", "B6: will do")
+  tab.type(css("#guest-draft"), "2")
+  tab.click("Move")
+  tab.click("Undo")
+  expect messages(tab).has("Undone: Moved Kittiwake from B3 to B6.")
+  tab.click("Undo")
+  expect messages(tab).has("Undone: Changed the details of Kittiwake.")
+  tab.click("Redo")
+  expect messages(tab).has("Redone: Changed the details of Kittiwake.")
+  expect guests(tab) == first_guests
+}
+
+test "the card stays closed when a check-out is undone" {
+  tab = open_office()
+  tab.click("Move or check out Kittiwake")
+  tab.click("Check out now")
+  tab.click("Undo")
+  expect messages(tab).has("Undone: Checked Kittiwake out of B3.")
+  expect guests(tab) == first_guests and tab.count(css("dialog")) == 0
 }

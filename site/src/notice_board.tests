@@ -1,6 +1,6 @@
 import test_tabs { BrowserTab, becomes_true, css, wait }
 import ./helpers/opening { open_office, skip_days }
-import ./helpers/reading { cell_text, first_guests, guests, has_announced }
+import ./helpers/reading { cell_text, first_guests, guests, has_announced, messages }
 import ./helpers/typing { book_tern, edit_cell, leave_open, take_call }
 
 with test_tabs
@@ -105,4 +105,18 @@ test "guests and bookings that must move are counted too" {
   book_tern(tab, "B3", "Mar 6", 2)
   edit_cell(tab, "B3", "returns", "Friday")
   expect heading(tab) == ["To see to (3)"] and tab.count(css(".board li")) == 3
+}
+
+test "one early return can flag a guest and a booking, and only the guest can end his stay" {
+  tab = open_office()
+  book_tern(tab, "B3", "Mar 6", 3)
+  edit_cell(tab, "B3", "returns", "Mar 4")
+  expect messages(tab).has("Changed the holder's return at B3. Kittiwake and Tern must move.")
+  expect tab.texts(css(".must-move p")) == [
+    "Kittiwake must move from B3: holder back Thu Mar 4. Booked until Sat Mar 6.",
+    "The booking for Tern must move from B3: holder back Thu Mar 4. Booked from Sat Mar 6 until Tue Mar 9.",
+  ]
+  expect tab.texts(css(".must-move:nth-child(1) button"))
+    == ["B6", "C1", "C3", "Q3", "End the stay Thu Mar 4"]
+  expect tab.texts(css(".must-move:nth-child(2) button")) == ["Q2", "C3", "Q3"]
 }

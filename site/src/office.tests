@@ -2,7 +2,7 @@ import test_tabs { BrowserTab, css, open_blank_tab, wait }
 import time
 import ./helpers/filling { behind_its_back }
 import ./helpers/opening { open_office }
-import ./helpers/reading { booked, cell_text, first_guests, guests, has_announced }
+import ./helpers/reading { booked, cell_text, first_guests, guests, has_announced, messages }
 import ./helpers/typing {
   book_tern, edit_cell, leave_open, paste_at, set_dates, take_call, take_later_call, tern,
 }
@@ -22,7 +22,8 @@ test "nothing brings back a guest whom another tab has just checked out" {
 
   without_him = tab.stored(:unsent, "marina")
 
-  match Errand.all[each(0..Errand.all.size)] {
+  errand = Errand.all[each(0..Errand.all.size)]
+  match errand {
     :move => tab.click("Move Kittiwake to B6")
     :correct => {
       tab.click("Move or check out Kittiwake")
@@ -37,7 +38,8 @@ test "nothing brings back a guest whom another tab has just checked out" {
     :end_the_stay => tab.click("End the stay Fri Mar 5")
   }
 
-  expect has_announced(tab, "That guest has already been checked out.")
+  opening = if errand == :edit_a_cell { "Nothing was changed. " } else { "" }
+  expect messages(tab).has("{opening}That guest has already been checked out.")
   expect cell_text(tab, "B3", "guest") == "" and tab.stored(:unsent, "marina") == without_him
 }
 
@@ -50,8 +52,21 @@ test "a move to a berth that another tab has just given away leaves the boat whe
   })
 
   tab.click("Move Kittiwake to B6")
-  expect has_announced(tab, "B6 won't do: taken by Skua. The boat stays where it was.")
+  expect messages(tab).has("B6 won't do: taken by Skua. The boat stays where it was.")
   expect guests(tab) == "A3 Dabchick, B3 Kittiwake, B6 Skua, C4 Morgenster, Q2 Petrel"
+}
+
+test "End the stay is refused if another tab has ended it sooner, and booked the nights between" {
+  set_time_limit(120s)
+  tab = open_office()
+  edit_cell(tab, "B3", "returns", "Friday")
+  behind_its_back(tab, () => {
+    edit_cell(tab, "B3", "leaves", "Mar 3")
+    book_tern(tab, "B3", "Mar 3", 1)
+  })
+
+  tab.click("End the stay Fri Mar 5")
+  expect messages(tab).has("B3 won't do: booked for Tern from Wed Mar 3.")
 }
 
 test "checking out a guest whom another tab has taken back never removes a later one" {
@@ -178,7 +193,7 @@ test "a stay isn't ended on a day that passed at midnight" {
   slip_past_midnight(tab, () => edit_cell(tab, "B3", "returns", "today"))
   tab.click("End the stay today")
   expect cell_text(tab, "B3", "leaves") == "Fri Mar 5"
-    and has_announced(tab, "That day has passed.")
+    and messages(tab).has("Nothing was changed. That day has passed.")
 }
 
 test "one more night goes by the clock, even while the page shows yesterday's date" {

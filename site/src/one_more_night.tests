@@ -199,3 +199,36 @@ test "both buttons work from the keyboard, and so does Undo" {
   tab.press("ctrl+z")
   expect leaving_days(tab) == "today, Sat Mar 6, Tue Mar 9, Mon Mar 1"
 }
+
+test "a berth that's too shallow refuses one more night, as it does a later day in Leaves" {
+  tab = open_office()
+  edit_cell(tab, "Q2", "depth", "2")
+  tab.click("One more night for Petrel")
+  expect messages(tab).has("Nothing was changed. Petrel can't stay in Q2: 0.10 m too shallow.")
+  edit_cell(tab, "Q2", "leaves", "tomorrow")
+  why = "For that long a stay, Q2 won't do: 0.10 m too shallow."
+  expect messages(tab).has("Nothing was changed. {why}")
+}
+
+test "beside guests who stay, a refusal names only those still due out, as they're now saved" {
+  set_time_limit(120s)
+  tab = open_on_march(9)
+  behind_its_back(tab, () => {
+    tab.click("Check out Kittiwake")
+    edit_cell(tab, "A3", "guest", "Coot")
+    tab.click("Make the change")
+  })
+
+  tab.click(for_all)
+  expect messages(tab).has("Petrel now leaves tomorrow.")
+  expect messages(tab)
+    .has("Coot can't stay in A3: holder at home. Morgenster can't stay in C4: holder back today.")
+}
+
+test "one more night is refused after a stay's 365th" {
+  var tab = open_office()
+  skip_days(edit tab, 364)
+  tab.click("One more night for Petrel")
+  why = "A stay lasts up to 365 nights, so Petrel has to leave by today."
+  expect messages(tab) == ["Nothing was changed. {why}"]
+}
