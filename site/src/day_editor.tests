@@ -1,9 +1,12 @@
+// Days that are typed or pasted on the page.
 import test_tabs { css, role }
 import time { Date }
 import ./days
 import ./helpers/opening { open_office }
 import ./helpers/reading { berth_order, booked, cell, cell_text, has_announced, offered }
-import ./helpers/typing { book_tern, edit_cell, leave_open, paste_at, set_dates, take_later_call, tern }
+import ./helpers/typing {
+  book_tern, edit_cell, leave_open, paste_at, set_dates, take_later_call, tern,
+}
 
 with test_tabs
 
@@ -211,4 +214,70 @@ test "a span of days is refused in Leaves, in Arrives and on a booking's card" {
   set_dates(tab, "Mar 20", "26-27 Mar")
   expect has_announced(tab, "Leaves: Give one day")
   expect booked(tab) == ["Tern Q3 Sat Mar 20 to Tue Mar 30"]
+}
+
+test "a date can be typed as the table shows it" {
+  tab = open_office()
+  for shown in ["tomorrow", "today", "yesterday", "Thu Mar 4", "Sep 15, 2027"] {
+    edit_cell(tab, "A2", "returns", shown)
+    expect cell_text(tab, "A2", "returns") == shown
+  }
+}
+
+test "a holder who is away for the season is back this year, and her guest isn't flagged" {
+  tab = open_office()
+  edit_cell(tab, "B2", "returns", "Sep 15")
+  expect cell_text(tab, "B2", "returns") == "Sep 15, 2027"
+  expect cell_text(tab, "B2", "status") == "Free 198 nights"
+  edit_cell(tab, "B3", "returns", "Oct 1")
+  expect cell_text(tab, "B3", "returns") == "Oct 1, 2027"
+  expect cell_text(tab, "B3", "status") == "Guest in"
+}
+
+test "a day that's long past keeps its year, in the cell and in the editor" {
+  tab = open_office()
+  edit_cell(tab, "B2", "returns", "2026-09-15")
+  expect cell_text(tab, "B2", "returns") == "Sep 15, 2026"
+  tab.double_click(cell("B2", "returns"))
+  expect tab.value(css(".sheet input")) == "2026-09-15"
+}
+
+test "a date that's typed with last year's weekday stays in its editor" {
+  tab = open_office()
+  edit_cell(tab, "B2", "returns", "Tue Sep 15")
+  expect tab.attribute(css(".sheet input"), "aria-invalid") == "true"
+  tab.press("escape")
+  expect cell_text(tab, "B2", "returns") == "Fri Mar 5"
+}
+
+test "a date in words gets the same year however it's spelled" {
+  tab = open_office()
+  edit_cell(tab, "B3", "returns", "20th of January")
+  expect cell_text(tab, "B3", "returns") == "Jan 20, 2028"
+  edit_cell(tab, "B3", "returns", each("Tues Sep 15", "Tu Sep 15", "Ja 20"))
+  expect tab.attribute(css(".sheet input"), "aria-invalid") == "true"
+}
+
+test "a pasted date with no year is refused if it's far ahead" {
+  tab = open_office()
+  paste_at(tab, "B2", "returns", "Sep 15")
+  expect cell_text(tab, "B2", "returns") == "Fri Mar 5"
+  tab.paste(css("[role=grid]"), "Jan 20")
+  expect cell_text(tab, "B2", "returns") == "Fri Mar 5"
+}
+
+test "typing over a date begins an edit, and clicking elsewhere keeps it" {
+  tab = open_office()
+  tab.click(cell("A2", "returns"))
+  for key in ["f", "r", "i"] { tab.press(key) }
+  tab.click(each(css("#nights"), cell("A3", "returns")))
+  expect cell_text(tab, "A2", "returns") == "Fri Mar 5"
+  expect cell_text(tab, "A3", "returns") == "Sun Mar 7"
+}
+
+test "Escape gives up a half-typed date" {
+  tab = open_office()
+  leave_open(tab, "A2", "returns", "fri")
+  tab.press("escape")
+  expect cell_text(tab, "A2", "returns") == "Wed Mar 10"
 }

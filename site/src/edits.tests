@@ -1,7 +1,7 @@
 import test_tabs { css, role }
 import ./helpers/opening { open_office }
 import ./helpers/reading { cell, cell_text, first_guests, guests, has_announced }
-import ./helpers/typing { edit_cell, leave_open, paste_at }
+import ./helpers/typing { edit_cell, paste_at }
 
 with test_tabs
 
@@ -21,48 +21,6 @@ test "every cell of a row can be edited in place, and is saved" {
   tab.reload()
   expect typed.map(entry => cell_text(tab, "N1", entry.0)).join("|")
     == "North|12.25|4.00|2.75|Zoe|Sat Mar 20|Fulmar|Fri Mar 19|N1"
-}
-
-test "a date can be typed as the table shows it" {
-  tab = open_office()
-  for shown in ["tomorrow", "today", "yesterday", "Thu Mar 4", "Sep 15, 2027"] {
-    edit_cell(tab, "A2", "returns", shown)
-    expect cell_text(tab, "A2", "returns") == shown
-  }
-}
-
-test "a holder who is away for the season is back this year, and her guest isn't flagged" {
-  tab = open_office()
-  edit_cell(tab, "B2", "returns", "Sep 15")
-  expect cell_text(tab, "B2", "returns") == "Sep 15, 2027"
-  expect cell_text(tab, "B2", "status") == "Free 198 nights"
-  edit_cell(tab, "B3", "returns", "Oct 1")
-  expect cell_text(tab, "B3", "returns") == "Oct 1, 2027"
-  expect cell_text(tab, "B3", "status") == "Guest in"
-}
-
-test "a day that's long past keeps its year, in the cell and in the editor" {
-  tab = open_office()
-  edit_cell(tab, "B2", "returns", "2026-09-15")
-  expect cell_text(tab, "B2", "returns") == "Sep 15, 2026"
-  tab.double_click(cell("B2", "returns"))
-  expect tab.value(css(".sheet input")) == "2026-09-15"
-}
-
-test "a date that's typed with last year's weekday stays in its editor" {
-  tab = open_office()
-  edit_cell(tab, "B2", "returns", "Tue Sep 15")
-  expect tab.attribute(css(".sheet input"), "aria-invalid") == "true"
-  tab.press("escape")
-  expect cell_text(tab, "B2", "returns") == "Fri Mar 5"
-}
-
-test "a pasted date with no year is refused if it's far ahead" {
-  tab = open_office()
-  paste_at(tab, "B2", "returns", "Sep 15")
-  expect cell_text(tab, "B2", "returns") == "Fri Mar 5"
-  tab.paste(css("[role=grid]"), "Jan 20")
-  expect cell_text(tab, "B2", "returns") == "Fri Mar 5"
 }
 
 test "Delete over a guest's cell doesn't remove the guest" {
@@ -131,22 +89,6 @@ test "one paste can swap two names, or put off a holder's return and lengthen he
   expect has_announced(tab, "B3 won't do") and cell_text(tab, "B3", "returns") == "Sat Mar 20"
 }
 
-test "typing over a date begins an edit, and clicking elsewhere keeps it" {
-  tab = open_office()
-  tab.click(cell("A2", "returns"))
-  for key in ["f", "r", "i"] { tab.press(key) }
-  tab.click(each(css("#nights"), cell("A3", "returns")))
-  expect cell_text(tab, "A2", "returns") == "Fri Mar 5"
-  expect cell_text(tab, "A3", "returns") == "Sun Mar 7"
-}
-
-test "Escape gives up a half-typed date" {
-  tab = open_office()
-  leave_open(tab, "A2", "returns", "fri")
-  tab.press("escape")
-  expect cell_text(tab, "A2", "returns") == "Wed Mar 10"
-}
-
 test "a double click edits the row under the pointer, in a window of any size" {
   tab = open_office()
   (width, height) = each((1366, 900), (1366, 560), (800, 1000), (390, 800))
@@ -175,14 +117,6 @@ test "a stray space doesn't make a new dock" {
   edit_cell(tab, "A1", "dock", each("Quay ", "Quay\u{a0}", "\u{feff}Quay"))
   tab.click("Group by dock")
   expect tab.count(css(".subtotal")) == 4
-}
-
-test "a date in words gets the same year however it's spelled" {
-  tab = open_office()
-  edit_cell(tab, "B3", "returns", "20th of January")
-  expect cell_text(tab, "B3", "returns") == "Jan 20, 2028"
-  edit_cell(tab, "B3", "returns", each("Tues Sep 15", "Tu Sep 15", "Ja 20"))
-  expect tab.attribute(css(".sheet input"), "aria-invalid") == "true"
 }
 
 test "a paste that's refused isn't reported as a change" {

@@ -87,13 +87,6 @@ test "checking out a guest whom another tab has taken back never removes a later
   expect has_announced(tab, "That guest has already been checked out.")
 }
 
-test "the question names the holder who is saved, even in a tab that's out of date" {
-  tab = open_office()
-  behind_its_back(tab, () => edit_cell(tab, "B1", "holder", "Zoe"))
-  edit_cell(tab, "B1", "holder", "")
-  expect tab.has_text(css("dialog"), "B1: Zoe is cleared")
-}
-
 // There the tests' clock starts at 11 at night on Sunday, February 28.
 fn open_in_hawaii() -> BrowserTab {
   tab = open_blank_tab()

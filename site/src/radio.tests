@@ -1,6 +1,8 @@
 import test_tabs { css, role }
 import ./helpers/opening { open_office }
-import ./helpers/reading { berth_order, cell, cell_text, first_guests, guests, has_announced, offered }
+import ./helpers/reading {
+  berth_order, cell, cell_text, first_guests, guests, has_announced, offered,
+}
 import ./helpers/typing { book_tern, edit_cell, paste_at, take_call, take_later_call, tern }
 
 with test_tabs
