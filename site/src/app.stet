@@ -6,7 +6,6 @@ import ./answer { Answer }
 import ./berth_table { BerthTable }
 import ./booking_card { BookingCard }
 import ./booking_list { BookingList }
-import ./days
 import ./extra_night
 import ./guest_card { GuestCard }
 import ./marina { Marina }
@@ -16,6 +15,7 @@ import ./office
 import ./presses
 import ./radio { CallSlip }
 import ./sample
+import ./typed_days
 
 // Only Check out, Undo, Redo and Reset can take a guest off the table. These claims cover every
 // handler, including any that's added later.
@@ -70,7 +70,7 @@ claim before Marina.check_in(today: day) { office.current_day returned day }
 claim before Marina.move_booking(today: day) { office.current_day returned day }
 claim before Marina.correct_booking(today: day) { office.current_day returned day }
 claim before Marina.set_booking_dates(today: day) { office.current_day returned day }
-claim before days.read(today: day) { office.current_day returned day }
+claim before typed_days.read(today: day) { office.current_day returned day }
 claim before sample.marina(today: day) { office.current_day returned day }
 
 type Shortcut = undo | redo

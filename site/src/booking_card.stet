@@ -5,12 +5,12 @@ import ./berths { Name }
 import ./boat_fields { BoatFields }
 import ./bookings { Booking, BookingId }
 import ./calls { BoatNote, DayNote }
-import ./day_editor
 import ./day_field { DayField }
 import ./days { Day, Stay }
 import ./marina { BerthId }
 import ./office
 import ./search
+import ./typed_days
 import ./wording
 
 var shown: BookingId? = none
@@ -45,7 +45,7 @@ pub view BookingCard() {
 }
 
 fn note_of(day: Day) -> DayNote {
-  DayNote { text: day_editor.without_year("{days.date(day)}"), day }
+  DayNote { text: typed_days.write(day, office.current_day()), day }
 }
 
 // Each button makes one change, judged by what's saved. So it waits for any unsaved figures that

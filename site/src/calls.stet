@@ -4,6 +4,7 @@ import ./berths { Boat }
 import ./bookings
 import ./days { Day, Stay, max_nights }
 import ./measures { read_span }
+import ./typed_days
 
 pub type Nights = Int where 1 <= it <= max_nights
 
@@ -31,7 +32,7 @@ pub fn DayNote.arrival(self, today: Day) -> Day? {
 
 // Returns what's wrong with this as the day of a call's first night, if anything is.
 pub fn DayNote.advice(self, today: Day) -> Text? {
-  day = @arrival(today) else return days.why_unread(@text).advice
+  day = @arrival(today) else return typed_days.why_unread(@text).advice
   bookings.bad_arrival(day, today)?.advice
 }
 

@@ -1,18 +1,19 @@
 import time { Date }
 import extra/data_table/grid
-import ./days { Misreading }
+import ./days
 import ./office
 import ./sheet { Row }
+import ./typed_days { Misreading }
 
 // A cell's editor that understands "tomorrow" and "Friday".
 pub view DayEditor(cursor: grid.cursor<Row>, editing: grid.Editing<Row>) {
-  var typed = without_year(editing.text)
+  var typed = first_text(editing.text)
   var is_refused = false
 
   // The office reads a cell's text as if it were pasted, so a typed day is given its year here.
   fn hand_over(is_pasted: Bool) {
     @is_refused = false
-    day = if is_pasted { none } else { days.read(@typed, office.current_day()) }
+    day = if is_pasted { none } else { typed_days.read(@typed, office.current_day()) }
     cursor.set_text(day.map(it => "{days.date(it)}") else @typed)
   }
 
@@ -40,13 +41,12 @@ pub view DayEditor(cursor: grid.cursor<Row>, editing: grid.Editing<Row>) {
 }
 
 fn misreading(text: Str) -> Misreading? {
-  _ = days.read_pasted(text, office.current_day()) catch why { return why }
+  _ = typed_days.read_pasted(text, office.current_day()) catch why { return why }
   none
 }
 
-// The grid starts with a date such as 2027-03-11, and Mar 11 is quicker to change.
-pub fn without_year(text: Str) -> Text {
-  day = Date.parse(text)?.day_number() else return text
-  short = days.format("%b %-d", day)
-  if days.read(short, office.current_day()) == day { short } else { text }
+// The grid starts with the cell's date, such as 2027-03-11, or with the key that was typed over it.
+fn first_text(from_grid: Str) -> Text {
+  date = Date.parse(from_grid) else return from_grid
+  typed_days.write(date.day_number(), office.current_day())
 }

@@ -2,13 +2,14 @@
 import time { Date }
 import unicode
 import ./berths { Holder, Name, fits, is_holder_away }
-import ./days { Day, Misreading }
+import ./days { Day }
 import ./edit_rules {
   berth_after, berths_after, guest_after, have_different_names, is_about_a_guest, may_edit_berths,
   may_edit_guest, may_edit_guests,
 }
 import ./marina { BerthId, GuestId, Marina }
 import ./sheet { Row }
+import ./typed_days { Misreading }
 
 // Only `fields` are taken from the row, since another tab may have changed the rest.
 pub data Edit { row: Row, fields: List<Text> }
@@ -38,7 +39,7 @@ fn Edit.with_days_read(self, today: Day) -> Edit {
 }
 
 fn date_in(cell: Text?, berth: BerthId, heading: Str, today: Day) -> Date? {
-  day = days.read_pasted(try cell, today) catch why { fail UnreadDay { berth, heading, why } }
+  day = typed_days.read_pasted(try cell, today) catch why { fail UnreadDay { berth, heading, why } }
   day.map(days.date)
 }
 

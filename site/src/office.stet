@@ -17,6 +17,7 @@ import ./marina {
 }
 import ./measures { Margin }
 import ./sample
+import ./typed_days
 import ./wording
 
 const guest_has_gone = "That guest has already been checked out."
@@ -89,7 +90,7 @@ pub fn hold_still() { @held = @shown }
 
 pub fn let_go() { @held = none }
 
-pub fn read_day(typed: Str) -> Day? { days.read(typed, update_date()) }
+pub fn read_day(typed: Str) -> Day? { typed_days.read(typed, update_date()) }
 
 // Makes a change to the newest saved marina, and announces it in the words that the change returns.
 fn commit<E>(make_change: pure fn(edit Marina) -> Text fails E) fails E {
@@ -370,7 +371,7 @@ pub fn set_booking_dates(id: BookingId, arrives: DayNote, leaves: DayNote) -> Bo
 }
 
 fn refuse_unread(heading: Str, note: DayNote) -> Bool {
-  refuse("Nothing was changed. {heading}: {days.why_unread(note.text).advice}")
+  refuse("Nothing was changed. {heading}: {typed_days.why_unread(note.text).advice}")
 }
 
 pub fn correct_booking(id: BookingId, name: Name, boat: Boat) {
