@@ -3,7 +3,7 @@ import extra/data_table/grid
 import widgets/dialog
 import ./cells { Cell }
 import ./day_editor { DayEditor }
-import ./edits { Edit }
+import ./edits
 import ./guest_card
 import ./night_strip { Legend, nights_shown }
 import ./office
@@ -26,9 +26,9 @@ fn columns(has_call: Bool) -> List<Column> {
     column("width", "Width", width: 70),
     column("depth", "Depth", width: 70),
     column("holder", "Holder", width: 118),
-    column("returns", "Returns", width: 102, also_shows: ["return_date"]),
+    column("returns", "Returns", width: 102, also_shows: ["searched_dates"]),
     column("guest", "Guest", width: 140, also_shows: ["booked_boats"]),
-    column("leaves", "Leaves", width: 102, also_shows: ["leaving_date"]),
+    column("leaves", "Leaves", width: 102),
     column("nights", "Next {nights_shown} nights", width: 152, has_data: false),
   ]
 }
@@ -57,17 +57,19 @@ pub view BerthTable() {
   // The grid reports a paste or a Delete as done, even if the office hasn't saved those cells.
   live has_false_news = not @was_all_saved and @cursor.news.starts_with("Changed")
 
-  action save(changes: List<grid.Edit<Row>>) {
+  action save(entered: List<grid.Edit<Row>>) {
     queue if running
 
-    wanted = changes.map(it => Edit { row: it.after, fields: it.fields })
     @was_all_saved = false
-    saved = office.edit_cells(wanted) catch question { await ask(question) }
-    @was_all_saved = saved == edits.count_cells(wanted)
+    changes = office.read_edits(entered) else return
+    if changes.is_empty() { return }
+
+    is_saved = office.edit_cells(changes) catch question { await ask(question) }
+    @was_all_saved = is_saved and edits.count_cells(changes) == entered.sum(it => it.fields.size)
   }
 
-  // Returns how many cells were changed.
-  fn ask(question: office.Question) -> Int {
+  // Returns false if no cell was changed.
+  fn ask(question: office.Question) -> Bool {
     is_sure = await dialog.confirm(
       "Take {question.losses.size.with_noun("name", "names")} off the table?",
       detail: question.losses.map(loss => loss.explain(office.marina)).join("\n"),
@@ -75,7 +77,7 @@ pub view BerthTable() {
       is_destructive: true,
     )
     Window.focus(@cursor.id)
-    if is_sure { office.edit_as_agreed(question) } else { 0 }
+    is_sure and office.edit_as_agreed(question)
   }
 
   // In a cell that can't be edited, Enter does what one of the row's buttons would.

@@ -1,6 +1,5 @@
 // What's drawn in each cell of the berth table.
 import icons { Icon }
-import time { Date }
 import ./calls { Call }
 import ./days
 import ./guest_card
@@ -34,14 +33,12 @@ pub view Cell(row: Row, field: Text) {
       "holder" => if row.holder is some(name) { "{name}" } else { <i>"for visitors"</i> }
       "returns" => <Returns row={row}/>
       "guest" => <GuestName row={row}/>
-      "leaves" => if row.leaving_date is some(date) { "{label(date)}" }
+      "leaves" => <Leaves row={row}/>
       "nights" => <NightStrip at={row.id} booked_boats={row.booked_boats}/>
       else => {}
     }
   </span>
 }
-
-fn label(date: Date) -> Text { days.label(date.day_number(), office.today) }
 
 view Tonight(row: Row) {
   <span class="tonight is-{row.status.name}">
@@ -105,9 +102,13 @@ view GuestName(row: Row) {
 }
 
 view Returns(row: Row) {
-  if row.return_date is some(date) {
-    "{label(date)}"
-  } else if row.holder is not none {
-    <i>"at home"</i>
-  }
+  holder = office.marina.berths[row.id].holder else return
+
+  if holder.returns is some(day) { {days.label(day, office.today)} } else { <i>"at home"</i> }
+}
+
+view Leaves(row: Row) {
+  guest = office.marina.guests.get(row.guest_id else return) else return
+
+  {days.label(guest.leaves, office.today)}
 }

@@ -14,23 +14,21 @@ spec fn typed_name(cell: Text?) -> Name? {
 
 // Each edited cell changes its own field. Clearing the holder's name clears her date too.
 spec fn edited_berth(was: Berth, change: Edit) -> Berth {
-  Edit { row, fields } = change
-  holder = if fields.has("holder") { typed_name(row.holder) } else { was.holder?.name }
-  back_on = if fields.has("returns") { row.return_date?.day_number() } else { was.holder?.returns }
+  holder = if change.fields.has("holder") { typed_name(change.holder) } else { was.holder?.name }
+  back_on = if change.fields.has("returns") { change.returns } else { was.holder?.returns }
   Berth {
-    name: if fields.has("name") { unicode.trim(row.name) } else { was.name },
-    dock: if fields.has("dock") { unicode.trim(row.dock) } else { was.dock },
-    length: if fields.has("length") { row.length } else { was.length },
-    width: if fields.has("width") { row.width } else { was.width },
-    depth: if fields.has("depth") { row.depth } else { was.depth },
+    name: if change.fields.has("name") { unicode.trim(change.name) } else { was.name },
+    dock: if change.fields.has("dock") { unicode.trim(change.dock) } else { was.dock },
+    length: if change.fields.has("length") { change.length } else { was.length },
+    width: if change.fields.has("width") { change.width } else { was.width },
+    depth: if change.fields.has("depth") { change.depth } else { was.depth },
     holder: if holder is some(name) { Holder { name, returns: back_on } } else { none },
   }
 }
 
 spec fn edited_guest(was: Guest, change: Edit) -> Guest {
-  Edit { row, fields } = change
-  name = if fields.has("guest") { typed_name(row.guest) } else { none }
-  leaves = if fields.has("leaves") { row.leaving_date?.day_number() } else { none }
+  name = if change.fields.has("guest") { typed_name(change.guest) } else { none }
+  leaves = if change.fields.has("leaves") { change.leaves } else { none }
   Guest { ..was, name: name else was.name, leaves: leaves else was.leaves }
 }
 
@@ -38,18 +36,18 @@ spec fn edited_guest(was: Guest, change: Edit) -> Guest {
 pub spec fn berth_after(was: Berth, at: BerthId, edits: [Edit]) -> Berth {
   change = edits.last() else return was
   earlier = berth_after(was, at, edits[..edits.size - 1])
-  if change.row.id == at { edited_berth(earlier, change) } else { earlier }
+  if change.at == at { edited_berth(earlier, change) } else { earlier }
 }
 
 pub spec fn guest_after(was: Guest, id: GuestId, edits: [Edit]) -> Guest {
   change = edits.last() else return was
   earlier = guest_after(was, id, edits[..edits.size - 1])
-  if change.row.guest_id == id { edited_guest(earlier, change) } else { earlier }
+  if change.guest_id == id { edited_guest(earlier, change) } else { earlier }
 }
 
 // Only a holder can have a return date.
 spec fn may_edit_berth(was: Berth, change: Edit) -> Bool {
-  gives_a_date = change.fields.has("returns") and change.row.return_date is not none
+  gives_a_date = change.fields.has("returns") and change.returns is not none
   not gives_a_date or edited_berth(was, change).holder is not none
 }
 
@@ -66,18 +64,17 @@ pub spec fn may_edit_guest(
   change: Edit,
   today: Day,
 ) -> Bool {
-  Edit { row, fields } = change
-  if fields.has("guest") and typed_name(row.guest) is none { return false }
-  if not fields.has("leaves") { return true }
-  row.leaving_date?.day_number() is some(day)
+  if change.fields.has("guest") and typed_name(change.guest) is none { return false }
+  if not change.fields.has("leaves") { return true }
+  change.leaves is some(day)
     and day >= today
     and was.may_leave_on(day, berth, margin, booked, today)
 }
 
 pub spec fn may_edit_berths(marina: Marina, edits: [Edit]) -> Bool {
   every i, change in edits {
-    marina.berths.get(change.row.id) is some(was)
-      and may_edit_berth(berth_after(was, change.row.id, edits[..i]), change)
+    marina.berths.get(change.at) is some(was)
+      and may_edit_berth(berth_after(was, change.at, edits[..i]), change)
   }
 }
 
@@ -85,7 +82,7 @@ pub spec fn may_edit_berths(marina: Marina, edits: [Edit]) -> Bool {
 pub spec fn may_edit_guests(marina: Marina, berths: [Berth], edits: [Edit], today: Day) -> Bool {
   every i, change in edits {
     if is_about_a_guest(change) {
-      change.row.guest_id is some(id)
+      change.guest_id is some(id)
         and marina.guests.get(id) is some(was)
         and berths.get(was.berth) is some(berth)
         and may_edit_guest(

@@ -1,6 +1,6 @@
 // Carries what was typed or pasted into the table's cells back to the marina.
-import time { Date }
 import unicode
+import extra/data_table/grid
 import ./berths { Holder, Name, fits, is_holder_away }
 import ./days { Day }
 import ./edit_rules {
@@ -8,11 +8,26 @@ import ./edit_rules {
   may_edit_guest, may_edit_guests,
 }
 import ./marina { BerthId, GuestId, Marina }
+import ./measures { Depth, Span }
 import ./sheet { Row }
 import ./typed_days { Misreading }
 
-// Only `fields` are taken from the row, since another tab may have changed the rest.
-pub data Edit { row: Row, fields: List<Text> }
+// One row's cells as they were entered, with their days read. Only those in `fields` are taken,
+// since another tab may have changed the rest.
+pub data Edit {
+  at: BerthId,
+  guest_id: GuestId?,
+  fields: List<Text>,
+  name: Name,
+  dock: Name,
+  length: Span,
+  width: Span,
+  depth: Depth,
+  holder: Text?,
+  returns: Day?,
+  guest: Text?,
+  leaves: Day?,
+}
 
 pub type Refusal =
   | name_in_use(Text)
@@ -23,24 +38,25 @@ pub type Refusal =
 
 pub data UnreadDay { berth: BerthId, heading: Text, why: Misreading }
 
-// Sets the rows' dates from the text in their cells. A cell that only spells its old date another
-// way is left out, as the grid leaves out any other that's unchanged.
-pub fn read_days(entered: [Edit], today: Day) -> List<Edit> {
-  entered.map(change => change.with_days_read(today)).filter(change => not change.fields.is_empty())
+// A cell that only spells its old day another way is left out, as the grid leaves out any other
+// that's unchanged.
+pub fn read(entered: [grid.Edit<Row>], today: Day) -> List<Edit> {
+  entered.map(entry => read_row(entry, today)).filter(change => not change.fields.is_empty())
 }
 
-fn Edit.with_days_read(self, today: Day) -> Edit {
-  var row = copy @row, fields = copy @fields
-  row.return_date = date_in(row.returns, row.id, "Returns", today)
-  row.leaving_date = date_in(row.leaves, row.id, "Leaves", today)
-  if row.return_date == @row.return_date { fields.retain(field => field != "returns") }
-  if row.leaving_date == @row.leaving_date { fields.retain(field => field != "leaves") }
-  Edit { row, fields }
+fn read_row(entry: grid.Edit<Row>, today: Day) -> Edit {
+  Row { id: at, guest_id, name, dock, length, width, depth, holder, guest, .. } = entry.after
+  returns = day_in(entry.after.returns, at, "Returns", today)
+  leaves = day_in(entry.after.leaves, at, "Leaves", today)
+
+  var fields = copy entry.fields
+  if sheet.cell_text(returns) == entry.before.returns { fields.retain(it => it != "returns") }
+  if sheet.cell_text(leaves) == entry.before.leaves { fields.retain(it => it != "leaves") }
+  Edit { at, guest_id, fields, name, dock, length, width, depth, holder, returns, guest, leaves }
 }
 
-fn date_in(cell: Text?, berth: BerthId, heading: Str, today: Day) -> Date? {
-  day = typed_days.read_pasted(try cell, today) catch why { fail UnreadDay { berth, heading, why } }
-  day.map(days.date)
+fn day_in(cell: Text?, berth: BerthId, heading: Str, today: Day) -> Day? {
+  typed_days.read_pasted(try cell, today) catch why { fail UnreadDay { berth, heading, why } }
 }
 
 // Returns the marina with all of the edits made. If one is refused, then so are the others.
@@ -137,34 +153,33 @@ fn edit_guests(edit marina: Marina, edits: [Edit], today: Day) {
 }
 
 fn edit_berth(edit marina: Marina, change: Edit) {
-  Edit { row, fields } = change
-  var berth = marina.berths[row.id]
-  if fields.has("name") { berth.name = unicode.trim(row.name) }
-  if fields.has("dock") { berth.dock = unicode.trim(row.dock) }
-  if fields.has("length") { berth.length = row.length }
-  if fields.has("width") { berth.width = row.width }
-  if fields.has("depth") { berth.depth = row.depth }
-  if fields.has("holder") {
+  var berth = marina.berths[change.at]
+  if change.fields.has("name") { berth.name = unicode.trim(change.name) }
+  if change.fields.has("dock") { berth.dock = unicode.trim(change.dock) }
+  if change.fields.has("length") { berth.length = change.length }
+  if change.fields.has("width") { berth.width = change.width }
+  if change.fields.has("depth") { berth.depth = change.depth }
+  if change.fields.has("holder") {
     returns = berth.holder?.returns
-    berth.holder = name_in(row.holder).map(name => Holder { name, returns })
+    berth.holder = name_in(change.holder).map(name => Holder { name, returns })
   }
 
-  if fields.has("returns") {
+  if change.fields.has("returns") {
     if edit berth.holder is some(holder) {
-      holder.returns = row.return_date?.day_number()
-    } else if row.return_date is not none {
+      holder.returns = change.returns
+    } else if change.returns is not none {
       fail Refusal.no_holder(berth.name)
     }
   }
 
-  marina.set_berth(row.id, berth)
+  marina.set_berth(change.at, berth)
 }
 
 fn edit_guest(edit marina: Marina, change: Edit, today: Day) {
   spec before = old marina
   claim succeeds
     == (not is_about_a_guest(change)
-      or (change.row.guest_id is some(edited)
+      or (change.guest_id is some(edited)
         and before.guests.get(edited) is some(was)
         and may_edit_guest(
           was,
@@ -175,18 +190,17 @@ fn edit_guest(edit marina: Marina, change: Edit, today: Day) {
           today,
         )))
 
-  Edit { row, fields } = change
-  if not fields.has("guest") and not fields.has("leaves") { return }
+  if not change.fields.has("guest") and not change.fields.has("leaves") { return }
 
-  id = row.guest_id else fail Refusal.no_guest(row.name)
+  id = change.guest_id else fail Refusal.no_guest(change.name)
   guest = marina.guest(id)
-  if fields.has("guest") {
-    name = name_in(row.guest) else fail Refusal.would_remove(guest.name)
+  if change.fields.has("guest") {
+    name = name_in(change.guest) else fail Refusal.would_remove(guest.name)
     marina.correct_guest(id, name, guest.boat)
   }
 
-  if fields.has("leaves") {
-    leaves = row.leaving_date?.day_number() else fail Refusal.would_remove(guest.name)
+  if change.fields.has("leaves") {
+    leaves = change.leaves else fail Refusal.would_remove(guest.name)
     if leaves < today { fail Refusal.leaves_in_past(guest.name) }
     marina.set_leaving_day(id, leaves, today)
   }
@@ -220,11 +234,11 @@ pub table noun(field: Str) -> Str? {
 
 pub fn describe(edits: [Edit]) -> Text {
   if edits is [only] and only.fields is [field] and noun(field) is some(what) {
-    if field == "holder" and only.row.holder is none {
-      return "{only.row.name} has no holder now, so it's open to visitors."
+    if field == "holder" and only.holder is none {
+      return "{only.name} has no holder now, so it's open to visitors."
     }
 
-    return "Changed the {what} at {only.row.name}."
+    return "Changed the {what} at {only.name}."
   }
 
   "Changed {count_cells(edits)} cells."

@@ -1,6 +1,7 @@
 // The harbor office's state: today's date, and the marina as it's saved in this browser.
 import locale
 import storage
+import extra/data_table/grid
 import extra/undo
 import widgets/toasts
 import ./berths { Boat, Name }
@@ -17,6 +18,7 @@ import ./marina {
 }
 import ./measures { Margin }
 import ./sample
+import ./sheet { Row }
 import ./typed_days
 import ./wording
 
@@ -177,25 +179,27 @@ pub fn book(name: Name, call: Call, at: BerthId) -> Bool {
   true
 }
 
-// Returns how many cells were changed. If a name would be lost, it changes none, and fails with the
-// question to ask.
-pub fn edit_cells(entered: [Edit]) -> Int {
-  changes = edits.read_days(entered, update_date()) catch unread {
+// Returns none if a cell's day can't be read, which refuses them all.
+pub fn read_edits(entered: [grid.Edit<Row>]) -> List<Edit>? {
+  edits.read(entered, update_date()) catch unread {
     berth = @saved.value.berths[unread.berth].name
-    return refuse_edits("In {berth}, {unread.heading}: {unread.why.advice}")
+    refuse_edits("In {berth}, {unread.heading}: {unread.why.advice}")
+    none
   }
-
-  if changes.is_empty() { 0 } else { save_edits(changes, agreed: []) }
 }
 
-// A yes covers just the names that were asked about. Returns how many cells were changed.
-pub fn edit_as_agreed(question: Question) -> Int {
+// Returns false if the edits were refused. If a name would be lost, it changes nothing, and fails
+// with the question to ask.
+pub fn edit_cells(changes: [Edit]) -> Bool { save_edits(changes, agreed: []) }
+
+// A yes covers just the names that were asked about. Returns false if the edits were refused.
+pub fn edit_as_agreed(question: Question) -> Bool {
   save_edits(question.changes, agreed: question.losses) catch Question(_) {
     refuse_edits("A name has just been changed in another tab, so look again.")
   }
 }
 
-fn save_edits(changes: [Edit], agreed: [Loss]) -> Int {
+fn save_edits(changes: [Edit], agreed: [Loss]) -> Bool {
   day = update_date()
   commit(it => {
     edited = edits.apply(it, changes, day)
@@ -215,14 +219,10 @@ fn save_edits(changes: [Edit], agreed: [Loss]) -> Int {
     })
   }
 
-  edits.count_cells(changes)
+  true
 }
 
-// Returns the number of cells changed, for the caller to pass on.
-fn refuse_edits(why: Str) -> Int {
-  refuse("Nothing was changed. {why}")
-  0
-}
+fn refuse_edits(why: Str) -> ignorable Bool { refuse("Nothing was changed. {why}") }
 
 // Returns false if the guest stays where he was.
 pub fn move(id: GuestId, to: BerthId) -> ignorable Bool {

@@ -21,6 +21,7 @@ pub table Status | label: Str {
 //
 // The cells `returns` and `leaves` hold their dates as text, such as 2027-03-04. The grid hands
 // over text as it was entered, but would read a Date by rules of its own, which follow the browser.
+// `searched_dates` is for the table's search alone, which finds a Date by its month's name too.
 pub data Row {
   id: BerthId,
   rank: Int,
@@ -32,11 +33,10 @@ pub data Row {
   depth: Depth,
   holder: Text?,
   returns: Text?,
-  return_date: Date?,
   guest_id: GuestId?,
   guest: Text?,
   leaves: Text?,
-  leaving_date: Date?,
+  searched_dates: List<Date>,
   booked_boats: Text,
 }
 
@@ -77,8 +77,7 @@ fn row(marina: Marina, id: BerthId, rank: Int, today: Day) -> Row {
   berth = marina.berths[id]
   guest_id = marina.guest_in(id)
   guest = guest_id.map(it => marina.guests[it])
-  return_date = (berth.holder?.returns).map(days.date)
-  leaving_date = guest.map(it => days.date(it.leaves))
+  (returns, leaves) = (berth.holder?.returns, guest?.leaves)
   Row {
     id,
     rank,
@@ -89,18 +88,19 @@ fn row(marina: Marina, id: BerthId, rank: Int, today: Day) -> Row {
     width: berth.width,
     depth: berth.depth,
     holder: berth.holder?.name,
-    returns: return_date.map(date => "{date}"),
-    return_date,
+    returns: cell_text(returns),
     guest_id,
     guest: guest?.name,
-    leaves: leaving_date.map(date => "{date}"),
-    leaving_date,
+    leaves: cell_text(leaves),
+    searched_dates: [returns, leaves].filter_map(day => day.map(days.date)),
     booked_boats: marina.bookings.values()
       .filter(it => it.berth == id)
       .map(it => it.name)
       .join(", "),
   }
 }
+
+pub fn cell_text(day: Day?) -> Text? { "{days.date(try day)}" }
 
 // Who has a berth on one night.
 pub table Night | label: Str {
