@@ -2,12 +2,11 @@
 import json { Json }
 import ./berths { Boat, Name }
 import ./days { Day, Stay, max_nights }
-import ./marina { BerthId }
+import ./marina { BerthId, BoatId }
 
 pub const max_days_ahead = 365
 
-// Bookings and guests draw their ids from one series.
-pub type BookingId = Int
+pub type BookingId = BoatId
 
 pub data Booking is Json { name: Name, boat: Boat, berth: BerthId, arrives: Day, leaves: Day }
   where arrives < leaves

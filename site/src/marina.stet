@@ -7,7 +7,10 @@ import ./measures { Margin }
 
 // A berth is known by its position in the marina's list, which never changes.
 pub type BerthId = Size
-pub type GuestId = Int
+
+// Guests and bookings draw their ids from one series.
+pub type BoatId = Int
+pub type GuestId = BoatId
 
 // `arrived` is none only for a guest who was saved before the page kept that day.
 pub data Guest is Json { name: Name, boat: Boat, berth: BerthId, arrived: Day? = none, leaves: Day }
@@ -30,7 +33,7 @@ pub type Marina {
   pub readonly guests: Map<GuestId, Guest> = Map(),
   pub readonly bookings: Bookings = Map(),
   pub readonly margin: Margin,
-  pub readonly next_id: GuestId = 0,
+  pub readonly next_id: BoatId = 0,
 }
   // Every guest has a berth, and no two share one.
   claim every id, guest in @guests { guest.berth < @berths.size and id < @next_id }
@@ -227,11 +230,20 @@ pub fn Marina.obstacles(
     found.push(:taken(@guests[id].name, @guests[id].leaves))
   }
 
-  if bookings.first_in_the_way(@bookings, at, stay, today, besides: besides) is some(id) {
-    found.push(:booked(@bookings[id].name, @bookings[id].arrives))
-  }
-
+  if @booked_obstacle(at, stay, today, besides) is some(reason) { found.push(reason) }
   found
+}
+
+// Names the earliest booking that holds one of the stay's nights.
+fn Marina.booked_obstacle(
+  self,
+  at: BerthId,
+  stay: Stay,
+  today: Day,
+  besides: BookingId?,
+) -> Obstacle? {
+  id = try bookings.first_in_the_way(@bookings, at, stay, today, besides: besides)
+  :booked(@bookings[id].name, @bookings[id].arrives)
 }
 
 fn Marina.check(self, at: BerthId, boat: Boat, stay: Stay, today: Day, besides: BookingId? = none) {
@@ -254,7 +266,7 @@ pub fn Marina.place(edit self, name: Name, boat: Boat, stay: Stay, at: BerthId) 
 
   claim every id, guest in old @guests { @guests.get(id) == guest }
   claim if succeeds {
-    not (old @guests).has(result) and @differs_only_in(result, old self)
+    not (old @guests).has(result) and @differs_only_in_guest(result, old self)
   }
 
   @check(at, boat, stay, stay.from)
@@ -281,7 +293,7 @@ pub fn Marina.move(edit self, id: GuestId, to: BerthId, today: Day) {
   claim if (old self).promises_once_from(today) { @promises_once_from(today) }
   claim if fails { identical(self, before) }
   claim if succeeds { @guests.get(id) == Guest { ..before.guests[id], berth: to } }
-  claim @differs_only_in(id, before)
+  claim @differs_only_in_guest(id, before)
 
   guest = @guest(id)
   @check(to, guest.boat, guest.rest_of_stay(today), today)
@@ -292,7 +304,7 @@ pub fn Marina.move(edit self, id: GuestId, to: BerthId, today: Day) {
 pub fn Marina.check_out(edit self, id: GuestId) {
   claim succeeds == (old @guests).has(id)
   claim not @guests.has(id)
-  claim @differs_only_in(id, old self)
+  claim @differs_only_in_guest(id, old self)
 
   _ = @guests.swap_remove(id) else fail GuestHasGone {}
 }
@@ -358,7 +370,7 @@ pub fn Marina.check_in(edit self, id: BookingId, today: Day) -> GuestId {
   }
 
   claim if succeeds {
-    not before.guests.has(result) and @differs_only_in(result, before)
+    not before.guests.has(result) and @differs_only_in_guest(result, before)
   }
 
   claim if succeeds { not @bookings.has(id) and @has_other_bookings_of(before, id) }
@@ -421,7 +433,10 @@ pub fn Marina.set_booking_dates(edit self, id: BookingId, arrives: Day, leaves: 
   sooner = @obstacles_to_adding(changed, from, min(leaves, held.from), today)
   later = @obstacles_to_adding(changed, max(from, held.until), leaves, today)
   if not sooner.is_empty() or not later.is_empty() {
-    fail Unsuitable { berth: @berths[changed.berth].name, obstacles: joined(sooner, later) }
+    fail Unsuitable {
+      berth: @berths[changed.berth].name,
+      obstacles: merge_obstacles(sooner, later),
+    }
   }
 
   @bookings[id] = changed
@@ -442,7 +457,7 @@ fn Marina.obstacles_to_adding(
 }
 
 // Gives each reason once, and names just the earliest booking.
-fn joined(sooner: [Obstacle], later: [Obstacle]) -> List<Obstacle> {
+fn merge_obstacles(sooner: [Obstacle], later: [Obstacle]) -> List<Obstacle> {
   names_a_booking = sooner.any(it => it is :booked(_, _))
   sooner + later.filter(it => not sooner.has(it) and not (names_a_booking and it is :booked(_, _)))
 }
@@ -496,7 +511,7 @@ pub fn Marina.set_margin(edit self, margin: Margin) {
 
 // A boat's name and size are facts too, even if they show that it's in the wrong berth.
 pub fn Marina.correct_guest(edit self, id: GuestId, name: Name, boat: Boat) {
-  claim @keeps_guests_of(old self) and @differs_only_in(id, old self)
+  claim @keeps_guests_of(old self) and @differs_only_in_guest(id, old self)
   claim succeeds == (old @guests).has(id)
   claim if fails { identical(self, old self) }
   claim if succeeds { @guests.get(id) == Guest { ..(old @guests)[id], name, boat } }
@@ -509,7 +524,7 @@ pub fn Marina.correct_guest(edit self, id: GuestId, name: Name, boat: Boat) {
 // A stay can always be cut short, but it can only grow where the boat fits, by nights that are
 // free, and up to the limit. If the guest's first night isn't known, that's counted from tonight.
 pub fn Marina.set_leaving_day(edit self, id: GuestId, leaves: Day, today: Day) {
-  claim @keeps_guests_of(old self) and @differs_only_in(id, old self)
+  claim @keeps_guests_of(old self) and @differs_only_in_guest(id, old self)
   claim if (old self).promises_once_from(today) { @promises_once_from(today) }
   claim if fails { identical(self, old self) }
   claim if succeeds { @guests.get(id) == Guest { ..(old @guests)[id], leaves } }
@@ -522,10 +537,7 @@ pub fn Marina.set_leaving_day(edit self, id: GuestId, leaves: Day, today: Day) {
   if leaves > guest.leaves {
     added = Stay { from: guest.leaves, until: leaves }
     var obstacles = berth.obstacles(guest.boat, leaves, @margin)
-    if bookings.first_in_the_way(@bookings, guest.berth, added, today) is some(first) {
-      obstacles.push(:booked(@bookings[first].name, @bookings[first].arrives))
-    }
-
+    if @booked_obstacle(guest.berth, added, today, none) is some(reason) { obstacles.push(reason) }
     if not obstacles.is_empty() { fail Unsuitable { berth: berth.name, obstacles } }
   }
 
@@ -591,7 +603,7 @@ pub spec fn Marina.keeps_names_of(self, earlier: Marina) -> Bool {
 }
 
 // The berths, the margin and all the guests but this one are as they were, and none has been added.
-pub spec fn Marina.differs_only_in(self, id: GuestId, earlier: Marina) -> Bool {
+pub spec fn Marina.differs_only_in_guest(self, id: GuestId, earlier: Marina) -> Bool {
   are_others_alike = every other: GuestId {
     other == id or @guests.get(other) == earlier.guests.get(other)
   }

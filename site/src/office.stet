@@ -14,7 +14,7 @@ import ./extra_night { Departure, NotDueOut }
 import ./flags { Flag }
 import ./losses { Loss }
 import ./marina {
-  BerthId, BookingHasGone, BookingHasLapsed, GuestHasGone, GuestId, Marina, StayTooLong, Unsuitable,
+  BerthId, BoatId, BookingHasGone, BookingHasLapsed, GuestHasGone, GuestId, Marina, StayTooLong, Unsuitable,
 }
 import ./measures { Margin }
 import ./sample
@@ -119,8 +119,8 @@ fn commit<E>(make_change: pure fn(edit Marina) -> Text fails E) fails E {
 }
 
 // The id and name of each guest and booking that has to move.
-fn flagged_boats() -> List<(Int, Text)> {
-  guests: List<(Int, Text)> = @newest.flags.map(flag => (flag.id, flag.guest.name))
+fn flagged_boats() -> List<(BoatId, Text)> {
+  guests: List<(BoatId, Text)> = @newest.flags.map(flag => (flag.id, flag.guest.name))
   guests + @newest.flagged_bookings.map(flag => (flag.id, flag.booking.name))
 }
 
