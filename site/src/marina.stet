@@ -115,6 +115,8 @@ pub type Marina {
 
 pub Marina is Json
 
+// ## The whole marina
+
 pub fn Marina.new(take berths: List<Berth>, margin: Margin) -> Marina { Marina { berths, margin } }
 
 pub fn Marina.berth_ids(self) -> List<BerthId> {
@@ -123,35 +125,30 @@ pub fn Marina.berth_ids(self) -> List<BerthId> {
   List.filled_by(@berths.size, at => at)
 }
 
-// A guest holds tonight until checked out, whatever the date, since a boat that was due to leave
-// may still be lying there.
-pub spec fn Guest.holds(self, night: Int, today: Day) -> Bool { night < @leaves or night <= today }
+// A berth's details are facts, so they're recorded even if its guest then has to move.
+pub fn Marina.set_berth(edit self, at: BerthId, take berth: Berth) {
+  require at < @berths.size
+  claim identical(@guests, old @guests)
+  claim @berths.size == old @berths.size and @berths[at] == berth
+  claim every other, was in old @berths { other == at or @berths[other] == was }
 
-pub spec fn Marina.is_free(self, at: BerthId, night: Int, today: Day, besides: BookingId?) -> Bool {
-  berth = @berths.get(at) else return false
-  is_empty = every _, guest in @guests { guest.berth != at or not guest.holds(night, today) }
-  is_empty and is_holder_away(berth, night) and not is_booked(@bookings, at, night, today, besides)
+  @berths[at] = berth
 }
 
-// The brief's rule: the boat fits, and every night is free.
-pub spec fn Marina.can_take(self, at: BerthId, boat: Boat, stay: Stay, today: Day) -> Bool {
-  @can_take_besides(at, boat, stay, today, none)
+pub fn Marina.set_margin(edit self, margin: Margin) {
+  claim identical(self, Marina { ..old self, margin })
+
+  @margin = margin
 }
 
-pub spec fn Marina.can_take_besides(
-  self,
-  at: BerthId,
-  boat: Boat,
-  stay: Stay,
-  today: Day,
-  besides: BookingId?,
-) -> Bool {
-  berth = @berths.get(at) else return false
-  fits(boat, berth, @margin)
-    and every night in stay.from..stay.until { @is_free(at, night, today, besides) }
+// For a marina that's about to take another's place, as in Undo or Reset.
+pub fn Marina.skip_ids_used_by(edit self, other: Marina) {
+  claim identical(self, Marina { ..old self, next_id: max(old @next_id, other.next_id) })
+
+  @next_id = max(@next_id, other.next_id)
 }
 
-pub fn Marina.guest(self, id: GuestId) -> Guest { @guests.get(id) else fail GuestHasGone {} }
+// ## Finding room
 
 pub fn Marina.guest_in(self, at: BerthId) -> GuestId? {
   claim if result is some(id) { @guests.get(id)?.berth == at }
@@ -190,10 +187,6 @@ pub fn Marina.gap_ends(self, at: BerthId, from: Day) -> Day? {
   }
 
   ends
-}
-
-spec fn Marina.is_in_a_gap(self, at: BerthId, night: Int, from: Day) -> Bool {
-  is_holder_away(@berths[at], night) and not is_booked(@bookings, at, night, from, none)
 }
 
 // Returns every reason that a berth can't take the boat, with just the earliest of its bookings.
@@ -253,6 +246,18 @@ fn Marina.check(self, at: BerthId, boat: Boat, stay: Stay, today: Day, besides: 
   if not obstacles.is_empty() { fail Unsuitable { berth: @berths[at].name, obstacles } }
 }
 
+// ## Guests
+
+pub fn Marina.guest(self, id: GuestId) -> Guest { @guests.get(id) else fail GuestHasGone {} }
+
+// The nights that a guest needs in another berth. One who is due out needs at least tonight, or
+// else he could be moved in on top of a holder.
+pub fn Guest.rest_of_stay(self, today: Day) -> Stay {
+  claim result.from == today and result.until == max(@leaves, today + 1)
+
+  Stay { from: today, until: max(@leaves, today + 1) }
+}
+
 // The stay begins tonight.
 pub fn Marina.place(edit self, name: Name, boat: Boat, stay: Stay, at: BerthId) -> GuestId {
   require at < @berths.size
@@ -276,14 +281,6 @@ pub fn Marina.place(edit self, name: Name, boat: Boat, stay: Stay, at: BerthId) 
   id
 }
 
-// The nights that a guest needs in another berth. One who is due out needs at least tonight, or
-// else he could be moved in on top of a holder.
-pub fn Guest.rest_of_stay(self, today: Day) -> Stay {
-  claim result.from == today and result.until == max(@leaves, today + 1)
-
-  Stay { from: today, until: max(@leaves, today + 1) }
-}
-
 pub fn Marina.move(edit self, id: GuestId, to: BerthId, today: Day) {
   require to < @berths.size
   spec before = old self
@@ -300,6 +297,43 @@ pub fn Marina.move(edit self, id: GuestId, to: BerthId, today: Day) {
   @guests[id].berth = to
 }
 
+// A stay can always be cut short, but it can only grow where the boat fits, by nights that are
+// free, and up to the limit. If the guest's first night isn't known, that's counted from tonight.
+pub fn Marina.set_leaving_day(edit self, id: GuestId, leaves: Day, today: Day) {
+  claim @keeps_guests_of(old self) and @differs_only_in_guest(id, old self)
+  claim if (old self).promises_once_from(today) { @promises_once_from(today) }
+  claim if fails { identical(self, old self) }
+  claim if succeeds { @guests.get(id) == Guest { ..(old @guests)[id], leaves } }
+  claim succeeds
+    == ((old @guests).get(id) is some(was)
+      and was.may_leave_on(leaves, @berths[was.berth], @margin, @bookings, today))
+
+  guest = @guest(id)
+  berth = @berths[guest.berth]
+  if leaves > guest.leaves {
+    added = Stay { from: guest.leaves, until: leaves }
+    var obstacles = berth.obstacles(guest.boat, leaves, @margin)
+    if @booked_obstacle(guest.berth, added, today, none) is some(reason) { obstacles.push(reason) }
+    if not obstacles.is_empty() { fail Unsuitable { berth: berth.name, obstacles } }
+  }
+
+  latest = max(guest.leaves, (guest.arrived else today) + max_nights)
+  if leaves > latest { fail StayTooLong { guest: guest.name, latest } }
+  @guests[id].leaves = leaves
+}
+
+// A boat's name and size are facts too, even if they show that it's in the wrong berth.
+pub fn Marina.correct_guest(edit self, id: GuestId, name: Name, boat: Boat) {
+  claim @keeps_guests_of(old self) and @differs_only_in_guest(id, old self)
+  claim succeeds == (old @guests).has(id)
+  claim if fails { identical(self, old self) }
+  claim if succeeds { @guests.get(id) == Guest { ..(old @guests)[id], name, boat } }
+
+  edit guest = @guests.get(id) else fail GuestHasGone {}
+  guest.name = name
+  guest.boat = boat
+}
+
 // This is the only way that a guest leaves the marina.
 pub fn Marina.check_out(edit self, id: GuestId) {
   claim succeeds == (old @guests).has(id)
@@ -307,6 +341,17 @@ pub fn Marina.check_out(edit self, id: GuestId) {
   claim @differs_only_in_guest(id, old self)
 
   _ = @guests.swap_remove(id) else fail GuestHasGone {}
+}
+
+// ## Bookings
+
+pub fn Marina.booking(self, id: BookingId) -> Booking {
+  @bookings.get(id) else fail BookingHasGone {}
+}
+
+fn Marina.nights_held_by(self, id: BookingId, today: Day) -> Stay {
+  booking = @booking(id)
+  booking.rest_of_stay(today) else fail BookingHasLapsed { boat: booking.name }
 }
 
 pub fn Marina.book(
@@ -338,53 +383,6 @@ pub fn Marina.book(
   @next_id += 1
   @bookings[id] = Booking { name, boat, berth: at, arrives: stay.from, leaves: stay.until }
   id
-}
-
-pub fn Marina.booking(self, id: BookingId) -> Booking {
-  @bookings.get(id) else fail BookingHasGone {}
-}
-
-fn Marina.nights_held_by(self, id: BookingId, today: Day) -> Stay {
-  booking = @booking(id)
-  booking.rest_of_stay(today) else fail BookingHasLapsed { boat: booking.name }
-}
-
-// This is judged as a placing from tonight, so the boat may be early or late.
-pub fn Marina.check_in(edit self, id: BookingId, today: Day) -> GuestId {
-  spec before = old self
-  claim succeeds
-    == (before.bookings.get(id) is some(was)
-      and today < was.leaves <= today + 365
-      and before.can_take_besides(
-        was.berth,
-        was.boat,
-        Stay { from: today, until: was.leaves },
-        today,
-        id,
-      ))
-  claim if (old self).promises_once_from(today) { @promises_once_from(today) }
-  claim if fails { identical(self, before) }
-  claim if succeeds {
-    Booking { name, boat, berth, leaves, .. } = before.bookings[id]
-    @guests.get(result) == Guest { name, boat, berth, arrived: today, leaves }
-  }
-
-  claim if succeeds {
-    not before.guests.has(result) and @differs_only_in_guest(result, before)
-  }
-
-  claim if succeeds { not @bookings.has(id) and @has_other_bookings_of(before, id) }
-
-  stay = Stay { from: today, until: @nights_held_by(id, today).until }
-  Booking { name, boat, berth, .. } = @booking(id)
-  @check(berth, boat, stay, today, besides: id)
-  if stay.nights() > max_nights { fail StayTooLong { guest: name, latest: today + max_nights } }
-
-  guest_id = @next_id
-  @next_id += 1
-  @guests[guest_id] = Guest { name, boat, berth, arrived: today, leaves: stay.until }
-  _ = @bookings.swap_remove(id)
-  guest_id
 }
 
 pub fn Marina.move_booking(edit self, id: BookingId, to: BerthId, today: Day) {
@@ -478,6 +476,44 @@ pub fn Marina.correct_booking(edit self, id: BookingId, name: Name, boat: Boat, 
   @bookings[id].boat = boat
 }
 
+// This is judged as a placing from tonight, so the boat may be early or late.
+pub fn Marina.check_in(edit self, id: BookingId, today: Day) -> GuestId {
+  spec before = old self
+  claim succeeds
+    == (before.bookings.get(id) is some(was)
+      and today < was.leaves <= today + 365
+      and before.can_take_besides(
+        was.berth,
+        was.boat,
+        Stay { from: today, until: was.leaves },
+        today,
+        id,
+      ))
+  claim if (old self).promises_once_from(today) { @promises_once_from(today) }
+  claim if fails { identical(self, before) }
+  claim if succeeds {
+    Booking { name, boat, berth, leaves, .. } = before.bookings[id]
+    @guests.get(result) == Guest { name, boat, berth, arrived: today, leaves }
+  }
+
+  claim if succeeds {
+    not before.guests.has(result) and @differs_only_in_guest(result, before)
+  }
+
+  claim if succeeds { not @bookings.has(id) and @has_other_bookings_of(before, id) }
+
+  stay = Stay { from: today, until: @nights_held_by(id, today).until }
+  Booking { name, boat, berth, .. } = @booking(id)
+  @check(berth, boat, stay, today, besides: id)
+  if stay.nights() > max_nights { fail StayTooLong { guest: name, latest: today + max_nights } }
+
+  guest_id = @next_id
+  @next_id += 1
+  @guests[guest_id] = Guest { name, boat, berth, arrived: today, leaves: stay.until }
+  _ = @bookings.swap_remove(id)
+  guest_id
+}
+
 pub fn Marina.cancel(edit self, id: BookingId) {
   claim succeeds == (old @bookings).has(id)
   claim not @bookings.has(id)
@@ -486,64 +522,38 @@ pub fn Marina.cancel(edit self, id: BookingId) {
   _ = @bookings.swap_remove(id) else fail BookingHasGone {}
 }
 
-// For a marina that's about to take another's place, as in Undo or Reset.
-pub fn Marina.skip_ids_used_by(edit self, other: Marina) {
-  claim identical(self, Marina { ..old self, next_id: max(old @next_id, other.next_id) })
+// ## The rules that the claims judge the code by
 
-  @next_id = max(@next_id, other.next_id)
+// A guest holds tonight until checked out, whatever the date, since a boat that was due to leave
+// may still be lying there.
+pub spec fn Guest.holds(self, night: Int, today: Day) -> Bool { night < @leaves or night <= today }
+
+pub spec fn Marina.is_free(self, at: BerthId, night: Int, today: Day, besides: BookingId?) -> Bool {
+  berth = @berths.get(at) else return false
+  is_empty = every _, guest in @guests { guest.berth != at or not guest.holds(night, today) }
+  is_empty and is_holder_away(berth, night) and not is_booked(@bookings, at, night, today, besides)
 }
 
-// A berth's details are facts, so they're recorded even if its guest then has to move.
-pub fn Marina.set_berth(edit self, at: BerthId, take berth: Berth) {
-  require at < @berths.size
-  claim identical(@guests, old @guests)
-  claim @berths.size == old @berths.size and @berths[at] == berth
-  claim every other, was in old @berths { other == at or @berths[other] == was }
-
-  @berths[at] = berth
+// The brief's rule: the boat fits, and every night is free.
+pub spec fn Marina.can_take(self, at: BerthId, boat: Boat, stay: Stay, today: Day) -> Bool {
+  @can_take_besides(at, boat, stay, today, none)
 }
 
-pub fn Marina.set_margin(edit self, margin: Margin) {
-  claim identical(self, Marina { ..old self, margin })
-
-  @margin = margin
+pub spec fn Marina.can_take_besides(
+  self,
+  at: BerthId,
+  boat: Boat,
+  stay: Stay,
+  today: Day,
+  besides: BookingId?,
+) -> Bool {
+  berth = @berths.get(at) else return false
+  fits(boat, berth, @margin)
+    and every night in stay.from..stay.until { @is_free(at, night, today, besides) }
 }
 
-// A boat's name and size are facts too, even if they show that it's in the wrong berth.
-pub fn Marina.correct_guest(edit self, id: GuestId, name: Name, boat: Boat) {
-  claim @keeps_guests_of(old self) and @differs_only_in_guest(id, old self)
-  claim succeeds == (old @guests).has(id)
-  claim if fails { identical(self, old self) }
-  claim if succeeds { @guests.get(id) == Guest { ..(old @guests)[id], name, boat } }
-
-  edit guest = @guests.get(id) else fail GuestHasGone {}
-  guest.name = name
-  guest.boat = boat
-}
-
-// A stay can always be cut short, but it can only grow where the boat fits, by nights that are
-// free, and up to the limit. If the guest's first night isn't known, that's counted from tonight.
-pub fn Marina.set_leaving_day(edit self, id: GuestId, leaves: Day, today: Day) {
-  claim @keeps_guests_of(old self) and @differs_only_in_guest(id, old self)
-  claim if (old self).promises_once_from(today) { @promises_once_from(today) }
-  claim if fails { identical(self, old self) }
-  claim if succeeds { @guests.get(id) == Guest { ..(old @guests)[id], leaves } }
-  claim succeeds
-    == ((old @guests).get(id) is some(was)
-      and was.may_leave_on(leaves, @berths[was.berth], @margin, @bookings, today))
-
-  guest = @guest(id)
-  berth = @berths[guest.berth]
-  if leaves > guest.leaves {
-    added = Stay { from: guest.leaves, until: leaves }
-    var obstacles = berth.obstacles(guest.boat, leaves, @margin)
-    if @booked_obstacle(guest.berth, added, today, none) is some(reason) { obstacles.push(reason) }
-    if not obstacles.is_empty() { fail Unsuitable { berth: berth.name, obstacles } }
-  }
-
-  latest = max(guest.leaves, (guest.arrived else today) + max_nights)
-  if leaves > latest { fail StayTooLong { guest: guest.name, latest } }
-  @guests[id].leaves = leaves
+spec fn Marina.is_in_a_gap(self, at: BerthId, night: Int, from: Day) -> Bool {
+  is_holder_away(@berths[at], night) and not is_booked(@bookings, at, night, from, none)
 }
 
 pub spec fn Guest.may_leave_on(

@@ -14,7 +14,8 @@ import ./extra_night { Departure, NotDueOut }
 import ./flags { Flag }
 import ./losses { Loss }
 import ./marina {
-  BerthId, BoatId, BookingHasGone, BookingHasLapsed, GuestHasGone, GuestId, Marina, StayTooLong, Unsuitable,
+  BerthId, BoatId, BookingHasGone, BookingHasLapsed, GuestHasGone, GuestId, Marina, StayTooLong,
+  Unsuitable,
 }
 import ./measures { Margin }
 import ./sample
