@@ -2,9 +2,9 @@
 import ./calls { Call }
 import ./days
 import ./marina { BerthId }
-import ./office
 import ./radio
 import ./search
+import ./showing
 import ./sketch { Sketch }
 import ./wording
 
@@ -36,7 +36,7 @@ view Prompt() {
 }
 
 view Offer(call: Call, at: BerthId, count: Int) {
-  live berth = office.marina.berths[at]
+  live berth = showing.marina.berths[at]
 
   <div class="words offer">
     <p class="headline">
@@ -47,22 +47,22 @@ view Offer(call: Call, at: BerthId, count: Int) {
       "To spare: " <b>"{@berth.length - call.boat.length} m"</b> " in length, "
       <b>"{@berth.width - call.boat.beam} m"</b> " in width and "
       <b>"{@berth.depth - call.boat.draft} m"</b> " under the keel. "
-      if radio.is_for_later { "Arrives {days.label(call.stay.from, office.today)}. " }
-      "Leaves {days.label(call.stay.until, office.today)}."
+      if radio.is_for_later { "Arrives {days.label(call.stay.from, showing.today)}. " }
+      "Leaves {days.label(call.stay.until, showing.today)}."
     </p>
-    for flag in office.raised_flags {
-      if flag.refuges == [at] and call.stay.overlaps(flag.guest.rest_of_stay(office.today)) {
+    for flag in showing.raised_flags {
+      if flag.refuges == [at] and call.stay.overlaps(flag.guest.rest_of_stay(showing.today)) {
         <Caution boat={flag.guest.name}/>
       }
     }
-    for flag in office.flagged_bookings {
+    for flag in showing.flagged_bookings {
       if flag.refuges == [at] and call.stay.overlaps(flag.stay) {
         <Caution boat={flag.booking.name}/>
       }
     }
     <button class="primary">"{radio.verb} in {@berth.name}"</button>
   </div>
-  <Sketch boat={call.boat} berth={@berth} margin={office.marina.margin}/>
+  <Sketch boat={call.boat} berth={@berth} margin={showing.marina.margin}/>
 }
 
 view Caution(boat: Text) {
@@ -72,14 +72,14 @@ view Caution(boat: Text) {
 view Regrets(call: Call) {
   <div class="words regrets">
     <p class="headline"><strong>"No berth for {wording.nights(call.stay.nights())}"</strong></p>
-    if search.longest_shorter_stay(office.marina, call.boat, call.stay, office.today)
+    if search.longest_shorter_stay(showing.marina, call.boat, call.stay, showing.today)
         is some(stay) {
       <p class="detail">"The most you can offer this boat is {wording.nights(stay.nights())}."</p>
       <button type="button" on.click={radio.set_nights(stay.nights())}>
         "Try {wording.nights(stay.nights())}"
       </button>
     } else {
-      night = if radio.is_for_later { days.label(call.stay.from, office.today) } else { "tonight" }
+      night = if radio.is_for_later { days.label(call.stay.from, showing.today) } else { "tonight" }
       <p class="detail">"Nothing that's free {night} fits. The table says why each berth fails."</p>
     }
   </div>

@@ -11,6 +11,7 @@ import ./pointing
 import ./radio
 import ./search
 import ./sheet { Row, Status }
+import ./showing
 
 const statuses: List<FilterOption> =
   Status.all.map(status => FilterOption { value: status.name, label: status.label })
@@ -38,11 +39,11 @@ pub view BerthTable() {
   var was_all_saved = true
 
   live order = match radio.call {
-    some(call) => search.ranked(office.marina, call.boat, call.stay, office.today)
-    none => office.marina.berth_ids()
+    some(call) => search.ranked(showing.marina, call.boat, call.stay, showing.today)
+    none => showing.marina.berth_ids()
   }
 
-  live rows = sheet.rows(office.marina, @order, office.today)
+  live rows = sheet.rows(showing.marina, @order, showing.today)
   live table =
     data_table.table(@rows, row => "{row.id}", columns(radio.call is not none), is_paged: false)
   live cursor = grid.cursor(
@@ -72,7 +73,7 @@ pub view BerthTable() {
   fn ask(question: office.Question) -> Bool {
     is_sure = await dialog.confirm(
       "Take {question.losses.size.with_noun("name", "names")} off the table?",
-      detail: question.losses.map(loss => loss.explain(office.marina)).join("\n"),
+      detail: question.losses.map(loss => loss.explain(showing.marina)).join("\n"),
       accept: "Make the change",
       is_destructive: true,
     )

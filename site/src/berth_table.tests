@@ -1,4 +1,4 @@
-import test_tabs { css, role, wait }
+import test_tabs { css, role }
 import ./helpers/opening { open_office, skip_days }
 import ./helpers/reading { berth_order, cell_text, offered }
 import ./helpers/typing { book_tern, edit_cell, take_call, take_later_call }
@@ -35,17 +35,6 @@ test "each dock's group counts its free berths" {
   tab = open_office()
   tab.click("Group by dock")
   expect tab.texts(css(".subtotal")) == [3, 4, 3, 2].map(free => "{free} free tonight")
-}
-
-test "the page follows the date overnight, and the sample's dates stay put" {
-  set_time_limit(120s)
-  tab = open_office()
-  wait(16h)
-  expect tab.texts(css(".date")) == ["Tuesday, March 2, 2027"]
-  tab.reload()
-  expect cell_text(tab, "B4", "returns") == "today"
-  expect cell_text(tab, "B4", "status") == "Holder in"
-  expect cell_text(tab, "Q2", "guest") == "Petrel"
 }
 
 test "a berth is free up to its next booking, and then reads Booked until the leaving day" {

@@ -5,11 +5,13 @@ import ./berths { Name }
 import ./boat_fields { BoatFields }
 import ./bookings { Booking, BookingId }
 import ./calls { BoatNote, DayNote }
+import ./clock
 import ./day_field { DayField }
 import ./days { Day, Stay }
 import ./marina { BerthId }
 import ./office
 import ./search
+import ./showing
 import ./typed_days
 import ./wording
 
@@ -22,21 +24,21 @@ fn close() { @shown = none }
 // Without this, the card would come back by itself if a cancellation were undone.
 task close_once_gone {
   run while @shown is some(id)
-    and office.marina.bookings.get(id)?.rest_of_stay(office.today) is none
+    and showing.marina.bookings.get(id)?.rest_of_stay(showing.today) is none
 
   close()
 }
 
 pub view BookingCard() {
   id = @shown else return
-  booking = office.marina.bookings.get(id) else return
-  stay = booking.rest_of_stay(office.today) else return
+  booking = showing.marina.bookings.get(id) else return
+  stay = booking.rest_of_stay(showing.today) else return
 
   <dialog.Dialog class="boat-card" aria-label={booking.name} on.close={close()}>
     <hgroup>
       <h2><cite>{booking.name}</cite></h2>
       <p>
-        "Booked in {office.marina.berths[booking.berth].name} {wording.dates(booking, office.today)}"
+        "Booked in {showing.marina.berths[booking.berth].name} {wording.dates(booking, showing.today)}"
       </p>
     </hgroup>
     <Forms id={id} booking={booking} stay={stay}/>
@@ -45,7 +47,7 @@ pub view BookingCard() {
 }
 
 fn note_of(day: Day) -> DayNote {
-  DayNote { text: typed_days.write(day, office.current_day()), day }
+  DayNote { text: typed_days.write(day, clock.current_day()), day }
 }
 
 // Each button makes one change, judged by what's saved. So it waits for any unsaved figures that
@@ -61,9 +63,9 @@ view Forms(id: BookingId, booking: Booking, stay: Stay) {
   live boat = @note.boat()
   live has_new_details = @name != booking.name or @boat != booking.boat
   live has_new_dates =
-    @arrives.arrival(office.today) != booking.arrives or @leaves.day != booking.leaves
-  live others =
-    search.ranked(office.marina, booking.boat, stay, office.today).filter(at => at != booking.berth)
+    @arrives.arrival(showing.today) != booking.arrives or @leaves.day != booking.leaves
+  live others = search.ranked(showing.marina, booking.boat, stay, showing.today)
+    .filter(at => at != booking.berth)
 
   task follow_the_saved_details {
     restart on @saved
@@ -79,8 +81,8 @@ view Forms(id: BookingId, booking: Booking, stay: Stay) {
   }
 
   fn verdict(at: BerthId) -> Text {
-    obstacles = office.marina.obstacles(at, booking.boat, stay, office.today)
-    if obstacles.is_empty() { "will do" } else { wording.obstacles(obstacles, office.today) }
+    obstacles = showing.marina.obstacles(at, booking.boat, stay, showing.today)
+    if obstacles.is_empty() { "will do" } else { wording.obstacles(obstacles, showing.today) }
   }
 
   // Saving turns the button off, so the focus has to go somewhere else.
@@ -99,7 +101,7 @@ view Forms(id: BookingId, booking: Booking, stay: Stay) {
       <select id="move-to" autofocus value={edit @target}>
         <option value="">"Choose a berth"</option>
         for at in @others {
-          <option value="{at}">"{office.marina.berths[at].name}: {verdict(at)}"</option>
+          <option value="{at}">"{showing.marina.berths[at].name}: {verdict(at)}"</option>
         }
       </select>
     </label>
@@ -114,7 +116,7 @@ view Forms(id: BookingId, booking: Booking, stay: Stay) {
         label="Arrives"
         note={edit @arrives}
         hint="tonight"
-        is_wrong={@arrives.arrival(office.today) is none}
+        is_wrong={@arrives.arrival(showing.today) is none}
       />
       <DayField
         id="booking-leaves"

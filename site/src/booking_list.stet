@@ -6,6 +6,7 @@ import ./booking_card
 import ./bookings { Booking, BookingId }
 import ./days { Day }
 import ./office
+import ./showing
 
 data Line { id: BookingId, boat: Text, berth: Text, arrives: Day, leaves: Day }
 Line is fields.Fields
@@ -21,12 +22,12 @@ fn columns(count: Int) -> List<Column> {
 }
 
 fn line(id: BookingId, booking: Booking) -> Line {
-  berth = office.marina.berths[booking.berth].name
+  berth = showing.marina.berths[booking.berth].name
   Line { id, boat: booking.name, berth, arrives: booking.arrives, leaves: booking.leaves }
 }
 
 pub view BookingList() {
-  live booked = office.marina.bookings
+  live booked = showing.marina.bookings
   live lines = bookings.by_arrival(@booked).map(id => line(id, @booked[id]))
   live table = data_table.table(@lines, it => "{it.id}", columns(@lines.size), is_paged: false)
 
@@ -42,15 +43,15 @@ view Cell(line: Line, field: Text) {
   match field {
     "boat" => <BoatName line={line}/>
     "berth" => <b>{line.berth}</b>
-    "arrival" => <span class="when">{days.label(line.arrives, office.today)}</span>
-    "leaving" => <span class="when">{days.label(line.leaves, office.today)}</span>
+    "arrival" => <span class="when">{days.label(line.arrives, showing.today)}</span>
+    "leaving" => <span class="when">{days.label(line.leaves, showing.today)}</span>
     else => <Buttons line={line}/>
   }
 }
 
 view BoatName(line: Line) {
   <span class="boat">
-    if office.flagged_bookings.any(flag => flag.id == line.id) {
+    if showing.flagged_bookings.any(flag => flag.id == line.id) {
       <span class="flagged" role="img" aria-label="Must move"><Icon name={icons.flag}/></span>
     }
     <cite data-tip={line.boat}>{line.boat}</cite>
@@ -59,7 +60,7 @@ view BoatName(line: Line) {
 
 view Buttons(line: Line) {
   <span class="buttons">
-    if line.leaves <= office.today {
+    if line.leaves <= showing.today {
       <i class="lapsed">"never checked in"</i>
     } else {
       <button class="small" aria-label="Check in {line.boat}" on.click={office.check_in(line.id)}>

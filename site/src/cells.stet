@@ -4,9 +4,9 @@ import ./calls { Call }
 import ./days
 import ./guest_card
 import ./night_strip { NightStrip }
-import ./office
 import ./radio
 import ./sheet { Row }
+import ./showing
 import ./wording
 
 pub live are_rows_settling = place_and_settle.running
@@ -42,8 +42,8 @@ pub view Cell(row: Row, field: Text) {
 
 view Tonight(row: Row) {
   <span class="tonight is-{row.status.name}">
-    if row.status == :free and office.marina.gap_ends(row.id, office.today) is some(day) {
-      "Free {wording.nights(day - office.today)}"
+    if row.status == :free and showing.marina.gap_ends(row.id, showing.today) is some(day) {
+      "Free {wording.nights(day - showing.today)}"
     } else {
       "{row.status.label}"
     }
@@ -51,7 +51,7 @@ view Tonight(row: Row) {
 }
 
 view Verdict(row: Row, call: Call) {
-  live obstacles = office.marina.obstacles(row.id, call.boat, call.stay, office.today)
+  live obstacles = showing.marina.obstacles(row.id, call.boat, call.stay, showing.today)
 
   if @obstacles.is_empty() {
     <span class="verdict">
@@ -72,7 +72,7 @@ view Verdict(row: Row, call: Call) {
     <span class="reasons">
       for i, obstacle in @obstacles key i {
         if i > 0 { ", " }
-        <span>{wording.obstacle(obstacle, office.today)}</span>
+        <span>{wording.obstacle(obstacle, showing.today)}</span>
       }
     </span>
   }
@@ -102,13 +102,13 @@ view GuestName(row: Row) {
 }
 
 view Returns(row: Row) {
-  holder = office.marina.berths[row.id].holder else return
+  holder = showing.marina.berths[row.id].holder else return
 
-  if holder.returns is some(day) { {days.label(day, office.today)} } else { <i>"at home"</i> }
+  if holder.returns is some(day) { {days.label(day, showing.today)} } else { <i>"at home"</i> }
 }
 
 view Leaves(row: Row) {
-  guest = office.marina.guests.get(row.guest_id else return) else return
+  guest = showing.marina.guests.get(row.guest_id else return) else return
 
-  {days.label(guest.leaves, office.today)}
+  {days.label(guest.leaves, showing.today)}
 }

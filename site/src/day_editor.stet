@@ -1,5 +1,6 @@
 import time { Date }
 import extra/data_table/grid
+import ./clock
 import ./days
 import ./office
 import ./sheet { Row }
@@ -13,7 +14,7 @@ pub view DayEditor(cursor: grid.cursor<Row>, editing: grid.Editing<Row>) {
   // The office reads a cell's text as if it were pasted, so a typed day is given its year here.
   fn hand_over(is_pasted: Bool) {
     @is_refused = false
-    day = if is_pasted { none } else { typed_days.read(@typed, office.current_day()) }
+    day = if is_pasted { none } else { typed_days.read(@typed, clock.current_day()) }
     cursor.set_text(day.map(it => "{days.date(it)}") else @typed)
   }
 
@@ -41,12 +42,12 @@ pub view DayEditor(cursor: grid.cursor<Row>, editing: grid.Editing<Row>) {
 }
 
 fn misreading(text: Str) -> Misreading? {
-  _ = typed_days.read_pasted(text, office.current_day()) catch why { return why }
+  _ = typed_days.read_pasted(text, clock.current_day()) catch why { return why }
   none
 }
 
 // The grid starts with the cell's date, such as 2027-03-11, or with the key that was typed over it.
 fn first_text(from_grid: Str) -> Text {
   date = Date.parse(from_grid) else return from_grid
-  typed_days.write(date.day_number(), office.current_day())
+  typed_days.write(date.day_number(), clock.current_day())
 }

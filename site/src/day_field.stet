@@ -1,6 +1,8 @@
 import ./calls { DayNote }
+import ./clock
 import ./days
-import ./office
+import ./showing
+import ./typed_days
 
 // A field that understands "tomorrow" and "Friday". `hint` shows while it's blank.
 pub view DayField(id: HtmlName, label: Str, edit note: DayNote, hint: Str, is_wrong: Bool) {
@@ -11,11 +13,11 @@ pub view DayField(id: HtmlName, label: Str, edit note: DayNote, hint: Str, is_wr
       autocomplete="off"
       aria-invalid={is_wrong}
       value={@note.text}
-      on.input={@note = DayNote { text: value, day: office.read_day(value) }}
+      on.input={@note = DayNote { text: value, day: typed_days.read(value, clock.update_date()) }}
     />
     <small class.danger={is_wrong}>
       if @note.day is some(day) {
-        {days.label(day, office.today)}
+        {days.label(day, showing.today)}
       } else if @note.is_blank() {
         {hint}
       } else {

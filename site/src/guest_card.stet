@@ -8,6 +8,7 @@ import ./days
 import ./marina { BerthId, Guest, GuestId }
 import ./office
 import ./search
+import ./showing
 import ./wording
 
 var shown: GuestId? = none
@@ -18,20 +19,20 @@ fn close() { @shown = none }
 
 // Without this, the card would come back by itself if a check-out were undone.
 task close_once_gone {
-  run while @shown is some(id) and not office.marina.guests.has(id)
+  run while @shown is some(id) and not showing.marina.guests.has(id)
 
   close()
 }
 
 pub view GuestCard() {
   id = @shown else return
-  guest = office.marina.guests.get(id) else return
+  guest = showing.marina.guests.get(id) else return
 
   <dialog.Dialog class="boat-card" aria-label={guest.name} on.close={close()}>
     <hgroup>
       <h2><cite>{guest.name}</cite></h2>
       <p>
-        "In {office.marina.berths[guest.berth].name} until {days.label(guest.leaves, office.today)}"
+        "In {showing.marina.berths[guest.berth].name} until {days.label(guest.leaves, showing.today)}"
       </p>
     </hgroup>
     <Forms id={id} guest={guest}/>
@@ -51,8 +52,8 @@ view Forms(id: GuestId, guest: Guest) {
   live name = Name.of(unicode.trim(@note.name))
   live boat = @note.boat()
   live is_readable = @name is not none and @boat is not none
-  live stay = guest.rest_of_stay(office.today)
-  live others = search.ranked(office.marina, @boat else guest.boat, @stay, office.today)
+  live stay = guest.rest_of_stay(showing.today)
+  live others = search.ranked(showing.marina, @boat else guest.boat, @stay, showing.today)
     .filter(at => at != guest.berth)
 
   task follow_what_is_saved {
@@ -63,8 +64,8 @@ view Forms(id: GuestId, guest: Guest) {
 
   fn verdict(at: BerthId) -> Text {
     obstacles =
-      office.marina.obstacles(at, @boat else return "needs the boat's size", @stay, office.today)
-    if obstacles.is_empty() { "will do" } else { wording.obstacles(obstacles, office.today) }
+      showing.marina.obstacles(at, @boat else return "needs the boat's size", @stay, showing.today)
+    if obstacles.is_empty() { "will do" } else { wording.obstacles(obstacles, showing.today) }
   }
 
   fn save_details() {
@@ -89,7 +90,7 @@ view Forms(id: GuestId, guest: Guest) {
       <select id="move-to" autofocus value={edit @target}>
         <option value="">"Choose a berth"</option>
         for at in @others {
-          <option value="{at}">"{office.marina.berths[at].name}: {verdict(at)}"</option>
+          <option value="{at}">"{showing.marina.berths[at].name}: {verdict(at)}"</option>
         }
       </select>
     </label>

@@ -1,18 +1,20 @@
 import icons { Icon }
 import widgets/dialog
 import ./days
+import ./logbook
 import ./office
 import ./sheet
+import ./showing
 
 pub view Masthead() {
-  live berths = office.marina.berth_ids()
-  live free = @berths.count(at => sheet.status_of(office.marina, at, office.today) == :free)
+  live berths = showing.marina.berth_ids()
+  live free = @berths.count(at => sheet.status_of(showing.marina, at, showing.today) == :free)
 
   <header class="masthead">
     <h1>"Berths Free Tonight"</h1>
     <p>
       <b class="tally">"{@free} of {@berths.size} at Gannet Haven"</b>
-      <span class="date">{days.format("%A, %B %-d, %Y", office.today)}</span>
+      <span class="date">{days.format("%A, %B %-d, %Y", showing.today)}</span>
     </p>
     <div class="controls">
       <label data-tip="Water to leave under every keel at low tide">
@@ -23,7 +25,7 @@ pub view Masthead() {
           min="0"
           max="5"
           step="0.05"
-          value={office.marina.margin}
+          value={showing.marina.margin}
           on.change={office.set_margin(value)}
         />
         "m"
@@ -32,8 +34,8 @@ pub view Masthead() {
         class="ghost icon"
         aria-label="Undo"
         data-tip="Undo"
-        disabled={not office.can_undo}
-        on.click={office.undo_change()}
+        disabled={not logbook.can_undo}
+        on.click={logbook.undo_change()}
       >
         <Icon name={icons.undo_2}/>
       </button>
@@ -41,8 +43,8 @@ pub view Masthead() {
         class="ghost icon"
         aria-label="Redo"
         data-tip="Redo"
-        disabled={not office.can_redo}
-        on.click={office.redo_change()}
+        disabled={not logbook.can_redo}
+        on.click={logbook.redo_change()}
       >
         <Icon name={icons.redo_2}/>
       </button>

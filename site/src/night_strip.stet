@@ -1,18 +1,18 @@
 // A berth's coming nights as a row of boxes, so that its gaps show at a glance.
 import ./days
 import ./marina { BerthId }
-import ./office
 import ./radio
 import ./sheet { Night }
+import ./showing
 
 pub const nights_shown = 14
 
-live initials = List.filled_by(nights_shown, i => days.initial(office.today + i))
+live initials = List.filled_by(nights_shown, i => days.initial(showing.today + i))
 
 pub view NightStrip(at: BerthId, booked_boats: Text) {
   live nights = List.filled_by(
     nights_shown,
-    i => sheet.night_of(office.marina, at, office.today + i, office.today),
+    i => sheet.night_of(showing.marina, at, showing.today + i, showing.today),
   )
   live free = @nights.count(night => night == :free)
   live offered = if radio.suitable.has(at) { radio.call?.stay } else { none }
@@ -25,10 +25,10 @@ pub view NightStrip(at: BerthId, booked_boats: Text) {
     data-tip={@tip}
   >
     for i, night in @nights key i {
-      is_offered = @offered is some(stay) and stay.from <= office.today + i < stay.until
+      is_offered = @offered is some(stay) and stay.from <= showing.today + i < stay.until
       <span
         class="night for-{night.name}"
-        class.held={office.marina.is_booked_on(at, office.today + i, office.today)}
+        class.held={showing.marina.is_booked_on(at, showing.today + i, showing.today)}
         class.offered={is_offered}
       >
         {@initials[i]}

@@ -7,14 +7,16 @@ import ./extra_night { Departure }
 import ./flags { Flag }
 import ./marina { BerthId }
 import ./office
+import ./showing
 import ./wording
 
-live due_out = extra_night.due_out(office.marina, office.today)
+live due_out = extra_night.due_out(showing.marina, showing.today)
 
-live due_in = bookings.by_arrival(office.marina.bookings)
-  .filter(id => office.marina.bookings[id].is_due_in(office.today))
+live due_in = bookings.by_arrival(showing.marina.bookings)
+  .filter(id => showing.marina.bookings[id].is_due_in(showing.today))
 
-live count = office.raised_flags.size + office.flagged_bookings.size + @due_out.size + @due_in.size
+live count =
+  showing.raised_flags.size + showing.flagged_bookings.size + @due_out.size + @due_in.size
 
 // The page drops a double click's second half only if another control has slid under it. These
 // buttons may stay, after a refusal or when a new date has brought new notices.
@@ -36,17 +38,17 @@ pub view NoticeBoard() {
     </header>
     // The list may scroll and have no buttons, so Tab has to stop on it.
     <ul class="board" aria-label="To see to" tabindex="0">
-      for flag in office.raised_flags {
+      for flag in showing.raised_flags {
         <MustMove flag={flag}/>
       }
-      for flag in office.flagged_bookings {
+      for flag in showing.flagged_bookings {
         <BookingMustMove flag={flag}/>
       }
       for departure in @due_out {
         <DueOut departure={departure}/>
       }
       for id in @due_in {
-        <DueIn id={id} booking={office.marina.bookings[id]}/>
+        <DueIn id={id} booking={showing.marina.bookings[id]}/>
       }
     </ul>
   </section>
@@ -58,10 +60,10 @@ view MustMove(flag: Flag) {
     <p>
       <b>
         <cite>{flag.guest.name}</cite>
-        " must move from {office.marina.berths[flag.guest.berth].name}"
+        " must move from {showing.marina.berths[flag.guest.berth].name}"
       </b>
-      ": {wording.obstacles(flag.obstacles, office.today)}. "
-      "Booked until {days.label(flag.guest.leaves, office.today)}."
+      ": {wording.obstacles(flag.obstacles, showing.today)}. "
+      "Booked until {days.label(flag.guest.leaves, showing.today)}."
     </p>
     <div class="choices">
       <Refuges
@@ -69,10 +71,10 @@ view MustMove(flag: Flag) {
         refuges={flag.refuges}
         on.choose={office.move(flag.id, value)}
       />
-      if flag.early_leaving_day(office.today) is some(day) {
+      if flag.early_leaving_day(showing.today) is some(day) {
         if not flag.refuges.is_empty() { <span>"or"</span> }
         <button class="small" on.click={office.cut_stay_short(flag.id, day)}>
-          "End the stay {days.label(day, office.today)}"
+          "End the stay {days.label(day, showing.today)}"
         </button>
       }
     </div>
@@ -85,10 +87,10 @@ view BookingMustMove(flag: BookingFlag) {
     <p>
       <b>
         "The booking for " <cite>{flag.booking.name}</cite>
-        " must move from {office.marina.berths[flag.booking.berth].name}"
+        " must move from {showing.marina.berths[flag.booking.berth].name}"
       </b>
-      ": {wording.obstacles(flag.obstacles, office.today)}. "
-      "Booked {wording.dates(flag.booking, office.today)}."
+      ": {wording.obstacles(flag.obstacles, showing.today)}. "
+      "Booked {wording.dates(flag.booking, showing.today)}."
     </p>
     <div class="choices">
       <Refuges
@@ -105,7 +107,7 @@ view Refuges(boat: Text, refuges: List<BerthId>, on.choose: BerthId) {
     if refuges.is_empty() { "No berth would take this boat." } else { "Move to" }
   </span>
   for rank, at in refuges key at {
-    name = office.marina.berths[at].name
+    name = showing.marina.berths[at].name
     <button
       class="small refuge"
       class.primary={rank == 0}
@@ -124,8 +126,8 @@ view DueOut(departure: Departure) {
     <Icon name={icons.clock}/>
     <p>
       <cite>{guest.name}</cite>
-      if guest.leaves == office.today { " is" } else { " was" }
-      " due out of {office.marina.berths[guest.berth].name} {days.label(guest.leaves, office.today)}."
+      if guest.leaves == showing.today { " is" } else { " was" }
+      " due out of {showing.marina.berths[guest.berth].name} {days.label(guest.leaves, showing.today)}."
     </p>
     <div class="choices">
       <button class="small" aria-label="Check out {guest.name}" on.click={office.check_out(id)}>
@@ -143,17 +145,17 @@ view DueOut(departure: Departure) {
 }
 
 view DueIn(id: BookingId, booking: Booking) {
-  live berth = office.marina.berths[booking.berth].name
+  live berth = showing.marina.berths[booking.berth].name
 
   <li class="due-in">
     <Icon name={icons.anchor}/>
     <p>
       <cite>{booking.name}</cite>
       " is due in at {@berth}"
-      if booking.arrives == office.today {
+      if booking.arrives == showing.today {
         " today."
       } else {
-        ", and was expected {days.label(booking.arrives, office.today)}."
+        ", and was expected {days.label(booking.arrives, showing.today)}."
       }
     </p>
     <button

@@ -1,21 +1,17 @@
-// The harbor office's state: today's date, and the marina as it's saved in this browser.
-import locale
-import storage
+// Carries out the dockmaster's commands, by the clock's date and on the newest saved marina.
 import extra/data_table/grid
-import extra/undo
 import widgets/toasts
 import ./berths { Boat, Name }
-import ./booking_flags { BookingFlag }
 import ./bookings { BadDates, BookingId }
 import ./calls { Call, DayNote }
+import ./clock
 import ./days { Day, max_nights }
 import ./edits { Edit }
 import ./extra_night { Departure, NotDueOut }
-import ./flags { Flag }
+import ./logbook
 import ./losses { Loss }
 import ./marina {
-  BerthId, BoatId, BookingHasGone, BookingHasLapsed, GuestHasGone, GuestId, Marina, StayTooLong,
-  Unsuitable,
+  BerthId, BookingHasGone, BookingHasLapsed, GuestHasGone, GuestId, Marina, StayTooLong, Unsuitable,
 }
 import ./measures { Margin }
 import ./sample
@@ -25,110 +21,10 @@ import ./wording
 
 const guest_has_gone = "That guest has already been checked out."
 
-// A step for Undo: the marina, and the words that announced the change that led to it.
-data Version { marina: Marina, news: Text }
-
 // Edits that are waiting for a yes, and the names that they would take off the table.
 pub data Question { changes: List<Edit>, losses: List<Loss> }
 
-// All that the page is drawn from.
-data Scene { marina: Marina, today: Day, flags: List<Flag>, flagged_bookings: List<BookingFlag> }
-
 data NobodyStays {}
-
-pub fn current_day() -> Day {
-  date = locale.local_date(Clock.now()) else panic("the clock is outside the calendar")
-  date.day_number()
-}
-
-var latest_day = current_day()
-var held: Scene? = none
-var history = undo.History<Version>.new(max_steps: 200)
-var latest_news = ""
-var first_marina = sample.marina(current_day())
-
-live saved =
-  storage.slot("marina", @first_marina, area: :unsent, on.outside_change: @history.clear())
-
-live newest = Scene {
-  marina: @saved.value,
-  today: @latest_day,
-  flags: flags.all(@saved.value, @latest_day),
-  flagged_bookings: booking_flags.all(@saved.value, @latest_day),
-}
-
-// These are what's showing, and no change is judged by them. They stand still during a press, and
-// just after midnight, or as a laptop wakes, the date is behind the clock's.
-live shown = @held else @newest
-pub live marina: Marina = @shown.marina
-pub live today: Day = @shown.today
-pub live raised_flags: List<Flag> = @shown.flags
-pub live flagged_bookings: List<BookingFlag> = @shown.flagged_bookings
-
-pub live can_undo = @history.can_undo()
-pub live can_redo = @history.can_redo()
-pub live is_unreadable = @saved.is_unreadable
-
-// The sample is saved at once, or its dates would slide forward at every visit.
-task save_the_sample {
-  if @saved.found is none and not @saved.is_unreadable { @saved.set(@first_marina) }
-}
-
-// The page may be left open overnight.
-task follow_the_date {
-  loop {
-    await sleep(30s)
-    update_date()
-  }
-}
-
-fn update_date() -> ignorable Day {
-  day = current_day()
-  @latest_day = day
-  day
-}
-
-// Changes are still saved, but the page doesn't show them until `let_go`.
-pub fn hold_still() { @held = @shown }
-
-pub fn let_go() { @held = none }
-
-pub fn read_day(typed: Str) -> Day? { typed_days.read(typed, update_date()) }
-
-// Makes a change to the newest saved marina, and announces it in the words that the change returns.
-fn commit<E>(make_change: pure fn(edit Marina) -> Text fails E) fails E {
-  claim if succeeds { toasts.show called }
-
-  before = newest_version()
-  flagged_before = flagged_boats().map(((id, _)) => id)
-  news = @saved.change(it => {
-    was = copy it
-    words = make_change(edit it)
-    about_to_save(was, it)
-    words
-  })
-
-  @history.record(before)
-  @latest_news = news
-
-  upset = flagged_boats().filter(((id, _)) => not flagged_before.has(id)).map(((_, name)) => name)
-  if upset.is_empty() {
-    toasts.show(news, kind: :success)
-  } else {
-    toasts.show("{news} {locale.list(upset)} must move.", kind: :warning)
-  }
-}
-
-// The id and name of each guest and booking that has to move.
-fn flagged_boats() -> List<(BoatId, Text)> {
-  guests: List<(BoatId, Text)> = @newest.flags.map(flag => (flag.id, flag.guest.name))
-  guests + @newest.flagged_bookings.map(flag => (flag.id, flag.booking.name))
-}
-
-// These do nothing. They show each change to the claims in app.stet, which have to allow it.
-fn about_to_save(_was: Marina, _now: Marina) {}
-fn about_to_restore(_was: Marina, _now: Marina) {}
-fn about_to_correct_guest() {}
 
 // Returns false, for the caller to pass on.
 pub fn refuse(why: Str) -> ignorable Bool {
@@ -137,21 +33,21 @@ pub fn refuse(why: Str) -> ignorable Bool {
 }
 
 fn explain(refusal: Unsuitable) -> Text {
-  "{refusal.berth} won't do: {wording.obstacles(refusal.obstacles, @latest_day)}."
+  "{refusal.berth} won't do: {wording.obstacles(refusal.obstacles, clock.latest_day)}."
 }
 
 fn explain_limit(refusal: StayTooLong) -> Text {
-  latest = days.label(refusal.latest, @latest_day)
+  latest = days.label(refusal.latest, clock.latest_day)
   "A stay lasts up to {max_nights} nights, so {refusal.guest} has to leave by {latest}."
 }
 
 // Returns false if the visitor wasn't placed.
 pub fn place(name: Name, call: Call, at: BerthId) -> Bool {
-  if call.stay.from != update_date() {
+  if call.stay.from != clock.update_date() {
     return refuse("{name} wasn't placed. The date has just changed, so look at the berths again.")
   }
 
-  commit(it => {
+  logbook.commit(it => {
     _ = it.place(name, call.boat, call.stay, at)
     "Placed {name} in {it.berths[at].name} for {wording.nights(call.stay.nights())}."
   }) catch refusal {
@@ -163,8 +59,8 @@ pub fn place(name: Name, call: Call, at: BerthId) -> Bool {
 
 // Returns false if the visitor wasn't booked.
 pub fn book(name: Name, call: Call, at: BerthId) -> Bool {
-  day = update_date()
-  commit(it => {
+  day = clock.update_date()
+  logbook.commit(it => {
     _ = it.book(name, call.boat, call.stay, at, day)
     nights = wording.nights(call.stay.nights())
     "Booked {name} in {it.berths[at].name} for {nights} from {days.label(call.stay.from, day)}."
@@ -182,8 +78,8 @@ pub fn book(name: Name, call: Call, at: BerthId) -> Bool {
 
 // Returns none if a cell's day can't be read, which refuses them all.
 pub fn read_edits(entered: [grid.Edit<Row>]) -> List<Edit>? {
-  edits.read(entered, update_date()) catch unread {
-    berth = @saved.value.berths[unread.berth].name
+  edits.read(entered, clock.update_date()) catch unread {
+    berth = logbook.marina.berths[unread.berth].name
     refuse_edits("In {berth}, {unread.heading}: {unread.why.advice}")
     none
   }
@@ -201,8 +97,8 @@ pub fn edit_as_agreed(question: Question) -> Bool {
 }
 
 fn save_edits(changes: [Edit], agreed: [Loss]) -> Bool {
-  day = update_date()
-  commit(it => {
+  day = clock.update_date()
+  logbook.commit(it => {
     edited = edits.apply(it, changes, day)
     if not losses.are_agreed(it, edited, agreed) {
       fail Question { changes, losses: losses.between(it, edited) }
@@ -227,8 +123,8 @@ fn refuse_edits(why: Str) -> ignorable Bool { refuse("Nothing was changed. {why}
 
 // Returns false if the guest stays where he was.
 pub fn move(id: GuestId, to: BerthId) -> ignorable Bool {
-  day = update_date()
-  commit(it => {
+  day = clock.update_date()
+  logbook.commit(it => {
     guest = it.guest(id)
     news = "Moved {guest.name} from {it.berths[guest.berth].name} to {it.berths[to].name}."
     it.move(id, to, day)
@@ -244,13 +140,13 @@ pub fn move(id: GuestId, to: BerthId) -> ignorable Bool {
 }
 
 pub fn cut_stay_short(id: GuestId, leaves: Day) {
-  day = update_date()
+  day = clock.update_date()
   if leaves < day {
     refuse("Nothing was changed. That day has passed.")
     return
   }
 
-  commit(it => {
+  logbook.commit(it => {
     it.set_leaving_day(id, leaves, day)
     "{it.guest(id).name} now leaves {days.label(leaves, day)}."
   }) catch failure {
@@ -264,9 +160,9 @@ pub fn cut_stay_short(id: GuestId, leaves: Day) {
 
 // `asked` are the guests as their notices showed them, and another tab may have changed them since.
 pub fn give_one_more_night(asked: [Departure]) {
-  day = update_date()
+  day = clock.update_date()
   ids = asked.map(departure => departure.id)
-  commit(it => {
+  logbook.commit(it => {
     staying = extra_night.give_each(edit it, ids, day)
     if staying.is_empty() { fail NobodyStays {} }
     wording.now_leave_tomorrow(staying.map(id => it.guests[id].name))
@@ -275,13 +171,13 @@ pub fn give_one_more_night(asked: [Departure]) {
     return
   }
 
-  refused = extra_night.due_out(@saved.value, day).filter(departure => ids.has(departure.id))
+  refused = extra_night.due_out(logbook.marina, day).filter(departure => ids.has(departure.id))
   if not refused.is_empty() { refuse(why_no_more_nights(refused, day)) }
 }
 
 // Finds the reasons by trying each guest on a copy of the marina.
 fn why_no_more_nights(refused: [Departure], day: Day) -> Text {
-  var trial = copy @saved.value, reasons = List<Text>()
+  var trial = copy logbook.marina, reasons = List<Text>()
   for Departure { id, guest } in refused {
     extra_night.give(edit trial, id, day) catch failure {
       reasons.push(match failure {
@@ -298,7 +194,7 @@ fn why_no_more_nights(refused: [Departure], day: Day) -> Text {
 }
 
 pub fn check_out(id: GuestId) {
-  commit(it => {
+  logbook.commit(it => {
     guest = it.guest(id)
     news = "Checked {guest.name} out of {it.berths[guest.berth].name}."
     it.check_out(id)
@@ -308,9 +204,12 @@ pub fn check_out(id: GuestId) {
   }
 }
 
+// This does nothing. It shows the claims in app.stet that a guest is being renamed on his card.
+fn about_to_correct_guest() {}
+
 pub fn correct_guest(id: GuestId, name: Name, boat: Boat) {
   about_to_correct_guest()
-  commit(it => {
+  logbook.commit(it => {
     it.correct_guest(id, name, boat)
     "Changed the details of {name}."
   }) catch GuestHasGone(_) {
@@ -324,7 +223,7 @@ fn change_booking(
     edit Marina,
   ) -> Text fails Unsuitable | BadDates | StayTooLong | BookingHasGone | BookingHasLapsed,
 ) -> ignorable Bool {
-  commit(make_change) catch failure {
+  logbook.commit(make_change) catch failure {
     why = match failure {
       Unsuitable(refusal) => explain(refusal)
       BadDates(refusal) => "{refusal.advice}"
@@ -341,7 +240,7 @@ fn change_booking(
 }
 
 pub fn check_in(id: BookingId) {
-  day = update_date()
+  day = clock.update_date()
   change_booking(it => {
     booking = it.booking(id)
     _ = it.check_in(id, day)
@@ -351,7 +250,7 @@ pub fn check_in(id: BookingId) {
 
 // Returns false if the booking stays where it was.
 pub fn move_booking(id: BookingId, to: BerthId) -> ignorable Bool {
-  day = update_date()
+  day = clock.update_date()
   change_booking(it => {
     booking = it.booking(id)
     it.move_booking(id, to, day)
@@ -361,7 +260,7 @@ pub fn move_booking(id: BookingId, to: BerthId) -> ignorable Bool {
 
 // Returns false if the booking keeps its dates.
 pub fn set_booking_dates(id: BookingId, arrives: DayNote, leaves: DayNote) -> Bool {
-  day = update_date()
+  day = clock.update_date()
   from = arrives.arrival(day) else return refuse_unread("Arrives", arrives)
   until = leaves.day else return refuse_unread("Leaves", leaves)
   change_booking(it => {
@@ -376,7 +275,7 @@ fn refuse_unread(heading: Str, note: DayNote) -> Bool {
 }
 
 pub fn correct_booking(id: BookingId, name: Name, boat: Boat) {
-  day = update_date()
+  day = clock.update_date()
   change_booking(it => {
     it.correct_booking(id, name, boat, day)
     "Changed the details of {name}."
@@ -392,46 +291,18 @@ pub fn cancel_booking(id: BookingId) {
 }
 
 pub fn set_margin(margin: Margin) {
-  commit(it => {
+  logbook.commit(it => {
     it.set_margin(margin)
     "Set the depth margin to {margin} m."
   })
 }
 
 pub fn start_over() {
-  day = update_date()
-  commit(it => {
+  day = clock.update_date()
+  logbook.commit(it => {
     var fresh = sample.marina(day)
     fresh.skip_ids_used_by(it)
     it = fresh
     "Went back to the sample marina."
   })
-}
-
-pub fn undo_change() {
-  var version = newest_version()
-  undone = copy version.news
-  if @history.undo(edit version) { restore(version, "Undone: {undone}") }
-}
-
-pub fn redo_change() {
-  var version = newest_version()
-  if @history.redo(edit version) { restore(version, "Redone: {version.news}") }
-}
-
-// Reading again brings in any change from another tab, which clears the history.
-fn newest_version() -> Version {
-  @saved.read_again()
-  Version { marina: @saved.value, news: @latest_news }
-}
-
-fn restore(take version: Version, announcement: Str) {
-  claim toasts.show called
-
-  was = @saved.value
-  version.marina.skip_ids_used_by(was)
-  about_to_restore(was, version.marina)
-  @saved.set(version.marina)
-  @latest_news = version.news
-  toasts.show(announcement)
 }

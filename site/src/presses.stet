@@ -4,7 +4,7 @@
 // So the page stands still until the click. It may have changed by a double click's second half,
 // which is called a stray if it lands on something else, and is dropped.
 import browser
-import ./office
+import ./showing
 
 // The browser counts a mouse's clicks, but can't be relied on to count taps.
 const double_tap_time = 500ms
@@ -46,7 +46,7 @@ fn press(event: MouseEvent) {
 
   let_go_after_click.stop()
   @is_down = true
-  office.hold_still()
+  showing.hold_still()
 }
 
 fn Press.of(event: MouseEvent) -> Press {
@@ -89,5 +89,5 @@ action let_go_after_click() {
 
 fn let_go() {
   @is_down = false
-  office.let_go()
+  showing.let_go()
 }

@@ -10,18 +10,19 @@ import ./days { max_nights }
 import ./marina { BerthId }
 import ./office
 import ./search
+import ./showing
 
 var note = BoatNote {}
 var nights = ""
 var arrives = DayNote {}
 
-pub live call: Call? = calls.read(@note, @nights, @arrives, office.today)
-pub live arrival_advice: Text? = @arrives.advice(office.today)
-pub live is_for_later: Bool = @arrives.day is some(day) and day > office.today
+pub live call: Call? = calls.read(@note, @nights, @arrives, showing.today)
+pub live arrival_advice: Text? = @arrives.advice(showing.today)
+pub live is_for_later: Bool = @arrives.day is some(day) and day > showing.today
 pub live verb: Text = if @is_for_later { "Book" } else { "Place" }
 
 pub live suitable: List<BerthId> = match @call {
-  some(call) => search.suitable(office.marina, call.boat, call.stay, office.today)
+  some(call) => search.suitable(showing.marina, call.boat, call.stay, showing.today)
   none => []
 }
 
