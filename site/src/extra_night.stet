@@ -2,12 +2,17 @@
 import ./berths { fits, is_holder_away }
 import ./bookings { is_booked }
 import ./days { Day }
-import ./marina { Guest, GuestId, Marina }
+import ./marina { Guest, GuestHasGone, GuestId, Marina, StayTooLong, Unsuitable }
 
 pub data Departure { key id: GuestId, guest: Guest }
 
 // His stay has been lengthened already, perhaps in another tab.
 pub data NotDueOut {}
+
+pub type Refusal = unsuitable(Unsuitable) | too_long(StayTooLong) | not_due_out | has_gone
+
+// `staying` are the guests who now leave tomorrow.
+pub data Outcome { staying: List<GuestId>, refused: Map<GuestId, Refusal> }
 
 pub fn due_out(marina: Marina, today: Day) -> List<Departure> {
   claim every it in result {
@@ -48,24 +53,27 @@ pub fn give(edit marina: Marina, id: GuestId, today: Day) {
   marina.set_leaving_day(id, today + 1, today)
 }
 
-// Returns the guests who now leave tomorrow. One who is refused doesn't hold up the rest.
-pub fn give_each(edit marina: Marina, asked: [GuestId], today: Day) -> List<GuestId> {
+// A guest who is refused doesn't hold up the rest.
+pub fn give_each(edit marina: Marina, asked: [GuestId], today: Day) -> Outcome {
   spec before = old marina
   claim every id: GuestId {
-    result.has(id)
+    result.staying.has(id)
       == (asked.has(id) and before.guests.get(id) is some(was) and can_stay(before, was, today))
   }
 
   claim every id, was in before.guests {
-    marina.guests.get(id) == if result.has(id) { Guest { ..was, leaves: today + 1 } } else { was }
+    marina.guests.get(id)
+      == if result.staying.has(id) { Guest { ..was, leaves: today + 1 } } else { was }
   }
+
+  claim every id in asked { result.staying.has(id) or result.refused.has(id) }
 
   // The harm: a stay that's cut short, a change that isn't reported, or a berth promised twice.
   claim only_lengthens_stays_that_are_due(before, marina, today)
-  claim every id, was in before.guests { result.has(id) == (marina.guests.get(id) != was) }
+  claim every id, was in before.guests { result.staying.has(id) == (marina.guests.get(id) != was) }
   claim if before.promises_once_from(today) { marina.promises_once_from(today) }
 
-  var staying = List<GuestId>()
+  var staying = List<GuestId>(), refused = Map<GuestId, Refusal>()
   for i, id in asked {
     invariant every it: GuestId {
       staying.has(it)
@@ -79,11 +87,21 @@ pub fn give_each(edit marina: Marina, asked: [GuestId], today: Day) -> List<Gues
         == if staying.has(it) { Guest { ..was, leaves: today + 1 } } else { was }
     }
 
-    give(edit marina, id, today) catch _ { continue }
+    give(edit marina, id, today) catch failure {
+      refused[id] = match failure {
+        Unsuitable(it) => :unsuitable(it)
+        StayTooLong(it) => :too_long(it)
+        NotDueOut(_) => :not_due_out
+        GuestHasGone(_) => :has_gone
+      }
+
+      continue
+    }
+
     staying.push(id)
   }
 
-  staying
+  Outcome { staying, refused }
 }
 
 // Nothing differs but the leaving days of guests who were due out, and none of those is earlier.

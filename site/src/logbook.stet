@@ -32,17 +32,19 @@ task save_the_sample {
 }
 
 // Makes a change to the newest saved marina, and announces it in the words that the change returns.
-// package.stet lets only the office call this.
-pub fn commit<E>(make_change: pure fn(edit Marina) -> Text fails E) fails E {
+// Any other result is handed back. package.stet lets only the office call this.
+pub fn commit<R: Owned, E>(
+  make_change: pure fn(edit Marina) -> (Text, R) fails E,
+) -> ignorable R fails E {
   claim if succeeds { toasts.show called }
 
   before = newest_version()
   flagged_before = flagged_boats().map(((id, _)) => id)
-  news = @saved.change(it => {
+  (news, findings) = @saved.change(it => {
     was = copy it
-    words = make_change(edit it)
+    outcome = make_change(edit it)
     about_to_save(was, it)
-    words
+    outcome
   })
 
   @history.record(before)
@@ -54,6 +56,8 @@ pub fn commit<E>(make_change: pure fn(edit Marina) -> Text fails E) fails E {
   } else {
     toasts.show("{news} {locale.list(upset)} must move.", kind: :warning)
   }
+
+  findings
 }
 
 // The id and name of each guest and booking that has to move.

@@ -7,7 +7,7 @@ import ./calls { Call, DayNote }
 import ./clock
 import ./days { Day, max_nights }
 import ./edits { Edit }
-import ./extra_night { Departure, NotDueOut }
+import ./extra_night { Departure }
 import ./logbook
 import ./losses { Loss }
 import ./marina {
@@ -24,7 +24,11 @@ const guest_has_gone = "That guest has already been checked out."
 // Edits that are waiting for a yes, and the names that they would take off the table.
 pub data Question { changes: List<Edit>, losses: List<Loss> }
 
-data NobodyStays {}
+data NobodyStays { refused: Map<GuestId, extra_night.Refusal> }
+
+fn commit<E>(make_change: pure fn(edit Marina) -> Text fails E) fails E {
+  logbook.commit(it => (make_change(edit it), ()))
+}
 
 // Returns false, for the caller to pass on.
 pub fn refuse(why: Str) -> ignorable Bool {
@@ -47,7 +51,7 @@ pub fn place(name: Name, call: Call, at: BerthId) -> Bool {
     return refuse("{name} wasn't placed. The date has just changed, so look at the berths again.")
   }
 
-  logbook.commit(it => {
+  commit(it => {
     _ = it.place(name, call.boat, call.stay, at)
     "Placed {name} in {it.berths[at].name} for {wording.nights(call.stay.nights())}."
   }) catch refusal {
@@ -60,7 +64,7 @@ pub fn place(name: Name, call: Call, at: BerthId) -> Bool {
 // Returns false if the visitor wasn't booked.
 pub fn book(name: Name, call: Call, at: BerthId) -> Bool {
   day = clock.update_date()
-  logbook.commit(it => {
+  commit(it => {
     _ = it.book(name, call.boat, call.stay, at, day)
     nights = wording.nights(call.stay.nights())
     "Booked {name} in {it.berths[at].name} for {nights} from {days.label(call.stay.from, day)}."
@@ -98,7 +102,7 @@ pub fn edit_as_agreed(question: Question) -> Bool {
 
 fn save_edits(changes: [Edit], agreed: [Loss]) -> Bool {
   day = clock.update_date()
-  logbook.commit(it => {
+  commit(it => {
     edited = edits.apply(it, changes, day)
     if not losses.are_agreed(it, edited, agreed) {
       fail Question { changes, losses: losses.between(it, edited) }
@@ -124,7 +128,7 @@ fn refuse_edits(why: Str) -> ignorable Bool { refuse("Nothing was changed. {why}
 // Returns false if the guest stays where he was.
 pub fn move(id: GuestId, to: BerthId) -> ignorable Bool {
   day = clock.update_date()
-  logbook.commit(it => {
+  commit(it => {
     guest = it.guest(id)
     news = "Moved {guest.name} from {it.berths[guest.berth].name} to {it.berths[to].name}."
     it.move(id, to, day)
@@ -146,7 +150,7 @@ pub fn cut_stay_short(id: GuestId, leaves: Day) {
     return
   }
 
-  logbook.commit(it => {
+  commit(it => {
     it.set_leaving_day(id, leaves, day)
     "{it.guest(id).name} now leaves {days.label(leaves, day)}."
   }) catch failure {
@@ -161,40 +165,35 @@ pub fn cut_stay_short(id: GuestId, leaves: Day) {
 // `asked` are the guests as their notices showed them, and another tab may have changed them since.
 pub fn give_one_more_night(asked: [Departure]) {
   day = clock.update_date()
-  ids = asked.map(departure => departure.id)
-  logbook.commit(it => {
-    staying = extra_night.give_each(edit it, ids, day)
-    if staying.is_empty() { fail NobodyStays {} }
-    wording.now_leave_tomorrow(staying.map(id => it.guests[id].name))
-  }) catch NobodyStays(_) {
-    refuse("Nothing was changed. {why_no_more_nights(asked, day)}")
+  refused = logbook.commit(it => {
+    outcome = extra_night.give_each(edit it, asked.map(departure => departure.id), day)
+    if outcome.staying.is_empty() { fail NobodyStays { refused: outcome.refused } }
+    (wording.now_leave_tomorrow(outcome.staying.map(id => it.guests[id].name)), outcome.refused)
+  }) catch NobodyStays(nobody) {
+    refuse("Nothing was changed. {why_no_more_nights(asked, nobody.refused, day)}")
     return
   }
 
-  refused = extra_night.due_out(logbook.marina, day).filter(departure => ids.has(departure.id))
-  if not refused.is_empty() { refuse(why_no_more_nights(refused, day)) }
+  // Beside good news, only a guest who keeps his notice needs a word.
+  left = extra_night.due_out(logbook.marina, day).filter(departure => refused.has(departure.id))
+  if not left.is_empty() { refuse(why_no_more_nights(left, refused, day)) }
 }
 
-// Finds the reasons by trying each guest on a copy of the marina.
-fn why_no_more_nights(refused: [Departure], day: Day) -> Text {
-  var trial = copy logbook.marina, reasons = List<Text>()
-  for Departure { id, guest } in refused {
-    extra_night.give(edit trial, id, day) catch failure {
-      reasons.push(match failure {
-        Unsuitable(refusal) =>
-          "{guest.name} can't stay in {refusal.berth}: {wording.obstacles(refusal.obstacles, day)}."
-        StayTooLong(refusal) => explain_limit(refusal)
-        NotDueOut(_) => "{guest.name} is no longer due out."
-        GuestHasGone(_) => "{guest.name} has already been checked out."
-      })
-    }
-  }
-
-  reasons.join(" ")
+fn why_no_more_nights(
+  departures: [Departure],
+  refused: Map<GuestId, extra_night.Refusal>,
+  today: Day,
+) -> Text {
+  departures.map(Departure { id, guest } => match refused[id] {
+    :unsuitable(it) => "{guest.name} can't stay in {it.berth}: {wording.obstacles(it.obstacles, today)}."
+    :too_long(it) => explain_limit(it)
+    :not_due_out => "{guest.name} is no longer due out."
+    :has_gone => "{guest.name} has already been checked out."
+  }).join(" ")
 }
 
 pub fn check_out(id: GuestId) {
-  logbook.commit(it => {
+  commit(it => {
     guest = it.guest(id)
     news = "Checked {guest.name} out of {it.berths[guest.berth].name}."
     it.check_out(id)
@@ -209,7 +208,7 @@ fn about_to_correct_guest() {}
 
 pub fn correct_guest(id: GuestId, name: Name, boat: Boat) {
   about_to_correct_guest()
-  logbook.commit(it => {
+  commit(it => {
     it.correct_guest(id, name, boat)
     "Changed the details of {name}."
   }) catch GuestHasGone(_) {
@@ -223,7 +222,7 @@ fn change_booking(
     edit Marina,
   ) -> Text fails Unsuitable | BadDates | StayTooLong | BookingHasGone | BookingHasLapsed,
 ) -> ignorable Bool {
-  logbook.commit(make_change) catch failure {
+  commit(make_change) catch failure {
     why = match failure {
       Unsuitable(refusal) => explain(refusal)
       BadDates(refusal) => "{refusal.advice}"
@@ -291,7 +290,7 @@ pub fn cancel_booking(id: BookingId) {
 }
 
 pub fn set_margin(margin: Margin) {
-  logbook.commit(it => {
+  commit(it => {
     it.set_margin(margin)
     "Set the depth margin to {margin} m."
   })
@@ -299,7 +298,7 @@ pub fn set_margin(margin: Margin) {
 
 pub fn start_over() {
   day = clock.update_date()
-  logbook.commit(it => {
+  commit(it => {
     var fresh = sample.marina(day)
     fresh.skip_ids_used_by(it)
     it = fresh
