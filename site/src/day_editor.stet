@@ -2,7 +2,7 @@ import time { Date }
 import extra/data_table/grid
 import ./clock
 import ./days
-import ./office
+import ./refusals
 import ./sheet { Row }
 import ./typed_days { Misreading }
 
@@ -26,7 +26,7 @@ pub view DayEditor(cursor: grid.cursor<Row>, editing: grid.Editing<Row>) {
     key.prevent_default()
     key.stop_propagation()
     @is_refused = true
-    office.refuse(why.advice)
+    refusals.refuse(why.advice)
   }
 
   <input

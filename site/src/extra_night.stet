@@ -10,9 +10,10 @@ pub data Departure { key id: GuestId, guest: Guest }
 pub data NotDueOut {}
 
 pub type Refusal = unsuitable(Unsuitable) | too_long(StayTooLong) | not_due_out | has_gone
+pub type Refusals = Map<GuestId, Refusal>
 
 // `staying` are the guests who now leave tomorrow.
-pub data Outcome { staying: List<GuestId>, refused: Map<GuestId, Refusal> }
+pub data Outcome { staying: List<GuestId>, refused: Refusals }
 
 pub fn due_out(marina: Marina, today: Day) -> List<Departure> {
   claim every it in result {

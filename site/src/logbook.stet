@@ -33,9 +33,8 @@ task save_the_sample {
 
 // Makes a change to the newest saved marina, and announces it in the words that the change returns.
 // Any other result is handed back. package.stet lets only the office call this.
-pub fn commit<R: Owned, E>(
-  make_change: pure fn(edit Marina) -> (Text, R) fails E,
-) -> ignorable R fails E {
+pub fn commit<R: Owned, E>(make_change: pure fn(edit Marina) -> (Text, R) fails E) -> ignorable R
+    fails E {
   claim if succeeds { toasts.show called }
 
   before = newest_version()
