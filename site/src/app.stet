@@ -14,7 +14,7 @@ import ./marina { Marina }
 import ./masthead { Masthead }
 import ./notice_board { NoticeBoard }
 import ./office
-import ./presses
+import ./page_presses
 import ./radio { CallSlip }
 import ./sample
 import ./typed_days
@@ -92,7 +92,7 @@ view Page() {
     }
   }
 
-  <main on.keydown={press(event)} on.mount={presses.listen()}>
+  <main on.keydown={press(event)} on.mount={page_presses.listen()}>
     <Masthead/>
     if logbook.is_unreadable {
       <p class="alert danger" role="alert">

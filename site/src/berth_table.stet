@@ -3,15 +3,16 @@ import extra/data_table/grid
 import widgets/dialog
 import ./cells { Cell }
 import ./day_editor { DayEditor }
+import ./double_clicks
 import ./edits
 import ./guest_card
 import ./night_strip { Legend, nights_shown }
 import ./office
-import ./pointing
 import ./radio
 import ./search
 import ./sheet { Row, Status }
 import ./showing
+import ./table_presses
 
 const statuses: List<FilterOption> =
   Status.all.map(status => FilterOption { value: status.name, label: status.label })
@@ -53,7 +54,7 @@ pub view BerthTable() {
     on.edit: save(value),
     on.open: open(value),
   )
-  live pointer = pointing.pointer(@table, @cursor, on.lose_row: focus_way_back())
+  live pointer = table_presses.pointer(@table, @cursor, on.lose_row: focus_way_back())
 
   // The grid reports a paste or a Delete as done, even if the office hasn't saved those cells.
   live has_false_news = not @was_all_saved and @cursor.news.starts_with("Changed")
@@ -113,11 +114,11 @@ pub view BerthTable() {
       label="Berths"
       id="sheet"
       class="sheet pin-first"
-      class.settling={cells.are_rows_settling}
+      class.settling={double_clicks.are_rows_settling}
       role="presentation"
       cell={Cell}
       on.pointerdown={@pointer.before_press()}
-      on.mousedown={@pointer.press(event)}
+      on.mousedown={@pointer.press_cell(event)}
       on.mousemove={@pointer.drag(event)}
       on.mouseover={@pointer.drag(event)}
       on.click={if event.touch { @pointer.tap(event) }}

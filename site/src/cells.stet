@@ -2,23 +2,13 @@
 import icons { Icon }
 import ./calls { Call }
 import ./days
+import ./double_clicks
 import ./guest_card
 import ./night_strip { NightStrip }
 import ./radio
 import ./sheet { Row }
 import ./showing
 import ./wording
-
-pub live are_rows_settling = place_and_settle.running
-
-// Placing reorders the rows, so the table ignores the pointer for a moment. Otherwise the second
-// half of a double click would edit whichever cell had slid under it.
-action place_and_settle(row: Row) {
-  skip if running
-
-  radio.place_in(row.id)
-  await sleep(500ms)
-}
 
 pub view Cell(row: Row, field: Text) {
   <span class="cell" data-berth={row.name} data-field={field}>
@@ -63,7 +53,7 @@ view Verdict(row: Row, call: Call) {
         class="small"
         tabindex="-1"
         aria-label="{radio.verb} the visitor in {row.name}"
-        on.click={place_and_settle(row)}
+        on.click={double_clicks.reorder_rows(() => radio.place_in(row.id))}
       >
         {radio.verb}
       </button>

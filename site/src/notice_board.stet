@@ -3,6 +3,7 @@ import icons { Icon }
 import ./booking_flags { BookingFlag }
 import ./bookings { Booking, BookingId }
 import ./days
+import ./double_clicks
 import ./extra_night { Departure }
 import ./flags { Flag }
 import ./marina { BerthId }
@@ -18,12 +19,6 @@ live due_in = bookings.by_arrival(showing.marina.bookings)
 live count =
   showing.raised_flags.size + showing.flagged_bookings.size + @due_out.size + @due_in.size
 
-// The page drops a double click's second half only if another control has slid under it. These
-// buttons may stay, after a refusal or when a new date has brought new notices.
-fn give_one_more_night(click: PointerEvent, asked: [Departure]) {
-  if click.click_count <= 1 { office.give_one_more_night(asked) }
-}
-
 pub view NoticeBoard() {
   if @count == 0 { return }
 
@@ -31,7 +26,10 @@ pub view NoticeBoard() {
     <header>
       <h2>"To see to ({@count})"</h2>
       if @due_out.size >= 2 {
-        <button class="small" on.click={give_one_more_night(event, @due_out)}>
+        <button
+          class="small"
+          on.click={if double_clicks.is_first_half(event) { office.give_one_more_night(@due_out) }}
+        >
           "One more night for all"
         </button>
       }
@@ -136,7 +134,7 @@ view DueOut(departure: Departure) {
       <button
         class="small"
         aria-label="One more night for {guest.name}"
-        on.click={give_one_more_night(event, [departure])}
+        on.click={if double_clicks.is_first_half(event) { office.give_one_more_night([departure]) }}
       >
         "One more night"
       </button>

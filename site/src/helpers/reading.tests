@@ -5,6 +5,9 @@ pub fn cell(berth: Str, field: Str) -> Text {
   css(".cell[data-berth='{berth}'][data-field='{field}']")
 }
 
+// The word Fits or Snuggest in a berth's row, during a call.
+pub fn fits(berth: Str) -> Text { css(".cell[data-berth='{berth}'] .suitable") }
+
 pub fn cell_text(tab: BrowserTab, berth: Str, field: Str) -> Text {
   tab.texts(cell(berth, field)).join("|")
 }

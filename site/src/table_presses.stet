@@ -4,21 +4,22 @@ import page
 import extra/data_table
 import extra/data_table/cells { Cell }
 import extra/data_table/grid
-import ./presses
+import ./double_clicks
+import ./page_presses
 import ./sheet { Row }
 
 // A press that moves no further than this is a click, even if it slips onto the next cell.
 const slip_pixels = 4.0
 
 // `row` is the key that stays with a row wherever it moves.
-data Press { row: Text, x: F64, y: F64, is_drag: Bool = false }
+data CellPress { row: Text, x: F64, y: F64, is_drag: Bool = false }
 
 data Scroll { id: Text, left: Int, top: Int }
 
 // `on.lose_row` says that the edit that a press saved has taken the pressed row out of the table,
 // which leaves the cursor on another berth.
 pub helper pointer(table: data_table.table<Row>, cursor: grid.cursor<Row>, on.lose_row) {
-  var pressed: Press? = none
+  var pressed: CellPress? = none
   var scrolls: List<Scroll> = []
   var last_tapped: (Text, Size)? = none
 
@@ -27,13 +28,13 @@ pub helper pointer(table: data_table.table<Row>, cursor: grid.cursor<Row>, on.lo
   // The grid has saved any open edit, selected the cell and begun a drag of its own. That takes in
   // any cell that comes under the pointer, and after a tap it goes on until the next touch, which
   // then gives up an open edit. So `drag` takes its place.
-  pub fn press(event: PointerEvent) {
+  pub fn press_cell(event: PointerEvent) {
     cursor.end_drag()
     if cursor.editing is not none { return }
 
     cell = cell_under(event) else return
     scroll_back(@scrolls)
-    @pressed = Press { row: row_of(cell), x: event.client_x, y: event.client_y }
+    @pressed = CellPress { row: row_of(cell), x: event.client_x, y: event.client_y }
   }
 
   pub fn drag(event: PointerEvent) {
@@ -60,7 +61,7 @@ pub helper pointer(table: data_table.table<Row>, cursor: grid.cursor<Row>, on.lo
   }
 
   task end_press {
-    run while not presses.is_down
+    run while not page_presses.is_down
 
     ended = @pressed.take() else return
     if not cursor.lines.any(line => cursor.key_of(line) == ended.row) { on.lose_row() }
@@ -69,7 +70,7 @@ pub helper pointer(table: data_table.table<Row>, cursor: grid.cursor<Row>, on.lo
   // The cursor has followed its row. If the grid has lost the focus, that row has gone, or there's
   // a question to answer.
   task finish_double_click {
-    run while presses.has_strayed_from_cell
+    run while double_clicks.has_strayed_from_cell and not page_presses.is_down
 
     if page.exists("[role=grid]:focus") { cursor.open() }
   }

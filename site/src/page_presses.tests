@@ -1,14 +1,12 @@
 // A press saves the field or the cell that it leaves, and still acts on what was pressed.
 import random
-import test_tabs { BrowserTab, css, role, wait }
+import test_tabs { BrowserTab, css, role }
 import ./helpers/gestures { click_slowly, double_tap }
 import ./helpers/opening { open_laptop, open_office, open_touch_screen, show_every_row }
-import ./helpers/reading { booked, cell, cell_text, guests, has_announced, messages, returns }
-import ./helpers/typing { edit_cell, leave_open, take_call, tern, type_over }
+import ./helpers/reading { booked, cell, cell_text, fits, guests, has_announced, messages, returns }
+import ./helpers/typing { leave_open, take_call, tern, type_over }
 
 with test_tabs
-
-fn fits(berth: Str) -> Text { css(".cell[data-berth='{berth}'] .suitable") }
 
 test "a double click edits the cell that was pressed, though the open one raises a notice" {
   tab = open_laptop()
@@ -127,42 +125,6 @@ test "a message that a press brings up doesn't take the click from the button un
   if each(true, false) { tab.tap("Place in B6") } else { tab.click("Place in B6") }
   expect has_announced(tab, "Placed Tern in B6")
   expect tab.bounding_boxes(css(".toast")).any(toast => toast.overlaps(button))
-}
-
-test "a double click on a notice doesn't place the visitor in the berth that slides under it" {
-  tab = open_office()
-  tab.resize(1024, 768)
-  tab.click("Check out Petrel")
-  wait(1s)
-  edit_cell(tab, "B3", "returns", "Mar 3")
-  take_call(tab, "Tern", "{tern} 3")
-  tab.double_click("Move Kittiwake to B6")
-  show_every_row(tab)
-  expect guests(tab) == "B6 Kittiwake, C4 Morgenster, A3 Dabchick"
-  expect tab.value(css("#visitor")) == "Tern"
-}
-
-test "a double tap's second half doesn't reach the berth that the first half put under it" {
-  set_time_limit(120s)
-  tab = open_touch_screen(1024, 1500)
-  take_call(tab, "Tern", "{tern} 3")
-  leave_open(tab, "B6", "returns", "tomorrow")
-  (target, news) = each(
-    (fits("C1"), "Placed Tern in C1 for 3 nights."),
-    ("Place the visitor in C1", "Placed Tern in C1 for 3 nights."),
-    ("Place the visitor in B6", "Tern wasn't placed. B6 won't do: holder back tomorrow."),
-    ("Place in B6", "Tern wasn't placed. B6 won't do: holder back tomorrow."),
-  )
-  double_tap(tab, target)
-  expect messages(tab).sorted() == ["Changed the holder's return at B6.", news]
-  expect tab.count(css("dialog, .sheet input")) == 0
-}
-
-test "a double tap that brings a question doesn't answer it, or open a cell behind it" {
-  tab = open_touch_screen()
-  leave_open(tab, "B3", "guest", "Fulmar")
-  double_tap(tab, cell("B2", "guest"))
-  expect tab.is_focused("Cancel") and tab.count(css(".sheet input")) == 0 and messages(tab) == []
 }
 
 // Each way in which the edit that a press saves can move the table's cells.
