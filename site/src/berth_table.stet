@@ -1,11 +1,11 @@
 import extra/data_table { Column, FilterOption, column }
 import extra/data_table/grid
 import widgets/dialog
+import ./boat_card
 import ./cells { Cell }
 import ./day_editor { DayEditor }
 import ./double_clicks
 import ./edits
-import ./guest_card
 import ./night_strip { Legend, nights_shown }
 import ./office
 import ./radio
@@ -87,7 +87,7 @@ pub view BerthTable() {
     cell = @cursor.cell else return
     match @table.visible_columns[cell.column].field {
       "verdict" => radio.place_in(row.id)
-      else => guest_card.open(row.guest_id else return)
+      else => boat_card.open(:guest(row.guest_id else return))
     }
   }
 

@@ -2,7 +2,7 @@
 import fields
 import icons { Icon }
 import extra/data_table { Column, column }
-import ./booking_card
+import ./boat_card
 import ./bookings { Booking, BookingId }
 import ./days { Day }
 import ./office
@@ -69,7 +69,7 @@ view Buttons(line: Line) {
       <button
         class="small"
         aria-label="Move or change {line.boat}"
-        on.click={booking_card.open(line.id)}
+        on.click={boat_card.open(:booking(line.id))}
       >
         "Change"
       </button>

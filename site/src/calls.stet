@@ -1,6 +1,6 @@
 // What the dockmaster jots down while a visitor is on the radio.
 import unicode
-import ./berths { Boat }
+import ./berths { Boat, Name }
 import ./bookings
 import ./days { Day, Stay, max_nights }
 import ./measures { read_span }
@@ -19,9 +19,13 @@ pub fn BoatNote.of(name: Str, boat: Boat) -> BoatNote {
   BoatNote { name, length: "{boat.length}", beam: "{boat.beam}", draft: "{boat.draft}" }
 }
 
+pub fn BoatNote.boat_name(self) -> Name? { Name.of(unicode.trim(@name)) }
+
 pub fn BoatNote.boat(self) -> Boat? {
   Boat { length: try read_span(@length), beam: try read_span(@beam), draft: try read_span(@draft) }
 }
+
+pub fn BoatNote.is_readable(self) -> Bool { @boat_name() is not none and @boat() is not none }
 
 pub fn DayNote.is_blank(self) -> Bool { unicode.trim(@text).is_empty() }
 

@@ -1,9 +1,9 @@
 // What's drawn in each cell of the berth table.
 import icons { Icon }
+import ./boat_card
 import ./calls { Call }
 import ./days
 import ./double_clicks
-import ./guest_card
 import ./night_strip { NightStrip }
 import ./radio
 import ./sheet { Row }
@@ -83,7 +83,7 @@ view GuestName(row: Row) {
       data-tip="Move or check out"
       on.click={
         event.stop_propagation()
-        guest_card.open(id)
+        boat_card.open(:guest(id))
       }
     >
       <Icon name={icons.ellipsis}/>

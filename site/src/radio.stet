@@ -1,8 +1,6 @@
 // The visitor who is on the radio now, and the slip on which the call is taken.
 import icons { Icon }
-import unicode
 import widgets/toasts
-import ./berths { Name }
 import ./boat_fields { BoatFields }
 import ./calls { BoatNote, Call, DayNote }
 import ./day_field { DayField }
@@ -48,7 +46,7 @@ fn clear() {
 
 pub fn place_in(at: BerthId) {
   visitor = @call else return
-  name = Name.of(unicode.trim(@note.name)) else {
+  name = @note.boat_name() else {
     toasts.show("Give the boat's name first.", kind: :warning)
     return Window.focus("visitor")
   }
