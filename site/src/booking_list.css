@@ -13,8 +13,6 @@
 
 .boat { display: flex; align-items: center; gap: 4px }
 .boat cite { overflow: hidden; text-overflow: ellipsis }
-.flagged { display: flex; color: var(--red) }
-.flagged :global(svg) { fill: currentColor }
 .buttons { display: flex; align-items: center; justify-content: end; gap: 4px }
 .buttons button { padding-inline: 7px }
 .lapsed { color: var(--faint) }

@@ -1,10 +1,10 @@
 // Every booking, by arrival.
 import fields
-import icons { Icon }
 import extra/data_table { Column, column }
 import ./boat_card
 import ./bookings { Booking, BookingId }
 import ./days { Day }
+import ./flag_mark { FlagMark }
 import ./office
 import ./showing
 
@@ -51,9 +51,7 @@ view Cell(line: Line, field: Text) {
 
 view BoatName(line: Line) {
   <span class="boat">
-    if showing.flagged_bookings.any(flag => flag.id == line.id) {
-      <span class="flagged" role="img" aria-label="Must move"><Icon name={icons.flag}/></span>
-    }
+    if showing.flagged_bookings.any(flag => flag.id == line.id) { <FlagMark/> }
     <cite data-tip={line.boat}>{line.boat}</cite>
   </span>
 }

@@ -14,5 +14,3 @@ i { color: var(--faint) }
 
 .guest { display: flex; align-items: center; gap: 4px }
 .guest cite { flex: 1; overflow: hidden; text-overflow: ellipsis }
-.flagged { display: flex; color: var(--red) }
-.flagged :global(svg) { fill: currentColor }

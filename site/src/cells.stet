@@ -3,6 +3,7 @@ import icons { Icon }
 import ./boat_card
 import ./calls { Call }
 import ./days
+import ./flag_mark { FlagMark }
 import ./double_clicks
 import ./night_strip { NightStrip }
 import ./radio
@@ -72,9 +73,7 @@ view GuestName(row: Row) {
   (some(id), some(name)) = (row.guest_id, row.guest) else return
 
   <span class="guest">
-    if row.status == :must_move {
-      <span class="flagged" role="img" aria-label="Must move"><Icon name={icons.flag}/></span>
-    }
+    if row.status == :must_move { <FlagMark/> }
     <cite data-tip={name}>{name}</cite>
     <button
       class="small icon"

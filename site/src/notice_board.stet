@@ -1,5 +1,6 @@
 // The guests and bookings that the dockmaster has to see to.
 import icons { Icon }
+import ./berths { Obstacle }
 import ./booking_flags { BookingFlag }
 import ./bookings { Booking, BookingId }
 import ./days
@@ -37,7 +38,7 @@ pub view NoticeBoard() {
     // The list may scroll and have no buttons, so Tab has to stop on it.
     <ul class="board" aria-label="To see to" tabindex="0">
       for flag in showing.raised_flags {
-        <MustMove flag={flag}/>
+        <GuestMustMove flag={flag}/>
       }
       for flag in showing.flagged_bookings {
         <BookingMustMove flag={flag}/>
@@ -52,69 +53,77 @@ pub view NoticeBoard() {
   </section>
 }
 
-view MustMove(flag: Flag) {
-  <li class="must-move">
-    <Icon name={icons.flag}/>
-    <p>
-      <b>
-        <cite>{flag.guest.name}</cite>
-        " must move from {showing.marina.berths[flag.guest.berth].name}"
-      </b>
-      ": {wording.obstacles(flag.obstacles, showing.today)}. "
-      "Booked until {days.label(flag.guest.leaves, showing.today)}."
-    </p>
-    <div class="choices">
-      <Refuges
-        boat={flag.guest.name}
-        refuges={flag.refuges}
-        on.choose={office.move(flag.id, value)}
-      />
-      if flag.early_leaving_day(showing.today) is some(day) {
-        if not flag.refuges.is_empty() { <span>"or"</span> }
-        <button class="small" on.click={office.cut_stay_short(flag.id, day)}>
-          "End the stay {days.label(day, showing.today)}"
-        </button>
-      }
-    </div>
-  </li>
+view GuestMustMove(flag: Flag) {
+  <MustMove
+    name={flag.guest.name}
+    berth={flag.guest.berth}
+    obstacles={flag.obstacles}
+    dates="until {days.label(flag.guest.leaves, showing.today)}"
+    refuges={flag.refuges}
+    on.move={office.move(flag.id, value)}
+  >
+    if flag.early_leaving_day(showing.today) is some(day) {
+      if not flag.refuges.is_empty() { <span>"or"</span> }
+      <button class="small" on.click={office.cut_stay_short(flag.id, day)}>
+        "End the stay {days.label(day, showing.today)}"
+      </button>
+    }
+  </MustMove>
 }
 
 view BookingMustMove(flag: BookingFlag) {
+  <MustMove
+    name={flag.booking.name}
+    is_booking
+    berth={flag.booking.berth}
+    obstacles={flag.obstacles}
+    dates={wording.dates(flag.booking, showing.today)}
+    refuges={flag.refuges}
+    on.move={office.move_booking(flag.id, value)}
+  />
+}
+
+// `children` are any choices besides a move.
+view MustMove(
+  name: Text,
+  is_booking: Bool = false,
+  berth: BerthId,
+  obstacles: List<Obstacle>,
+  dates: Text,
+  refuges: List<BerthId>,
+  children: view(),
+  on.move: BerthId,
+) {
+  boat = if is_booking { "the booking for {name}" } else { name }
+
   <li class="must-move">
     <Icon name={icons.flag}/>
     <p>
       <b>
-        "The booking for " <cite>{flag.booking.name}</cite>
-        " must move from {showing.marina.berths[flag.booking.berth].name}"
+        if is_booking { "The booking for " }
+        <cite>{name}</cite>
+        " must move from {showing.marina.berths[berth].name}"
       </b>
-      ": {wording.obstacles(flag.obstacles, showing.today)}. "
-      "Booked {wording.dates(flag.booking, showing.today)}."
+      ": {wording.obstacles(obstacles, showing.today)}. Booked {dates}."
     </p>
     <div class="choices">
-      <Refuges
-        boat="the booking for {flag.booking.name}"
-        refuges={flag.refuges}
-        on.choose={office.move_booking(flag.id, value)}
-      />
+      <span>
+        if refuges.is_empty() { "No berth would take this boat." } else { "Move to" }
+      </span>
+      for rank, at in refuges key at {
+        refuge = showing.marina.berths[at].name
+        <button
+          class="small refuge"
+          class.primary={rank == 0}
+          aria-label="Move {boat} to {refuge}"
+          on.click={on.move(at)}
+        >
+          {refuge}
+        </button>
+      }
+      children()
     </div>
   </li>
-}
-
-view Refuges(boat: Text, refuges: List<BerthId>, on.choose: BerthId) {
-  <span>
-    if refuges.is_empty() { "No berth would take this boat." } else { "Move to" }
-  </span>
-  for rank, at in refuges key at {
-    name = showing.marina.berths[at].name
-    <button
-      class="small refuge"
-      class.primary={rank == 0}
-      aria-label="Move {boat} to {name}"
-      on.click={on.choose(at)}
-    >
-      {name}
-    </button>
-  }
 }
 
 view DueOut(departure: Departure) {

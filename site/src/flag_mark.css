@@ -1,0 +1,2 @@
+.flagged { display: flex; color: var(--red) }
+.flagged :global(svg) { fill: currentColor }
