@@ -3,8 +3,8 @@ import icons { Icon }
 import ./boat_card
 import ./calls { Call }
 import ./days
-import ./flag_mark { FlagMark }
 import ./double_clicks
+import ./flag_mark { FlagMark }
 import ./night_strip { NightStrip }
 import ./radio
 import ./sheet { Row }
